@@ -1,0 +1,44 @@
+# Notes
+
+## Open questions
+- **Is a day "missed" once the school has answered?** We say no. Only a school that's still waiting has a last safe day. A confirmed order whose work should have begun is shown as "behind" instead.
+- **When are the books due?** The brief gives only the first day of class. We finish them by the day before, and the production manager can add days for shipping.
+- **May a coordinator record that a confirmed school has backed out?** That would wipe out a confirmed page count, so we leave it to the production manager.
+- **Who is in charge of accounts?** The brief names nobody, so the production manager is. There may be more than one.
+
+## Rules that must always hold
+
+### Who may do what
+- Nobody sees or changes anything without signing in, and nobody joins without an invitation.
+- A **coordinator** sees every school, its calls and the schedule. They add and edit schools, log calls, record that a school has confirmed or declined, and reopen one that declined.
+- A **production manager** does all of that, and also invites people, gives roles and disables accounts.
+- Only a production manager can alter a confirmed page count. That includes reopening, declining or removing a confirmed order.
+- Only a production manager can record finished pages, remove a school, or set the pages per day and the working days.
+
+### The schedule
+- No day is given more pages than the shop completes in a day, and a day off is given none.
+- A declined order uses no capacity.
+- Every page that's still expected is scheduled, and none after its books are due.
+- If a school answers by its last safe day, none of its work was needed before it answered.
+- A last safe day that has passed is shown as missed. On the day itself, it isn't missed yet.
+
+### The record
+- Nobody logs a call in someone else's name.
+- A school's history is never rewritten. It goes only when the school is removed.
+- Every answer, and every change to a confirmed order, is in the school's history.
+- No more pages are finished than were confirmed.
+- No school is listed twice for the same first day of class.
+
+## Other rules
+- A waiting school is scheduled at its likely page count, and a confirmed one at its confirmed pages that aren't finished.
+- The school whose class starts last is scheduled last. Of two that start on the same day, the one that was added first keeps the later place. So confirming the likely count moves nobody's day.
+- The last safe day is the last working day before a school's transcription has to start.
+- Work that doesn't fit runs back into days that have passed, and is counted as pages that don't fit. It never takes the place of a school whose class starts later.
+- A school that has missed its day can still confirm.
+- Until the production manager sets the pace, the app assumes 100 pages a day, Monday to Friday, and says so.
+- "Today" is the date in the shop's time zone, which is UTC until the production manager picks one.
+- A first day of class or a day to call back can't be set in the past.
+- Each call replaces the day to call back, and an answer clears it.
+- A school's likely page count can't be edited while its order is confirmed.
+- Reopening a confirmed order forgets its confirmed count and its finished pages, though its history still shows them.
+- Only a production manager can load the sample schools, and only while there are no schools.
