@@ -1,0 +1,31 @@
+// A school, as it's saved. A form shows the message that follows each `where`.
+import time { Date }
+
+pub type SchoolName = Text
+  where not it.is_blank() and it.char_count() <= 120, "Enter a name of up to 120 characters."
+
+pub type Pages = Int where 1 <= it <= 100_000, "Enter from 1 to 100,000 pages."
+pub type Line = Text where it.char_count() <= 200, "Keep this to 200 characters."
+pub type Note = Text where it.char_count() <= 2_000, "Keep this to 2,000 characters."
+
+// This catches a year that was typed with too few digits, or with a wrong first one.
+pub type PlainDate = Date where 2000 <= it.year <= 2099, "Enter a date from 2000 to 2099."
+
+// What a coordinator records about a school.
+pub data Details {
+  name: SchoolName,
+  first_day: PlainDate,
+  likely_pages: Pages,
+  contact: Line = "",
+  phone: Line = "",
+  email: Line = "",
+  books: Note = "",
+  coordinator_id: Text? = none,
+}
+
+pub data Order { pages: Pages, finished: Size = 0 }
+  where finished <= pages, "There can't be more finished pages than confirmed ones."
+
+pub type Answer = waiting | confirmed(Order) | declined
+
+pub data School { details: Details, answer: Answer = :waiting, call_back: PlainDate? = none }
