@@ -29,3 +29,12 @@ pub data Order { pages: Pages, finished: Size = 0 }
 pub type Answer = waiting | confirmed(Order) | declined
 
 pub data School { details: Details, answer: Answer = :waiting, call_back: PlainDate? = none }
+
+// How many pages the shop still expects to transcribe for this school.
+pub fn School.pages_left(self) -> Size {
+  match @answer {
+    :waiting => @details.likely_pages
+    :confirmed(order) => order.pages - order.finished
+    :declined => 0
+  }
+}

@@ -1,0 +1,61 @@
+// What people rely on the schedule for, proved for every Plan. None of this runs.
+part of plan
+
+pub proof fn no_day_is_overbooked(plan: Plan, day: DayNumber) {
+  claim plan.load_on(day) <= plan.settings.pages_per_day
+  claim if not plan.calendar.is_open(day) { plan.load_on(day) == 0 }
+
+  if plan.bookings.size > 0 { load_fits_after_start(plan, day, plan.bookings.size) }
+}
+
+// The first `count` bookings use only those of a day's slots that come after the earliest's start.
+proof fn load_fits_after_start(plan: Plan, day: DayNumber, count: Int) {
+  require 1 <= count <= plan.bookings.size
+
+  spec capacity = plan.settings.pages_per_day
+  spec slots_after = plan.first_slot(day) + capacity - plan.bookings[count - 1].start
+  claim plan.bookings[..count].sum(booking => plan.pages_on(booking, day))
+    <= min(capacity, max(0, slots_after))
+
+  if count > 1 { load_fits_after_start(plan, day, count - 1) }
+}
+
+pub proof fn declined_orders_use_nothing(plan: Plan, day: DayNumber) {
+  claim every booking in plan.bookings {
+    if booking.school.answer is :declined {
+      booking.start == booking.end and plan.pages_on(booking, day) == 0
+    }
+  }
+}
+
+// `pages_before` is a running total of the days' pages, which is complete after the due day.
+pub proof fn every_page_is_on_time(plan: Plan, i: Int, day: DayNumber) {
+  require 0 <= i < plan.bookings.size and day < calendar.latest_day
+
+  spec booking = plan.bookings[i]
+  claim plan.pages_before(booking, day + 1)
+    == plan.pages_before(booking, day) + plan.pages_on(booking, day)
+  claim if day > due_day(plan.settings, booking.school) {
+    plan.pages_before(booking, day) == booking.school.pages_left()
+  }
+
+  calendar.numbers_count_open_days(plan.calendar, day)
+  due = due_day(plan.settings, booking.school)
+  if day > due {
+    calendar.later_days_have_higher_numbers(plan.calendar, due + 1, day)
+  }
+}
+
+// None of a school's work is needed by the end of its last safe day, and some is by the end of any
+// later working day.
+pub proof fn last_safe_day_is_safe_and_last(plan: Plan, booking: Booking, day: DayNumber) {
+  require booking.start < booking.end
+  require plan.calendar.reaches(plan.working_day_of(booking.start) - 1)
+
+  spec needed = plan.pages_before(booking, day) + plan.pages_on(booking, day)
+  claim if day <= plan.last_safe_day(booking) { needed == 0 }
+  claim if day > plan.last_safe_day(booking) and plan.calendar.is_open(day) { needed > 0 }
+
+  safe_day = plan.last_safe_day(booking)
+  calendar.later_days_have_higher_numbers(plan.calendar, min(day, safe_day), max(day, safe_day))
+}
