@@ -28,6 +28,10 @@ pub data Order { pages: Pages, finished: Size = 0 }
 
 pub type Answer = waiting | confirmed(Order) | declined
 
+pub fn Answer.finished(self) -> Size {
+  if self is :confirmed(order) { order.finished } else { 0 }
+}
+
 pub data School { details: Details, answer: Answer = :waiting, call_back: PlainDate? = none }
 
 // How many pages the shop still expects to transcribe for this school.

@@ -1,10 +1,15 @@
 // What the server saves, and the rules that it follows. Rows are held in memory, and each change is
 // synced to a log on disk before the reply is sent.
+import time { Date }
+import unicode
 import server/members
+import server/private_rows { Private }
 import server/saved_state
 import server/store
+import ./history { Entry }
 import ./roles { Role }
-import ./school { School }
+import ./school { Details, School }
+import ./shop { Closure, Settings }
 
 // A form shows the message that follows each `where`.
 pub type UserName = Text
@@ -13,10 +18,41 @@ pub type UserName = Text
 pub type State {
   // By user id. Show these to others, and not email addresses.
   pub names: store.Table<Text, UserName> = store.Table(),
-  pub schools: store.Table<Text, School> = store.Table(),  // by id
+  pub schools: store.Table<Text, School, store.InMemory, SchoolIndexes> = store.Table(),  // by id
+
+  // By the school's id and then the entry's. Notes from calls may mention a child, so they're
+  // private. Each belongs to the person who wrote it.
+  pub entries: store.Table<(Text, Text), Private<Entry>> = store.Table(),
+
+  pub settings: Settings? = none,  // until a production manager saves them
+  pub closures: store.Table<Text, Closure> = store.Table(),  // by id
 }
 
 pub State is store.Tables
+
+pub data SchoolIndexes { listing: store.Index<(Text, Date)> }
+
+pub SchoolIndexes is store.Indexes<Text, School> {
+  fn add_keys(edit self, _id: Text, saved: School) {
+    @listing.add_unique(listing_key(saved.details))
+  }
+}
+
+// A school that was listed twice for one term would have its pages scheduled twice.
+pub fn listing_key(details: Details) -> (Text, Date) {
+  (unicode.name_key(details.name), details.first_day)
+}
+
+// Adds to a school's history, in the name of whoever is making the change.
+pub fn State.record(
+  edit self,
+  edit tx: saved_state.Tx,
+  school_id: Str,
+  event: history.Event,
+  note: school.Note = "",
+) {
+  @entries.insert((school_id, tx.new_id()), Private(tx.user_id, Entry { at: tx.now, event, note }))
+}
 
 pub const database = saved_state.Database<State>.new()
 
@@ -35,16 +71,77 @@ pub State is saved_state.Stored {
   keeps_jobs = true
   staff_role = Role.manager.rank()  // The lowest rank for an export that takes `Staff`.
 
-  // This runs after every change, whichever mutation, job or sign-up made it. If a rule is broken,
-  // nothing is saved. To add a rule, copy one of these, and test it in state.tests.
+  // This runs after every change, whichever mutation made it. If a rule is broken, nothing is
+  // saved. `stet prove` also shows that no mutation can break one that has a `proved require`.
   fn rules(before: State, after: State, edit tx: saved_state.Tx) {
-    // A new table won't compile until it's listed here. Give it a rule, or write `name: _`.
-    State { names, schools: _ } = after
+    State { names, schools, entries, settings, closures } = after
+    is_manager = roles.is_manager(tx.role)
 
     only_own_name = names.all_changes(before.names, (member_id, _, _) => member_id == tx.user_id)
     tx.guard_rule(
       "only a production manager can set someone else's name",
-      only_own_name or roles.is_manager(tx.role),
+      only_own_name or is_manager,
     )
+
+    orders_stand = schools.all_changes(before.schools, (_, was, now) => {
+      was?.answer is not some(:confirmed(_)) or now?.answer == was?.answer
+    })
+
+    kept_orders = tx.keeps_rule(
+      "only a production manager can alter a confirmed order",
+      orders_stand or is_manager,
+    )
+    proved require kept_orders
+
+    none_finished =
+      schools.all_new_values(before.schools, it => it.answer.finished(), pages => pages == 0)
+    kept_progress = tx.keeps_rule(
+      "only a production manager can record finished pages",
+      none_finished or is_manager,
+    )
+    proved require kept_progress
+
+    none_removed = schools.all_changes(before.schools, (_, _, now) => now is not none)
+    kept_schools =
+      tx.keeps_rule("only a production manager can remove a school", none_removed or is_manager)
+    proved require kept_schools
+
+    same_shop =
+      settings == before.settings and closures.all_changes(before.closures, (_, _, _) => false)
+    kept_shop = tx.keeps_rule(
+      "only a production manager can set the pace or the days off",
+      same_shop or is_manager,
+    )
+    proved require kept_shop
+
+    own_entries = entries.all_new_values(before.entries, it => it.owner, id => id == tx.user_id)
+    kept_authors = tx.keeps_rule("nobody logs a call in someone else's name", own_entries)
+    proved require kept_authors
+
+    only_added = entries.all_changes(before.entries, (key, was, now) => {
+      was is none or (now is none and not schools.has(key.0))
+    })
+
+    kept_history = tx.keeps_rule("a school's history is never rewritten", only_added)
+    proved require kept_history
+
+    answers_recorded = schools.all_changes(before.schools, (id, was, now) => {
+      answer = now?.answer else return true
+      answer == (was?.answer else :waiting)
+        or entries.count_under(id) > before.entries.count_under(id)
+    })
+
+    tx.guard_rule("every answer is in the school's history", answers_recorded)
+  }
+
+  fn invariants(before: State, after: State, edit checks: saved_state.Checks) {
+    State { schools, entries, .. } = after
+    has_school =
+      entries.all_changes(before.entries, (key, _, now) => now is none or schools.has(key.0))
+    none_left = schools.all_changes(
+      before.schools,
+      (id, _, now) => now is not none or entries.count_under(id) == 0,
+    )
+    checks.guard_rule("a history doesn't outlive its school", has_school and none_left)
   }
 }
