@@ -1,8 +1,82 @@
-// Listing schools.
-import server/backend { User }
+// Listing, adding, editing and removing schools.
+import calls { Edit }
+import time { Date }
+import server/backend { Now, Tx, User }
 import ./access
+import ./outlook { Listed }
+import ./school { Details, School }
 import ./state { State }
 
-export query names(user: User, db: State) -> List<Text> {
-  access.schools(db, user).map(((_, saved)) => saved.details.name)
+// `schools` is in the order that their work is scheduled.
+pub data Overview { today: Date, schools: List<Listed> }
+
+export query overview(user: User, db: State, now: Now) -> Overview {
+  current = outlook.current(db, user, now)
+  schools = current.plan.bookings.reversed().map(booking => current.listed(db, user, booking))
+  Overview { today: current.today, schools }
+}
+
+export mutation add(user: User, edit db: State, edit tx: Tx, details: Details) -> Text {
+  id = tx.new_id()
+  check_first_day(details.first_day, outlook.today(db, user, tx.now))
+  check_not_listed(db, id, details)
+  check_coordinator(db, details.coordinator_id)
+  db.schools.insert(id, School { details })
+  db.record(edit tx, id, :added(details.likely_pages))
+  id
+}
+
+export mutation update(
+  user: User,
+  edit db: State,
+  edit tx: Tx,
+  id: Text,
+  change: Edit<Details>,
+) -> Details {
+  saved = access.school(db, user, id)
+  (was, details) = (saved.details, change.over(saved.details))
+  check_not_listed(db, id, details)
+  if details.coordinator_id != was.coordinator_id { check_coordinator(db, details.coordinator_id) }
+
+  if details.first_day != was.first_day {
+    check_first_day(details.first_day, outlook.today(db, user, tx.now))
+    db.record(edit tx, id, :first_day_changed(was.first_day, details.first_day))
+  }
+
+  if details.likely_pages != was.likely_pages {
+    check_not_confirmed(saved)
+    db.record(edit tx, id, :estimate_changed(was.likely_pages, details.likely_pages))
+  }
+
+  db.schools.put(id, School { ..saved, details })
+  details
+}
+
+fn check_first_day(first_day: Date, today: Date) {
+  if first_day < today {
+    fail calls.invalid("That day has already passed.", field: "first_day")
+  }
+}
+
+fn check_not_listed(db: State, id: Str, details: Details) {
+  if db.schools.find(it => it.listing, state.listing_key(details)) is some((other_id, _))
+      and other_id != id {
+    fail calls.invalid("That school is already listed for the same first day.", field: "name")
+  }
+}
+
+fn check_coordinator(db: State, coordinator_id: Text?) {
+  if coordinator_id is some(id) and not db.names.has(id) {
+    fail calls.invalid("That person no longer has an account.", field: "coordinator_id")
+  }
+}
+
+// A new estimate would change nothing, and could be mistaken for a new confirmed count.
+fn check_not_confirmed(saved: School) {
+  if saved.answer is :confirmed(_) {
+    fail calls.invalid(
+      "This school has confirmed, so its estimate is no longer used. The production manager can change the confirmed count.",
+      field: "likely_pages",
+    )
+  }
 }

@@ -1,10 +1,86 @@
-import server/scenarios { anonymous }
-import ./people { coordinator }
+// Every scene starts on Monday, March 1, 2027, at 100 pages a day.
+import tasks
+import server/scenarios { TestClient, kill, start, wait }
+import ./calendar { date }
 import ./main { play }
+import ./people { coordinator }
 
-test "a new server has no schools, and a visitor can't ask for them" with scenarios {
+with scenarios
+
+pub fn details_of(name: Str, first_day: Str = "2027-03-29", pages: Int = 500) -> Details {
+  Details { name, first_day: date(first_day), likely_pages: pages }
+}
+
+pub fn add_school(
+  who: TestClient,
+  name: Str,
+  first_day: Str = "2027-03-29",
+  pages: Int = 500,
+) -> Text {
+  who.send(Server.schools.add(details_of(name, first_day, pages)))
+}
+
+pub fn listed(who: TestClient, id: Str) -> Listed {
+  who.send(Server.schools.overview()).schools.first_where(it => it.id == id)
+    else panic("it isn't listed")
+}
+
+test "each school that's added gets a last safe day, behind those that were there" {
   play(() => {
-    expect coordinator("ann").send(Server.schools.names()).is_empty()
-    expect anonymous().send(Server.schools.names()) fails e and e.kind is :signed_out
+    ann = coordinator("ann")
+    expect ann.send(Server.schools.overview()).schools.is_empty()
+    (oak, elm) = (add_school(ann, "Oak"), add_school(ann, "Elm"))
+    expect listed(ann, oak).timing.last_safe_day == date("2027-03-19")
+    expect listed(ann, elm).timing.last_safe_day == date("2027-03-12")
+    expect scenarios.anonymous().send(Server.schools.overview()) fails e and e.kind is :signed_out
+  })
+}
+
+test "a school is added once, even if it's sent again after a crash" {
+  play(() => {
+    ann = coordinator("ann")
+    same_call = ann.with_header("idempotency-key", "first")
+    id = add_school(same_call, "Oak")
+    kill()
+    start([])
+    expect add_school(same_call, "Oak") == id
+    expect ann.send(Server.schools.overview()).schools.size == 1
+  })
+}
+
+test "two people who add the same school at once list it once, but another term is allowed" {
+  play(() => {
+    (team, names) = ([coordinator("ann"), coordinator("bo")], ["Oak Hill", " oak hill"])
+    replies = tasks.map_index(2, i => team[i].post_call(Server.schools.add(details_of(names[i]))))
+    expect replies.count(reply => reply.status() == 200) == 1
+    expect replies.count(reply => reply.contains("already listed")) == 1
+
+    autumn = add_school(team[0], "Oak Hill", "2027-09-01")
+    change = Edit.of(details_of("Oak Hill", "2027-09-01"), details_of("Oak Hill"))
+    expect team[0].send(Server.schools.update(autumn, change)) fails e
+      and e.message.contains("already listed")
+  })
+}
+
+test "a first day can't be set in the past, but a school whose day has gone can be edited" {
+  play(() => {
+    ann = coordinator("ann")
+    expect add_school(ann, "Oak", "2027-02-28") fails e
+      and e.message == "That day has already passed."
+    (id, was) = (add_school(ann, "Oak", "2027-03-01"), details_of("Oak", "2027-03-01"))
+    wait(24h)
+    backdated = Edit.of(was, details_of("Oak", "2027-02-01"))
+    expect ann.send(Server.schools.update(id, backdated)) fails e
+      and e.message == "That day has already passed."
+    _ = ann.send(Server.schools.update(id, Edit.of(was, Details { ..was, phone: "555-0100" })))
+    expect listed(ann, id).details.phone == "555-0100"
+  })
+}
+
+test "a school can't be given to someone who has no account" {
+  play(() => {
+    details = Details { ..details_of("Oak"), coordinator_id: "nobody" }
+    expect coordinator("ann").send(Server.schools.add(details)) fails e
+      and e.message == "That person no longer has an account."
   })
 }

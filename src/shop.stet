@@ -1,5 +1,7 @@
 // How fast the shop works and on which days, as the production manager sets them.
-import ./calendar { Weekday }
+import time { Date }
+import tzdata
+import ./calendar { Calendar, Weekday }
 import ./school { PlainDate }
 
 pub type PagesPerDay = Int where 1 <= it <= 100_000, "Enter from 1 to 100,000 pages a day."
@@ -19,3 +21,15 @@ pub type Reason = Text
 // Days on which no work is done, including both the first and the last.
 pub data Closure { first: PlainDate, last: PlainDate, reason: Reason }
   where first <= last, "The last day can't be before the first."
+
+pub fn Settings.calendar(self, closures: [Closure]) -> Calendar {
+  Calendar(
+    @weekdays,
+    closures.flat_map(it => it.first.through(it.last)).map(day => day.day_number()),
+  )
+}
+
+// The date in the shop. Everyone goes by this, so that they all agree on which days are missed.
+pub fn Settings.date_at(self, moment: Moment) -> Date {
+  tzdata.load(@time_zone)?.to_local(moment).date else panic("a zone is checked before it's saved")
+}

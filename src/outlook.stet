@@ -1,0 +1,64 @@
+// The schedule as it stands now. It's worked out afresh for each query and never saved, so it can't
+// disagree with the schools or the settings.
+import time { Date }
+import server/backend { User }
+import ./access
+import ./account
+import ./history { Outcome }
+import ./plan { Booking, Plan }
+import ./school { Answer, Details }
+import ./shop { Settings }
+import ./state { State }
+import ./timing { Timing }
+
+pub data Outlook { today: Date, plan: Plan }
+
+pub fn current(db: State, user: User, now: Moment) -> Outlook {
+  supposing(db, user, now, access.settings(db, user))
+}
+
+pub fn supposing(db: State, user: User, now: Moment, settings: Settings) -> Outlook {
+  calendar = settings.calendar(access.closures(db, user).map(((_, closure)) => closure))
+  Outlook { today: settings.date_at(now), plan: Plan(settings, calendar, access.schools(db, user)) }
+}
+
+pub fn today(db: State, user: User, now: Moment) -> Date { access.settings(db, user).date_at(now) }
+
+pub data LastCall { day: Date, outcome: Outcome, note: Text }
+
+// A school, as the screens show it.
+pub data Listed {
+  key id: Text,
+  details: Details,
+  answer: Answer,
+  timing: Timing,
+  coordinator: Text?,
+  is_mine: Bool,
+  call_back: Date?,
+  last_call: LastCall?,
+}
+
+pub fn Outlook.listed(self, db: State, user: User, booking: Booking) -> Listed {
+  details = booking.school.details
+  Listed {
+    id: booking.id,
+    details,
+    answer: booking.school.answer,
+    timing: timing.of(@plan, booking, @today),
+    coordinator: details.coordinator_id.map(id => Text(account.name_of(db, id))),
+    is_mine: details.coordinator_id == user.id,
+    call_back: booking.school.call_back,
+    last_call: @last_call(access.history_of(db, user, booking.id)),
+  }
+}
+
+fn Outlook.last_call(self, newest_first: [access.Signed]) -> LastCall? {
+  for signed in newest_first {
+    entry = signed.entry
+    if entry.event is :called(outcome, _) {
+      return LastCall { day: @plan.settings.date_at(entry.at), outcome, note: entry.note }
+    }
+  }
+
+  none
+}
