@@ -10,11 +10,10 @@ import ./shop { Closure, Settings }
 import ./state { State }
 
 // What only a production manager may do.
-pub table Duty    | deed: Str {
-  alter_order     | "change an order that's been confirmed"
-  record_progress | "record finished pages"
-  remove_school   | "remove a school"
-  run_shop        | "set the pace or the days off"
+pub table Duty  | deed: Str {
+  alter_order   | "change an order that's been confirmed"
+  remove_school | "remove a school"
+  run_shop      | "set the pace or the days off"
 }
 
 pub fn permit(user: User, duty: Duty) {
@@ -31,6 +30,13 @@ pub fn schools(db: State, _user: User) -> List<(Text, School)> { db.schools.all(
 pub fn school(db: State, _user: User, id: Str) -> School {
   db.schools.get(id)
     else fail calls.not_found("That school isn't on the list. It may have been removed.")
+}
+
+// Any new answer would replace a confirmed page count, so that takes a production manager.
+pub fn school_to_answer(db: State, user: User, id: Str) -> School {
+  saved = school(db, user, id)
+  if saved.answer is :confirmed(_) { permit(user, :alter_order) }
+  saved
 }
 
 pub fn settings(db: State, _user: User) -> Settings { db.settings else Settings {} }

@@ -42,3 +42,6 @@ pub fn School.pages_left(self) -> Size {
     :declined => 0
   }
 }
+
+// A day to call back was for the question that was open before, so it goes.
+pub fn School.answering(self, answer: Answer) -> School { School { details: @details, answer } }

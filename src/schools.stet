@@ -1,9 +1,13 @@
 // Listing, adding, editing and removing schools.
-import calls { Edit }
+import calls { Edit, Seen }
 import time { Date }
 import server/backend { Now, Tx, User }
 import ./access
+import ./account
+import ./answers { Status }
+import ./history { Event }
 import ./outlook { Listed }
+import ./plan { Plan }
 import ./school { Details, School }
 import ./state { State }
 
@@ -14,6 +18,47 @@ export query overview(user: User, db: State, now: Now) -> Overview {
   current = outlook.current(db, user, now)
   schools = current.plan.bookings.reversed().map(booking => current.listed(db, user, booking))
   Overview { today: current.today, schools }
+}
+
+pub data Happening { key id: Text, at: Moment, author: Text, event: Event, note: Text }
+
+// `safe_day_alone` is what the last safe day would be if the shop had no other work.
+pub data Profile {
+  today: Date,
+  school: Listed,
+  due_day: Date,
+  safe_day_alone: Date,
+  pages_per_day: Int,
+  history: List<Happening>,
+}
+
+export query profile(user: User, db: State, now: Now, id: Text) -> Profile {
+  saved = access.school(db, user, id)
+  current = outlook.current(db, user, now)
+  settings = current.plan.settings
+  booking =
+    current.plan.bookings.first_where(it => it.id == id) else panic("every school is booked")
+  alone = Plan(settings, current.plan.calendar, [(id, saved)])
+  Profile {
+    today: current.today,
+    school: current.listed(db, user, booking),
+    due_day: Date.from_day_number(plan.due_day(settings, saved)),
+    safe_day_alone: Date.from_day_number(alone.last_safe_day(alone.bookings[0])),
+    pages_per_day: settings.pages_per_day,
+    history: access.history_of(db, user, id).map(signed => happening(db, signed)),
+  }
+}
+
+fn happening(db: State, signed: access.Signed) -> Happening {
+  history.Entry { at, event, note } = signed.entry
+  Happening { id: signed.id, at, author: account.name_of(db, signed.author_id), event, note }
+}
+
+pub data Colleague { key id: Text, name: Text, is_me: Bool }
+
+// The people whom a school can be given to.
+export query colleagues(user: User, db: State) -> List<Colleague> {
+  db.names.all().to_list().map(((id, name)) => Colleague { id, name, is_me: id == user.id })
 }
 
 export mutation add(user: User, edit db: State, edit tx: Tx, details: Details) -> Text {
@@ -50,6 +95,15 @@ export mutation update(
 
   db.schools.put(id, School { ..saved, details })
   details
+}
+
+// For a school that was added by mistake. Its history goes with it.
+export mutation remove(user: User, edit db: State, seen: Seen<Status>) {
+  access.permit(user, :remove_school)
+  id = seen.value.id
+  seen.check_unchanged(Status { id, answer: access.school(db, user, id).answer })
+  db.schools.remove(id)
+  _ = db.entries.remove_range(:under(id))
 }
 
 fn check_first_day(first_day: Date, today: Date) {

@@ -1,0 +1,97 @@
+// Following a school up: the calls, its answer, and changes to an order that it has confirmed.
+import calls { Edit, Seen }
+import server/backend { Tx, User }
+import ./access
+import ./history { Outcome }
+import ./outlook
+import ./school { Answer, Note, Order, Pages, PlainDate, School }
+import ./state { State }
+
+// What someone saw of a school when they decided something about it.
+pub data Status { key id: Text, answer: Answer }
+
+pub data Call { outcome: Outcome, note: Note = "", call_back: PlainDate? = none }
+
+export mutation log_call(user: User, edit db: State, edit tx: Tx, id: Text, call: Call) {
+  saved = access.school(db, user, id)
+  check_waiting(saved)
+  if call.call_back is some(day) and day < outlook.today(db, user, tx.now) {
+    fail calls.invalid("That day has already passed.", field: "call_back")
+  }
+
+  db.schools.put(id, School { ..saved, call_back: call.call_back })
+  db.record(edit tx, id, :called(call.outcome, call.call_back), call.note)
+}
+
+export mutation confirm(
+  user: User,
+  edit db: State,
+  edit tx: Tx,
+  seen: Seen<Status>,
+  pages: Pages,
+  note: Note,
+) {
+  id = seen.value.id
+  saved = access.school(db, user, id)
+  check_waiting(saved)
+  seen.check_unchanged(Status { id, answer: saved.answer })
+  db.schools.put(id, saved.answering(:confirmed(Order { pages })))
+  db.record(edit tx, id, :confirmed(pages), note)
+}
+
+export mutation decline(user: User, edit db: State, edit tx: Tx, seen: Seen<Status>, note: Note) {
+  id = seen.value.id
+  saved = access.school_to_answer(db, user, id)
+  seen.check_unchanged(Status { id, answer: saved.answer })
+  if saved.answer is :declined { return }
+  db.schools.put(id, saved.answering(:declined))
+  db.record(edit tx, id, :declined, note)
+}
+
+// Puts a school back on the call list.
+export mutation reopen(user: User, edit db: State, edit tx: Tx, seen: Seen<Status>) {
+  id = seen.value.id
+  saved = access.school_to_answer(db, user, id)
+  seen.check_unchanged(Status { id, answer: saved.answer })
+  if saved.answer is :waiting { return }
+  db.schools.put(id, saved.answering(:waiting))
+  db.record(edit tx, id, :reopened)
+}
+
+// Changes a confirmed page count, or how many of the pages are finished.
+export mutation update_order(
+  user: User,
+  edit db: State,
+  edit tx: Tx,
+  id: Text,
+  change: Edit<Order>,
+  note: Note,
+) -> Order {
+  access.permit(user, :alter_order)
+  saved = access.school(db, user, id)
+  :confirmed(was) = saved.answer else fail calls.invalid("This school's order isn't confirmed.")
+  order = change.over(was)
+  db.schools.put(id, saved.answering(:confirmed(order)))
+
+  is_recount = order.pages != was.pages
+  if is_recount {
+    db.record(edit tx, id, :recounted(was.pages, order.pages), note)
+  }
+
+  progress_note: Note = if is_recount { "" } else { note }
+  if order.finished != was.finished or not progress_note.is_blank() {
+    db.record(edit tx, id, :progressed(order.finished, order.pages), progress_note)
+  }
+
+  order
+}
+
+fn check_waiting(saved: School) {
+  match saved.answer {
+    :waiting => {}
+    :confirmed(order) => fail calls.invalid(
+      "This school has already confirmed {order.pages.with_noun("page", "pages")}."
+    )
+    :declined => fail calls.invalid("This school has declined. Reopen it first.")
+  }
+}

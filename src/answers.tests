@@ -1,0 +1,127 @@
+import tasks
+import server/scenarios { TestClient }
+import ./account { signed_in }
+import ./calendar { date }
+import ./main { play }
+import ./people { coordinator, invited }
+import ./schools { add_school, details_of, listed }
+
+with scenarios
+
+pub fn as_seen_by(who: TestClient, id: Str) -> Seen<Status> {
+  Seen.of(Status { id, answer: listed(who, id).answer })
+}
+
+pub fn confirm_pages(who: TestClient, id: Str, pages: Int) {
+  who.send(Server.answers.confirm(as_seen_by(who, id), pages, ""))
+}
+
+pub fn change_order(who: TestClient, id: Str, order: Order) {
+  :confirmed(was) = listed(who, id).answer else panic("it isn't confirmed")
+  _ = who.send(Server.answers.update_order(id, Edit.of(was, order), ""))
+}
+
+test "calls are logged until a school answers, and each sets the day to call back" {
+  play(() => {
+    ann = coordinator("ann")
+    oak = add_school(ann, "Oak")
+    too_early = Call { outcome: :no_answer, call_back: date("2027-02-28") }
+    expect ann.send(Server.answers.log_call(oak, too_early)) fails e
+      and e.message == "That day has already passed."
+
+    call = Call { outcome: :left_message, call_back: date("2027-03-01") }
+    ann.send(Server.answers.log_call(oak, call))
+    expect listed(ann, oak).call_back == date("2027-03-01")
+    confirm_pages(ann, oak, 620)
+    expect listed(ann, oak).call_back is none
+    expect ann.send(Server.answers.log_call(oak, call)) fails e
+      and e.message == "This school has already confirmed 620 pages."
+  })
+}
+
+test "a school that declines gives its days to the next, until it's reopened" {
+  play(() => {
+    ann = coordinator("ann")
+    (oak, elm) = (add_school(ann, "Oak"), add_school(ann, "Elm"))
+    ann.send(Server.answers.decline(as_seen_by(ann, oak), "They're borrowing a set."))
+    expect listed(ann, elm).timing.last_safe_day == date("2027-03-19")
+    expect confirm_pages(ann, oak, 500) fails e and e.message.contains("Reopen it first")
+    ann.send(Server.answers.reopen(as_seen_by(ann, oak)))
+    expect listed(ann, elm).timing.last_safe_day == date("2027-03-12")
+  })
+}
+
+test "a coordinator has no way to alter a confirmed page count" {
+  play(() => {
+    ann = coordinator("ann")
+    oak = add_school(ann, "Oak")
+    confirm_pages(ann, oak, 620)
+    seen = as_seen_by(ann, oak)
+    refusal = "Only the production manager can change an order that's been confirmed."
+    expect change_order(ann, oak, Order { pages: 1 }) fails e and e.message == refusal
+    expect ann.send(Server.answers.decline(seen, "")) fails e and e.message == refusal
+    expect ann.send(Server.answers.reopen(seen)) fails e and e.message == refusal
+    expect ann.send(Server.schools.remove(seen)) fails e and e.kind is :forbidden
+    expect confirm_pages(ann, oak, 1) fails e and e.message.contains("already confirmed")
+
+    new_estimate = Edit.of(details_of("Oak"), details_of("Oak", pages: 1))
+    expect ann.send(Server.schools.update(oak, new_estimate)) fails e
+      and e.message.contains("no longer used")
+    expect listed(ann, oak).answer == :confirmed(Order { pages: 620 })
+  })
+}
+
+test "a production manager alters a confirmed count, until they're demoted" {
+  play(() => {
+    (bo, bo_id) = invited("bo", :manager)
+    oak = add_school(bo, "Oak")
+    confirm_pages(bo, oak, 620)
+    change_order(bo, oak, Order { pages: 700, finished: 150 })
+    expect listed(bo, oak).timing.work?.pages == 550
+    signed_in("manager").send(Server.people.set_role(bo_id, :coordinator))
+    expect change_order(bo, oak, Order { pages: 800 }) fails e and e.kind is :forbidden
+  })
+}
+
+test "of three people who confirm at once, one succeeds, and their count stands" {
+  play(() => {
+    team = ["ann", "bo", "cy"].map(name => coordinator(name))
+    oak = add_school(team[0], "Oak")
+    seen = as_seen_by(team[0], oak)
+    simulate(only: [], () => {
+      replies =
+        tasks.map_index(3, i => team[i].post_call(Server.answers.confirm(seen, 600 + i, "")))
+      expect replies.count(reply => reply.contains("already confirmed")) == 2
+      winner = replies.find_where(reply => reply.status() == 200) else panic("nobody succeeded")
+      expect listed(team[0], oak).answer == :confirmed(Order { pages: 600 + winner })
+    })
+  })
+}
+
+test "a manager whose screen is out of date can't undo a confirmation unseen" {
+  play(() => {
+    (manager, ann) = (signed_in("manager"), coordinator("ann"))
+    oak = add_school(ann, "Oak")
+    stale = as_seen_by(manager, oak)
+    confirm_pages(ann, oak, 620)
+    expect manager.send(Server.answers.decline(stale, "")) fails e and e.code == "changed_elsewhere"
+    expect manager.send(Server.answers.reopen(stale)) fails e and e.code == "changed_elsewhere"
+    expect manager.send(Server.schools.remove(stale)) fails e and e.code == "changed_elsewhere"
+
+    manager.send(Server.schools.remove(as_seen_by(manager, oak)))
+    expect ann.send(Server.schools.profile(oak)) fails e and e.kind is :not_found
+  })
+}
+
+test "a call is logged once, even if the server crashes or its disk fails" {
+  play(() => {
+    ann = coordinator("ann")
+    oak = add_school(ann, "Oak")
+    same_call = ann.with_header("idempotency-key", "first")
+    logging = Server.answers.log_call(oak, Call { outcome: :no_answer })
+    _ = simulate(() => same_call.post_call(logging))
+    same_call.send(logging)
+    expect ann.send(Server.schools.profile(oak)).history.map(it => it.event)
+      == [:called(:no_answer, none), :added(500)]
+  })
+}
