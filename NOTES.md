@@ -38,6 +38,7 @@
 - Until the production manager sets the pace, the app assumes 100 pages a day, Monday to Friday, and says so.
 - "Today" is the date in the shop's time zone, which is UTC until the production manager picks one.
 - A first day of class or a day to call back can't be set in the past.
+- A closure lasts up to a year, and one that's already over can't be added.
 - Each call replaces the day to call back, and an answer clears it.
 - A school's likely page count can't be edited while its order is confirmed.
 - Reopening a confirmed order forgets its confirmed count and its finished pages, though its history still shows them.

@@ -6,7 +6,7 @@ import server/private_rows { Private }
 import ./history { Entry }
 import ./roles
 import ./school { School }
-import ./shop { Closure, Settings }
+import ./shop { Chosen, Closure, Settings }
 import ./state { State }
 
 // What only a production manager may do.
@@ -39,9 +39,11 @@ pub fn school_to_answer(db: State, user: User, id: Str) -> School {
   saved
 }
 
-pub fn settings(db: State, _user: User) -> Settings { db.settings else Settings {} }
+pub fn settings(db: State, _user: User) -> Settings { db.settings?.value else Settings {} }
 
-pub fn closures(db: State, _user: User) -> List<(Text, Closure)> { db.closures.all().to_list() }
+pub fn closures(db: State, _user: User) -> List<(Text, Chosen<Closure>)> {
+  db.closures.all().to_list()
+}
 
 pub data Signed { id: Text, author_id: Text, entry: Entry }
 

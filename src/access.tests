@@ -12,6 +12,7 @@ test "each route keeps users apart" with scenarios {
   access_test.run(play, set_up_users, [
     :shared("/_calls/reset/*"),
     :shared("/_calls/answers/*"),
+    :shared("/_calls/production/*"),
     :shared("/_calls/schools/*"),
   ])
 }
@@ -40,7 +41,11 @@ fn set_up_users(name: Str) -> Customer {
   Customer {
     people: [user],
     staff: [copy manager],
-    staff_only: ["/_calls/people/*", "/_calls/answers/update_order", "/_calls/schools/remove"],
+    staff_only: [
+      "/_calls/people/*", "/_calls/answers/update_order", "/_calls/schools/remove",
+      "/_calls/production/save_settings", "/_calls/production/add_closure",
+      "/_calls/production/remove_closure",
+    ],
     refused: [(signed_out, "/_calls/account/my_name")],
     leavers: [(leaver, manager.new_call(Server.people.set_disabled(leaver_id, true)))],
   }

@@ -18,7 +18,7 @@ pub fn current(db: State, user: User, now: Moment) -> Outlook {
 }
 
 pub fn supposing(db: State, user: User, now: Moment, settings: Settings) -> Outlook {
-  calendar = settings.calendar(access.closures(db, user).map(((_, closure)) => closure))
+  calendar = settings.calendar(access.closures(db, user).map(((_, closure)) => closure.value))
   Outlook { today: settings.date_at(now), plan: Plan(settings, calendar, access.schools(db, user)) }
 }
 

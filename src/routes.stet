@@ -5,6 +5,7 @@ import ./account
 import ./account_mail
 import ./answers
 import ./people
+import ./production
 import ./reset
 import ./schools
 import ./state { database }
@@ -21,6 +22,7 @@ pub fn add(edit router: backend.Router) {
   account.add_routes(edit router)
   answers.add_routes(edit router)
   people.add_routes(edit router)
+  production.add_routes(edit router)
   reset.add_routes(edit router)
   schools.add_routes(edit router)
   backend.add_sign_out(edit router, database)

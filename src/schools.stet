@@ -5,6 +5,7 @@ import server/backend { Now, Tx, User }
 import ./access
 import ./account
 import ./answers { Status }
+import ./forecast { Forecast }
 import ./history { Event }
 import ./outlook { Listed }
 import ./plan { Plan }
@@ -12,12 +13,24 @@ import ./school { Details, School }
 import ./state { State }
 
 // `schools` is in the order that their work is scheduled.
-pub data Overview { today: Date, schools: List<Listed> }
+pub data Overview {
+  today: Date,
+  schools: List<Listed>,
+  forecast: Forecast,
+  pages_per_day: Int,
+  pace_set_by: Text?,
+}
 
 export query overview(user: User, db: State, now: Now) -> Overview {
   current = outlook.current(db, user, now)
   schools = current.plan.bookings.reversed().map(booking => current.listed(db, user, booking))
-  Overview { today: current.today, schools }
+  Overview {
+    today: current.today,
+    schools,
+    forecast: forecast.of(current.plan, current.today),
+    pages_per_day: current.plan.settings.pages_per_day,
+    pace_set_by: db.settings.map(it => Text(account.name_of(db, it.manager_id))),
+  }
 }
 
 pub data Happening { key id: Text, at: Moment, author: Text, event: Event, note: Text }

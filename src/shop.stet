@@ -20,7 +20,8 @@ pub type Reason = Text
 
 // Days on which no work is done, including both the first and the last.
 pub data Closure { first: PlainDate, last: PlainDate, reason: Reason }
-  where first <= last, "The last day can't be before the first."
+  where 0 <= time.days_between(first, last) <= 365,
+    "The last day has to be on or after the first, and within a year of it."
 
 pub fn Settings.calendar(self, closures: [Closure]) -> Calendar {
   Calendar(
@@ -33,3 +34,6 @@ pub fn Settings.calendar(self, closures: [Closure]) -> Calendar {
 pub fn Settings.date_at(self, moment: Moment) -> Date {
   tzdata.load(@time_zone)?.to_local(moment).date else panic("a zone is checked before it's saved")
 }
+
+// A setting as it's saved, with the production manager who chose it.
+pub data Chosen<T> { value: T, manager_id: Text }

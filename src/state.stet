@@ -9,7 +9,7 @@ import server/store
 import ./history { Entry }
 import ./roles { Role }
 import ./school { Details, School }
-import ./shop { Closure, Settings }
+import ./shop { Chosen, Closure, Settings }
 
 // A form shows the message that follows each `where`.
 pub type UserName = Text
@@ -24,8 +24,8 @@ pub type State {
   // private. Each belongs to the person who wrote it.
   pub entries: store.Table<(Text, Text), Private<Entry>> = store.Table(),
 
-  pub settings: Settings? = none,  // until a production manager saves them
-  pub closures: store.Table<Text, Closure> = store.Table(),  // by id
+  pub settings: Chosen<Settings>? = none,  // until a production manager saves them
+  pub closures: store.Table<Text, Chosen<Closure>> = store.Table(),  // by id
 }
 
 pub State is store.Tables

@@ -63,8 +63,14 @@ test "only a production manager can record finished pages, or remove a school" {
 
 test "only a production manager can set the pace or the days off" {
   holiday = Closure { first: date("2027-07-05"), last: date("2027-07-05"), reason: "Holiday" }
-  expect_only_manager_can("set the pace or the days off", db => { db.settings = Settings {} })
-  expect_only_manager_can("set the pace or the days off", db => db.closures.put("1", holiday))
+  expect_only_manager_can("set the pace or the days off", db => {
+    db.settings = Chosen { value: Settings {}, manager_id: "ann" }
+  })
+
+  expect_only_manager_can("set the pace or the days off", db => db.closures.put("1", Chosen {
+    value: holiday,
+    manager_id: "ann",
+  }))
 }
 
 test "not even a production manager can forge, rewrite or skip the history" {

@@ -1,0 +1,34 @@
+// Whether the work fits, and what pace it would take.
+import time { Date }
+import ./plan { Plan, due_day }
+import ./timing
+
+// `pace_needed` is the fewest pages a day that would catch up. It's none if a faster pace wouldn't
+// help, since everything fits already or is past its due day.
+pub data Forecast { missed_count: Int, pages_behind: Int, pace_needed: Int? }
+
+pub fn of(plan: Plan, today: Date) -> Forecast {
+  Forecast {
+    missed_count: plan.bookings.count(it => timing.of(plan, it, today).standing is :missed),
+    pages_behind: pages_behind(plan, today),
+    pace_needed: pace_needed(plan, today),
+  }
+}
+
+fn pages_behind(plan: Plan, today: Date) -> Int {
+  plan.bookings.sum(booking => plan.pages_before(booking, today.day_number()))
+}
+
+// The pages that are due by each day have to fit in the working days until then.
+fn pace_needed(plan: Plan, today: Date) -> Int? {
+  var pages_due = 0, needed = 0
+  for _, booking in reverse plan.bookings {
+    days_left = plan.calendar.number_of(due_day(plan.settings, booking.school) + 1)
+      - plan.calendar.number_of(today.day_number())
+    if days_left <= 0 { continue }
+    pages_due += booking.school.pages_left()
+    needed = max(needed, pages_due.ceil_div(days_left))
+  }
+
+  if needed > plan.settings.pages_per_day { needed } else { none }
+}

@@ -1,0 +1,27 @@
+import ./calendar { date }
+import ./plan { plan_of, school_of }
+import ./shop { Settings }
+
+const today = date("2027-03-01")
+
+test "1,301 pages in ten working days need 131 a day, whatever is already overdue" {
+  due = [school_of(date("2027-03-08"), 300), school_of(date("2027-03-15"), 1001)]
+  expect of(plan_of(due), today)
+    == Forecast { missed_count: 2, pages_behind: 301, pace_needed: 131 }
+  expect of(plan_of(due + [school_of(today, 50)]), today)
+    == Forecast { missed_count: 3, pages_behind: 351, pace_needed: 131 }
+  expect of(plan_of([]), today) == Forecast { missed_count: 0, pages_behind: 0, pace_needed: none }
+}
+
+type DaysAway = Int where 1 <= it <= 30
+type FewPages = Int where 1 <= it <= 500
+
+test "the work fits at the pace that's needed, and at no less" (drawn: List<(DaysAway, FewPages)>) {
+  schools =
+    drawn.map(((days, pages)) => school_of(Date.from_day_number(today.day_number() + days), pages))
+  needed = pace_needed(plan_of(schools, Settings { pages_per_day: 1 }), today) else 1
+  expect pages_behind(plan_of(schools, Settings { pages_per_day: needed }), today) == 0
+  if needed > 1 {
+    expect pages_behind(plan_of(schools, Settings { pages_per_day: needed - 1 }), today) > 0
+  }
+}
