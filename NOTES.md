@@ -42,4 +42,3 @@
 - Each call replaces the day to call back, and an answer clears it.
 - A school's likely page count can't be edited while its order is confirmed.
 - Reopening a confirmed order forgets its confirmed count and its finished pages, though its history still shows them.
-- Only a production manager can load the sample schools, and only while there are no schools.

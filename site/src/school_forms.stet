@@ -1,0 +1,72 @@
+// The dialogs that add a school and edit one.
+import editing { Draft }
+import icons { Icon }
+import widgets/toasts
+import ../../src/school { Details }
+import ../../src/schools
+import ./form_parts { Field, FormDialog, FormFooter }
+
+pub view AddSchoolButton() {
+  var is_open = false
+
+  <button class="primary" on.click={@is_open = true}>
+    <Icon name={icons.plus}/>"Add a school"
+  </button>
+  if @is_open { <NewSchoolDialog on.close={@is_open = false}/> }
+}
+
+view NewSchoolDialog(on.close) {
+  var draft = Draft<Details>.blank()
+
+  <FormDialog title="New school" on.close={on.close()}>
+    <form
+      edits={edit @draft}
+      key={1}
+      on.submit={
+        _ = await Server.schools.add(form)
+        toasts.show("The school has been added.", kind: :success)
+        form.reset()
+        on.close()
+      }
+    >
+      <SchoolFields details={edit @draft}/>
+      <FormFooter submit="Add school" on.cancel={on.close()}/>
+    </form>
+  </FormDialog>
+}
+
+view SchoolFields(edit details: Draft<Details>) {
+  live colleagues = Server.schools.colleagues()
+
+  <Field label="School name" value={edit @details.name} required autofocus autocomplete="off"/>
+  <div class="field-pair">
+    <Field label="First day of class" type="date" value={edit @details.first_day} required/>
+    <Field
+      label="Likely page count"
+      inputmode="numeric"
+      value={edit @details.likely_pages}
+      required
+    />
+    <Field label="Who to call" value={edit @details.contact} autocomplete="off"/>
+    <Field label="Phone" type="tel" value={edit @details.phone} autocomplete="off"/>
+    <Field label="Email" type="email" value={edit @details.email} autocomplete="off"/>
+    <div>
+      <label>
+        "Followed up by"
+        <select value={edit @details.coordinator_id}>
+          <option value="">"Anyone"</option>
+          for colleague in @colleagues else [] {
+            <option value={colleague.id}>
+              {if colleague.is_me { "{colleague.name} (you)" } else { colleague.name }}
+            </option>
+          }
+        </select>
+      </label>
+    </div>
+  </div>
+  <div>
+    <label>
+      "Books they're considering" <textarea rows="2" value={edit @details.books}></textarea>
+    </label>
+  </div>
+}

@@ -1,0 +1,55 @@
+import test_tabs { BrowserTab, css }
+import server/scenarios { wait }
+import ../main { play }
+import ../people { coordinator }
+import ./office { open_office }
+
+with scenarios, test_tabs
+
+test "the table has each school's status, days and pages" {
+  play(() => {
+    tab = open_office().ann.open_tab("/")
+    expect tab.texts(css("tbody tr > :nth-child(1)")) == ["Ash", "Elm", "Oak", "Pine", "Yew"]
+    expect tab.texts(css("tbody .badge"))
+      == ["Missed", "Due soon", "Confirmed", "Waiting", "Declined"]
+    expect tab.texts(css("tbody tr > :nth-child(3)"))
+      == ["Feb 24, 2027", "Mar 4, 2027", "", "Apr 28, 2027", ""]
+    expect tab.texts(css("tbody tr > :nth-child(4)"))[1] == "Mar 22, 2027"
+    expect tab.texts(css("tbody tr > :nth-child(5)")) == ["600", "1,000", "700", "200", ""]
+  })
+}
+
+fn fill_in_school(tab: BrowserTab, first_day: Str, pages: Str) {
+  tab.type("School name", "Oak")
+  tab.type("First day of class", first_day)
+  tab.type("Likely page count", pages)
+}
+
+test "a mistake in a new school is explained, and what was typed stays" {
+  play(() => {
+    tab = coordinator("ann").open_tab("/")
+    expect tab.is_visible("No schools have been added yet.")
+    tab.click("Add a school")
+    fill_in_school(tab, "2027-03-29", "0")
+    tab.click("Add school")
+    expect tab.is_visible("Enter from 1 to 100,000 pages.")
+    fill_in_school(tab, "2026-03-29", "500")
+    tab.click("Add school")
+    expect tab.is_visible("That day has already passed.") and tab.value("School name") == "Oak"
+  })
+}
+
+test "a school is added once, whatever the network does" {
+  play(() => {
+    tab = coordinator("ann").open_tab("/")
+    tab.click("Add a school")
+    fill_in_school(tab, "2027-03-29", "500")
+    tab.type("Followed up by", "ann (you)")
+    tab.set_network(each(:ok, :lost_request(1), :lost_reply(1)))
+    tab.click("Add school")
+    wait(45s)
+    expect tab.texts(css("tbody tr > *"))
+      == ["Oak", "Waiting", "Mar 19, 2027", "Mar 29, 2027", "500", "", "ann"]
+    expect not tab.is_visible("School name")
+  })
+}
