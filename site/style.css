@@ -21,3 +21,9 @@
 .form-dialog { width: 34rem }
 .form-dialog > hgroup { margin-bottom: 1rem }
 .field-pair { display: grid; grid-template-columns: repeat(auto-fit, minmax(12rem, 1fr)); gap: 1rem }
+
+/* Text that people typed */
+.note { white-space: pre-line; overflow-wrap: anywhere }
+.facts { display: grid; grid-template-columns: auto 1fr; gap: .5rem 1.25rem }
+.facts dt { color: var(--muted-foreground) }
+.facts dd { margin: 0; overflow-wrap: anywhere }

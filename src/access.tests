@@ -10,6 +10,7 @@ import ./people { coordinator, invited }
 test "each route keeps users apart" with scenarios {
   set_time_limit(5m)
   access_test.run(play, set_up_users, [
+    :shared("/_calls/account/colleagues"),
     :shared("/_calls/reset/*"),
     :shared("/_calls/answers/*"),
     :shared("/_calls/production/*"),

@@ -1,4 +1,4 @@
-// Signing in, and a user's own account.
+// Signing in, a user's own account, and their colleagues' names.
 import calls { Edit }
 import server/backend { Password, Session, User }
 import ./roles
@@ -14,6 +14,17 @@ export mutation rename(user: User, edit db: State, change: Edit<UserName>) -> Us
   name = change.over(name_of(db, user.id))
   db.names.put(user.id, name)
   name
+}
+
+pub data Colleague { key id: Text, name: Text, is_me: Bool, has_left: Bool }
+
+export query colleagues(user: User) -> List<Colleague> {
+  database.members().list().items.map(member => Colleague {
+    id: member.id,
+    name: name_of(database.state(), member.id),
+    is_me: member.id == user.id,
+    has_left: member.disabled,
+  })
 }
 
 export query is_manager(user: User) -> Bool { roles.is_manager(user.role) }

@@ -69,6 +69,12 @@ Invitation is backend.Change {
 export mutation withdraw(staff: Staff, edit db: State, edit tx: Tx, id: Text) {
   members.withdraw_invitation(edit tx, id, members.as_staff(staff), database)
   db.names.remove(id)
+
+  // Any schools that they had been given go back to whoever will take them.
+  for (school_id, saved) in db.schools.all().to_list() {
+    if saved.details.coordinator_id != id { continue }
+    _ = db.schools.update(school_id, school => { school.details.coordinator_id = none })
+  }
 }
 
 export mutation set_role(staff: Staff, edit _db: State, edit tx: Tx, id: Text, role: Role) {

@@ -67,13 +67,6 @@ fn happening(db: State, signed: access.Signed) -> Happening {
   Happening { id: signed.id, at, author: account.name_of(db, signed.author_id), event, note }
 }
 
-pub data Colleague { key id: Text, name: Text, is_me: Bool }
-
-// The people whom a school can be given to.
-export query colleagues(user: User, db: State) -> List<Colleague> {
-  db.names.all().to_list().map(((id, name)) => Colleague { id, name, is_me: id == user.id })
-}
-
 export mutation add(user: User, edit db: State, edit tx: Tx, details: Details) -> Text {
   id = tx.new_id()
   check_first_day(details.first_day, outlook.today(db, user, tx.now))

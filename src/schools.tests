@@ -4,6 +4,7 @@ import server/scenarios { TestClient, kill, start, wait }
 import ./calendar { date }
 import ./main { play }
 import ./people { coordinator }
+import ./account { signed_in }
 
 with scenarios
 
@@ -82,5 +83,18 @@ test "a school can't be given to someone who has no account" {
     details = Details { ..details_of("Oak"), coordinator_id: "nobody" }
     expect coordinator("ann").send(Server.schools.add(details)) fails e
       and e.message == "That person no longer has an account."
+  })
+}
+
+test "withdrawing an invitation frees the schools that its person was given" {
+  play(() => {
+    manager = signed_in("manager")
+    manager.send(Server.people.invite("Cy", "cy@example.com", :coordinator))
+    cy = manager.send(Server.account.colleagues()).first_where(it => not it.is_me)
+      else panic("Cy isn't listed")
+    oak = manager.send(Server.schools.add(Details { ..details_of("Oak"), coordinator_id: cy.id }))
+    expect listed(manager, oak).coordinator == "Cy"
+    manager.send(Server.people.withdraw(cy.id))
+    expect listed(manager, oak).coordinator is none
   })
 }

@@ -2,6 +2,8 @@
 import editing { Draft }
 import icons { Icon }
 import widgets/toasts
+import ../../src/account { Colleague }
+import ../../src/outlook { Listed }
 import ../../src/school { Details }
 import ../../src/schools
 import ./form_parts { Field, FormDialog, FormFooter }
@@ -35,8 +37,37 @@ view NewSchoolDialog(on.close) {
   </FormDialog>
 }
 
+pub view EditSchoolButton(school: Listed) {
+  var is_open = false
+
+  <button class="ghost small" on.click={@is_open = true}>
+    <Icon name={icons.pencil}/>"Edit details"
+  </button>
+  if @is_open {
+    <EditSchoolDialog school={school} on.close={@is_open = false}/>
+  }
+}
+
+view EditSchoolDialog(school: Listed, on.close) {
+  var draft = Draft.of(school.details)
+
+  <FormDialog title="Edit school" on.close={on.close()}>
+    <form
+      edits={edit @draft}
+      key={school.id}
+      on.submit={
+        await Server.schools.update(school.id, form)
+        on.close()
+      }
+    >
+      <SchoolFields details={edit @draft}/>
+      <FormFooter submit="Save" on.cancel={on.close()}/>
+    </form>
+  </FormDialog>
+}
+
 view SchoolFields(edit details: Draft<Details>) {
-  live colleagues = Server.schools.colleagues()
+  live colleagues = Server.account.colleagues()
 
   <Field label="School name" value={edit @details.name} required autofocus autocomplete="off"/>
   <div class="field-pair">
@@ -50,23 +81,30 @@ view SchoolFields(edit details: Draft<Details>) {
     <Field label="Who to call" value={edit @details.contact} autocomplete="off"/>
     <Field label="Phone" type="tel" value={edit @details.phone} autocomplete="off"/>
     <Field label="Email" type="email" value={edit @details.email} autocomplete="off"/>
-    <div>
-      <label>
-        "Followed up by"
-        <select value={edit @details.coordinator_id}>
-          <option value="">"Anyone"</option>
-          for colleague in @colleagues else [] {
-            <option value={colleague.id}>
-              {if colleague.is_me { "{colleague.name} (you)" } else { colleague.name }}
-            </option>
-          }
-        </select>
-      </label>
-    </div>
+    if @colleagues is some(colleagues) {
+      <CoordinatorField chosen={edit @details.coordinator_id} colleagues={colleagues}/>
+    }
   </div>
   <div>
     <label>
       "Books they're considering" <textarea rows="2" value={edit @details.books}></textarea>
+    </label>
+  </div>
+}
+
+// Someone who has left is only offered for a school that's still theirs.
+view CoordinatorField(edit chosen: Draft<Text?>, colleagues: [Colleague]) {
+  <div>
+    <label>
+      "Followed up by"
+      <select value={edit @chosen}>
+        <option value="">"Anyone"</option>
+        for person in colleagues if not person.has_left or person.id == @chosen.text() {
+          <option value={person.id}>
+            {if person.is_me { "{person.name} (you)" } else { person.name }}
+          </option>
+        }
+      </select>
     </label>
   </div>
 }

@@ -13,3 +13,8 @@ table tone(standing: Standing) -> Literal {
 pub view StandingBadge(standing: Standing) {
   <span class="badge {tone(standing)}">{wording.standing(standing)}</span>
 }
+
+// What was typed may not be a number that a phone can dial, as with "Ask at the front desk".
+pub view PhoneLink(number: Str) {
+  if Href.tel(number) is some(link) { <a href={link}>{number}</a> } else { {number} }
+}

@@ -68,6 +68,7 @@ view SchoolsScreen() at "/" in Shell {
   <DataTable table={@table} label="All schools" empty="No schools have been added yet.">
     view cell(row, field) {
       match field {
+        "name" => <a class="row-link" href="/schools/{row.id}">{row.name}</a>
         "standing" => <StandingBadge standing={row.standing}/>
         "last_safe_day" => if row.last_safe_day is some(day) {
           <span class.danger={row.standing is :missed}>{locale.date(day)}</span>

@@ -2,9 +2,19 @@
 import locale
 import time { Date }
 import ../../src/history { Outcome }
+import ../../src/outlook { Listed }
 import ../../src/timing { Standing }
 
 pub fn pages(count: Int) -> Text { count.with_noun("page", "pages") }
+
+pub fn order_size(school: Listed) -> Text {
+  match school.answer {
+    :waiting => "About {pages(school.details.likely_pages)}"
+    :confirmed(order) if order.finished == 0 => "{pages(order.pages)} confirmed"
+    :confirmed(order) => "{pages(order.pages)} confirmed, {order.finished.with_commas()} finished"
+    :declined => "No order"
+  }
+}
 
 // As in "Fri, Mar 19". The year is added if it isn't this one.
 pub fn day(date: Date, today: Date) -> Text {
