@@ -20,6 +20,7 @@
 /* Forms */
 .form-dialog { width: 34rem }
 .form-dialog > hgroup { margin-bottom: 1rem }
+.choices { display: flex; flex-wrap: wrap; gap: .5rem 1.5rem }
 .field-pair { display: grid; grid-template-columns: repeat(auto-fit, minmax(12rem, 1fr)); gap: 1rem }
 
 /* Text that people typed */

@@ -5,6 +5,10 @@ import widgets/dialog
 // the div.
 pub view Field(label: Str, ...input) {<div><label>{label} <input .../></label></div>}
 
+pub view NoteField(label: Str) {
+  <div><label>{label} <textarea name="note" rows="3"></textarea></label></div>
+}
+
 // A stray click outside doesn't close this, since someone may be typing notes during a call.
 pub view FormDialog(title: Str, subtitle: Str = "", on.close, children: view()) {
   <dialog.AlertDialog class="form-dialog" aria-label={title} on.close={on.close()}>

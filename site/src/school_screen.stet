@@ -1,16 +1,19 @@
 // One school: its dates, how to reach it, and its history.
 import time
+import ../../src/account
 import ../../src/outlook { Listed }
 import ../../src/schools
 import ./backward_steps { BackwardSteps, Verdict }
 import ./history_list { HistoryList }
 import ./layout { Shell }
+import ./school_actions { SchoolActions }
 import ./school_forms { EditSchoolButton }
 import ./school_parts { PhoneLink, StandingBadge }
 import ./wording
 
 view SchoolScreen(id: Text) at "/schools/{id}" in Shell {
   live profile = await Server.schools.profile(id)
+  live is_manager = await Server.account.is_manager()
   live school = @profile.school
 
   <title>{@school.details.name}</title>
@@ -19,6 +22,7 @@ view SchoolScreen(id: Text) at "/schools/{id}" in Shell {
       <h1>{@school.details.name}</h1>
       <p><StandingBadge standing={@school.timing.standing}/>" {wording.order_size(@school)}"</p>
     </hgroup>
+    <SchoolActions school={@school} today={@profile.today} is_manager={@is_manager}/>
   </header>
   <div class="card stack">
     <Verdict timing={@school.timing} today={@profile.today}/>

@@ -7,6 +7,9 @@ import ../../src/timing { Standing }
 
 pub fn pages(count: Int) -> Text { count.with_noun("page", "pages") }
 
+// Leaves out the parts that are blank.
+pub fn joined(parts: [Text]) -> Text { parts.filter(part => not part.is_blank()).join(" · ") }
+
 pub fn order_size(school: Listed) -> Text {
   match school.answer {
     :waiting => "About {pages(school.details.likely_pages)}"

@@ -1,0 +1,123 @@
+// The dialog in which someone records news about a school. A screen draws it outside any list, so
+// that it stays open if a colleague's change moves the school's row.
+import calls
+import editing { Draft }
+import time { Date }
+import widgets/toasts
+import ../../src/answers { Status }
+import ../../src/outlook { Listed }
+import ../../src/school { Order }
+import ./call_form { CallForm }
+import ./form_parts { Field, FormDialog, FormFooter, NoteField }
+import ./wording
+
+pub table News | title: Str {
+  call         | "Log a call"
+  confirmation | "Record a confirmation"
+  refusal      | "Record that they declined"
+  order_change | "Update the order"
+}
+
+pub fn status_of(school: Listed) -> Status { Status { id: school.id, answer: school.answer } }
+
+pub view AnswerDialog(news: News, school: Listed, today: Date, on.close) {
+  <FormDialog
+    title={news.title}
+    subtitle={wording.joined([school.details.name, school.details.contact, school.details.phone])}
+    on.close={on.close()}
+  >
+    match news {
+      :call => <CallForm school={school} today={today} on.close={on.close()}/>
+      :confirmation => <ConfirmForm school={school} on.close={on.close()}/>
+      :refusal => <DeclineForm school={school} on.close={on.close()}/>
+      :order_change => if school.answer is :confirmed(order) {
+        <OrderForm id={school.id} order={order} on.close={on.close()}/>
+      } else {
+        <p class="alert">"This order is no longer confirmed."</p>
+        <button on.click={on.close()}>"Close"</button>
+      }
+    }
+  </FormDialog>
+}
+
+view ConfirmForm(school: Listed, on.close) {
+  live decision = calls.deciding_on(status_of(school))
+
+  <form
+    key={school.id}
+    on.submit={
+      await Server.answers.confirm(@decision.seen, form)
+      toasts.show("{school.details.name} has confirmed.", kind: :success)
+      on.close()
+    }
+  >
+    if school.answer is :confirmed(order) {
+      <p class="alert warning" role="status">
+        "This school is now confirmed at {wording.pages(order.pages)}."
+      </p>
+    } else if school.timing.standing is :missed {
+      <p class="alert warning">
+        "Their last safe day has passed, so tell them that the books may be late."
+      </p>
+    }
+    <Field
+      label="Confirmed page count"
+      name="pages"
+      inputmode="numeric"
+      value="{school.details.likely_pages}"
+      required
+      autofocus
+    />
+    <p class="muted">"Once this is saved, only the production manager can change the count."</p>
+    <NoteField label="Notes"/>
+    <FormFooter submit="Confirm order" on.cancel={on.close()}/>
+  </form>
+}
+
+view DeclineForm(school: Listed, on.close) {
+  live decision = calls.deciding_on(status_of(school))
+
+  <form
+    key={school.id}
+    on.submit={
+      await Server.answers.decline(@decision.seen, form)
+      toasts.show("{school.details.name} has declined.")
+      on.close()
+    }
+  >
+    <p>
+      "Their pages will leave the schedule. If they change their mind, you can reopen them from their page."
+    </p>
+    <NoteField label="Their reason"/>
+    <FormFooter submit="Mark as declined" on.cancel={on.close()}/>
+  </form>
+}
+
+view OrderForm(id: Text, order: Order, on.close) {
+  var draft = Draft.of(order)
+
+  <form
+    edits={edit @draft}
+    key={id}
+    on.submit={
+      await Server.answers.update_order(id, form)
+      on.close()
+    }
+  >
+    <div class="field-pair">
+      <Field
+        label="Finished so far"
+        inputmode="numeric"
+        value={edit @draft.finished}
+        required
+        autofocus
+      />
+      <Field label="Confirmed page count" inputmode="numeric" value={edit @draft.pages} required/>
+    </div>
+    <p class="muted">
+      "Finished pages leave the schedule, which can give other schools longer to answer."
+    </p>
+    <NoteField label="Notes"/>
+    <FormFooter submit="Save order" on.cancel={on.close()}/>
+  </form>
+}
