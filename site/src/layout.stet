@@ -37,7 +37,8 @@ pub view Shell(children: view()) in Layout {
     <header>
       <a class="brand" href="/"><Icon name={icons.bell}/>"Before the Bell"</a>
       <nav aria-label="Main">
-        <NavLink section=""><Icon name={icons.school}/>"Schools"</NavLink>
+        <NavLink section=""><Icon name={icons.phone}/>"Call list"</NavLink>
+        <NavLink section="schools"><Icon name={icons.school}/>"Schools"</NavLink>
         if @is_manager {
           <NavLink section="people"><Icon name={icons.users}/>"People"</NavLink>
         }

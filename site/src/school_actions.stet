@@ -38,7 +38,7 @@ pub view SchoolActions(school: Listed, today: Date, is_manager: Bool) {
       is_destructive: true,
     ) {
       await Server.schools.remove(@decision.seen)
-      router.replace("/")
+      router.replace("/schools")
     }
   }
 

@@ -41,7 +41,7 @@ fn row_of(school: Listed) -> SchoolRow {
   }
 }
 
-view SchoolsScreen() at "/" in Shell {
+view SchoolsScreen() at "/schools" in Shell {
   live overview = await Server.schools.overview()
   live statuses =
     Standing.all.map(it => FilterOption { value: it.name, label: wording.standing(it) })

@@ -94,7 +94,7 @@ test "the manager removes a school, and someone who has it open is told" {
     managers.click("More")
     managers.click("Remove school")
     managers.click("Remove it")
-    expect managers.address() == "/" and not managers.is_visible("Yew")
+    expect managers.address() == "/schools" and not managers.is_visible("Yew")
     expect becomes_true(5s, () => anns.has_text(css("h1"), "It may have been removed."))
   })
 }

@@ -9,7 +9,7 @@ fn history(tab: BrowserTab) -> List<Text> { tab.texts(css(".history strong")) }
 
 test "a school's screen works backward from its first day to its last safe one" {
   play(() => {
-    tab = open_office().ann.open_tab("/")
+    tab = open_office().ann.open_tab("/schools")
     tab.click("Elm")
     expect tab.is_visible("Has to answer by Thu, Mar 4 (in 3 days).")
     expect tab.texts(css(".steps strong"))

@@ -8,7 +8,7 @@ with scenarios, test_tabs
 
 test "the table has each school's status, days and pages" {
   play(() => {
-    tab = open_office().ann.open_tab("/")
+    tab = open_office().ann.open_tab("/schools")
     expect tab.texts(css("tbody tr > :nth-child(1)")) == ["Ash", "Elm", "Oak", "Pine", "Yew"]
     expect tab.texts(css("tbody .badge"))
       == ["Missed", "Due soon", "Confirmed", "Waiting", "Declined"]
@@ -27,7 +27,7 @@ fn fill_in_school(tab: BrowserTab, first_day: Str, pages: Str) {
 
 test "a mistake in a new school is explained, and what was typed stays" {
   play(() => {
-    tab = coordinator("ann").open_tab("/")
+    tab = coordinator("ann").open_tab("/schools")
     expect tab.is_visible("No schools have been added yet.")
     tab.click("Add a school")
     fill_in_school(tab, "2027-03-29", "0")
@@ -41,7 +41,7 @@ test "a mistake in a new school is explained, and what was typed stays" {
 
 test "a school is added once, whatever the network does" {
   play(() => {
-    tab = coordinator("ann").open_tab("/")
+    tab = coordinator("ann").open_tab("/schools")
     tab.click("Add a school")
     fill_in_school(tab, "2027-03-29", "500")
     tab.type("Followed up by", "ann (you)")

@@ -1,0 +1,108 @@
+import test_tabs { BrowserTab, css }
+import server/scenarios { becomes_true, wait }
+import ../answers { Call }
+import ../calendar { date }
+import ../main { play }
+import ../people { coordinator }
+import ../schools { add_school }
+import ./office { open_office }
+
+with scenarios, test_tabs
+
+fn deadlines(tab: BrowserTab) -> List<Text> { tab.texts(css(".deadline")) }
+fn totals(tab: BrowserTab) -> List<Text> { tab.texts(css(".stats dd")) }
+
+test "the list has the schools that are waiting, most pressing first, with their totals" {
+  play(() => {
+    tab = open_office().ann.open_tab("/")
+    expect tab.texts(css("h3")) == ["Ash", "Elm", "Pine"]
+    expect tab.texts(css(".group-missed h3")) == ["Ash"]
+    expect deadlines(tab) == [
+      "Missed Wed, Feb 24 (5 days ago)",
+      "Answer by Thu, Mar 4 (in 3 days)",
+      "Answer by Wed, Apr 28 (in 58 days)",
+    ]
+    expect tab.texts(css(".day-tile > *")) == ["Feb", "24", "Mar", "4", "Apr", "28"]
+    expect tab.is_visible("About 1,000 pages · Class starts Mar 22 · ann")
+    expect totals(tab) == ["1", "1", "0", "1,800"]
+
+    // Ash, Elm and Oak have 2,150 pages left, and 20 working days.
+    expect tab.has_text(css(".alert.danger"), "over capacity by 150 pages")
+    expect tab.has_text(css(".alert.danger"), "would take 108 pages a day, and the shop does 100.")
+
+    tab.click("Only my schools")
+    expect tab.texts(css("h3")) == ["Elm"] and totals(tab) == ["0", "1", "0", "1,000"]
+  })
+}
+
+test "each row has the latest call, and says when to call back" {
+  play(() => {
+    office = open_office()
+    ann = office.ann
+    ann.send(Server.answers.log_call(office.ash, Call {
+      outcome: :no_answer,
+      call_back: date("2027-03-01"),
+    }))
+
+    ann.send(Server.answers.log_call(office.elm, Call { outcome: :no_answer }))
+    wait(24h)
+    ann.send(Server.answers.log_call(office.elm, Call {
+      outcome: :left_message,
+      note: "Try at 3.",
+      call_back: date("2027-03-02"),
+    }))
+
+    ann.send(Server.answers.log_call(office.pine, Call {
+      outcome: :still_deciding,
+      call_back: date("2027-03-03"),
+    }))
+
+    tab = ann.open_tab("/")
+    expect tab.texts(css(".last-call"))
+      == ["No answer yesterday", "Left a message today · Try at 3.", "Still deciding today"]
+    expect tab.texts(css(".call-row .badge"))
+      == ["Call-back was due yesterday", "Call back today", "Call back Wed, Mar 3"]
+    expect totals(tab)[2] == "2"
+  })
+}
+
+test "when one school declines, a colleague's list shows the time that another has gained" {
+  play(() => {
+    office = open_office()
+    (anns, managers) = (office.ann.open_tab("/"), office.manager.open_tab("/"))
+    managers.click("Log call to Ash")
+    managers.type("Notes", "Halfway through a sentence")
+    anns.click("Decline Elm")
+    anns.click("Mark as declined")
+    wait(5s)
+    expect managers.value("Notes") == "Halfway through a sentence"
+    managers.click("Cancel")
+    expect deadlines(managers)
+      == ["Answer by Thu, Mar 4 (in 3 days)", "Answer by Wed, Apr 28 (in 58 days)"]
+    expect managers.count(css(".alert.danger")) == 0
+  })
+}
+
+test "a list that's left open overnight shows the day as missed, and the school can still confirm" {
+  play(() => {
+    ann = coordinator("ann")
+    _ = add_school(ann, "Oak", "2027-03-08", 400)
+    wait(14h + 58m)
+    tab = ann.open_tab("/")
+    expect deadlines(tab) == ["Answer by Mon, Mar 1 (today)"]
+    expect becomes_true(4m, () => deadlines(tab) == ["Missed Mon, Mar 1 (yesterday)"])
+
+    tab.click("Confirm Oak")
+    expect tab.has_text(css(".form-dialog"), "tell them that the books may be late")
+    tab.click("Confirm order")
+    expect tab.is_visible("Every school has answered")
+  })
+}
+
+test "an empty list says how to begin, and that the pace is only assumed" {
+  play(() => {
+    tab = coordinator("ann").open_tab("/")
+    expect tab.is_visible("Start with your first school")
+    expect tab.has_text(css(".alert"), "assumes 100 pages a day")
+  })
+}
