@@ -28,3 +28,12 @@
 .facts { display: grid; grid-template-columns: auto 1fr; gap: .5rem 1.25rem }
 .facts dt { color: var(--muted-foreground) }
 .facts dd { margin: 0; overflow-wrap: anywhere }
+
+/* Work on a chart. Likely work is striped, so that color isn't the only difference. */
+.confirmed-work, .likely-work, .late-work { print-color-adjust: exact }
+.confirmed-work { background: var(--primary-text) }
+.likely-work { background: repeating-linear-gradient(135deg, var(--primary-text) 0 1.5px, var(--selected) 1.5px 5px); box-shadow: inset 0 0 0 1px var(--primary-text) }
+.late-work { background: var(--destructive) }
+.legend { display: flex; flex-wrap: wrap; gap: .25rem 1.25rem; max-width: none; font-size: .85rem; color: var(--muted-foreground) }
+.legend > span { display: flex; align-items: center; gap: .375rem }
+.swatch { width: 1.25rem; height: .75rem; border-radius: 2px }

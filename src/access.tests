@@ -14,6 +14,7 @@ test "each route keeps users apart" with scenarios {
     :shared("/_calls/reset/*"),
     :shared("/_calls/answers/*"),
     :shared("/_calls/production/*"),
+    :shared("/_calls/schedule/*"),
     :shared("/_calls/schools/*"),
   ])
 }

@@ -7,6 +7,7 @@ import ./answers
 import ./people
 import ./production
 import ./reset
+import ./schedule
 import ./schools
 import ./state { database }
 
@@ -24,6 +25,7 @@ pub fn add(edit router: backend.Router) {
   people.add_routes(edit router)
   production.add_routes(edit router)
   reset.add_routes(edit router)
+  schedule.add_routes(edit router)
   schools.add_routes(edit router)
   backend.add_sign_out(edit router, database)
   router.background(() => account_mail.send_links(database))

@@ -7,6 +7,7 @@ import ./account_screen
 import ./call_list_screen
 import ./people_screen
 import ./reset_screens
+import ./schedule_screen
 import ./school_screen
 import ./schools_screen
 import ./sign_in { SignInForm }

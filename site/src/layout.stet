@@ -4,6 +4,7 @@ import icons { Icon }
 import router
 import widgets/dialog
 import widgets/toasts
+import widgets/tooltips
 import ../../src/account
 import ./sign_in { SignInAgain }
 
@@ -39,6 +40,7 @@ pub view Shell(children: view()) in Layout {
       <nav aria-label="Main">
         <NavLink section=""><Icon name={icons.phone}/>"Call list"</NavLink>
         <NavLink section="schools"><Icon name={icons.school}/>"Schools"</NavLink>
+        <NavLink section="schedule"><Icon name={icons.calendar_range}/>"Schedule"</NavLink>
         if @is_manager {
           <NavLink section="people"><Icon name={icons.users}/>"People"</NavLink>
         }
@@ -55,6 +57,7 @@ pub view Shell(children: view()) in Layout {
   </div>
   <dialog.ConfirmDialog/>
   <toasts.ToastList/>
+  <tooltips.Tooltips/>
 }
 
 view NavLink(section: Str, children: view()) {
