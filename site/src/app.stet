@@ -6,6 +6,7 @@ import ./layout { Doorway }
 import ./account_screen
 import ./call_list_screen
 import ./people_screen
+import ./production_screen
 import ./reset_screens
 import ./schedule_screen
 import ./school_screen

@@ -41,6 +41,7 @@ pub view Shell(children: view()) in Layout {
         <NavLink section=""><Icon name={icons.phone}/>"Call list"</NavLink>
         <NavLink section="schools"><Icon name={icons.school}/>"Schools"</NavLink>
         <NavLink section="schedule"><Icon name={icons.calendar_range}/>"Schedule"</NavLink>
+        <NavLink section="production"><Icon name={icons.gauge}/>"Production"</NavLink>
         if @is_manager {
           <NavLink section="people"><Icon name={icons.users}/>"People"</NavLink>
         }

@@ -1,0 +1,36 @@
+// The production manager's screen. Coordinators can read it, but get none of its controls.
+import ../../src/account
+import ../../src/production
+import ../../src/schools
+import ./closure_list { ClosureList }
+import ./layout { Shell }
+import ./order_list { OrderList }
+import ./pace_form { PaceFacts, PaceForm }
+import ./warnings { Warnings }
+
+view ProductionScreen() at "/production" in Shell {
+  live overview = await Server.schools.overview()
+  live settings = await Server.production.settings()
+  live closures = await Server.production.closures()
+  live is_manager = await Server.account.is_manager()
+
+  <title>"Production"</title>
+  <header>
+    <hgroup>
+      <h1>"Production"</h1>
+      <p>"Every last safe day is worked out from what the production manager sets here."</p>
+    </hgroup>
+  </header>
+  <Warnings overview={@overview}/>
+  <div class="columns">
+    <section>
+      <h2>"Pace"</h2>
+      if @is_manager { <PaceForm saved={@settings}/> } else { <PaceFacts settings={@settings}/> }
+      if @overview.pace_set_by is some(name) { <small class="muted">"Last set by {name}."</small> }
+    </section>
+    <div class="stack" style.gap="2.5rem">
+      <OrderList schools={@overview.schools} today={@overview.today} may_change={@is_manager}/>
+      <ClosureList closures={@closures} today={@overview.today} may_change={@is_manager}/>
+    </div>
+  </div>
+}
