@@ -4,10 +4,14 @@
 
 :root { --font-heading: Charter, "Bitstream Charter", "Iowan Old Style", Georgia, serif; --font-size: 15px }
 
+.alert > p, p.alert { max-width: none }
+.columns { --column-width: 22rem }
+header > label { margin-inline-end: .75rem }
 .account-link { display: flex; align-items: center; gap: .5rem; color: inherit; text-decoration: none }
 
 /* Signing in */
 .doorway { padding-top: 12vh }
+.error-page { max-width: 30rem; margin-inline: auto; padding: 12vh 1rem 1rem }
 .braille circle { fill: var(--border) }
 .braille .raised { fill: var(--primary-text) }
 .sign-in { width: 100%; max-width: 24rem; margin-inline: auto }
@@ -20,12 +24,12 @@
 /* Forms */
 .form-dialog { width: 34rem }
 .form-dialog > hgroup { margin-bottom: 1rem }
-.choices { display: flex; flex-wrap: wrap; gap: .5rem 1.5rem }
+.choices { display: flex; flex-wrap: wrap; gap: .5rem .875rem }
 .field-pair { display: grid; grid-template-columns: repeat(auto-fit, minmax(12rem, 1fr)); gap: 1rem }
 
 /* Text that people typed */
 .note { white-space: pre-line; overflow-wrap: anywhere }
-.facts { display: grid; grid-template-columns: auto 1fr; gap: .5rem 1.25rem }
+.facts { display: grid; grid-template-columns: auto 1fr; align-items: baseline; gap: .5rem 1.25rem }
 .facts dt { color: var(--muted-foreground) }
 .facts dd { margin: 0; overflow-wrap: anywhere }
 

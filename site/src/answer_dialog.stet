@@ -21,11 +21,7 @@ pub table News | title: Str {
 pub fn status_of(school: Listed) -> Status { Status { id: school.id, answer: school.answer } }
 
 pub view AnswerDialog(news: News, school: Listed, today: Date, on.close) {
-  <FormDialog
-    title={news.title}
-    subtitle={wording.joined([school.details.name, school.details.contact, school.details.phone])}
-    on.close={on.close()}
-  >
+  <FormDialog title={news.title} subtitle={school.details.name} on.close={on.close()}>
     match news {
       :call => <CallForm school={school} today={today} on.close={on.close()}/>
       :confirmation => <ConfirmForm school={school} on.close={on.close()}/>

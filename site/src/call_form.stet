@@ -5,6 +5,7 @@ import ../../src/answers
 import ../../src/history { Outcome }
 import ../../src/outlook { Listed }
 import ./form_parts { Field, FormFooter, NoteField }
+import ./school_parts { PhoneLink }
 import ./wording
 
 pub view CallForm(school: Listed, today: Date, on.close) {
@@ -18,6 +19,9 @@ pub view CallForm(school: Listed, today: Date, on.close) {
       on.close()
     }
   >
+    if not school.details.phone.is_blank() {
+      <p>"{school.details.contact} " <PhoneLink number={school.details.phone}/></p>
+    }
     <fieldset class="choices">
       <legend>"How did it go?"</legend>
       for outcome in Outcome.all key outcome {

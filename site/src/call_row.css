@@ -7,6 +7,7 @@
 .day-tile strong { font: 700 1.6rem/1 var(--font-heading) }
 
 .about, .follow-up { display: grid; gap: .125rem; justify-items: start; overflow-wrap: anywhere }
+h3, p { margin: 0 }
 h3 { font: 600 1.05rem/1.3 var(--font-sans) }
 h3 a { color: inherit; text-decoration: none }
 h3 a:hover { text-decoration: underline }

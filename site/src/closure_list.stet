@@ -8,15 +8,15 @@ import ./wording
 pub view ClosureList(closures: [ListedClosure], today: Date, may_change: Bool) {
   var is_adding = false
 
-  <section class="stack closures">
-    <div class="row">
+  <section class="closures">
+    <header>
       <h2>"Days off"</h2>
       if may_change {
         <button class="ghost small end" on.click={@is_adding = true}>
           <Icon name={icons.plus}/>"Add days off"
         </button>
       }
-    </div>
+    </header>
     if closures.is_empty() {
       <p class="muted">"No holidays or closures are coming up."</p>
     }

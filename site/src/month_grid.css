@@ -9,9 +9,9 @@
 .load { color: var(--muted-foreground) }
 .closure { overflow-wrap: anywhere }
 .meter { display: flex; gap: 1px; height: .5rem; border-radius: 2px; background: var(--secondary); overflow: hidden }
-.share { color: inherit; text-decoration: none }
+.share { line-height: 1.25; color: inherit; text-decoration: none }
 .share:hover { text-decoration: underline }
-.share > :first-child { overflow: hidden; text-overflow: ellipsis; white-space: nowrap }
+.share > :first-child { min-width: 0; overflow-wrap: anywhere }
 
 /* In the grid, only a screen reader needs each day's full name. */
 @media (width >= 48rem) {

@@ -8,7 +8,7 @@ pub view OrderList(schools: [Listed], today: Date, may_change: Bool) {
   live unfinished = schools.filter(it => it.timing.standing is :confirmed | :behind)
   var updating_id: Text? = none
 
-  <section class="stack orders">
+  <section class="orders">
     <h2>"Confirmed orders"</h2>
     if @unfinished.is_empty() { <p class="muted">"No confirmed order has work left."</p> }
     <ul class="list">
@@ -59,7 +59,7 @@ view OrderProgress(school: Listed, today: Date) {
   <progress
     class="wide-only"
     aria-hidden="true"
-    style.width="6rem"
+    style.width="16rem"
     max={order.pages}
     value={order.finished}
   ></progress>

@@ -96,11 +96,17 @@ view Preview(proposed: Settings) {
   live outcome = Server.production.preview(proposed)
 
   if @outcome is some(forecast) {
+    count = forecast.missed_count
+    missed = if count == 0 {
+      "no last safe day is"
+    } else {
+      count.with_noun("last safe day is", "last safe days are")
+    }
     <p
       class="alert preview"
       class.success={forecast.missed_count == 0 and forecast.pages_behind == 0}
     >
-      "At this pace, {forecast.missed_count.with_noun("school has", "schools have")} missed their day, and "
+      "At this pace, {missed} missed, and "
       if forecast.pages_behind == 0 {
         "every page fits."
       } else {

@@ -22,15 +22,13 @@ view ProductionScreen() at "/production" in Shell {
     </hgroup>
   </header>
   <Warnings overview={@overview}/>
+  <OrderList schools={@overview.schools} today={@overview.today} may_change={@is_manager}/>
   <div class="columns">
     <section>
       <h2>"Pace"</h2>
       if @is_manager { <PaceForm saved={@settings}/> } else { <PaceFacts settings={@settings}/> }
       if @overview.pace_set_by is some(name) { <small class="muted">"Last set by {name}."</small> }
     </section>
-    <div class="stack" style.gap="2.5rem">
-      <OrderList schools={@overview.schools} today={@overview.today} may_change={@is_manager}/>
-      <ClosureList closures={@closures} today={@overview.today} may_change={@is_manager}/>
-    </div>
+    <ClosureList closures={@closures} today={@overview.today} may_change={@is_manager}/>
   </div>
 }

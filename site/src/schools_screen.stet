@@ -2,7 +2,7 @@
 import fields
 import locale
 import time { Date }
-import extra/data_table { DataTable, FilterOption, column }
+import extra/data_table { DataTable, FilterOption, Query, column }
 import ../../src/outlook { Listed }
 import ../../src/schools
 import ../../src/timing { Standing }
@@ -41,7 +41,14 @@ fn row_of(school: Listed) -> SchoolRow {
   }
 }
 
-view SchoolsScreen() at "/schools" in Shell {
+// The search and the order are in the address, so they're still there after Back.
+view SchoolsScreen(
+  edit search: Text = "",
+  edit filter: Text = "",
+  edit sort: Text = "",
+  edit page: Int = 1,
+  edit page_size: Int = 25,
+) at "/schools" in Shell {
   live overview = await Server.schools.overview()
   live statuses =
     Standing.all.map(it => FilterOption { value: it.name, label: wording.standing(it) })
@@ -54,8 +61,22 @@ view SchoolsScreen() at "/schools" in Shell {
     column("contact", "Contact", cell_class: "wide-only"),
     column("coordinator", "Coordinator", filter: true),
   ]
-  live table =
-    data_table.table(@overview.schools.map(row_of), row => row.id, @columns, default_sort: "name")
+  live query = Query {
+    search: @search,
+    filter: @filter,
+    sort: @sort,
+    page: @page,
+    page_size: @page_size,
+  }
+
+  live table = data_table.table(
+    @overview.schools.map(row_of),
+    row => row.id,
+    @columns,
+    @query,
+    default_sort: "name",
+    on.query: (@search, @filter, @sort, @page, @page_size) = value.parts(),
+  )
 
   <title>"Schools"</title>
   <header>

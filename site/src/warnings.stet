@@ -16,7 +16,7 @@ pub view Warnings(overview: Overview) {
   if forecast.pages_behind > 0 {
     <div class="alert danger">
       <p>
-        <strong>"The schedule is over capacity by {wording.pages(forecast.pages_behind)}."</strong>
+        <strong>"{wording.pages(forecast.pages_behind)} won't fit in the time that's left."</strong>
         if forecast.pace_needed is some(needed) {
           " Meeting every due day that's still ahead would take {wording.pages(needed)} a day, and the shop does {pace.with_commas()}."
         } else {

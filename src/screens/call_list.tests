@@ -27,7 +27,7 @@ test "the list has the schools that are waiting, most pressing first, with their
     expect totals(tab) == ["1", "1", "0", "1,800"]
 
     // Ash, Elm and Oak have 2,150 pages left, and 20 working days.
-    expect tab.has_text(css(".alert.danger"), "over capacity by 150 pages")
+    expect tab.has_text(css(".alert.danger"), "150 pages won't fit")
     expect tab.has_text(css(".alert.danger"), "would take 108 pages a day, and the shop does 100.")
 
     tab.click("Only my schools")

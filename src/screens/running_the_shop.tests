@@ -12,9 +12,9 @@ test "the manager tries a pace before saving it, and a coordinator can only read
   play(() => {
     office = open_office()
     (tab, anns) = (office.manager.open_tab("/production"), office.ann.open_tab("/production"))
-    expect tab.is_visible("At this pace, 1 school has missed their day, and 150 pages don't fit.")
+    expect tab.is_visible("At this pace, 1 last safe day is missed, and 150 pages don't fit.")
     tab.type("Pages per working day", "120")
-    expect tab.is_visible("At this pace, 0 schools have missed their day, and every page fits.")
+    expect tab.is_visible("At this pace, no last safe day is missed, and every page fits.")
     expect listed(office.ann, office.ash).timing.standing is :missed
 
     tab.click("Sat")

@@ -19,6 +19,17 @@ test "the table has each school's status, days and pages" {
   })
 }
 
+test "a search is still there after a visit to a school" {
+  play(() => {
+    tab = open_office().ann.open_tab("/schools")
+    tab.type(css("input[type=search]"), "dana")
+    wait(1s)
+    tab.click("Elm")
+    tab.back()
+    expect tab.texts(css("tbody a")) == ["Elm"]
+  })
+}
+
 fn fill_in_school(tab: BrowserTab, first_day: Str, pages: Str) {
   tab.type("School name", "Oak")
   tab.type("First day of class", first_day)
