@@ -25,6 +25,7 @@ header > label { margin-inline-end: .75rem }
 .form-dialog { width: 34rem }
 .form-dialog > hgroup { margin-bottom: 1rem }
 .choices { display: flex; flex-wrap: wrap; gap: .5rem .875rem }
+form > [role=status]:empty { position: absolute }
 .field-pair { display: grid; grid-template-columns: repeat(auto-fit, minmax(12rem, 1fr)); gap: 1rem }
 
 /* Text that people typed */

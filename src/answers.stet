@@ -1,7 +1,8 @@
 // Following a school up: the calls, its answer, and changes to an order that it has confirmed.
 import calls { Edit, Seen }
-import server/backend { Tx, User }
+import server/backend { Now, Tx, User }
 import ./access
+import ./forecast
 import ./history { Outcome }
 import ./outlook
 import ./school { Answer, Note, Order, Pages, PlainDate, School }
@@ -21,6 +22,12 @@ export mutation log_call(user: User, edit db: State, edit tx: Tx, id: Text, call
 
   db.schools.put(id, School { ..saved, call_back: call.call_back })
   db.record(edit tx, id, :called(call.outcome, call.call_back), call.note)
+}
+
+// Lets a coordinator see whom a larger order would hurt, while the school is still on the phone.
+export query made_late_by(user: User, db: State, now: Now, id: Text, pages: Pages) -> List<Text> {
+  current = outlook.current(db, user, now)
+  forecast.made_late_by(current.plan, current.today, id, pages)
 }
 
 export mutation confirm(

@@ -1,6 +1,7 @@
 // Whether the work fits, and what pace it would take.
 import time { Date }
-import ./plan { Plan, due_day }
+import ./plan { Booking, Plan, due_day }
+import ./school { Order, Pages }
 import ./timing
 
 // `pace_needed` is the fewest pages a day that would catch up. It's none if a faster pace wouldn't
@@ -31,4 +32,22 @@ fn pace_needed(plan: Plan, today: Date) -> Int? {
   }
 
   if needed > plan.settings.pages_per_day { needed } else { none }
+}
+
+// The names of the other schools that would miss their day, or fall behind, if this one confirmed
+// so many pages.
+pub fn made_late_by(plan: Plan, today: Date, id: Str, pages: Pages) -> List<Text> {
+  schools = plan.bookings.map(it => {
+    (it.id, if it.id == id { it.school.answering(:confirmed(Order { pages })) } else { it.school })
+  })
+
+  supposed = Plan(plan.settings, plan.calendar, schools)
+  on_time = Set.of(plan.bookings.filter(it => not is_late(plan, it, today)).map(it => it.id))
+  supposed.bookings
+    .filter(it => it.id != id and on_time.has(it.id) and is_late(supposed, it, today))
+    .map(it => Text(it.school.details.name))
+}
+
+fn is_late(plan: Plan, booking: Booking, today: Date) -> Bool {
+  timing.of(plan, booking, today).standing is :missed | :behind
 }

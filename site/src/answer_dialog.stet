@@ -2,11 +2,12 @@
 // that it stays open if a colleague's change moves the school's row.
 import calls
 import editing { Draft }
+import locale
 import time { Date }
 import widgets/toasts
 import ../../src/answers { Status }
 import ../../src/outlook { Listed }
-import ../../src/school { Order }
+import ../../src/school { Order, Pages }
 import ./call_form { CallForm }
 import ./form_parts { Field, FormDialog, FormFooter, NoteField }
 import ./wording
@@ -38,6 +39,7 @@ pub view AnswerDialog(news: News, school: Listed, today: Date, on.close) {
 
 view ConfirmForm(school: Listed, on.close) {
   live decision = calls.deciding_on(status_of(school))
+  var typed_pages: Pages? = none
 
   <form
     key={school.id}
@@ -59,15 +61,29 @@ view ConfirmForm(school: Listed, on.close) {
     <Field
       label="Confirmed page count"
       name="pages"
+      on.input={@typed_pages = Pages.of(value.replace(",", "").trim().to_int() else 0)}
       inputmode="numeric"
       value="{school.details.likely_pages}"
       required
       autofocus
     />
+    <div role="status">
+      if @typed_pages is some(pages) { <KnockOn id={school.id} pages={pages}/> }
+    </div>
     <p class="muted">"Once this is saved, only the production manager can change the count."</p>
     <NoteField label="Notes"/>
     <FormFooter submit="Confirm order" on.cancel={on.close()}/>
   </form>
+}
+
+view KnockOn(id: Text, pages: Pages) {
+  live made_late = Server.answers.made_late_by(id, pages)
+
+  if @made_late is some(names) and not names.is_empty() {
+    <p class="alert warning">
+      "That many pages would leave too little time for {locale.list(names)}."
+    </p>
+  }
 }
 
 view DeclineForm(school: Listed, on.close) {

@@ -1,9 +1,10 @@
+import calls { Edit }
 import test_tabs { BrowserTab, css }
 import server/scenarios { becomes_true, wait }
-import ../answers { confirm_pages }
+import ../answers { as_seen_by, confirm_pages }
 import ../main { play }
 import ../school { Order }
-import ../schools { listed }
+import ../schools { details_of, listed }
 import ./office { open_office }
 
 with scenarios, test_tabs
@@ -96,5 +97,22 @@ test "the manager removes a school, and someone who has it open is told" {
     managers.click("Remove it")
     expect managers.address() == "/schools" and not managers.is_visible("Yew")
     expect becomes_true(5s, () => anns.has_text(css("h1"), "It may have been removed."))
+  })
+}
+
+// With 350 pages for Yew, Elm's work fills Tuesday and its last safe day is today. Ash is left out,
+// since it has missed its day already.
+test "a coordinator is told whom a larger order would make late" {
+  play(() => {
+    office = open_office()
+    office.ann.send(Server.answers.reopen(as_seen_by(office.ann, office.yew)))
+    change = Edit.of(details_of("Yew", pages: 900), details_of("Yew", pages: 1))
+    _ = office.ann.send(Server.schools.update(office.yew, change))
+    tab = office.ann.open_tab("/schools/{office.yew}")
+    tab.click("Confirm")
+    tab.type("Confirmed page count", "350")
+    expect tab.count(css(".form-dialog .alert")) == 0
+    tab.type("Confirmed page count", "351")
+    expect tab.is_visible("That many pages would leave too little time for Elm.")
   })
 }
