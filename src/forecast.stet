@@ -34,8 +34,8 @@ fn pace_needed(plan: Plan, today: Date) -> Int? {
   if needed > plan.settings.pages_per_day { needed } else { none }
 }
 
-// The names of the other schools that would miss their day, or fall behind, if this one confirmed
-// so many pages.
+// The names of the schools that would miss their day, or fall behind, if this one confirmed so many
+// pages. It may be one of them itself.
 pub fn made_late_by(plan: Plan, today: Date, id: Str, pages: Pages) -> List<Text> {
   schools = plan.bookings.map(it => {
     (it.id, if it.id == id { it.school.answering(:confirmed(Order { pages })) } else { it.school })
@@ -44,7 +44,7 @@ pub fn made_late_by(plan: Plan, today: Date, id: Str, pages: Pages) -> List<Text
   supposed = Plan(plan.settings, plan.calendar, schools)
   on_time = Set.of(plan.bookings.filter(it => not is_late(plan, it, today)).map(it => it.id))
   supposed.bookings
-    .filter(it => it.id != id and on_time.has(it.id) and is_late(supposed, it, today))
+    .filter(it => on_time.has(it.id) and is_late(supposed, it, today))
     .map(it => Text(it.school.details.name))
 }
 

@@ -114,5 +114,7 @@ test "a coordinator is told whom a larger order would make late" {
     expect tab.count(css(".form-dialog .alert")) == 0
     tab.type("Confirmed page count", "351")
     expect tab.is_visible("That many pages would leave too little time for Elm.")
+    tab.type("Confirmed page count", "1451")
+    expect tab.is_visible("That many pages would leave too little time for Yew and Elm.")
   })
 }
