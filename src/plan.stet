@@ -21,10 +21,18 @@ pub type Plan {
 }
   claim every booking in @bookings { booking.end - booking.start == booking.school.pages_left() }
   claim every booking in @bookings {
-    booking.end
-      <= @calendar.number_of(due_day(@settings, booking.school) + 1) * @settings.pages_per_day
+    booking.end <= slots_until_due(@settings, @calendar, booking)
   }
   claim every i in 1..@bookings.size { @bookings[i].end <= @bookings[i - 1].start }
+  // No work is earlier than it has to be. It ends on its due day, or where the next work starts.
+  claim every i, booking in @bookings {
+    booking.end == slots_until_due(@settings, @calendar, booking)
+      or (i > 0 and booking.end == @bookings[i - 1].start)
+  }
+
+spec fn slots_until_due(settings: Settings, calendar: Calendar, booking: Booking) -> Int {
+  calendar.number_of(due_day(settings, booking.school) + 1) * settings.pages_per_day
+}
 
 // Of two schools whose classes start together, the one that's first in `schools` gets the later
 // slots. Their answers don't come into it, so a day that a school was quoted holds when another
@@ -48,7 +56,7 @@ pub fn Plan.new(settings: Settings, calendar: Calendar, schools: [(Text, School)
 
 // The last day on which a school's pages can be finished.
 pub fn due_day(settings: Settings, school: School) -> DayNumber {
-  claim result + settings.shipping_days < school.details.first_day.day_number()
+  claim result + 1 + settings.shipping_days == school.details.first_day.day_number()
 
   school.details.first_day.day_number() - settings.shipping_days - 1
 }
