@@ -1,0 +1,70 @@
+#!/usr/bin/env node
+// Gives the built server far more schools than one publisher would have, and checks that its
+// schedule is still right and still quick.
+import assert from "node:assert/strict";
+import { spawn } from "node:child_process";
+import { setTimeout as sleep } from "node:timers/promises";
+
+const schoolCount = 2000, pagesEach = 30, callsEach = 3;
+const { PROGRAM, URL: site } = process.env;
+const login = { email: "manager@example.com", password: "a-long-password" };
+const year = new Date().getUTCFullYear() + 4;
+let cookie = "";
+
+async function call(name, parameters = {}) {
+  const reply = await fetch(`${site}/_calls/${name}`, {
+    method: "POST",
+    headers: { "content-type": "application/json", "idempotency-key": crypto.randomUUID(), origin: site, cookie },
+    body: JSON.stringify(parameters),
+  });
+  const body = await reply.text();
+  assert.ok(reply.ok, `${name} gave ${reply.status}: ${body}`);
+  cookie ||= reply.headers.getSetCookie().map(line => line.split(";")[0]).join("; ");
+  return body && JSON.parse(body);
+}
+
+async function waitUntilServing() {
+  for (let tries = 0; tries < 300; tries++) {
+    if (await fetch(`${site}/healthz`).then(reply => reply.ok, () => false)) return;
+    await sleep(100);
+  }
+  assert.fail("the server didn't start");
+}
+
+async function addSchool(number) {
+  const details = { name: `School ${number}`, first_day: `${year}-09-01`, likely_pages: pagesEach };
+  const id = await call("schools/add", { details });
+  for (let i = 0; i < callsEach; i++) {
+    await call("answers/log_call", { id, call: { outcome: "no_answer", note: "Try again after lunch." } });
+  }
+}
+
+async function checkSchedule() {
+  const started = performance.now();
+  const { schools } = await call("schools/overview");
+  const august = await call("schedule/month", { chosen: `${year}-08` });
+  const took = Math.round(performance.now() - started);
+  console.log(`Scheduling ${schoolCount} schools took ${took} ms.`);
+
+  assert.equal(schools.length, schoolCount);
+  assert.ok(schools.every(({ timing }) => timing.last_safe_day < timing.work.start));
+  assert.ok(august.days.every(day => day.load === (day.is_open ? 100 : 0)));
+  assert.ok(took < 10_000);
+}
+
+const server = spawn(PROGRAM, {
+  env: { ...process.env, ADMIN_EMAIL: login.email, ADMIN_PASSWORD: login.password },
+  stdio: "ignore",
+});
+
+try {
+  await waitUntilServing();
+  await call("account/sign_in", login);
+  await call("production/add_closure", { closure: { first: `${year}-01-01`, last: `${year}-05-31`, reason: "Moving" } });
+  for (let first = 0; first < schoolCount; first += 10) {
+    await Promise.all(Array.from({ length: 10 }, (_, i) => addSchool(first + i)));
+  }
+  await checkSchedule();
+} finally {
+  server.kill();
+}
