@@ -7,6 +7,7 @@
 .alert > p, p.alert { max-width: none }
 .columns { --column-width: 22rem }
 header > label { margin-inline-end: .75rem }
+.list > li:has(> .avatar) { gap: .75rem; align-items: center }
 .account-link { display: flex; align-items: center; gap: .5rem; color: inherit; text-decoration: none }
 
 /* Signing in */

@@ -2,8 +2,10 @@ import server/access_test { Customer }
 import server/scenarios { anonymous }
 import server/two_worlds
 import ./account { signed_in }
+import ./answers
 import ./main { play }
 import ./people { coordinator, invited }
+import ./schools { add_school }
 
 // This finds each export by itself, and fails if a coordinator can use one that's for managers, or
 // reach anything of another's that isn't listed as shared.
@@ -24,13 +26,29 @@ test "each route keeps users apart" with scenarios {
 test "only a manager can tell what someone's email address is" with scenarios {
   set_time_limit(5m)
   two_worlds.run(play, worlds => {
-    (admin, (bo, _)) = (signed_in("manager"), invited("bo"))
+    (manager, (bo, _)) = (signed_in("manager"), invited("bo"))
     _ = worlds.secretly_either(
-      owner: admin,
+      owner: manager,
       outsiders: [bo, anonymous()],
-      () => admin.post_call(Server.people.invite("Ann", "ann@example.com", :coordinator)),
-      () => admin.post_call(Server.people.invite("Ann", "amy@example.com", :coordinator)),
+      () => manager.post_call(Server.people.invite("Ann", "ann@example.com", :coordinator)),
+      () => manager.post_call(Server.people.invite("Ann", "amy@example.com", :coordinator)),
     )
+  })
+}
+
+test "neither a visitor nor someone who has left can tell anything of a school" with scenarios {
+  set_time_limit(5m)
+  two_worlds.run(play, worlds => {
+    (manager, (bo, bo_id)) = (signed_in("manager"), invited("bo"))
+    manager.send(Server.people.set_disabled(bo_id, true))
+    _ = worlds.secretly(owner: manager, outsiders: [bo, anonymous()], () => {
+      call = answers.Call { outcome: :still_deciding, note: "For a pupil in year 4." }
+      manager.post_call(Server.answers.log_call(add_school(manager, "Oak"), call))
+    })
+
+    for outsider in [bo, anonymous()] {
+      expect add_school(outsider, "Elm") fails e and e.kind is :signed_out
+    }
   })
 }
 

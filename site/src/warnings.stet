@@ -9,7 +9,7 @@ pub view Warnings(overview: Overview) {
     <div class="alert warning">
       <p>
         "The production manager hasn't " <a href="/production">"set the pace"</a>
-        " yet, so every day here assumes {wording.pages(pace)} a day."
+        " yet, so the schedule assumes {wording.pages(pace)} a day."
       </p>
     </div>
   }

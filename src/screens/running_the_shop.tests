@@ -74,3 +74,13 @@ test "the manager adds days off, in the right order, and removes them" {
     expect listed(office.ann, office.pine).timing.last_safe_day == date("2027-04-28")
   })
 }
+
+test "saving the assumed pace as it is takes the warning away" {
+  play(() => {
+    tab = signed_in("manager").open_tab("/")
+    tab.click("set the pace")
+    tab.click("Save pace")
+    expect tab.count(css(".alert.warning")) == 0
+      and tab.is_visible("Last set by Production manager.")
+  })
+}
