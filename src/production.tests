@@ -1,5 +1,6 @@
 import server/scenarios { TestClient, kill, start, wait }
 import ./account { signed_in }
+import ./answers { Call }
 import ./calendar { date }
 import ./main { play }
 import ./people { coordinator }
@@ -64,7 +65,20 @@ test "a day is missed at midnight in the shop, and not in UTC" {
     expect listed(manager, oak).timing.last_safe_day == date("2027-03-01")
     wait(22h + 30m)
     expect listed(manager, oak).timing.standing is :due_soon
+    manager.send(Server.answers.log_call(oak, Call { outcome: :no_answer }))
+    expect listed(manager, oak).last_call?.day == date("2027-03-01")
     wait(1h)
     expect listed(manager, oak).timing.standing is :missed
+  })
+}
+
+test "closures are listed soonest first, until their last day is over" {
+  play(() => {
+    manager = signed_in("manager")
+    close_shop(manager, "2027-03-09", "2027-03-09")
+    close_shop(manager, "2027-02-22", "2027-03-01")
+    expect manager.send(Server.production.closures()).map(it => it.closure.last.day) == [1, 9]
+    wait(24h)
+    expect manager.send(Server.production.closures()).map(it => it.closure.last.day) == [9]
   })
 }

@@ -27,6 +27,8 @@ test "the timeline draws each school's work between its last safe day and its be
       "200 pages, Apr 29 to Apr 30",
       "100 pages, May 26",
     ]
+    expect tab.texts(css(".month")) == ["Mar", "Apr", "May"]
+    expect style_of(tab, ".month:nth-child(2)") == "left:39%"
     expect style_of(tab, ".past") == "width:8%"
     expect style_of(tab, ".overrun") == "left:4% width:4%"
     expect style_of(tab, ".bar.confirmed-work") == "left:26% width:8%"

@@ -34,6 +34,7 @@ test "a missed, a confirmed and a declined school each say where they stand" {
 
     tab.visit("/schools/{office.oak}")
     expect tab.is_visible("The work that's left has to start by Fri, Mar 19.")
+    expect tab.has_text(css("main hgroup"), "700 pages confirmed, 150 finished")
     expect tab.is_visible("550 pages at 100 a working day")
     expect history(tab)
       == ["150 of 700 pages finished", "Confirmed 700 pages", "Added, with about 400 pages"]

@@ -1,6 +1,7 @@
 import test_tabs { css }
 import server/scenarios { becomes_true }
 import ../account { signed_in }
+import ../answers { confirm_pages }
 import ../calendar { date }
 import ../main { play }
 import ../schools { listed }
@@ -47,11 +48,29 @@ test "recording finished pages gives a waiting school longer" {
     office = open_office()
     tab = office.manager.open_tab("/production")
     expect tab.texts(css(".orders small")) == ["150 of 700 pages finished · Resume by Fri, Mar 19"]
+    expect tab.attribute(css("progress"), "value") == "150"
+    expect tab.attribute(css("progress"), "max") == "700"
     tab.click("Update Oak")
     tab.type("Finished so far", "200")
     tab.click("Save order")
     expect tab.texts(css(".orders small")) == ["200 of 700 pages finished · Resume by Mon, Mar 22"]
     expect listed(office.ann, office.elm).timing.last_safe_day == date("2027-03-05")
+  })
+}
+
+test "an order that's behind comes first, and says so" {
+  play(() => {
+    office = open_office()
+    confirm_pages(office.ann, office.ash, 600)
+    confirm_pages(office.ann, office.pine, 200)
+    tab = office.ann.open_tab("/production")
+    expect tab.texts(css(".orders small")) == [
+      "0 of 600 pages finished · Behind since Thu, Feb 25",
+      "150 of 700 pages finished · Resume by Fri, Mar 19",
+      "0 of 200 pages finished · Start by Thu, Apr 29",
+    ]
+    tab.click("Ash")
+    expect tab.is_visible("The work that's left was due to start on Thu, Feb 25.")
   })
 }
 
