@@ -2,13 +2,29 @@
 
 @palette { color: #27488f; gray: warm }
 
-:root { --font-heading: Charter, "Bitstream Charter", "Iowan Old Style", Georgia, serif; --font-size: 15px }
+:root {
+  --font-heading: Charter, "Bitstream Charter", "Iowan Old Style", Georgia, serif;
+  --font-size: 15px;
+}
 
 .alert > p, p.alert { max-width: none }
 .columns { --column-width: 22rem }
 header > label { margin-inline-end: .75rem }
 .list > li:has(> .avatar) { gap: .75rem; align-items: center }
-.account-link { display: flex; align-items: center; gap: .5rem; color: inherit; text-decoration: none }
+.list small { white-space: normal }
+.brand { white-space: nowrap }
+.account-link {
+  display: flex;
+  align-items: center;
+  gap: .5rem;
+  color: inherit;
+  text-decoration: none;
+}
+
+/* On a tablet the links are still in the top bar, which has no room for these. */
+@media (48rem < width < 66rem) {
+  .account-link > .wide-only, .shell > header nav svg { display: none }
+}
 
 /* Signing in */
 .doorway { padding-top: 12vh }
@@ -27,7 +43,11 @@ header > label { margin-inline-end: .75rem }
 .form-dialog > hgroup { margin-bottom: 1rem }
 .choices { display: flex; flex-wrap: wrap; gap: .5rem .875rem }
 form > [role=status]:empty { position: absolute }
-.field-pair { display: grid; grid-template-columns: repeat(auto-fit, minmax(12rem, 1fr)); gap: 1rem }
+.field-pair {
+  display: grid;
+  grid-template-columns: repeat(auto-fit, minmax(12rem, 1fr));
+  gap: 1rem;
+}
 
 /* Text that people typed */
 .note { white-space: pre-line; overflow-wrap: anywhere }
@@ -38,8 +58,18 @@ form > [role=status]:empty { position: absolute }
 /* Work on a chart. Likely work is striped, so that color isn't the only difference. */
 .confirmed-work, .likely-work, .late-work { print-color-adjust: exact }
 .confirmed-work { background: var(--primary-text) }
-.likely-work { background: repeating-linear-gradient(135deg, var(--primary-text) 0 1.5px, var(--selected) 1.5px 5px); box-shadow: inset 0 0 0 1px var(--primary-text) }
+.likely-work {
+  background: repeating-linear-gradient(135deg, var(--primary-text) 0 1.5px, var(--selected) 1.5px 5px);
+  box-shadow: inset 0 0 0 1px var(--primary-text);
+}
 .late-work { background: var(--destructive) }
-.legend { display: flex; flex-wrap: wrap; gap: .25rem 1.25rem; max-width: none; font-size: .85rem; color: var(--muted-foreground) }
+.legend {
+  display: flex;
+  flex-wrap: wrap;
+  gap: .25rem 1.25rem;
+  max-width: none;
+  font-size: .85rem;
+  color: var(--muted-foreground);
+}
 .legend > span { display: flex; align-items: center; gap: .375rem }
 .swatch { width: 1.25rem; height: .75rem; border-radius: 2px }

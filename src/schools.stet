@@ -12,7 +12,8 @@ import ./plan { Plan }
 import ./school { Details, School }
 import ./state { State }
 
-// `schools` is in the order that their work is scheduled.
+// `schools` is in the order that their work is scheduled. `pace_set_by` is none while the pace is
+// only assumed.
 pub data Overview {
   today: Date,
   schools: List<Listed>,

@@ -2,9 +2,26 @@
 
 /* Each step is a raised dot on a line, which runs down the side on a phone. */
 .steps { display: flex; margin: .75rem 0 0; padding: 0; list-style: none }
-.steps li { position: relative; flex: 1; display: grid; align-content: start; gap: .125rem; padding: 1rem 1.5rem 0 0; border-top: 2px solid var(--border) }
+.steps li {
+  position: relative;
+  flex: 1;
+  display: grid;
+  align-content: start;
+  gap: .125rem;
+  padding: 1rem 1.5rem 0 0;
+  border-top: 2px solid var(--border);
+}
 .steps li:last-child { border-color: transparent }
-.steps li::before { content: ""; position: absolute; top: -7px; left: 0; width: 12px; height: 12px; border-radius: 50%; background: var(--primary-text) }
+.steps li::before {
+  content: "";
+  position: absolute;
+  top: -7px;
+  left: 0;
+  width: 12px;
+  height: 12px;
+  border-radius: 50%;
+  background: var(--primary-text);
+}
 .steps strong { font-size: 1.05rem }
 .steps small { color: var(--muted-foreground) }
 .steps small::first-letter { text-transform: uppercase }

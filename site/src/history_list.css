@@ -2,4 +2,13 @@
 .history li { display: flex; gap: .75rem }
 .history li > div { display: grid; gap: .125rem; min-width: 0 }
 .history p { margin: 0 }
-.event-icon { flex: none; display: grid; place-items: center; width: 2rem; height: 2rem; border-radius: 50%; background: var(--selected); color: var(--primary-text) }
+.event-icon {
+  flex: none;
+  display: grid;
+  place-items: center;
+  width: 2rem;
+  height: 2rem;
+  border-radius: 50%;
+  background: var(--selected);
+  color: var(--primary-text);
+}

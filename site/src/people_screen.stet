@@ -1,6 +1,8 @@
 // The production manager's list of accounts. For anyone else the query is refused, and they get the
 // error page.
 import avatar { Avatar }
+import icons { Icon }
+import widgets/menus { Menu, MenuItem }
 import widgets/toasts
 import ../../src/people { Person }
 import ../../src/roles { Role }
@@ -58,33 +60,23 @@ view PersonRow(person: Person) {
     <div>{person.name}<small>"{role_title(person.role)} · {person.email}"</small></div>
     if person.is_invited { <span class="badge">"Invited"</span> }
     if person.is_disabled { <span class="badge warning">"Disabled"</span> }
-    if person.may_change {
-      for role in Role.all if role != person.role key role {
-        <button
-          class="ghost small"
-          aria-label="Make {person.email} {role.name}"
-          on.click={await Server.people.set_role(person.id, role)}
-        >
-          "Make {role.name}"
-        </button>
-      }
-      verb = if person.is_disabled { "Enable" } else { "Disable" }
-      <button
-        class="ghost small"
-        aria-label="{verb} {person.email}"
-        on.click={await Server.people.set_disabled(person.id, not person.is_disabled)}
-      >
-        {verb}
-      </button>
-      if person.is_invited {
-        <button
-          class="ghost small"
-          aria-label="Delete {person.email}"
-          on.click={await Server.people.withdraw(person.id)}
-        >
-          "Delete"
-        </button>
-      }
-    }
+    if person.may_change { <PersonMenu person={person}/> }
   </li>
+}
+
+view PersonMenu(person: Person) {
+  <Menu class="ghost icon" aria-label="Change {person.email}">
+    view label() { <Icon name={icons.ellipsis}/> }
+    for role in Role.all if role != person.role key role {
+      <MenuItem on.click={await Server.people.set_role(person.id, role)}>
+        "Make {role.name}"
+      </MenuItem>
+    }
+    <MenuItem on.click={await Server.people.set_disabled(person.id, not person.is_disabled)}>
+      if person.is_disabled { "Enable" } else { "Disable" }
+    </MenuItem>
+    if person.is_invited {
+      <MenuItem on.click={await Server.people.withdraw(person.id)}>"Withdraw invitation"</MenuItem>
+    }
+  </Menu>
 }
