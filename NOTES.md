@@ -4,6 +4,7 @@
 - **Is a day "missed" once the school has answered?** We say no. Only a school that's still waiting has a last safe day. A confirmed order whose work should have begun is shown as "behind" instead.
 - **When are the books due?** The brief gives only the first day of class. We finish them by the day before, and the production manager can add days for shipping.
 - **May a coordinator record that a confirmed school has backed out?** That would wipe out a confirmed page count, so we leave it to the production manager.
+- **When the work doesn't all fit, whose books are late?** Scheduling backward puts the shortfall on the schools whose classes start soonest, even confirmed ones, and keeps the later schools' days. Those days hold only if the shop doesn't give their time to the late work. The screens say how many pages don't fit, and leave that choice to the production manager.
 - **Who is in charge of accounts?** The brief names nobody, so the production manager is. There may be more than one.
 
 ## Rules that must always hold
@@ -38,6 +39,9 @@
 - Until the production manager sets the pace, the app assumes 100 pages a day, Monday to Friday, and says so.
 - "Today" is the date in the shop's time zone, which is UTC until the production manager picks one.
 - A first day of class or a day to call back can't be set in the past.
+- A school is "due soon" when its last safe day is today or in the next seven days.
+- A school can be given to one person to follow up, but anyone may still work on it.
+- Page counts run from 1 to 100,000, and dates from 2000 to 2099.
 - A closure lasts up to a year, and one that's already over can't be added.
 - Each call replaces the day to call back, and an answer clears it.
 - A school's likely page count can't be edited while its order is confirmed.
