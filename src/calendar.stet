@@ -1,6 +1,7 @@
 // Which days the shop works. Working days are numbered in order, so that a schedule can be worked
 // out by arithmetic, however many weekends and closures it crosses.
-import time { DayNumber }
+import time { Date, DayNumber }
+import ./meaning
 
 pub type Weekday = monday | tuesday | wednesday | thursday | friday | saturday | sunday
 
@@ -17,6 +18,11 @@ pub type Calendar { week: Week, closed: List<Int> }
   claim every day: Int { @closed.count(it => it == day) <= 1 }
 
 pub fn Calendar.new(weekdays: [Weekday], days_off: [DayNumber]) -> Calendar {
+  claim every date: Date {
+    result.is_open(date.day_number())
+      == (weekdays.has(meaning.weekday_of(date)) and not days_off.has(date.day_number()))
+  }
+
   var week: Week = [false; 7], closed = List<Int>()
   for weekday in weekdays { week[Int(weekday)] = true }
   for day in days_off {

@@ -1,5 +1,6 @@
 // A school, as it's saved. A form shows the message that follows each `where`.
 import time { Date }
+import ./meaning
 
 pub type SchoolName = Text
   where not it.is_blank() and it.char_count() <= 120, "Enter a name of up to 120 characters."
@@ -36,6 +37,8 @@ pub data School { details: Details, answer: Answer = :waiting, call_back: PlainD
 
 // How many pages the shop still expects to transcribe for this school.
 pub fn School.pages_left(self) -> Size {
+  claim result == meaning.expected_pages(self)
+
   match @answer {
     :waiting => @details.likely_pages
     :confirmed(order) => order.pages - order.finished

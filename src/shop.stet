@@ -2,6 +2,7 @@
 import time { Date }
 import tzdata
 import ./calendar { Calendar, Weekday }
+import ./meaning
 import ./school { PlainDate }
 
 pub type PagesPerDay = Int where 1 <= it <= 100_000, "Enter from 1 to 100,000 pages a day."
@@ -24,6 +25,10 @@ pub data Closure { first: PlainDate, last: PlainDate, reason: Reason }
     "The last day has to be on or after the first, and within a year of it."
 
 pub fn Settings.calendar(self, closures: [Closure]) -> Calendar {
+  claim every date: Date {
+    result.is_open(date.day_number()) == meaning.is_working_day(@weekdays, closures, date)
+  }
+
   Calendar(
     @weekdays,
     closures.flat_map(it => it.first.through(it.last)).map(day => day.day_number()),
