@@ -1,6 +1,6 @@
 // Whether the work fits, and what pace it would take.
 import time { Date }
-import ./plan { Booking, Plan, due_day }
+import ./plan { Booking, Plan, due_day, work_that_could_fit_does }
 import ./school { Order, Pages }
 import ./timing
 
@@ -17,6 +17,10 @@ pub fn of(plan: Plan, today: Date) -> Forecast {
 }
 
 fn pages_behind(plan: Plan, today: Date) -> Int {
+  // Pages are only said not to fit when no schedule could fit them all.
+  claim (result == 0) == plan.could_fit_from(today.day_number())
+
+  proof work_that_could_fit_does(plan, today.day_number())
   plan.bookings.sum(booking => plan.pages_before(booking, today.day_number()))
 }
 

@@ -27,3 +27,10 @@ pub spec fn weekday_of(date: Date) -> Weekday {
     else => :sunday
   }
 }
+
+// Whether one school's work is scheduled after another's. Ids sort in the order that the schools
+// were added.
+pub spec fn goes_later(one: (Text, School), other: (Text, School)) -> Bool {
+  (day, other_day) = (one.1.details.first_day, other.1.details.first_day)
+  day > other_day or (day == other_day and one.0 < other.0)
+}

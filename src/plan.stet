@@ -3,10 +3,12 @@
 // Picture the shop's time as one row of slots that each hold a page. At 100 pages a day, working
 // day number 7 has slots 700 to 799. Starting with the school whose class begins last, each takes
 // the latest run of slots that ends by its due day and before the runs that are already taken.
+part plan_fit
 part plan_promises
 
 import time { DayNumber }
 import ./calendar { Calendar }
+import ./meaning
 import ./school { School }
 import ./shop { Settings }
 
@@ -29,15 +31,29 @@ pub type Plan {
     booking.end == slots_until_due(@settings, @calendar, booking)
       or (i > 0 and booking.end == @bookings[i - 1].start)
   }
+  claim every j in 0..@bookings.size {
+    every i in 0..j { meaning.goes_later(@bookings[i].row(), @bookings[j].row()) }
+  }
+
+// A school with its id, as it's saved.
+pub spec fn Booking.row(self) -> (Text, School) { (@id, @school) }
 
 spec fn slots_until_due(settings: Settings, calendar: Calendar, booking: Booking) -> Int {
   calendar.number_of(due_day(settings, booking.school) + 1) * settings.pages_per_day
 }
 
-// Of two schools whose classes start together, the one that's first in `schools` gets the later
-// slots. Their answers don't come into it, so a day that a school was quoted holds when another
-// confirms.
+// Of two schools whose classes start together, the one that was added first has to be first in
+// `schools`, and gets the later slots. Their answers don't come into it, so a day that a school was
+// quoted holds when another confirms.
 pub fn Plan.new(settings: Settings, calendar: Calendar, schools: [(Text, School)]) -> Plan {
+  proved require every j in 0..schools.size {
+    every i in 0..j {
+      if schools[i].1.details.first_day == schools[j].1.details.first_day {
+        schools[i].0 < schools[j].0
+      }
+    }
+  }
+
   claim result.settings == settings and identical(result.calendar, calendar)
   claim is_permutation(result.bookings.map(it => (it.id, it.school)), schools)
 

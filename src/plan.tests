@@ -11,7 +11,7 @@ pub fn plan_of(
   days_off: [DayNumber] = [],
 ) -> Plan {
   var rows = List<(Text, School)>()
-  for i, school in schools { rows.push(("{i}", school)) }
+  for i, school in schools { rows.push((i.zero_pad(4), school)) }
   Plan(settings, Calendar(settings.weekdays, days_off), rows)
 }
 

@@ -1,6 +1,7 @@
 // What the schedule means for one school, as of today.
 import time { Date }
-import ./plan { Booking, Plan }
+import ./calendar
+import ./plan { Booking, Plan, free_days_are_safe, work_that_could_fit_does }
 
 // The most pressing comes first. `missed`, `due_soon` and `waiting` are for a school that hasn't
 // answered.
@@ -50,5 +51,20 @@ fn work_of(plan: Plan, booking: Booking, today: Date) -> Work {
     finish: Date.from_day_number(plan.finish_day(booking)),
     pages: booking.school.pages_left(),
     pages_behind: plan.pages_before(booking, today.day_number()),
+  }
+}
+
+// No school is marked as missed if they could all answer on a working day that hasn't passed, and
+// the work would still fit in the days after it.
+pub proof fn nobody_is_missed_if_the_work_fits(plan: Plan, today: Date, answered: Date, i: Int) {
+  require 0 <= i < plan.bookings.size
+  require today <= answered and answered.day_number() < calendar.latest_day
+  require plan.calendar.is_open(answered.day_number())
+  require plan.could_fit_from(answered.day_number() + 1)
+  claim of(plan, plan.bookings[i], today).standing is not :missed
+
+  work_that_could_fit_does(plan, answered.day_number() + 1)
+  if plan.bookings[i].school.answer is :waiting {
+    free_days_are_safe(plan, i, answered.day_number())
   }
 }
