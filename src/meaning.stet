@@ -2,7 +2,7 @@
 // code that it judges, so that a slip in one can't be in both.
 import time { Date }
 import ./calendar { Weekday }
-import ./school { School }
+import ./school { Order, Pages, School }
 import ./shop { Closure }
 
 // The pages that count for a school.
@@ -33,4 +33,10 @@ pub spec fn weekday_of(date: Date) -> Weekday {
 pub spec fn goes_later(one: (Text, School), other: (Text, School)) -> Bool {
   (day, other_day) = (one.1.details.first_day, other.1.details.first_day)
   day > other_day or (day == other_day and one.0 < other.0)
+}
+
+// What becomes of any school's row when the one with this id confirms.
+pub spec fn once_confirmed(row: (Text, School), id: Str, pages: Pages) -> (Text, School) {
+  if row.0 != id { return row }
+  (row.0, School { details: row.1.details, answer: :confirmed(Order { pages }) })
 }

@@ -3,13 +3,14 @@
 // Picture the shop's time as one row of slots that each hold a page. At 100 pages a day, working
 // day number 7 has slots 700 to 799. Starting with the school whose class begins last, each takes
 // the latest run of slots that ends by its due day and before the runs that are already taken.
+part plan_confirming
 part plan_fit
 part plan_promises
 
 import time { DayNumber }
 import ./calendar { Calendar }
 import ./meaning
-import ./school { School }
+import ./school { Pages, School }
 import ./shop { Settings }
 
 // A school and its slots, from `start` up to but not including `end`.
@@ -38,6 +39,8 @@ pub type Plan {
 // A school with its id, as it's saved.
 pub spec fn Booking.row(self) -> (Text, School) { (@id, @school) }
 
+pub spec fn Plan.rows(self) -> List<(Text, School)> { @bookings.map(it => it.row()) }
+
 spec fn slots_until_due(settings: Settings, calendar: Calendar, booking: Booking) -> Int {
   calendar.number_of(due_day(settings, booking.school) + 1) * settings.pages_per_day
 }
@@ -55,12 +58,12 @@ pub fn Plan.new(settings: Settings, calendar: Calendar, schools: [(Text, School)
   }
 
   claim result.settings == settings and identical(result.calendar, calendar)
-  claim is_permutation(result.bookings.map(it => (it.id, it.school)), schools)
+  claim is_permutation(result.rows(), schools)
 
   var bookings = List<Booking>()
   latest_first = schools.sorted_by(((_, it)) => -it.details.first_day.day_number())
   for done, (id, school) in latest_first {
-    invariant bookings.map(it => (it.id, it.school)) == latest_first[..done]
+    invariant bookings.map(it => it.row()) == latest_first[..done]
 
     var end = deadline(settings, calendar, school)
     if bookings.last() is some(next_in_line) { end = min(end, next_in_line.start) }
