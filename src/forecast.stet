@@ -1,6 +1,12 @@
 // Whether the work fits, and what pace it would take.
+part forecast_promises
+
 import time { Date }
-import ./plan { Booking, Plan, due_day, work_that_could_fit_does }
+import ./meaning
+import ./plan {
+  Booking, Plan, confirming_keeps_the_order, confirming_the_likely_count_moves_nobody, due_day,
+  there_is_only_one_plan, work_that_could_fit_does,
+}
 import ./school { Order, Pages }
 import ./timing
 
@@ -10,7 +16,7 @@ pub data Forecast { missed_count: Int, pages_behind: Int, pace_needed: Int? }
 
 pub fn of(plan: Plan, today: Date) -> Forecast {
   Forecast {
-    missed_count: plan.bookings.count(it => timing.of(plan, it, today).standing is :missed),
+    missed_count: plan.bookings.count(it => is_missed(plan, it, today)),
     pages_behind: pages_behind(plan, today),
     pace_needed: pace_needed(plan, today),
   }
@@ -41,17 +47,38 @@ fn pace_needed(plan: Plan, today: Date) -> Int? {
 // The names of the schools that would miss their day, or fall behind, if this one confirmed so many
 // pages. It may be one of them itself.
 pub fn made_late_by(plan: Plan, today: Date, id: Str, pages: Pages) -> List<Text> {
+  claim is_the_warning(result, plan, today, id, pages)
+
   schools = plan.bookings.map(it => {
     (it.id, if it.id == id { it.school.answering(:confirmed(Order { pages })) } else { it.school })
   })
 
   supposed = Plan(plan.settings, plan.calendar, schools)
-  on_time = Set.of(plan.bookings.filter(it => not is_late(plan, it, today)).map(it => it.id))
-  supposed.bookings
-    .filter(it => on_time.has(it.id) and is_late(supposed, it, today))
-    .map(it => Text(it.school.details.name))
+  prove schools == plan.rows().map(row => meaning.once_confirmed(row, id, pages))
+
+  // Each school has the same place in both plans.
+  proof confirming_keeps_the_order(plan, supposed, id, pages)
+
+  var names = List<Text>()
+  for i, was in plan.bookings {
+    invariant names == hurt_among(i, plan, supposed, today)
+
+    now = supposed.bookings[i]
+    misses_its_day = is_missed(supposed, now, today) and not is_missed(plan, was, today)
+    falls_behind = is_behind(supposed, now, today) and not is_behind(plan, was, today)
+    prove (misses_its_day or falls_behind) == is_hurt(plan, supposed, i, today)
+    if misses_its_day or falls_behind { names.push(was.school.details.name) }
+  }
+
+  names
 }
 
-fn is_late(plan: Plan, booking: Booking, today: Date) -> Bool {
-  timing.of(plan, booking, today).standing is :missed | :behind
+fn is_missed(plan: Plan, booking: Booking, today: Date) -> Bool {
+  claim result == timing.has_missed(plan, booking, today)
+
+  timing.of(plan, booking, today).standing is :missed
+}
+
+fn is_behind(plan: Plan, booking: Booking, today: Date) -> Bool {
+  plan.pages_before(booking, today.day_number()) > 0
 }

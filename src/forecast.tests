@@ -25,3 +25,14 @@ test "the work fits at the pace that's needed, and at no less" (drawn: List<(Day
     expect pages_behind(plan_of(schools, Settings { pages_per_day: needed - 1 }), today) > 0
   }
 }
+
+// Elm's 500 pages fill this week, so its last safe day was last Friday.
+test "a school that has missed its day is still warned about, if its pages would stop fitting" {
+  var oak = school_of(date("2027-03-15"), 500), elm = school_of(date("2027-03-08"), 500)
+  (oak.details.name, elm.details.name) = ("Oak", "Elm")
+  full = plan_of([oak, elm])
+  (oak_id, elm_id) = (full.bookings[0].id, full.bookings[1].id)
+  expect of(full, today) == Forecast { missed_count: 1, pages_behind: 0, pace_needed: none }
+  expect made_late_by(full, today, each(oak_id, elm_id), 500).is_empty()
+  expect made_late_by(full, today, each(oak_id, elm_id), 501) == ["Elm"]
+}

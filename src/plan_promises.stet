@@ -59,3 +59,25 @@ pub proof fn last_safe_day_is_safe_and_last(plan: Plan, booking: Booking, day: D
   safe_day = plan.last_safe_day(booking)
   calendar.later_days_have_higher_numbers(plan.calendar, min(day, safe_day), max(day, safe_day))
 }
+
+// A Plan's claims leave nothing open, so every screen that's sent a plan is sent the same one.
+pub proof fn there_is_only_one_plan(one: Plan, other: Plan) {
+  require one.settings == other.settings and identical(one.calendar, other.calendar)
+  require is_permutation(one.rows(), other.rows())
+  claim identical(one, other)
+
+  permutation_sorted(one.rows(), other.rows(), meaning.goes_later)
+  prove every i in 0..one.bookings.size { one.bookings[i] == other.bookings[i] } by {
+    same_queue_gives_same_slots(one, other, i)
+  }
+}
+
+proof fn same_queue_gives_same_slots(one: Plan, other: Plan, i: Int) {
+  require one.settings == other.settings and identical(one.calendar, other.calendar)
+  require one.rows() == other.rows() and 0 <= i < one.bookings.size
+  claim one.bookings[i] == other.bookings[i]
+
+  prove one.rows()[i] == other.rows()[i]
+
+  if i > 0 { same_queue_gives_same_slots(one, other, i - 1) }
+}

@@ -14,6 +14,10 @@ pub data Timing { standing: Standing, last_safe_day: Date? = none, work: Work? =
 
 const days_of_warning = 7
 
+pub spec fn has_missed(plan: Plan, booking: Booking, today: Date) -> Bool {
+  booking.school.answer is :waiting and plan.last_safe_day(booking) < today.day_number()
+}
+
 pub fn of(plan: Plan, booking: Booking, today: Date) -> Timing {
   claim (result.last_safe_day is not none) == (booking.school.answer is :waiting)
   claim if result.last_safe_day is some(day) {

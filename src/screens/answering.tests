@@ -101,7 +101,7 @@ test "the manager removes a school, and someone who has it open is told" {
 }
 
 // With 350 pages for Yew, Elm's work fills Tuesday and its last safe day is today. Ash is left out,
-// since it has missed its day already.
+// since it has missed its day already, and has pages that don't fit.
 test "a coordinator is told whom a larger order would make late" {
   play(() => {
     office = open_office()

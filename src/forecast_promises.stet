@@ -1,0 +1,93 @@
+// What a coordinator relies on the warning about a larger order for. None of this runs.
+part of forecast
+
+// Whether these are just the schools that would be hurt if one confirmed so many pages.
+pub spec fn is_the_warning(names: [Text], plan: Plan, today: Date, id: Str, pages: Pages) -> Bool {
+  any later: Plan {
+    later.follows_confirming(plan, id, pages)
+      and names == hurt_among(plan.bookings.size, plan, later, today)
+  }
+}
+
+// The names of those that are hurt, among the first `count` bookings.
+spec fn hurt_among(count: Int, earlier: Plan, later: Plan, today: Date) -> List<Text> {
+  range_list(0, count).filter(i => is_hurt(earlier, later, i, today)).map(i => name_at(earlier, i))
+}
+
+spec fn name_at(plan: Plan, i: Int) -> Text {
+  booking = plan.bookings.get(i) else return ""
+  booking.school.details.name
+}
+
+// Whether the school at this place in the queue newly misses its day, or newly has pages that don't
+// fit.
+spec fn is_hurt(earlier: Plan, later: Plan, i: Int, today: Date) -> Bool {
+  (some(was), some(now)) = (earlier.bookings.get(i), later.bookings.get(i)) else return false
+  day = today.day_number()
+  (later.has_work_before(now, day) and not earlier.has_work_before(was, day))
+    or (timing.has_missed(later, now, today) and not timing.has_missed(earlier, was, today))
+}
+
+// Work that all fits never stops fitting without a warning.
+pub proof fn no_warning_means_it_still_fits(
+  earlier: Plan,
+  later: Plan,
+  today: Date,
+  id: Str,
+  pages: Pages,
+) {
+  require later.follows_confirming(earlier, id, pages)
+  require is_the_warning([], earlier, today, id, pages)
+  require earlier.could_fit_from(today.day_number())
+  claim later.could_fit_from(today.day_number())
+
+  prove every supposed: Plan {
+    if supposed.follows_confirming(earlier, id, pages) { identical(supposed, later) }
+  } by {
+    there_is_only_one_plan(supposed, later)
+  }
+
+  prove hurt_among(earlier.bookings.size, earlier, later, today).is_empty()
+
+  confirming_keeps_the_order(earlier, later, id, pages)
+  work_that_could_fit_does(earlier, today.day_number())
+  prove every i, booking in later.bookings {
+    not later.has_work_before(booking, today.day_number())
+  } by {
+    prove not earlier.has_work_before(earlier.bookings[i], today.day_number())
+    the_hurt_are_named(earlier.bookings.size, earlier, later, i, today)
+  }
+
+  work_that_could_fit_does(later, today.day_number())
+}
+
+proof fn the_hurt_are_named(count: Int, earlier: Plan, later: Plan, i: Int, today: Date) {
+  require 0 <= i < count
+  claim if is_hurt(earlier, later, i, today) {
+    not hurt_among(count, earlier, later, today).is_empty()
+  }
+
+  if i < count - 1 { the_hurt_are_named(count - 1, earlier, later, i, today) }
+}
+
+pub proof fn the_likely_count_gets_no_warning(
+  names: [Text],
+  earlier: Plan,
+  today: Date,
+  id: Str,
+  pages: Pages,
+) {
+  require earlier.expects(id, pages) and is_the_warning(names, earlier, today, id, pages)
+  claim names.is_empty()
+
+  prove every later: Plan {
+    if later.follows_confirming(earlier, id, pages) {
+      hurt_among(earlier.bookings.size, earlier, later, today).is_empty()
+    }
+  } by {
+    confirming_keeps_the_order(earlier, later, id, pages)
+    prove every i in 0..earlier.bookings.size { not is_hurt(earlier, later, i, today) } by {
+      confirming_the_likely_count_moves_nobody(earlier, later, id, pages, i)
+    }
+  }
+}
