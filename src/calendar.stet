@@ -61,11 +61,15 @@ pub spec fn Calendar.reaches(self, number: Int) -> Bool {
 // The working day that has this number, or the nearer end of the calendar if it doesn't reach that.
 pub fn Calendar.day_numbered(self, number: Int) -> DayNumber {
   claim if @reaches(number) { @is_open(result) and @number_of(result) == number }
+  claim result < latest_day
+  claim result == earliest_day or @number_of(result) <= number
+  claim result == latest_day - 1 or number < @number_of(result + 1)
 
   var low: DayNumber = earliest_day, high: DayNumber = latest_day
   while high - low > 1 {
     invariant low < high
-    invariant if @reaches(number) { @number_of(low) <= number < @number_of(high) }
+    invariant low == earliest_day or @number_of(low) <= number
+    invariant high == latest_day or number < @number_of(high)
 
     middle = low + (high - low) / 2
     if @number_of(middle) <= number { low = middle } else { high = middle }

@@ -15,6 +15,9 @@ import ./timing
 pub data Forecast { missed_count: Int, pages_behind: Int, pace_needed: Int? }
 
 pub fn of(plan: Plan, today: Date) -> Forecast {
+  claim result.missed_count == plan.bookings.count(it => is_missed(plan, it, today))
+  claim result.pages_behind == plan.bookings.sum(it => plan.pages_before(it, today.day_number()))
+
   Forecast {
     missed_count: plan.bookings.count(it => is_missed(plan, it, today)),
     pages_behind: pages_behind(plan, today),

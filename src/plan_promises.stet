@@ -60,6 +60,42 @@ pub proof fn last_safe_day_is_safe_and_last(plan: Plan, booking: Booking, day: D
   calendar.later_days_have_higher_numbers(plan.calendar, min(day, safe_day), max(day, safe_day))
 }
 
+// A school has pages on the days that its work is said to start and finish, and none outside them.
+pub proof fn work_runs_from_start_to_finish(plan: Plan, booking: Booking, day: DayNumber) {
+  require booking.start < booking.end
+  require plan.calendar.reaches(plan.working_day_of(booking.start))
+  require plan.calendar.reaches(plan.working_day_of(booking.end - 1))
+
+  spec first = plan.start_day(booking)
+  spec last = plan.finish_day(booking)
+  claim if day == first or day == last { plan.pages_on(booking, day) > 0 }
+  claim if day < first or day > last { plan.pages_on(booking, day) == 0 }
+
+  if day < first {
+    calendar.later_days_have_higher_numbers(plan.calendar, day, first)
+  }
+
+  if day > last {
+    calendar.later_days_have_higher_numbers(plan.calendar, last, day)
+  }
+}
+
+// This is why the call list, which is in the order of the work, has the most pressing school on
+// top.
+pub proof fn earlier_work_needs_an_answer_no_later(plan: Plan, i: Int, j: Int) {
+  require 0 <= i <= j < plan.bookings.size
+
+  spec later_day = plan.last_safe_day(plan.bookings[i])
+  spec earlier_day = plan.last_safe_day(plan.bookings[j])
+  claim earlier_day <= later_day
+
+  prove every k in i..=j { plan.bookings[k].start <= plan.bookings[i].start }
+  prove plan.working_day_of(plan.bookings[j].start) <= plan.working_day_of(plan.bookings[i].start)
+  if later_day < earlier_day {
+    calendar.later_days_have_higher_numbers(plan.calendar, later_day + 1, earlier_day)
+  }
+}
+
 // A Plan's claims leave nothing open, so every screen that's sent a plan is sent the same one.
 pub proof fn there_is_only_one_plan(one: Plan, other: Plan) {
   require one.settings == other.settings and identical(one.calendar, other.calendar)

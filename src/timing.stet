@@ -1,6 +1,7 @@
 // What the schedule means for one school, as of today.
 import time { Date }
 import ./calendar
+import ./meaning
 import ./plan { Booking, Plan, free_days_are_safe, work_that_could_fit_does }
 
 // The most pressing comes first. `missed`, `due_soon` and `waiting` are for a school that hasn't
@@ -18,6 +19,18 @@ pub spec fn has_missed(plan: Plan, booking: Booking, today: Date) -> Bool {
   booking.school.answer is :waiting and plan.last_safe_day(booking) < today.day_number()
 }
 
+spec fn standing_of(plan: Plan, booking: Booking, today: Date) -> Standing {
+  match booking.school.answer {
+    :waiting if has_missed(plan, booking, today) => :missed
+    :waiting if plan.last_safe_day(booking) <= today.day_number() + 7 => :due_soon
+    :waiting => :waiting
+    :confirmed(_) if meaning.expected_pages(booking.school) == 0 => :finished
+    :confirmed(_) if plan.has_work_before(booking, today.day_number()) => :behind
+    :confirmed(_) => :confirmed
+    :declined => :declined
+  }
+}
+
 pub fn of(plan: Plan, booking: Booking, today: Date) -> Timing {
   claim (result.last_safe_day is not none) == (booking.school.answer is :waiting)
   claim if result.last_safe_day is some(day) {
@@ -25,6 +38,14 @@ pub fn of(plan: Plan, booking: Booking, today: Date) -> Timing {
   }
 
   claim (result.standing is :missed) == (result.last_safe_day is some(day) and day < today)
+  claim result.standing == standing_of(plan, booking, today)
+  claim (result.work is none) == (meaning.expected_pages(booking.school) == 0)
+  claim if result.work is some(work) {
+    work.start.day_number() == plan.start_day(booking)
+      and work.finish.day_number() == plan.finish_day(booking)
+      and work.pages == meaning.expected_pages(booking.school)
+      and work.pages_behind == plan.pages_before(booking, today.day_number())
+  }
 
   match booking.school.answer {
     :declined => Timing { standing: :declined }
