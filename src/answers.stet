@@ -4,7 +4,7 @@ import server/backend { Now, Tx, User }
 import ./access
 import ./forecast
 import ./history { Outcome }
-import ./outlook
+import ./outlook { Outlook }
 import ./school { Answer, Note, Order, Pages, PlainDate, School }
 import ./state { State }
 
@@ -26,6 +26,11 @@ export mutation log_call(user: User, edit db: State, edit tx: Tx, id: Text, call
 
 // Lets a coordinator see whom a larger order would hurt, while the school is still on the phone.
 export query made_late_by(user: User, db: State, now: Now, id: Text, pages: Pages) -> List<Text> {
+  claim succeeds and any shown: Outlook {
+    shown.is_current(db, now)
+      and forecast.is_the_warning(result, shown.plan, shown.today, id, pages)
+  }
+
   current = outlook.current(db, user, now)
   forecast.made_late_by(current.plan, current.today, id, pages)
 }

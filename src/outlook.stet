@@ -1,10 +1,12 @@
 // The schedule as it stands now. It's worked out afresh for each query and never saved, so it can't
 // disagree with the schools or the settings.
 import time { Date }
+import tzdata
 import server/backend { User }
 import ./access
 import ./account
 import ./history { Outcome }
+import ./meaning
 import ./plan { Booking, Plan }
 import ./school { Answer, Details }
 import ./shop { Settings }
@@ -13,11 +15,33 @@ import ./timing { Timing }
 
 pub data Outlook { today: Date, plan: Plan }
 
+// Whether this is the plan for the saved schools, pace and days off, with the date in the shop.
+pub spec fn Outlook.is_current(self, db: State, now: Moment) -> Bool {
+  @is_supposing(db, now, saved_settings(db))
+}
+
+pub spec fn Outlook.is_supposing(self, db: State, now: Moment, settings: Settings) -> Bool {
+  @plan.settings == settings
+    and is_permutation(@plan.rows(), db.schools.entries())
+    and identical(@plan.calendar, settings.calendar(saved_closures(db)))
+    and tzdata.load(settings.time_zone)?.to_local(now).date == @today
+}
+
+pub spec fn saved_settings(db: State) -> Settings { db.settings?.value else Settings {} }
+
+pub spec fn saved_closures(db: State) -> List<shop.Closure> {
+  db.closures.entries().map(((_, saved)) => saved.value)
+}
+
 pub fn current(db: State, user: User, now: Moment) -> Outlook {
+  claim result.is_current(db, now)
+
   supposing(db, user, now, access.settings(db, user))
 }
 
 pub fn supposing(db: State, user: User, now: Moment, settings: Settings) -> Outlook {
+  claim result.is_supposing(db, now, settings)
+
   calendar = settings.calendar(access.closures(db, user).map(((_, closure)) => closure.value))
   Outlook { today: settings.date_at(now), plan: Plan(settings, calendar, access.schools(db, user)) }
 }
@@ -38,7 +62,18 @@ pub data Listed {
   last_call: LastCall?,
 }
 
+// This leaves out who follows the school up, and its last call.
+pub spec fn Listed.shows(self, outlook: Outlook, booking: Booking) -> Bool {
+  @id == booking.id
+    and @details == booking.school.details
+    and @answer == booking.school.answer
+    and @call_back == booking.school.call_back
+    and @timing == timing.of(outlook.plan, booking, outlook.today)
+}
+
 pub fn Outlook.listed(self, db: State, user: User, booking: Booking) -> Listed {
+  claim result.shows(self, booking)
+
   details = booking.school.details
   Listed {
     id: booking.id,

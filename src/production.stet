@@ -5,7 +5,7 @@ import server/backend { Now, Tx, User }
 import ./access
 import ./account
 import ./forecast { Forecast }
-import ./outlook
+import ./outlook { Outlook }
 import ./shop { Chosen, Closure, Settings }
 import ./state { State }
 
@@ -15,6 +15,12 @@ export query time_zones(_: User) -> List<Text> { tzdata.names() }
 
 // What would happen with other settings, so that they can be tried before they're saved.
 export query preview(user: User, db: State, now: Now, proposed: Settings) -> Forecast {
+  claim if succeeds {
+    any shown: Outlook {
+      shown.is_supposing(db, now, proposed) and result == forecast.of(shown.plan, shown.today)
+    }
+  }
+
   check_zone(proposed)
   supposed = outlook.supposing(db, user, now, proposed)
   forecast.of(supposed.plan, supposed.today)

@@ -7,8 +7,8 @@ import ./account
 import ./answers { Status }
 import ./forecast { Forecast }
 import ./history { Event }
-import ./outlook { Listed }
-import ./plan { Plan }
+import ./outlook { Listed, Outlook }
+import ./plan { Booking, Plan }
 import ./school { Details, School }
 import ./state { State }
 
@@ -22,7 +22,18 @@ pub data Overview {
   pace_set_by: Text?,
 }
 
+spec fn Overview.shows(self, current: Outlook) -> Bool {
+  bookings = current.plan.bookings
+  @today == current.today
+    and @pages_per_day == current.plan.settings.pages_per_day
+    and @forecast == forecast.of(current.plan, current.today)
+    and @schools.size == bookings.size
+    and every i, listed in @schools { listed.shows(current, bookings[bookings.size - 1 - i]) }
+}
+
 export query overview(user: User, db: State, now: Now) -> Overview {
+  claim succeeds and any shown: Outlook { shown.is_current(db, now) and result.shows(shown) }
+
   current = outlook.current(db, user, now)
   schools = current.plan.bookings.reversed().map(booking => current.listed(db, user, booking))
   Overview {
@@ -46,21 +57,48 @@ pub data Profile {
   history: List<Happening>,
 }
 
+spec fn Profile.shows(self, current: Outlook, id: Str) -> Bool {
+  @today == current.today
+    and @pages_per_day == current.plan.settings.pages_per_day
+    and any booking in current.plan.bookings {
+      booking.id == id
+        and @school.shows(current, booking)
+        and @due_day.day_number() == plan.due_day(current.plan.settings, booking.school)
+        and @safe_day_alone == safe_day_alone(current.plan, booking)
+    }
+}
+
 export query profile(user: User, db: State, now: Now, id: Text) -> Profile {
-  saved = access.school(db, user, id)
+  claim succeeds == (db.schools.row(id) is not none)
+  claim if succeeds {
+    any shown: Outlook { shown.is_current(db, now) and result.shows(shown, id) }
+  }
+
+  _ = access.school(db, user, id)
   current = outlook.current(db, user, now)
   settings = current.plan.settings
   booking =
     current.plan.bookings.first_where(it => it.id == id) else panic("every school is booked")
-  alone = Plan(settings, current.plan.calendar, [(id, saved)])
   Profile {
     today: current.today,
     school: current.listed(db, user, booking),
-    due_day: Date.from_day_number(plan.due_day(settings, saved)),
-    safe_day_alone: Date.from_day_number(alone.last_safe_day(alone.bookings[0])),
+    due_day: Date.from_day_number(plan.due_day(settings, booking.school)),
+    safe_day_alone: safe_day_alone(current.plan, booking),
     pages_per_day: settings.pages_per_day,
     history: access.history_of(db, user, id).map(signed => happening(db, signed)),
   }
+}
+
+fn safe_day_alone(whole: Plan, booking: Booking) -> Date {
+  claim any only: Plan {
+    only.settings == whole.settings
+      and identical(only.calendar, whole.calendar)
+      and only.rows() == [booking.row()]
+      and result.day_number() == only.last_safe_day(only.bookings[0])
+  }
+
+  alone = Plan(whole.settings, whole.calendar, [(booking.id, booking.school)])
+  Date.from_day_number(alone.last_safe_day(alone.bookings[0]))
 }
 
 fn happening(db: State, signed: access.Signed) -> Happening {
