@@ -26,7 +26,8 @@
 ### The record
 - Nobody logs a call in someone else's name.
 - A school's history is never rewritten. It goes only when the school is removed.
-- Every answer, and every change to a confirmed order, is in the school's history.
+- Every answer, and every change to a confirmed order, is in the school's history, with its page counts.
+- A history says only what happened.
 - No more pages are finished than were confirmed.
 - No school is listed twice for the same first day of class.
 

@@ -47,8 +47,8 @@ pub fn closures(db: State, _user: User) -> List<(Text, Chosen<Closure>)> {
 
 pub data Signed { id: Text, author_id: Text, entry: Entry }
 
-// A school's history, newest first. This is the only way to look inside an entry, so nothing can
-// show one without a signed-in user.
+// A school's history, newest first. This is a query's only way to look inside an entry, so nothing
+// can show one without a signed-in user.
 pub fn history_of(db: State, _user: User, school_id: Str) -> List<Signed> {
   db.entries.all().under(school_id).reversed().to_list().map(((key, stored)) => Signed {
     id: key.1,

@@ -17,8 +17,9 @@ import ./people
 import ./routes
 import ./state { database }
 
-// Only access.history_of can look inside a saved entry. This doesn't cover a copy of its text.
-claim never uses private_rows.read_as except [access.history_of]
+// Only access.history_of can show what's in a saved entry. The rules look inside new ones too, but
+// return nothing. This doesn't cover a copy of an entry's text.
+claim never uses private_rows.read_as except [access.history_of, state.State.rules]
 
 fn main() {
   system.private_file_modes()  // so that this machine's other users can't read what it saves

@@ -127,11 +127,23 @@ pub State is saved_state.Stored {
 
     answers_recorded = schools.all_changes(before.schools, (id, was, now) => {
       answer = now?.answer else return true
-      answer == (was?.answer else :waiting)
-        or entries.count_under(id) > before.entries.count_under(id)
+      history.tells_of(
+        was?.answer else :waiting,
+        answer,
+        event => has_gained(before, after, id, event),
+      )
     })
 
-    tx.guard_rule("every answer is in the school's history", answers_recorded)
+    kept_answers = tx.keeps_rule("every answer is in the school's history", answers_recorded)
+    proved require kept_answers
+
+    entries_are_true = entries.all_changes(before.entries, (key, _, now) => {
+      (some(entry), some(saved)) = (now, schools.get(key.0)) else return true
+      event_in(entry).is_true_of(before.schools.get(key.0), saved)
+    })
+
+    kept_truth = tx.keeps_rule("a history says only what happened", entries_are_true)
+    proved require kept_truth
   }
 
   fn invariants(before: State, after: State, edit checks: saved_state.Checks) {
@@ -144,4 +156,27 @@ pub State is saved_state.Stored {
     )
     checks.guard_rule("a history doesn't outlive its school", has_school and none_left)
   }
+}
+
+// Whether a change added this event to a school's history.
+fn has_gained(before: State, after: State, school_id: Str, event: history.Event) -> Bool {
+  // The rule's proof needs this when a change adds two entries.
+  claim every key: (Text, Text) {
+    if key.0 == school_id
+        and before.entries.row(key) is none
+        and after.entries.row(key) is some(entry) {
+      result or event_in(entry) != event
+    }
+  }
+
+  after.entries.keys_in(:under(school_id)).any(key => {
+    not before.entries.has(key)
+      and after.entries.get(key) is some(entry)
+      and event_in(entry) == event
+  })
+}
+
+// This is only for `State.rules`, and leaves out the entry's note.
+fn event_in(entry: Private<Entry>) -> history.Event {
+  entry.read(private_rows.read_as(entry.owner))?.event else panic("its owner can read it")
 }

@@ -1,13 +1,14 @@
 // These tests break each rule in `State.rules` on purpose. The mutations never do, so nothing else
 // would notice if a rule were weakened or removed.
 import ./calendar { date }
+import ./history { Event }
 import ./school { Answer, Order }
 
 // Oak is waiting and Elm has confirmed 500 pages. Ann has written one entry for each.
 fn sample_state() -> State {
   var sample = State {}
-  set_answer(edit sample, "oak", :waiting)
-  set_answer(edit sample, "elm", :confirmed(Order { pages: 500 }))
+  set_answer(edit sample, "oak", :waiting, [:added(400)])
+  set_answer(edit sample, "elm", order_of(500), [:confirmed(500)])
   sample
 }
 
@@ -15,18 +16,31 @@ fn school_named(name: Str, answer: Answer) -> School {
   School { details: Details { name, first_day: date("2027-09-01"), likely_pages: 400 }, answer }
 }
 
-fn entry_by(author: Str, note: Str = "") -> Private<Entry> {
-  Private(author, Entry { at: Moment.epoch(), event: :reopened, note })
+fn order_of(pages: Int, finished: Int = 0) -> Answer { :confirmed(Order { pages, finished }) }
+
+fn entry_by(
+  author: Str,
+  note: Str = "",
+  event: Event = :called(:no_answer, none),
+) -> Private<Entry> {
+  Private(author, Entry { at: Moment.epoch(), event, note })
 }
 
-fn set_answer(edit current: State, id: Str, answer: Answer) {
+fn set_answer(edit current: State, id: Str, answer: Answer, events: [Event]) {
   current.schools.put(id, school_named(id, answer))
-  current.entries.put((id, "{current.entries.count_under(id)}"), entry_by("ann"))
+  for event in events { add_entry(edit current, id, event) }
+}
+
+fn add_entry(edit current: State, id: Str, event: Event) {
+  current.entries.put((id, "{current.entries.count_under(id)}"), entry_by("ann", event: event))
 }
 
 // Returns the name of the rule that Ann would break by this edit, if she had this role.
 fn broken_rule(role: Role, make_edit: fn(edit State)) -> Text? {
-  before = sample_state()
+  broken_rule_after(sample_state(), role, make_edit)
+}
+
+fn broken_rule_after(before: State, role: Role, make_edit: fn(edit State)) -> Text? {
   var after = copy before, tx = saved_state.fake_tx("ann", Moment.epoch(), role.rank())
   make_edit(edit after)
   saved_state.run_rules(before, after, edit tx)
@@ -44,9 +58,18 @@ test "only a production manager can set someone else's name" {
 }
 
 test "only a production manager can alter a confirmed page count, by any route" {
-  answer: Answer = each(:confirmed(Order { pages: 501 }), :waiting, :declined)
-  expect broken_rule(:coordinator, db => set_answer(edit db, "oak", answer)) is none
-  expect_only_manager_can("alter a confirmed order", db => set_answer(edit db, "elm", answer))
+  news: (Answer, Event) = each(
+    (order_of(501), :confirmed(501)),
+    (:waiting, :called(:no_answer, none)),
+    (:declined, :declined),
+  )
+  expect broken_rule(:coordinator, db => set_answer(edit db, "oak", news.0, [news.1])) is none
+
+  change: (Answer, Event) =
+    each((order_of(501), :recounted(500, 501)), (:waiting, :reopened), (:declined, :declined))
+  expect_only_manager_can("alter a confirmed order", db => set_answer(edit db, "elm", change.0, [
+    change.1,
+  ]))
   expect_only_manager_can("alter a confirmed order", db => remove(edit db, "elm"))
 }
 
@@ -56,8 +79,10 @@ fn remove(edit db: State, id: Str) {
 }
 
 test "only a production manager can record finished pages, or remove a school" {
-  begun = Answer.confirmed(Order { pages: 500, finished: 1 })
-  expect_only_manager_can("record finished pages", db => set_answer(edit db, "oak", begun))
+  expect_only_manager_can("record finished pages", db => {
+    set_answer(edit db, "oak", order_of(500, finished: 1), [:confirmed(500), :progressed(1, 500)])
+  })
+
   expect_only_manager_can("remove a school", db => remove(edit db, "oak"))
 }
 
@@ -82,6 +107,65 @@ test "not even a production manager can forge, rewrite or skip the history" {
     == "a school's history is never rewritten"
   expect broken_rule(:manager, db => db.schools.put("oak", school_named("oak", :declined)))
     == "every answer is in the school's history"
+}
+
+const unrecorded = "every answer is in the school's history"
+
+fn broken_by_answer(id: Str, answer: Answer, events: [Event]) -> Text? {
+  broken_rule(:manager, db => set_answer(edit db, id, answer, events))
+}
+
+test "an answer isn't recorded by an entry of the wrong kind, or with the wrong count" {
+  expect broken_by_answer("oak", order_of(620), [each(:confirmed(400), :declined)]) == unrecorded
+  expect broken_by_answer("elm", :declined, [:reopened]) == unrecorded
+  expect broken_by_answer("elm", :waiting, [:declined]) == unrecorded
+
+  recount: Event = each(:recounted(700, 500), :recounted(400, 700), :confirmed(700))
+  expect broken_by_answer("elm", order_of(700), [recount]) == unrecorded
+  progress: Event = each(:progressed(8, 500), :progressed(9, 400))
+  expect broken_by_answer("elm", order_of(500, finished: 9), [progress]) == unrecorded
+}
+
+test "a change to both of an order's counts needs an entry for each" {
+  both: List<Event> = [:recounted(500, 700), :progressed(9, 700)]
+  expect broken_by_answer("elm", order_of(700, finished: 9), both) is none
+  expect broken_by_answer("elm", order_of(700, finished: 9), [both[each(0, 1)]]) == unrecorded
+}
+
+test "an answer isn't recorded by another school's entry, or by an older one" {
+  misfiled = broken_rule(:manager, db => {
+    set_answer(edit db, "oak", :declined, [])
+    set_answer(edit db, "elm", :declined, [:declined])
+  })
+
+  expect misfiled == unrecorded
+
+  var reopened = sample_state()
+  set_answer(edit reopened, "elm", :waiting, [:reopened])
+  expect broken_rule_after(reopened, :manager, db => set_answer(edit db, "elm", order_of(500), []))
+    == unrecorded
+}
+
+test "a history can't gain an entry for something that didn't happen" {
+  untrue = "a history says only what happened"
+  event: Event = each(
+    :added(400),
+    :called(:no_answer, date("2027-03-02")),
+    :estimate_changed(400, 450),
+    :estimate_changed(300, 400),
+    :first_day_changed(date("2027-09-01"), date("2027-09-02")),
+    :first_day_changed(date("2027-08-31"), date("2027-09-01")),
+    :confirmed(500),
+    :declined,
+    :reopened,
+    :recounted(500, 600),
+    :recounted(600, 500),
+    :progressed(1, 500),
+    :progressed(0, 600),
+  )
+  id = each("oak", "elm")
+  expect broken_rule(:manager, db => add_entry(edit db, id, event)) == untrue
+  expect broken_by_answer("oak", order_of(620), [:confirmed(620), :confirmed(400)]) == untrue
 }
 
 test "a history doesn't outlive its school" {
