@@ -43,6 +43,10 @@ export mutation confirm(
   pages: Pages,
   note: Note,
 ) {
+  claim if succeeds {
+    outlook.is_after_confirming(db, old db, seen.value.id, pages)
+  }
+
   id = seen.value.id
   saved = access.school(db, user, id)
   check_waiting(saved)
@@ -52,6 +56,8 @@ export mutation confirm(
 }
 
 export mutation decline(user: User, edit db: State, edit tx: Tx, seen: Seen<Status>, note: Note) {
+  claim if succeeds { db.schools.row(seen.value.id)?.answer is some(:declined) }
+
   id = seen.value.id
   saved = access.school_to_answer(db, user, id)
   seen.check_unchanged(Status { id, answer: saved.answer })
@@ -62,6 +68,8 @@ export mutation decline(user: User, edit db: State, edit tx: Tx, seen: Seen<Stat
 
 // Puts a school back on the call list.
 export mutation reopen(user: User, edit db: State, edit tx: Tx, seen: Seen<Status>) {
+  claim if succeeds { db.schools.row(seen.value.id)?.answer is some(:waiting) }
+
   id = seen.value.id
   saved = access.school_to_answer(db, user, id)
   seen.check_unchanged(Status { id, answer: saved.answer })
@@ -79,6 +87,8 @@ export mutation update_order(
   change: Edit<Order>,
   note: Note,
 ) -> Order {
+  claim if succeeds { db.schools.row(id)?.answer == Answer.confirmed(result) }
+
   access.permit(user, :alter_order)
   saved = access.school(db, user, id)
   :confirmed(was) = saved.answer else fail calls.invalid("This school's order isn't confirmed.")

@@ -8,7 +8,7 @@ import ./account
 import ./history { Outcome }
 import ./meaning
 import ./plan { Booking, Plan }
-import ./school { Answer, Details }
+import ./school { Answer, Details, Pages }
 import ./shop { Settings }
 import ./state { State }
 import ./timing { Timing }
@@ -23,6 +23,7 @@ pub spec fn Outlook.is_current(self, db: State, now: Moment) -> Bool {
 pub spec fn Outlook.is_supposing(self, db: State, now: Moment, settings: Settings) -> Bool {
   @plan.settings == settings
     and is_permutation(@plan.rows(), db.schools.entries())
+    and saved_closures(db).size <= Size.max_items()  // so that code can be given them
     and identical(@plan.calendar, settings.calendar(saved_closures(db)))
     and tzdata.load(settings.time_zone)?.to_local(now).date == @today
 }
@@ -47,6 +48,35 @@ pub fn supposing(db: State, user: User, now: Moment, settings: Settings) -> Outl
 }
 
 pub fn today(db: State, user: User, now: Moment) -> Date { access.settings(db, user).date_at(now) }
+
+// Whether one school has confirmed, and nothing else that the schedule depends on has changed.
+pub spec fn is_after_confirming(after: State, before: State, id: Str, pages: Pages) -> Bool {
+  saved_settings(after) == saved_settings(before)
+    and saved_closures(after) == saved_closures(before)
+    and after.schools.entries()
+      == before.schools.entries().map(row => meaning.once_confirmed(row, id, pages))
+}
+
+// So what's proved of a supposed confirmation is true of one that's saved.
+pub proof fn the_plan_follows_a_saved_confirmation(
+  before: State,
+  after: State,
+  earlier: Outlook,
+  later: Outlook,
+  now: Moment,
+  id: Str,
+  pages: Pages,
+) {
+  require is_after_confirming(after, before, id, pages)
+  require earlier.is_current(before, now) and later.is_current(after, now)
+  claim later.plan.follows_confirming(earlier.plan, id, pages)
+
+  permutation_map(
+    earlier.plan.rows(),
+    before.schools.entries(),
+    row => meaning.once_confirmed(row, id, pages),
+  )
+}
 
 pub data LastCall { day: Date, outcome: Outcome, note: Text }
 
