@@ -58,11 +58,12 @@ test "a plan can be empty, or run back past the start of the calendar" {
 
 // ## A slow model
 
-type Small = Int where 1 <= it <= 30
-type Kind = waiting | confirmed(left: Small, finished: Small) | declined
-data Drawn { days_away: Small, likely: Small, kind: Kind }
+pub type Small = Int where 1 <= it <= 30
+pub type Finished = Int where 0 <= it <= 30
+pub type Kind = waiting | confirmed(left: Small, finished: Finished) | declined
+pub data Drawn { days_away: Small, likely: Small, kind: Kind }
 
-fn Drawn.school(self) -> School {
+pub fn Drawn.school(self) -> School {
   answer: Answer = match @kind {
     :waiting => :waiting
     :confirmed(left, finished) => :confirmed(Order { pages: left + finished, finished })
@@ -73,7 +74,7 @@ fn Drawn.school(self) -> School {
 }
 
 // Puts one page at a time on the latest day that has room, and returns each page's school and day.
-fn place_pages(schools: [Drawn], settings: Settings, is_open: fn(Int) -> Bool) -> List<(Int, Int)> {
+pub fn place_pages(schools: [Drawn], settings: Settings, is_open: fn(Int) -> Bool) -> List<(Int, Int)> {
   var placed = List<(Int, Int)>(), loads = Map<Int, Int>()
   for days_away in reverse 1..=30 {
     for i, drawn in schools {
@@ -117,6 +118,6 @@ test "the plan matches one that's made a page at a time" (
   }
 }
 
-fn works_on(day: DayNumber, weekdays: [Weekday], days_off: [DayNumber]) -> Bool {
+pub fn works_on(day: DayNumber, weekdays: [Weekday], days_off: [DayNumber]) -> Bool {
   weekdays.has(Weekday.all[time.Date.from_day_number(day).weekday() - 1]) and not days_off.has(day)
 }
