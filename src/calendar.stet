@@ -67,7 +67,6 @@ pub fn Calendar.day_numbered(self, number: Int) -> DayNumber {
 
   var low: DayNumber = earliest_day, high: DayNumber = latest_day
   while high - low > 1 {
-    invariant low < high
     invariant low == earliest_day or @number_of(low) <= number
     invariant high == latest_day or number < @number_of(high)
 

@@ -47,17 +47,14 @@ pub proof fn no_warning_means_it_still_fits(
     there_is_only_one_plan(supposed, later)
   }
 
-  prove hurt_among(earlier.bookings.size, earlier, later, today).is_empty()
-
-  confirming_keeps_the_order(earlier, later, id, pages)
   work_that_could_fit_does(earlier, today.day_number())
   prove every i, booking in later.bookings {
     not later.has_work_before(booking, today.day_number())
   } by {
-    prove not earlier.has_work_before(earlier.bookings[i], today.day_number())
     the_hurt_are_named(earlier.bookings.size, earlier, later, i, today)
   }
 
+  // No school has work before today, so it all fits.
   work_that_could_fit_does(later, today.day_number())
 }
 

@@ -74,7 +74,11 @@ pub fn Drawn.school(self) -> School {
 }
 
 // Puts one page at a time on the latest day that has room, and returns each page's school and day.
-pub fn place_pages(schools: [Drawn], settings: Settings, is_open: fn(Int) -> Bool) -> List<(Int, Int)> {
+pub fn place_pages(
+  schools: [Drawn],
+  settings: Settings,
+  is_open: fn(Int) -> Bool,
+) -> List<(Int, Int)> {
   var placed = List<(Int, Int)>(), loads = Map<Int, Int>()
   for days_away in reverse 1..=30 {
     for i, drawn in schools {

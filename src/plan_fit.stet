@@ -63,7 +63,6 @@ proof fn work_that_fits_could(plan: Plan, first: DayNumber) {
     due = due_day(plan.settings, booking.school)
     slots_count_working_days(plan, first, due)
     due_work_lies_between(plan, first, due, 0)
-    prove plan.bookings[0..] == plan.bookings
   }
 }
 

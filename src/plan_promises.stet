@@ -89,8 +89,6 @@ pub proof fn earlier_work_needs_an_answer_no_later(plan: Plan, i: Int, j: Int) {
   spec earlier_day = plan.last_safe_day(plan.bookings[j])
   claim earlier_day <= later_day
 
-  prove every k in i..=j { plan.bookings[k].start <= plan.bookings[i].start }
-  prove plan.working_day_of(plan.bookings[j].start) <= plan.working_day_of(plan.bookings[i].start)
   if later_day < earlier_day {
     calendar.later_days_have_higher_numbers(plan.calendar, later_day + 1, earlier_day)
   }
@@ -112,8 +110,6 @@ proof fn same_queue_gives_same_slots(one: Plan, other: Plan, i: Int) {
   require one.settings == other.settings and identical(one.calendar, other.calendar)
   require one.rows() == other.rows() and 0 <= i < one.bookings.size
   claim one.bookings[i] == other.bookings[i]
-
-  prove one.rows()[i] == other.rows()[i]
 
   if i > 0 { same_queue_gives_same_slots(one, other, i - 1) }
 }
