@@ -2,6 +2,7 @@
 
 ## Open questions
 - **Is a day "missed" once the school has answered?** We say no. Only a school that's still waiting has a last safe day. A confirmed order whose work should have begun is shown as "behind" instead.
+- **Has a school missed its day if its work only has to start today?** We say yes, since its last safe day was the working day before. So a school can be shown as missed while all its pages still fit, as on the weekend before its work starts. That can happen even where doing a confirmed order first would give it longer, since that would move days whenever a school answered.
 - **When are the books due?** The brief gives only the first day of class. We finish them by the day before, and the production manager can add days for shipping.
 - **May a coordinator record that a confirmed school has backed out?** That would wipe out a confirmed page count, so we leave it to the production manager.
 - **When the work doesn't all fit, whose books are late?** Scheduling backward puts the shortfall on the schools whose classes start soonest, even confirmed ones, and keeps the later schools' days. Those days hold only if the shop doesn't give their time to the late work. The screens say how many pages don't fit, and leave that choice to the production manager.
@@ -20,6 +21,8 @@
 - No day is given more pages than the shop completes in a day, and a day off is given none.
 - A declined order uses no capacity.
 - Every page that's still expected is scheduled, and none after its books are due.
+- Pages are said not to fit only if no order of the work would fit them. No school is missed if all the work would fit after the first working day that hasn't passed.
+- Confirming the likely count moves nobody's day, and a count that would stop the work from fitting gets a warning.
 - If a school answers by its last safe day, none of its work was needed before it answered.
 - A last safe day that has passed is shown as missed. On the day itself, it isn't missed yet.
 
@@ -33,7 +36,7 @@
 
 ## Other rules
 - A waiting school is scheduled at its likely page count, and a confirmed one at its confirmed pages that aren't finished.
-- The school whose class starts last is scheduled last. Of two that start on the same day, the one that was added first keeps the later place. So confirming the likely count moves nobody's day.
+- The school whose class starts last is scheduled last. Of two that start on the same day, the one that was added first keeps the later place.
 - The last safe day is the last working day before a school's transcription has to start.
 - Work that doesn't fit runs back into days that have passed, and is counted as pages that don't fit. It never takes the place of a school whose class starts later.
 - A school that has missed its day can still confirm.

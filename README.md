@@ -20,32 +20,54 @@ Open http://127.0.0.1:8081 and sign in with those, as the first production manag
     stet accept                       # records the saved types, after they change
 
 ## What's proved
-For any schools, pace and calendar that the scheduler is given (src/plan.stet, src/plan_promises.stet and src/timing.stet):
+**The schedule,** for any schools, pace and days off (src/plan.stet and its parts, src/timing.stet and src/shop.stet):
+- A waiting school counts for its likely pages, a confirmed one for its unfinished pages, and a declined one has no pages on any day.
+- A date is a working day just when its weekday is worked and no closure covers it.
 - No day has more pages than the shop completes in a day, and a day off has none.
-- A declined order has no pages on any day.
-- Every school is in the schedule once, and all the pages that are counted for it are done by its due day.
-- Each school's work ends as late as its due day allows, or just where the next school's begins.
-- None of a school's work falls on or before its last safe day, and some does by the next working day. This leaves out a backlog that runs back past the year 0.
+- Every school is in the schedule once, and all its pages are done by its due day.
+- The school whose class starts later is scheduled later. Of two that start together, the one with the lower id is.
+- Each school's work ends as late as its due day allows, or just where the next school's begins. These rules allow only one schedule.
+- Some pages are said not to fit just when, by some due day, more are due than the working days from today can hold.
+- No school is marked as missed if all the work would fit after today, or on a day off, after the next working day.
+- None of a school's work falls on or before its last safe day, and some does by the next working day. Its work starts and finishes on the days that are given for it. These two leave out a backlog that runs back past the year 0.
 - Every waiting school has a last safe day, and is marked as missed exactly when that's before today.
 
-For every change that the server can make (src/state.stet):
+**What the screens are sent** (src/outlook.stet, src/schools.stet and src/schedule.stet):
+- The call list, a school's screen and the calendar each get that schedule's figures, for the saved schools, pace and days off, and for today in the shop's time zone. A preview gets the forecast for the settings that are being tried.
+- The call list gets every school, with the earliest last safe day first. A school's screen is refused only if there's no such school.
+- The calendar gets every day of its month. A day's shares add up to its load, which is within the saved pace, and is nothing on a day off.
+
+**Confirming** (src/plan_confirming.stet, src/forecast_promises.stet and src/answers.stet):
+- A confirmation saves the count that was given, and changes no other school.
+- Confirming the likely count moves nobody's work or day, and gets no warning.
+- The warning names just the schools that would newly miss their day, or newly have pages that don't fit. If all the work fitted and there's no warning, it still fits.
+
+**Every change that the server can make** (src/state.stet):
 - Only a production manager can alter, reopen, decline or remove a confirmed order.
 - Only a production manager can record finished pages, remove a school, or set the pace and the days off.
 - Nobody logs a call in someone else's name, and a history is never rewritten.
+- Every answer, and every change to a confirmed order, adds an entry of the right kind to that school's history, with the right page counts.
+- No new entry gives an answer, a count or a date that disagrees with what was saved. This says nothing of its note, its time or how a call went.
+
+### Where the proofs stop
+- They end at what a query returns. Signing in, sending the reply and drawing it are only tested.
+- They're about calls that return, so they don't rule out a panic. They trust Stet's store, dates and time zones.
+- What's proved of confirming supposes that nobody else makes a change, and that the day doesn't end, between the warning and the save.
+- The rules about changes don't cover entries that an earlier release saved.
 
 ## What's checked on every save
-A changed answer adds to the school's history, a history doesn't outlive its school, no school is listed twice for one first day, and no more pages are finished than were confirmed.
+A history doesn't outlive its school, no school is listed twice for one first day, and no more pages are finished than were confirmed. The proved rules about changes are checked again too.
 
 ## What's only tested
-- Which pages count for a waiting or a confirmed school, which dates are working days, and which school goes first. These are compared with a slow model that places one page at a time.
-- That the scheduler is given the saved schools and settings, and the right "today".
-- The pace that it would take to catch up, and the warning about a larger order.
-- That visitors and people who have left see nothing, and that only a production manager changes accounts. Call notes are also private rows, which the compiler lets just one function open.
+- That a fair request is accepted, and that a school's details, the settings, a closure and a changed order are saved as they were typed. That ids sort in the order that schools were added, and that a school's screen is sent its history. For these, src/outlook.tests takes generated steps on both the server and a slow model that places one page at a time.
+- The pace that it would take to catch up.
+- Who follows a school up, its last call, and that a new estimate or first day gets an entry.
+- That visitors and people who have left see nothing, and that only a production manager changes accounts. Call notes are also private rows, which the compiler lets only the rules and one other function open.
 - That people can do what they're allowed to, even two at once, from an old screen, or through a lost reply or a crash.
 - Everything on the page. The tests in src/screens/ read its figures and drawings back against a schedule that was worked out by hand. It hasn't been tried with a real screen reader.
 
 ## Finding your way
-src/ is the server. Start with school.stet and plan.stet, and then state.stet and access.stet for who may do what. site/ is the page, with a file for each screen in site/src/.
+src/ is the server. Start with school.stet and plan.stet, and then state.stet and access.stet for who may do what. meaning.stet defines the words that the claims use. site/ is the page, with a file for each screen in site/src/.
 
 The page uses Stet's look, data table, dialogs, toasts, tabs, menus, tooltips and combobox. The timeline and the calendar are drawn by hand, since there's no part for charts. The call list doesn't use the data table, because its order is the point and mustn't be sorted away. Nor do the short lists of orders, days off and people, which have no columns.
 
