@@ -36,3 +36,13 @@ test "a school that has missed its day is still warned about, if its pages would
   expect made_late_by(full, today, each(oak_id, elm_id), 500).is_empty()
   expect made_late_by(full, today, each(oak_id, elm_id), 501) == ["Elm"]
 }
+
+test "a school with one page that doesn't fit is warned about, if it would have more" {
+  var oak = school_of(date("2027-03-15"), 500), elm = school_of(date("2027-03-08"), 501)
+  (oak.details.name, elm.details.name) = ("Oak", "Elm")
+  over = plan_of([oak, elm])
+  (oak_id, elm_id) = (over.bookings[0].id, over.bookings[1].id)
+  expect of(over, today).pages_behind == 1
+  expect made_late_by(over, today, each(oak_id, elm_id), 900) == ["Elm"]
+  expect made_late_by(over, today, elm_id, each(500, 501)).is_empty()
+}
