@@ -28,6 +28,30 @@ spec fn is_hurt(earlier: Plan, later: Plan, i: Int, today: Date) -> Bool {
     or (timing.has_missed(later, now, today) and not timing.has_missed(earlier, was, today))
 }
 
+// No school gains a page that doesn't fit without a warning, however far behind the shop is.
+pub proof fn no_warning_means_nobody_falls_further_behind(
+  earlier: Plan,
+  later: Plan,
+  today: Date,
+  id: Str,
+  pages: Pages,
+  i: Int,
+) {
+  require later.follows_confirming(earlier, id, pages)
+  require is_the_warning([], earlier, today, id, pages)
+  require 0 <= i < earlier.bookings.size and i < later.bookings.size
+  claim later.work_before(later.bookings[i], today.day_number())
+    <= earlier.work_before(earlier.bookings[i], today.day_number())
+
+  prove every supposed: Plan {
+    if supposed.follows_confirming(earlier, id, pages) { identical(supposed, later) }
+  } by {
+    there_is_only_one_plan(supposed, later)
+  }
+
+  the_hurt_are_named(earlier.bookings.size, earlier, later, i, today)
+}
+
 // Work that all fits never stops fitting without a warning.
 pub proof fn no_warning_means_it_still_fits(
   earlier: Plan,
@@ -41,17 +65,11 @@ pub proof fn no_warning_means_it_still_fits(
   require earlier.could_fit_from(today.day_number())
   claim later.could_fit_from(today.day_number())
 
-  prove every supposed: Plan {
-    if supposed.follows_confirming(earlier, id, pages) { identical(supposed, later) }
-  } by {
-    there_is_only_one_plan(supposed, later)
-  }
-
   work_that_could_fit_does(earlier, today.day_number())
   prove every i, booking in later.bookings {
     not later.has_work_before(booking, today.day_number())
   } by {
-    the_hurt_are_named(earlier.bookings.size, earlier, later, i, today)
+    no_warning_means_nobody_falls_further_behind(earlier, later, today, id, pages, i)
   }
 
   // No school has work before today, so it all fits.

@@ -29,8 +29,13 @@ spec fn working_days(days: Calendar, first: DayNumber, last: DayNumber) -> Int {
   Int(days.is_open(last)) + if last == first { 0 } else { working_days(days, first, last - 1) }
 }
 
+// How many of a booking's slots come before a day.
+pub spec fn Plan.work_before(self, booking: Booking, day: DayNumber) -> Int {
+  min(booking.end, @slots_before(day)) - min(booking.start, @slots_before(day))
+}
+
 pub spec fn Plan.has_work_before(self, booking: Booking, day: DayNumber) -> Bool {
-  booking.start < booking.end and booking.start < @slots_before(day)
+  @work_before(booking, day) > 0
 }
 
 spec fn Plan.slots_before(self, day: DayNumber) -> Int {
