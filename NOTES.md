@@ -40,7 +40,7 @@
 - The last safe day is the last working day before a school's transcription has to start.
 - Work that doesn't fit runs back into days that have passed, and is counted as pages that don't fit. It never takes the place of a school whose class starts later.
 - A school that has missed its day can still confirm.
-- The warning about a larger order names each school that would newly miss its day, or newly have pages that don't fit. It leaves out a school that already has such pages, even if it would have more.
+- The warning about a larger order names each school that would newly miss its day, or have more pages that don't fit.
 - Until the production manager sets the pace, the app assumes 100 pages a day, Monday to Friday, and says so.
 - "Today" is the date in the shop's time zone, which is UTC until the production manager picks one.
 - A first day of class or a day to call back can't be set in the past.

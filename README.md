@@ -40,7 +40,7 @@ Open http://127.0.0.1:8081 and sign in with those, as the first production manag
 **Confirming** (src/plan_confirming.stet, src/forecast_promises.stet and src/answers.stet):
 - A confirmation saves the count that was given, and changes no other school.
 - Confirming the likely count moves nobody's work or day, and gets no warning.
-- The warning names just the schools that would newly miss their day, or newly have pages that don't fit. If all the work fitted and there's no warning, it still fits.
+- The warning names just the schools that would newly miss their day, or have more pages that don't fit. With no warning, no school gains such a page, and work that all fitted still fits.
 
 **Every change that the server can make** (src/state.stet):
 - Only a production manager can alter, reopen, decline or remove a confirmed order.

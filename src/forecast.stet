@@ -47,8 +47,8 @@ fn pace_needed(plan: Plan, today: Date) -> Int? {
   if needed > plan.settings.pages_per_day { needed } else { none }
 }
 
-// The names of the schools that would miss their day, or fall behind, if this one confirmed so many
-// pages. It may be one of them itself.
+// The names of the schools that would miss their day, or fall further behind, if this one confirmed
+// so many pages. It may be one of them itself.
 pub fn made_late_by(plan: Plan, today: Date, id: Str, pages: Pages) -> List<Text> {
   claim is_the_warning(result, plan, today, id, pages)
 
@@ -68,7 +68,8 @@ pub fn made_late_by(plan: Plan, today: Date, id: Str, pages: Pages) -> List<Text
 
     now = supposed.bookings[i]
     misses_its_day = is_missed(supposed, now, today) and not is_missed(plan, was, today)
-    falls_behind = is_behind(supposed, now, today) and not is_behind(plan, was, today)
+    falls_behind =
+      supposed.pages_before(now, today.day_number()) > plan.pages_before(was, today.day_number())
     prove (misses_its_day or falls_behind) == is_hurt(plan, supposed, i, today)
     if misses_its_day or falls_behind { names.push(was.school.details.name) }
   }
@@ -80,8 +81,4 @@ fn is_missed(plan: Plan, booking: Booking, today: Date) -> Bool {
   claim result == timing.has_missed(plan, booking, today)
 
   timing.of(plan, booking, today).standing is :missed
-}
-
-fn is_behind(plan: Plan, booking: Booking, today: Date) -> Bool {
-  plan.pages_before(booking, today.day_number()) > 0
 }

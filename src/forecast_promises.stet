@@ -19,12 +19,12 @@ spec fn name_at(plan: Plan, i: Int) -> Text {
   booking.school.details.name
 }
 
-// Whether the school at this place in the queue newly misses its day, or newly has pages that don't
+// Whether the school at this place in the queue newly misses its day, or has more pages that don't
 // fit.
 spec fn is_hurt(earlier: Plan, later: Plan, i: Int, today: Date) -> Bool {
   (some(was), some(now)) = (earlier.bookings.get(i), later.bookings.get(i)) else return false
   day = today.day_number()
-  (later.has_work_before(now, day) and not earlier.has_work_before(was, day))
+  later.work_before(now, day) > earlier.work_before(was, day)
     or (timing.has_missed(later, now, today) and not timing.has_missed(earlier, was, today))
 }
 
@@ -104,5 +104,7 @@ pub proof fn the_likely_count_gets_no_warning(
     prove every i in 0..earlier.bookings.size { not is_hurt(earlier, later, i, today) } by {
       confirming_the_likely_count_moves_nobody(earlier, later, id, pages, i)
     }
+
+    filter_none(range_list(0, earlier.bookings.size), i => is_hurt(earlier, later, i, today))
   }
 }

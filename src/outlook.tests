@@ -76,7 +76,7 @@ fn Model.take_step(edit self, manager: TestClient, ids: [Text], step: Step) {
       @answer(which, :confirmed(pages, 0), [:confirmed(pages)])
       hurt = Which.all.filter(it => {
         (@has_missed(it) and not earlier.has_missed(it))
-          or (@pages_behind(it) > 0 and earlier.pages_behind(it) == 0)
+          or @pages_behind(it) > earlier.pages_behind(it)
       })
 
       expect warning.sorted() == hurt.map(it => Text(it.name))

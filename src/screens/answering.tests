@@ -100,8 +100,8 @@ test "the manager removes a school, and someone who has it open is told" {
   })
 }
 
-// With 350 pages for Yew, Elm's work fills Tuesday and its last safe day is today. Ash is left out,
-// since it has missed its day already, and has pages that don't fit.
+// With 350 pages for Yew, Elm's work fills Tuesday and its last safe day is today. Ash is behind
+// already, so each extra page is one more of Ash's that doesn't fit.
 test "a coordinator is told whom a larger order would make late" {
   play(() => {
     office = open_office()
@@ -110,11 +110,13 @@ test "a coordinator is told whom a larger order would make late" {
     _ = office.ann.send(Server.schools.update(office.yew, change))
     tab = office.ann.open_tab("/schools/{office.yew}")
     tab.click("Confirm")
-    tab.type("Confirmed page count", "350")
+    tab.type("Confirmed page count", "1")
     expect tab.count(css(".form-dialog .alert")) == 0
+    tab.type("Confirmed page count", "350")
+    expect tab.is_visible("That many pages would leave too little time for Ash.")
     tab.type("Confirmed page count", "351")
-    expect tab.is_visible("That many pages would leave too little time for Elm.")
+    expect tab.is_visible("That many pages would leave too little time for Elm and Ash.")
     tab.type("Confirmed page count", "1451")
-    expect tab.is_visible("That many pages would leave too little time for Yew and Elm.")
+    expect tab.is_visible("That many pages would leave too little time for Yew, Elm, and Ash.")
   })
 }
