@@ -3,10 +3,13 @@ import calls { Edit }
 import test_tabs
 import server/scenarios { TestClient, wait }
 import ../account { signed_in }
+import ../calendar { date }
 import ../main { play }
 import ../people { coordinator }
+import ../production { set_up_shop }
 import ../school { Details, Order }
 import ../schools { add_school, listed }
+import ../shop { Settings }
 
 with scenarios, test_tabs
 
@@ -26,5 +29,40 @@ test "a colleague's new estimate doesn't change the count that's being confirmed
     wait(5s)
     tab.click("Confirm order")
     expect listed(ann, oak).answer == :confirmed(Order { pages: 500 })
+  })
+}
+
+// What can happen while the dialog is open.
+type Meanwhile = nothing | lower_estimate | earlier_class | new_school | slower_pace | midnight
+
+fn Meanwhile.happen(self, id: Str) {
+  manager = signed_in("manager")
+  match self {
+    :nothing => {}
+    :lower_estimate => change_estimate(manager, id, 80)
+    :earlier_class => {
+      was = listed(manager, id).details
+      sooner = Details { ..was, first_day: date("2027-03-24") }
+      _ = manager.send(Server.schools.update(id, Edit.of(was, sooner)))
+    }
+    :new_school => _ = add_school(manager, "Yew", "2027-03-30")
+    :slower_pace => set_up_shop(manager, Settings { pages_per_day: 90 })
+    :midnight => wait(15h)
+  }
+
+  wait(5s)
+}
+
+test "whatever happens meanwhile, the count that's saved is the one that was left in the field" {
+  play(() => {
+    ann = coordinator("ann")
+    oak = add_school(ann, "Oak", pages: 500)
+    tab = ann.open_tab("/")
+    tab.click("Confirm Oak")
+    pages = each(500, 620)
+    if pages != 500 { tab.type("Confirmed page count", "{pages}") }
+    each(Meanwhile.all).happen(oak)
+    tab.click("Confirm order")
+    expect listed(ann, oak).answer == :confirmed(Order { pages })
   })
 }
