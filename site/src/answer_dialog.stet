@@ -25,7 +25,7 @@ pub view AnswerDialog(news: News, school: Listed, today: Date, on.close) {
   <FormDialog title={news.title} subtitle={school.details.name} on.close={on.close()}>
     match news {
       :call => <CallForm school={school} today={today} on.close={on.close()}/>
-      :confirmation => <ConfirmForm school={school} on.close={on.close()}/>
+      :confirmation => <ConfirmForm key={school.id} school={school} on.close={on.close()}/>
       :refusal => <DeclineForm school={school} on.close={on.close()}/>
       :order_change => if school.answer is :confirmed(order) {
         <OrderForm id={school.id} order={order} on.close={on.close()}/>
@@ -39,7 +39,10 @@ pub view AnswerDialog(news: News, school: Listed, today: Date, on.close) {
 
 view ConfirmForm(school: Listed, on.close) {
   live decision = calls.deciding_on(status_of(school))
-  var typed_pages: Pages? = none
+
+  // This starts as the estimate, and doesn't follow a colleague's change to that.
+  var typed = "{school.details.likely_pages}"
+  live typed_pages = Pages.of(@typed.replace(",", "").trim().to_int() else 0)
 
   <form
     key={school.id}
@@ -61,9 +64,8 @@ view ConfirmForm(school: Listed, on.close) {
     <Field
       label="Confirmed page count"
       name="pages"
-      on.input={@typed_pages = Pages.of(value.replace(",", "").trim().to_int() else 0)}
       inputmode="numeric"
-      value="{school.details.likely_pages}"
+      value={edit @typed}
       required
       autofocus
     />
