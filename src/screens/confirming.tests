@@ -66,3 +66,34 @@ test "whatever happens meanwhile, the count that's saved is the one that was lef
     expect listed(ann, oak).answer == :confirmed(Order { pages })
   })
 }
+
+test "a count that makes a school late isn't saved before its warning has been shown" {
+  play(() => {
+    ann = coordinator("ann")
+    oak = add_school(ann, "Oak")
+    tab = ann.open_tab("/")
+    tab.click("Confirm Oak")
+    tab.type("Confirmed page count", "1800")
+    tab.set_network(:late_request(2s))
+    tab.click("Confirm order")
+    _ = add_school(ann, "Elm")
+    wait(5s)
+    expect listed(ann, oak).answer == :waiting
+    expect tab.is_visible("That many pages would leave too little time for Elm.")
+    tab.click("Confirm order")
+    expect listed(ann, oak).answer == :confirmed(Order { pages: 1800 })
+  })
+}
+
+test "a count gets its warning in any digits that the form accepts" {
+  play(() => {
+    ann = coordinator("ann")
+    _ = add_school(ann, "Oak")
+    tab = ann.open_tab("/")
+    tab.click("Confirm Oak")
+    for typed in ["5,000", "5000\u{a0}", "５０００", "٥٠٠٠"] {
+      tab.type("Confirmed page count", typed)
+      expect tab.is_visible("That many pages would leave too little time for Oak.")
+    }
+  })
+}
