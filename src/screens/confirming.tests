@@ -35,6 +35,8 @@ test "a colleague's new estimate doesn't change the count that's being confirmed
 // What can happen while the dialog is open.
 type Meanwhile = nothing | lower_estimate | earlier_class | new_school | slower_pace | midnight
 
+fn until_midnight() -> Duration { 24h - Duration.from_ms(Clock.now().ms() % 24h.ms()) }
+
 fn Meanwhile.happen(self, id: Str) {
   manager = signed_in("manager")
   match self {
@@ -47,7 +49,7 @@ fn Meanwhile.happen(self, id: Str) {
     }
     :new_school => _ = add_school(manager, "Yew", "2027-03-30")
     :slower_pace => set_up_shop(manager, Settings { pages_per_day: 90 })
-    :midnight => wait(15h)
+    :midnight => wait(until_midnight())
   }
 
   wait(5s)
@@ -95,5 +97,32 @@ test "a count gets its warning in any digits that the form accepts" {
       tab.type("Confirmed page count", typed)
       expect tab.is_visible("That many pages would leave too little time for Oak.")
     }
+  })
+}
+
+// 2,000 pages just fill the days until Oak's class starts.
+test "whatever happens before the save arrives, late pages are saved only once they're shown" {
+  play(() => {
+    (ann, meanwhile) = (coordinator("ann"), each(Meanwhile.all))
+    oak = add_school(ann, "Oak")
+    if meanwhile is :midnight { wait(until_midnight() - 5s) }
+    tab = ann.open_tab("/")
+    tab.click("Confirm Oak")
+    tab.type("Confirmed page count", "2000")
+    warning = "That many pages would leave too little time for Oak."
+    expect not tab.is_visible(warning)
+    tab.set_network(:late_request(6s))
+    tab.click("Confirm order")
+    meanwhile.happen(oak)
+    wait(5s)
+
+    is_late = meanwhile is not :nothing | :lower_estimate
+    if is_late {
+      expect listed(ann, oak).answer == :waiting and tab.is_visible(warning)
+      tab.click("Confirm order")
+    }
+
+    expect listed(ann, oak).answer == :confirmed(Order { pages: 2000 })
+    expect (listed(ann, oak).timing.standing is :behind) == is_late
   })
 }
