@@ -22,7 +22,8 @@
 - A declined order uses no capacity.
 - Every page that's still expected is scheduled, and none after its books are due.
 - Pages are said not to fit only if no order of the work would fit them. No school is missed if all the work would fit after the first working day that hasn't passed.
-- Confirming the likely count moves nobody's day, and a count that would stop the work from fitting gets a warning.
+- Confirming the likely count moves nobody's day.
+- A confirmation that makes any school late, or later, isn't saved until the person has been shown a warning that names it. They may then go ahead.
 - If a school answers by its last safe day, none of its work was needed before it answered.
 - A last safe day that has passed is shown as missed. On the day itself, it isn't missed yet.
 

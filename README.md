@@ -41,6 +41,7 @@ Open http://127.0.0.1:8081 and sign in with those, as the first production manag
 - A confirmation saves the count that was given, and changes no other school.
 - Confirming the likely count moves nobody's work or day, and gets no warning.
 - The warning names just the schools that would newly miss their day, or have more pages that don't fit. With no warning, no school gains such a page, and work that all fitted still fits.
+- A confirmation is saved only if it comes with a warning that has the name of every school that it would hurt at that moment. That the page sends the warning that it showed is only tested.
 
 **Every change that the server can make** (src/state.stet):
 - Only a production manager can alter, reopen, decline or remove a confirmed order.
@@ -52,7 +53,6 @@ Open http://127.0.0.1:8081 and sign in with those, as the first production manag
 ### Where the proofs stop
 - They end at what a query returns. Signing in, sending the reply and drawing it are only tested.
 - They're about calls that return, so they don't rule out a panic. They trust Stet's store, dates and time zones.
-- What's proved of confirming supposes that nobody else makes a change, and that the day doesn't end, between the warning and the save.
 - The rules about changes don't cover entries that an earlier release saved.
 
 ## What's checked on every save

@@ -13,7 +13,8 @@ pub fn as_seen_by(who: TestClient, id: Str) -> Seen<Status> {
 }
 
 pub fn confirm_pages(who: TestClient, id: Str, pages: Int) {
-  who.send(Server.answers.confirm(as_seen_by(who, id), pages, ""))
+  warning = who.send(Server.answers.made_late_by(id, pages))
+  who.send(Server.answers.confirm(as_seen_by(who, id), warning, pages, ""))
 }
 
 pub fn change_order(who: TestClient, id: Str, order: Order) {
@@ -48,6 +49,22 @@ test "a school that declines gives its days to the next, until it's reopened" {
     expect confirm_pages(ann, oak, 500) fails e and e.message.contains("Reopen it first")
     ann.send(Server.answers.reopen(as_seen_by(ann, oak)))
     expect listed(ann, elm).timing.last_safe_day == date("2027-03-12")
+  })
+}
+
+test "a confirmation needs a warning that named every school that it hurts" {
+  play(() => {
+    ann = coordinator("ann")
+    (oak, _) = (add_school(ann, "Oak"), add_school(ann, "Elm"))
+    seen = as_seen_by(ann, oak)
+    too_few: List<List<Text>> = [[], ["Oak"], ["Elm", "Yew"]]
+    for warned_of in too_few {
+      expect ann.send(Server.answers.confirm(seen, warned_of, 5000, "")) fails e
+        and e.message.contains("there's a new warning")
+    }
+
+    ann.send(Server.answers.confirm(seen, ["Elm", "Oak", "Yew"], 5000, ""))
+    expect listed(ann, oak).answer == :confirmed(Order { pages: 5000 })
   })
 }
 
@@ -90,7 +107,7 @@ test "of three people who confirm at once, one succeeds, and their count stands"
     seen = as_seen_by(team[0], oak)
     simulate(only: [], () => {
       replies =
-        tasks.map_index(3, i => team[i].post_call(Server.answers.confirm(seen, 600 + i, "")))
+        tasks.map_index(3, i => team[i].post_call(Server.answers.confirm(seen, [], 600 + i, "")))
       expect replies.count(reply => reply.contains("already confirmed")) == 2
       winner = replies.find_where(reply => reply.status() == 200) else panic("nobody succeeded")
       expect listed(team[0], oak).answer == :confirmed(Order { pages: 600 + winner })

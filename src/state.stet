@@ -51,6 +51,8 @@ pub fn State.record(
   event: history.Event,
   note: school.Note = "",
 ) {
+  claim has_gained(old self, self, school_id, event)
+
   @entries.insert((school_id, tx.new_id()), Private(tx.user_id, Entry { at: tx.now, event, note }))
 }
 

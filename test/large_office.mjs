@@ -52,6 +52,17 @@ async function checkSchedule() {
   assert.ok(took < 10_000);
 }
 
+// The longest warning has to fit in the request that confirms the order. At 80 pages a day all
+// the work fits, and this order alone doesn't, whichever day of the year it is.
+async function confirmLargestOrder() {
+  const { id } = (await call("schools/overview")).schools.at(-1), pages = 100_000;
+  const was = await call("production/settings");
+  await call("production/save_settings", { change: { was, now: { ...was, pages_per_day: 80 } } });
+  const warning = await call("answers/made_late_by", { id, pages });
+  assert.equal(warning.length, schoolCount);
+  await call("answers/confirm", { seen: { id, answer: "waiting" }, warned_of: warning, pages, note: "" });
+}
+
 const server = spawn(PROGRAM, {
   env: { ...process.env, ADMIN_EMAIL: login.email, ADMIN_PASSWORD: login.password },
   stdio: "ignore",
@@ -65,6 +76,7 @@ try {
     await Promise.all(Array.from({ length: 10 }, (_, i) => addSchool(first + i)));
   }
   await checkSchedule();
+  await confirmLargestOrder();
 } finally {
   server.kill();
 }

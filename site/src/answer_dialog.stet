@@ -41,13 +41,16 @@ view ConfirmForm(school: Listed, on.close) {
   live decision = calls.deciding_on(status_of(school))
 
   // This starts as the estimate, and doesn't follow a colleague's change to that.
-  var typed = "{school.details.likely_pages}"
-  live typed_pages = Pages.of(@typed.replace(",", "").trim().to_int() else 0)
+  var pages: Pages? = school.details.likely_pages
+
+  // No estimate is under one page, so a field with no count in it gets no warning.
+  live warning = Server.answers.made_late_by(school.id, @pages else 1)
+  live made_late = @warning else []
 
   <form
     key={school.id}
     on.submit={
-      await Server.answers.confirm(@decision.seen, form)
+      await Server.answers.confirm(@decision.seen, @made_late, form)
       toasts.show("{school.details.name} has confirmed.", kind: :success)
       on.close()
     }
@@ -65,27 +68,21 @@ view ConfirmForm(school: Listed, on.close) {
       label="Confirmed page count"
       name="pages"
       inputmode="numeric"
-      value={edit @typed}
+      value={edit @pages}
       required
       autofocus
     />
     <div role="status">
-      if @typed_pages is some(pages) { <KnockOn id={school.id} pages={pages}/> }
+      if not @made_late.is_empty() {
+        <p class="alert warning">
+          "That many pages would leave too little time for {locale.list(@made_late)}."
+        </p>
+      }
     </div>
     <p class="muted">"Once this is saved, only the production manager can change the count."</p>
     <NoteField label="Notes"/>
     <FormFooter submit="Confirm order" on.cancel={on.close()}/>
   </form>
-}
-
-view KnockOn(id: Text, pages: Pages) {
-  live made_late = Server.answers.made_late_by(id, pages)
-
-  if @made_late is some(names) and not names.is_empty() {
-    <p class="alert warning">
-      "That many pages would leave too little time for {locale.list(names)}."
-    </p>
-  }
 }
 
 view DeclineForm(school: Listed, on.close) {

@@ -1,7 +1,7 @@
 // A coordinator can't take a confirmation back, so what's saved has to be what they were shown.
 import calls { Edit }
 import test_tabs
-import server/scenarios { TestClient, wait }
+import server/scenarios { TestClient, move_clock, wait }
 import ../account { signed_in }
 import ../calendar { date }
 import ../main { play }
@@ -35,8 +35,6 @@ test "a colleague's new estimate doesn't change the count that's being confirmed
 // What can happen while the dialog is open.
 type Meanwhile = nothing | lower_estimate | earlier_class | new_school | slower_pace | midnight
 
-fn until_midnight() -> Duration { 24h - Duration.from_ms(Clock.now().ms() % 24h.ms()) }
-
 fn Meanwhile.happen(self, id: Str) {
   manager = signed_in("manager")
   match self {
@@ -49,7 +47,7 @@ fn Meanwhile.happen(self, id: Str) {
     }
     :new_school => _ = add_school(manager, "Yew", "2027-03-30")
     :slower_pace => set_up_shop(manager, Settings { pages_per_day: 90 })
-    :midnight => wait(until_midnight())
+    :midnight => move_clock(15h)
   }
 
   wait(5s)
@@ -105,13 +103,12 @@ test "whatever happens before the save arrives, late pages are saved only once t
   play(() => {
     (ann, meanwhile) = (coordinator("ann"), each(Meanwhile.all))
     oak = add_school(ann, "Oak")
-    if meanwhile is :midnight { wait(until_midnight() - 5s) }
     tab = ann.open_tab("/")
     tab.click("Confirm Oak")
     tab.type("Confirmed page count", "2000")
     warning = "That many pages would leave too little time for Oak."
     expect not tab.is_visible(warning)
-    tab.set_network(:late_request(6s))
+    tab.set_network(:late_request(2s))
     tab.click("Confirm order")
     meanwhile.happen(oak)
     wait(5s)
