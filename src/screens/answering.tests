@@ -87,6 +87,22 @@ test "someone who confirms just after a colleague is told, and the first count s
   })
 }
 
+test "someone who records a refusal just after a colleague is told, and keeps what they typed" {
+  play(() => {
+    office = open_office()
+    tab = office.ann.open_tab("/")
+    tab.click("Decline Elm")
+    tab.type("Their reason", "The pupil has moved to Pine.")
+    office.manager.send(Server.answers.decline(as_seen_by(office.manager, office.elm), ""))
+    wait(5s)
+    tab.click("Mark as declined")
+    expect tab.has_text(css(".form-dialog"), "Please check it and try again.")
+    tab.click("Mark as declined")
+    expect tab.is_visible("This school has already declined, so your reason wasn't saved.")
+    expect tab.value("Their reason") == "The pupil has moved to Pine."
+  })
+}
+
 test "the manager removes a school, and someone who has it open is told" {
   play(() => {
     office = open_office()
