@@ -130,6 +130,43 @@ test "a manager whose screen is out of date can't undo a confirmation unseen" {
   })
 }
 
+type News = call | confirmation | refusal | same_order | recount | progress | recount_and_progress
+
+fn News.send(self, who: TestClient, id: Str, note: Note) {
+  (seen, was) = (as_seen_by(who, id), Order { pages: 500 })
+  now = match self {
+    :call => return who.send(Server.answers.log_call(id, Call { outcome: :no_answer, note }))
+    :confirmation => return who.send(Server.answers.confirm(seen, [], 500, note))
+    :refusal => return who.send(Server.answers.decline(seen, note))
+    :same_order => was
+    :recount => Order { pages: 400 }
+    :progress => Order { pages: 500, finished: 9 }
+    :recount_and_progress => Order { pages: 400, finished: 9 }
+  }
+
+  _ = who.send(Server.answers.update_order(id, Edit.of(was, now), note))
+}
+
+test "whatever a school has answered, a note is in its history once, or its sender is refused" {
+  play(() => {
+    manager = signed_in("manager")
+    answer: Answer = each(:waiting, :confirmed(Order { pages: 500 }), :declined)
+    for news in News.all {
+      id = add_school(manager, news.name, "2027-09-01")
+      match answer {
+        :waiting => {}
+        :confirmed(order) => confirm_pages(manager, id, order.pages)
+        :declined => News.refusal.send(manager, id, "")
+      }
+
+      var is_refused = false
+      news.send(manager, id, "A note.") catch _ { is_refused = true }
+      saved = manager.send(Server.schools.profile(id)).history.count(it => it.note == "A note.")
+      expect (news, saved) == (news, if is_refused { 0 } else { 1 })
+    }
+  })
+}
+
 test "a call is logged once, even if the server crashes or its disk fails" {
   play(() => {
     ann = coordinator("ann")
