@@ -32,6 +32,7 @@
 - A school's history is never rewritten. It goes only when the school is removed.
 - Every answer, and every change to a confirmed order, is in the school's history, with its page counts.
 - A history says only what happened.
+- A note that's sent goes in the history, or its writer is told that it didn't.
 - No more pages are finished than were confirmed.
 - No school is listed twice for the same first day of class.
 

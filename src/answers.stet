@@ -92,7 +92,11 @@ export mutation decline(user: User, edit db: State, edit tx: Tx, seen: Seen<Stat
   id = seen.value.id
   saved = access.school_to_answer(db, user, id)
   seen.check_unchanged(Status { id, answer: saved.answer })
-  if saved.answer is :declined { return }
+  if saved.answer is :declined {
+    if note.is_blank() { return }
+    fail calls.invalid("This school has already declined, so your reason wasn't saved.")
+  }
+
   db.schools.put(id, saved.answering(:declined))
   db.record(edit tx, id, :declined, note)
 }
