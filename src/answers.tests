@@ -88,6 +88,18 @@ test "a coordinator has no way to alter a confirmed page count" {
   })
 }
 
+test "a coordinator can't replace a confirmed order by renaming it, or by moving it away" {
+  play(() => {
+    ann = coordinator("ann")
+    oak = add_school(ann, "Oak")
+    confirm_pages(ann, oak, 620)
+    change = Edit.of(details_of("Oak"), each(details_of("Elm"), details_of("Oak", "2099-01-01")))
+    expect ann.send(Server.schools.update(oak, change)) fails e and e.kind is :forbidden
+    expect add_school(ann, "Oak") fails e and e.message.contains("already listed")
+    _ = signed_in("manager").send(Server.schools.update(oak, change))
+  })
+}
+
 test "a production manager alters a confirmed count, until they're demoted" {
   play(() => {
     (bo, bo_id) = invited("bo", :manager)
