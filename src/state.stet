@@ -95,6 +95,20 @@ pub State is saved_state.Stored {
     )
     proved require kept_orders
 
+    // People know an order by its school and its term, so moving it would alter two counts.
+    orders_stay_put = schools.all_changes(before.schools, (_, was, now) => {
+      (some(earlier), some(later)) = (was, now) else return true
+      earlier.answer is not :confirmed(_)
+        or (later.details.name == earlier.details.name
+          and later.details.first_day == earlier.details.first_day)
+    })
+
+    kept_listings = tx.keeps_rule(
+      "only a production manager can give a confirmed order to another school or term",
+      orders_stay_put or is_manager,
+    )
+    proved require kept_listings
+
     none_finished =
       schools.all_new_values(before.schools, it => it.answer.finished(), pages => pages == 0)
     kept_progress = tx.keeps_rule(

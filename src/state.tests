@@ -73,6 +73,15 @@ test "only a production manager can alter a confirmed page count, by any route" 
   expect_only_manager_can("alter a confirmed order", db => remove(edit db, "elm"))
 }
 
+test "only a production manager can give a confirmed order to another school or term" {
+  (name, day): (Text, Date) = each(("ash", date("2027-09-01")), ("elm", date("2099-01-01")))
+  details = Details { name, first_day: day, likely_pages: 400 }
+  expect broken_rule(:coordinator, db => db.schools.put("oak", School { details })) is none
+  expect_only_manager_can("give a confirmed order to another school or term", db => {
+    db.schools.put("elm", School { details, answer: order_of(500) })
+  })
+}
+
 fn remove(edit db: State, id: Str) {
   db.schools.remove(id)
   db.entries.remove((id, "0"))
