@@ -5,6 +5,7 @@
 - **Has a school missed its day if its work only has to start today?** We say yes, since its last safe day was the working day before. So a school can be shown as missed while all its pages still fit, as on the weekend before its work starts. That can happen even where doing a confirmed order first would give it longer, since that would move days whenever a school answered.
 - **When are the books due?** The brief gives only the first day of class. We finish them by the day before, and the production manager can add days for shipping.
 - **May a coordinator record that a confirmed school has backed out?** That would wipe out a confirmed page count, so we leave it to the production manager.
+- **May a coordinator correct a confirmed school's name or first day?** We say no, since they could then move the order aside and confirm another count in its place. So they have to ask the production manager, even for a typo.
 - **When the work doesn't all fit, whose books are late?** Scheduling backward puts the shortfall on the schools whose classes start soonest, even confirmed ones, and keeps the later schools' days. Those days hold only if the shop doesn't give their time to the late work. The screens say how many pages don't fit, and leave that choice to the production manager.
 - **Who is in charge of accounts?** The brief names nobody, so the production manager is. There may be more than one.
 
@@ -14,7 +15,7 @@
 - Nobody sees or changes anything without signing in, and nobody joins without an invitation.
 - A **coordinator** sees every school, its calls and the schedule. They add and edit schools, log calls, record that a school has confirmed or declined, and reopen one that declined.
 - A **production manager** does all of that, and also invites people, gives roles and disables accounts.
-- Only a production manager can alter a confirmed page count. That includes reopening, declining or removing a confirmed order.
+- Only a production manager can alter a confirmed page count. That includes reopening, declining or removing a confirmed order, and changing its school's name or first day.
 - Only a production manager can record finished pages, remove a school, or set the pages per day and the working days.
 
 ### The schedule

@@ -44,7 +44,7 @@ Open http://127.0.0.1:8081 and sign in with those, as the first production manag
 - A confirmation is saved only if it comes with a warning that has the name of every school that it would hurt at that moment. That the page sends the warning that it showed is only tested.
 
 **Every change that the server can make** (src/state.stet):
-- Only a production manager can alter, reopen, decline or remove a confirmed order.
+- Only a production manager can alter, reopen, decline or remove a confirmed order, or change its school's name or first day.
 - Only a production manager can record finished pages, remove a school, or set the pace and the days off.
 - Nobody logs a call in someone else's name, and a history is never rewritten.
 - Every answer, and every change to a confirmed order, adds an entry of the right kind to that school's history, with the right page counts.

@@ -12,6 +12,7 @@ import ./state { State }
 // What only a production manager may do.
 pub table Duty  | deed: Str {
   alter_order   | "change an order that's been confirmed"
+  move_order    | "change a school's name or first day once it has confirmed"
   remove_school | "remove a school"
   run_shop      | "set the pace or the days off"
 }

@@ -96,7 +96,11 @@ test "a coordinator can't replace a confirmed order by renaming it, or by moving
     change = Edit.of(details_of("Oak"), each(details_of("Elm"), details_of("Oak", "2099-01-01")))
     expect ann.send(Server.schools.update(oak, change)) fails e and e.kind is :forbidden
     expect add_school(ann, "Oak") fails e and e.message.contains("already listed")
-    _ = signed_in("manager").send(Server.schools.update(oak, change))
+    moved = signed_in("manager").send(Server.schools.update(oak, change))
+    _ = ann.send(Server.schools.update(oak, Edit.of(moved, school.Details {
+      ..moved,
+      phone: "555-0100",
+    })))
   })
 }
 

@@ -125,6 +125,8 @@ export mutation update(
 ) -> Details {
   saved = access.school(db, user, id)
   (was, details) = (saved.details, change.over(saved.details))
+  is_relisted = details.name != was.name or details.first_day != was.first_day
+  if is_relisted and saved.answer is :confirmed(_) { access.permit(user, :move_order) }
   check_not_listed(db, id, details)
   if details.coordinator_id != was.coordinator_id { check_coordinator(db, details.coordinator_id) }
 

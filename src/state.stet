@@ -51,7 +51,11 @@ pub fn State.record(
   event: history.Event,
   note: school.Note = "",
 ) {
-  claim has_gained(old self, self, school_id, event)
+  claim any key: (Text, Text) {
+    key.0 == school_id
+      and is_new_entry(old self, self, key, event)
+      and @entries.differs_only_at(old @entries, key)
+  }
 
   @entries.insert((school_id, tx.new_id()), Private(tx.user_id, Entry { at: tx.now, event, note }))
 }
@@ -177,12 +181,8 @@ pub State is saved_state.Stored {
 // Whether a change added this event to a school's history.
 fn has_gained(before: State, after: State, school_id: Str, event: history.Event) -> Bool {
   // The rule's proof needs this when a change adds two entries.
-  claim every key: (Text, Text) {
-    if key.0 == school_id
-        and before.entries.row(key) is none
-        and after.entries.row(key) is some(entry) {
-      result or event_in(entry) != event
-    }
+  claim result == any key: (Text, Text) {
+    key.0 == school_id and is_new_entry(before, after, key, event)
   }
 
   after.entries.keys_in(:under(school_id)).any(key => {
@@ -190,6 +190,12 @@ fn has_gained(before: State, after: State, school_id: Str, event: history.Event)
       and after.entries.get(key) is some(entry)
       and event_in(entry) == event
   })
+}
+
+spec fn is_new_entry(before: State, after: State, key: (Text, Text), event: history.Event) -> Bool {
+  before.entries.row(key) is none
+    and after.entries.row(key) is some(entry)
+    and event_in(entry) == event
 }
 
 // This is only for `State.rules`, and leaves out the entry's note.
