@@ -63,6 +63,16 @@ test "two people who add the same school at once list it once, but another term 
   })
 }
 
+test "a school isn't listed again for an extra space, or for a phone's apostrophe" {
+  play(() => {
+    ann = coordinator("ann")
+    _ = add_school(ann, "St Mary's")
+    for name in ["St  Mary's", "St\u{a0}Mary's", "St Mary’s"] {
+      expect add_school(ann, name) fails e and e.message.contains("already listed")
+    }
+  })
+}
+
 test "a first day can't be set in the past, but a school whose day has gone can be edited" {
   play(() => {
     ann = coordinator("ann")
