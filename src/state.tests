@@ -182,3 +182,28 @@ test "a history doesn't outlive its school" {
   expect broken_rule(:manager, db => db.schools.remove("oak")) == rule
   expect broken_rule(:manager, db => db.entries.put(("ash", "0"), entry_by("ann"))) == rule
 }
+
+// A piece of a name, with ways to type it that a reader takes for the same.
+table Piece  | spellings: List<Text> {
+  f          | ["f", "F", "ｆ", "f\u{ad}", "\u{200b}f"]
+  e          | ["e", "E", "e\u{200e}"]
+  accented   | ["é", "É", "e\u{301}"]
+  two_words  | ["a b", "a  b", "a\u{a0}b", "a\tb", "a \u{200b} b", "A\u{3000}B"]
+  one_word   | ["ab"]
+  apostrophe | ["'", "’", "‘"]
+}
+
+fn spelled(pieces: [(Piece, u8)]) -> Text {
+  typed = pieces.map(((piece, way)) => piece.spellings[Int(way) % piece.spellings.size])
+  "School {typed.join("")}"
+}
+
+type Spelling = List<(Piece, u8)> where it.size <= 8
+
+test "two names are one school just when they read the same" (one: Spelling, other: Spelling) {
+  keys = [one, one.map(((piece, _)) => (piece, u8(0))), other].map(
+    it => listing_key(school_named(spelled(it), :waiting).details)
+  )
+  expect keys[0] == keys[1]
+  expect (keys[0] == keys[2]) == (one.map(it => it.0) == other.map(it => it.0))
+}
