@@ -49,6 +49,7 @@
 - A first day of class or a day to call back can't be set in the past.
 - A school is "due soon" when its last safe day is today or in the next seven days.
 - A school can be given to one person to follow up, but anyone may still work on it.
+- Two names are the same if they differ only in case, spacing, invisible characters, or how a letter or an apostrophe was typed. Punctuation, accents and look-alike letters from another alphabet still count.
 - Page counts run from 1 to 100,000, and dates from 2000 to 2099.
 - A closure lasts up to a year, and one that's already over can't be added.
 - Each call replaces the day to call back, and an answer clears it.

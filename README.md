@@ -56,7 +56,7 @@ Open http://127.0.0.1:8081 and sign in with those, as the first production manag
 - The rules about changes don't cover entries that an earlier release saved.
 
 ## What's checked on every save
-A history doesn't outlive its school, no school is listed twice for one first day, and no more pages are finished than were confirmed. The proved rules about changes are checked again too.
+A history doesn't outlive its school, no school is newly listed twice for one first day, and no more pages are finished than were confirmed. The proved rules about changes are checked again too.
 
 ## What's only tested
 - That a fair request is accepted, and that a school's details, the settings, a closure and a changed order are saved as they were typed. That ids sort in the order that schools were added, and that a school's screen is sent its history. For these, src/outlook.tests takes generated steps on both the server and a slow model that places one page at a time.

@@ -125,9 +125,11 @@ export mutation update(
 ) -> Details {
   saved = access.school(db, user, id)
   (was, details) = (saved.details, change.over(saved.details))
-  is_relisted = details.name != was.name or details.first_day != was.first_day
-  if is_relisted and saved.answer is :confirmed(_) { access.permit(user, :move_order) }
-  check_not_listed(db, id, details)
+  if details.name != was.name or details.first_day != was.first_day {
+    if saved.answer is :confirmed(_) { access.permit(user, :move_order) }
+    check_not_listed(db, id, details)
+  }
+
   if details.coordinator_id != was.coordinator_id { check_coordinator(db, details.coordinator_id) }
 
   if details.first_day != was.first_day {
@@ -160,8 +162,8 @@ fn check_first_day(first_day: Date, today: Date) {
 }
 
 fn check_not_listed(db: State, id: Str, details: Details) {
-  if db.schools.find(it => it.listing, state.listing_key(details)) is some((other_id, _))
-      and other_id != id {
+  listed_ids = db.schools.all_with_key(it => it.listing, state.listing_key(details)).keys()
+  if listed_ids.any(other_id => other_id != id) {
     fail calls.invalid("That school is already listed for the same first day.", field: "name")
   }
 }

@@ -1,7 +1,6 @@
 // What the server saves, and the rules that it follows. Rows are held in memory, and each change is
 // synced to a log on disk before the reply is sent.
 import time { Date }
-import unicode
 import server/members
 import server/private_rows { Private }
 import server/saved_state
@@ -10,6 +9,7 @@ import ./history { Entry }
 import ./roles { Role }
 import ./school { Details, School }
 import ./shop { Chosen, Closure, Settings }
+import ./spelling
 
 // A form shows the message that follows each `where`.
 pub type UserName = Text
@@ -34,13 +34,14 @@ pub data SchoolIndexes { listing: store.Index<(Text, Date)> }
 
 pub SchoolIndexes is store.Indexes<Text, School> {
   fn add_keys(edit self, _id: Text, saved: School) {
-    @listing.add_unique(listing_key(saved.details))
+    // With `add_unique`, the server wouldn't start if an earlier release had let a pair through.
+    @listing.add(listing_key(saved.details))
   }
 }
 
 // A school that was listed twice for one term would have its pages scheduled twice.
 pub fn listing_key(details: Details) -> (Text, Date) {
-  (unicode.name_key(details.name), details.first_day)
+  (spelling.key_of(details.name), details.first_day)
 }
 
 // Adds to a school's history, in the name of whoever is making the change.
@@ -125,6 +126,13 @@ pub State is saved_state.Stored {
     kept_schools =
       tx.keeps_rule("only a production manager can remove a school", none_removed or is_manager)
     proved require kept_schools
+
+    listed_once = schools.all_new_values(
+      before.schools,
+      it => listing_key(it.details),
+      key => schools.count_by(it => it.listing, key) == 1,
+    )
+    tx.guard_rule("no school is listed twice for the same first day", listed_once)
 
     same_shop =
       settings == before.settings and closures.all_changes(before.closures, (_, _, _) => false)

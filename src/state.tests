@@ -183,6 +183,18 @@ test "a history doesn't outlive its school" {
   expect broken_rule(:manager, db => db.entries.put(("ash", "0"), entry_by("ann"))) == rule
 }
 
+test "no school is listed twice, but a pair that an earlier release saved can still answer" {
+  twin = school_named("Oak ", :waiting)
+  expect broken_rule(:manager, db => db.schools.put("twin", twin))
+    == "no school is listed twice for the same first day"
+
+  var paired = sample_state()
+  paired.schools.put("twin", twin)
+  expect broken_rule_after(paired, :coordinator, db => set_answer(edit db, "oak", :declined, [
+    :declined,
+  ])) is none
+}
+
 // A piece of a name, with ways to type it that a reader takes for the same.
 table Piece  | spellings: List<Text> {
   f          | ["f", "F", "ｆ", "f\u{ad}", "\u{200b}f"]
