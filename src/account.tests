@@ -48,3 +48,19 @@ test "someone changes the name that they go by" with scenarios, test_tabs {
     expect tab.has_text("Your account", "Marta Ruiz")
   })
 }
+
+test "nobody can take a colleague's name, which would then be on their calls" with scenarios {
+  play(() => {
+    (ann, _) = (coordinator("ann"), coordinator("bo"))
+    names: List<UserName> = ["bo", " BO", "Production  manager"]
+    for name in names {
+      expect ann.send(Server.account.rename(Edit.of("ann", name))) fails e
+        and e.message.contains("Someone else goes by that name")
+      inviting = Server.people.invite(name, "cy@example.com", :coordinator)
+      expect signed_in("manager").send(inviting) fails e
+        and e.message.contains("Someone else goes by that name")
+    }
+
+    expect ann.send(Server.account.rename(Edit.of("ann", "Ann"))) == "Ann"
+  })
+}
