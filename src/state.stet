@@ -44,6 +44,12 @@ pub fn listing_key(details: Details) -> (Text, Date) {
   (spelling.key_of(details.name), details.first_day)
 }
 
+// A history shows only its authors' names, so two people who shared one couldn't be told apart.
+pub fn State.is_free_name(self, member_id: Str, name: Str) -> Bool {
+  key = spelling.key_of(name)
+  @names.all().to_list().all(((id, other)) => id == member_id or spelling.key_of(other) != key)
+}
+
 // Adds to a school's history, in the name of whoever is making the change.
 pub fn State.record(
   edit self,
@@ -89,6 +95,13 @@ pub State is saved_state.Stored {
       "only a production manager can set someone else's name",
       only_own_name or is_manager,
     )
+
+    names_differ = names.all_changes(before.names, (member_id, was, now) => {
+      name = now else return true
+      now == was or after.is_free_name(member_id, name)
+    })
+
+    tx.guard_rule("nobody takes a name that someone else goes by", names_differ)
 
     orders_stand = schools.all_changes(before.schools, (_, was, now) => {
       was?.answer is not some(:confirmed(_)) or now?.answer == was?.answer

@@ -57,6 +57,14 @@ test "only a production manager can set someone else's name" {
   expect_only_manager_can("set someone else's name", db => db.names.put("bo", "Bo"))
 }
 
+test "nobody takes a name that someone else goes by, though two may already share one" {
+  var named = sample_state()
+  for id in ["bo", "other-bo"] { named.names.put(id, "Bo") }
+  expect broken_rule_after(named, :manager, db => db.names.put("ann", "BO "))
+    == "nobody takes a name that someone else goes by"
+  expect broken_rule_after(named, :manager, db => db.names.put("bo", each("Bo", "Bo K"))) is none
+}
+
 test "only a production manager can alter a confirmed page count, by any route" {
   news: (Answer, Event) = each(
     (order_of(501), :confirmed(501)),
