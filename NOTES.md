@@ -29,7 +29,7 @@
 - A last safe day that has passed is shown as missed. On the day itself, it isn't missed yet.
 
 ### The record
-- Nobody logs a call in someone else's name.
+- Nobody logs a call in someone else's name, or takes a name that someone else goes by, even someone who has left.
 - A school's history is never rewritten. It goes only when the school is removed.
 - Every answer, and every change to a confirmed order, is in the school's history, with its page counts.
 - A history says only what happened.
@@ -50,6 +50,7 @@
 - A school is "due soon" when its last safe day is today or in the next seven days.
 - A school can be given to one person to follow up, but anyone may still work on it.
 - Two names are the same if they differ only in case, spacing, invisible characters, or how a letter or an apostrophe was typed. Punctuation, accents and look-alike letters from another alphabet still count.
+- A history shows each author by the name that they go by now.
 - Page counts run from 1 to 100,000, and dates from 2000 to 2099.
 - A closure lasts up to a year, and one that's already over can't be added.
 - Each call replaces the day to call back, and an answer clears it.

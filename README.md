@@ -46,7 +46,7 @@ Open http://127.0.0.1:8081 and sign in with those, as the first production manag
 **Every change that the server can make** (src/state.stet):
 - Only a production manager can alter, reopen, decline or remove a confirmed order, or change its school's name or first day.
 - Only a production manager can record finished pages, remove a school, or set the pace and the days off.
-- Nobody logs a call in someone else's name, and a history is never rewritten.
+- Each entry in a history is saved under the account that made it, and a history is never rewritten.
 - Every answer, and every change to a confirmed order, adds an entry of the right kind to that school's history, with the right page counts.
 - No new entry gives an answer, a count or a date that disagrees with what was saved. This says nothing of its note, its time or how a call went.
 
@@ -56,7 +56,7 @@ Open http://127.0.0.1:8081 and sign in with those, as the first production manag
 - The rules about changes don't cover entries that an earlier release saved.
 
 ## What's checked on every save
-A history doesn't outlive its school, no school is newly listed twice for one first day, and no more pages are finished than were confirmed. The proved rules about changes are checked again too.
+A history doesn't outlive its school, no school is newly listed twice for one first day, nobody takes a name that someone else goes by, and no more pages are finished than were confirmed. The proved rules about changes are checked again too.
 
 ## What's only tested
 - That a fair request is accepted, and that a school's details, the settings, a closure and a changed order are saved as they were typed. That ids sort in the order that schools were added, and that a school's screen is sent its history. For these, src/outlook.tests takes generated steps on both the server and a slow model that places one page at a time.

@@ -12,8 +12,16 @@ export query my_name(user: User, db: State) -> UserName { name_of(db, user.id) }
 
 export mutation rename(user: User, edit db: State, change: Edit<UserName>) -> UserName {
   name = change.over(name_of(db, user.id))
-  db.names.put(user.id, name)
+  set_name(edit db, user.id, name)
   name
+}
+
+pub fn set_name(edit db: State, user_id: Str, name: UserName) {
+  if not db.is_free_name(user_id, name) {
+    fail calls.invalid("Someone else goes by that name. Add a surname or an initial.")
+  }
+
+  db.names.put(user_id, name)
 }
 
 pub data Colleague { key id: Text, name: Text, is_me: Bool, has_left: Bool }

@@ -21,8 +21,18 @@ pub fn add_first_manager() {
     "ADMIN_PASSWORD",
     database,
     Role.manager.rank(),
-    (draft, manager) => { draft.state.names.insert(manager.id, "Production manager") },
+    (draft, manager) => name_new_manager(edit draft.state, manager.id),
   )
+}
+
+fn name_new_manager(edit db: State, id: Str) {
+  var name: UserName = "Production manager", number = 1
+  while not db.is_free_name(id, name) {
+    number += 1
+    name = "Production manager {number}"
+  }
+
+  db.names.insert(id, name)
 }
 
 pub data Person {
@@ -61,7 +71,7 @@ Invitation is backend.Change {
   fn save(self, staff: Staff, edit db: State, edit tx: Tx) {
     member = password_reset.invite(edit tx, @email, members.as_staff(staff), database)
     members.set_role(edit tx, member.id, @role.rank(), members.as_staff(staff), database)
-    db.names.put(member.id, @name)
+    account.set_name(edit db, member.id, @name)
   }
 }
 

@@ -63,3 +63,10 @@ test "a manager can disable another, even the first, but not themselves" with sc
     expect ann.send(Server.people.set_disabled(ann_id, true)) fails e and e.kind is :forbidden
   })
 }
+
+test "each manager that ADMIN_EMAIL adds gets a name of their own" {
+  var db = State {}
+  for id in ["a", "b", "c"] { name_new_manager(edit db, id) }
+  expect db.names.all().values()
+    == ["Production manager", "Production manager 2", "Production manager 3"]
+}
