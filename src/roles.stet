@@ -11,6 +11,9 @@ pub table Role.rank(self) -> Int {
 
 pub fn is_manager(rank: Int) -> Bool { rank >= Role.manager.rank() }
 
+// Every rule about what only a production manager may do rests on this.
+claim every role: Role { is_manager(role.rank()) == (role is :manager) }
+
 pub fn with_rank(rank: Int) -> Role {
   if is_manager(rank) { :manager } else { :coordinator }
 }
