@@ -2,12 +2,15 @@
 
 ## Open questions
 - **Is a day "missed" once the school has answered?** We say no. Only a school that's still waiting has a last safe day. A confirmed order whose work should have begun is shown as "behind" instead.
-- **Has a school missed its day if its work only has to start today?** We say yes, since its last safe day was the working day before. So a school can be shown as missed while all its pages still fit, as on the weekend before its work starts. That can happen even where doing a confirmed order first would give it longer, since that would move days whenever a school answered.
+- **Has a school missed its day if its work only has to start today?** We say yes, since its last safe day was the working day before. So a school can be shown as missed while all its pages still fit, as on the weekend before its work starts. That can happen even where doing a confirmed order first would give it longer, since that would move days whenever a school answered. Say that Oak has confirmed 1,500 pages and Elm is likely to need 500, for the same day, with 20 working days of 100 pages left. If Elm was added second it's missed, though doing Oak first would give it three weeks.
 - **When are the books due?** The brief gives only the first day of class. We finish them by the day before, and the production manager can add days for shipping.
 - **May a coordinator record that a confirmed school has backed out?** That would wipe out a confirmed page count, so we leave it to the production manager.
 - **May a coordinator correct a confirmed school's name or first day?** We say no, since they could then move the order aside and confirm another count in its place. So they have to ask the production manager, even for a typo.
-- **When the work doesn't all fit, whose books are late?** Scheduling backward puts the shortfall on the schools whose classes start soonest, even confirmed ones, and keeps the later schools' days. Those days hold only if the shop doesn't give their time to the late work. The screens say how many pages don't fit, and leave that choice to the production manager.
+- **When the work doesn't all fit, whose books are late?** Scheduling backward puts the shortfall on the schools whose classes start soonest, even confirmed ones, and keeps the later schools' days. Those days hold only if the shop doesn't give their time to the late work. With 15 working days left, a waiting school's 1,000 pages push out 400 of a confirmed school's 900 that are due a week sooner, and confirming those 1,000 gets no warning. The alternative is to keep confirmed orders' days, and show the waiting school as missed. The screens say how many pages don't fit, and leave that choice to the production manager.
+- **Should anything but a confirmation get a warning first?** We say no. The production manager can raise a confirmed count, and anyone can add a school or raise an estimate, and make another school late. It then shows on the call list, the schedule and Production, and they can change it back.
+- **How much of today is left?** We count all of it until midnight, even once today's finished pages are recorded. So in the evening, up to a day's pages may seem to fit when they don't. The alternative is to schedule from tomorrow.
 - **Who is in charge of accounts?** The brief names nobody, so the production manager is. There may be more than one.
+- **Should a production manager's invitations end when they're disabled?** They don't, so one who invited a second address of their own can use its link for a week. Whoever disables them has to look under People, and withdraw it.
 
 ## Rules that must always hold
 
@@ -53,6 +56,7 @@
 - A history shows each author by the name that they go by now.
 - Page counts run from 1 to 100,000, and dates from 2000 to 2099.
 - A closure lasts up to a year, and one that's already over can't be added.
+- Escape closes a dialog as Cancel does, and what was typed in it isn't kept.
 - Each call replaces the day to call back, and an answer clears it.
 - A school's likely page count can't be edited while its order is confirmed.
 - Reopening a confirmed order forgets its confirmed count and its finished pages, though its history still shows them.

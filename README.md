@@ -61,6 +61,7 @@ A history doesn't outlive its school, no school is newly listed twice for one fi
 ## What's only tested
 - That a fair request is accepted, and that a school's details, the settings, a closure and a changed order are saved as they were typed. That ids sort in the order that schools were added, and that a school's screen is sent its history. For these, src/outlook.tests takes generated steps on both the server and a slow model that places one page at a time.
 - The pace that it would take to catch up.
+- That a note is saved or refused, and which names count as the same.
 - Who follows a school up, its last call, and that a new estimate or first day gets an entry.
 - That visitors and people who have left see nothing, and that only a production manager changes accounts. Call notes are also private rows, which the compiler lets only the rules and one other function open.
 - That people can do what they're allowed to, even two at once, from an old screen, or through a lost reply or a crash.
