@@ -11,7 +11,12 @@ pub spec fn is_the_warning(names: [Text], plan: Plan, today: Date, id: Str, page
 
 // The names of those that are hurt, among the first `count` bookings.
 spec fn hurt_among(count: Int, earlier: Plan, later: Plan, today: Date) -> List<Text> {
-  range_list(0, count).filter(i => is_hurt(earlier, later, i, today)).map(i => name_at(earlier, i))
+  claim result.is_empty() == every i in 0..count { not is_hurt(earlier, later, i, today) }
+  decreases max(0, count)
+
+  if count <= 0 { return [] }
+  (last, others) = (count - 1, hurt_among(count - 1, earlier, later, today))
+  if is_hurt(earlier, later, last, today) { others + [name_at(earlier, last)] } else { others }
 }
 
 spec fn name_at(plan: Plan, i: Int) -> Text {
@@ -48,8 +53,6 @@ pub proof fn no_warning_means_nobody_falls_further_behind(
   } by {
     there_is_only_one_plan(supposed, later)
   }
-
-  the_hurt_are_named(earlier.bookings.size, earlier, later, i, today)
 }
 
 // Work that all fits never stops fitting without a warning.
@@ -76,15 +79,6 @@ pub proof fn no_warning_means_it_still_fits(
   work_that_could_fit_does(later, today.day_number())
 }
 
-proof fn the_hurt_are_named(count: Int, earlier: Plan, later: Plan, i: Int, today: Date) {
-  require 0 <= i < count
-  claim if is_hurt(earlier, later, i, today) {
-    not hurt_among(count, earlier, later, today).is_empty()
-  }
-
-  if i < count - 1 { the_hurt_are_named(count - 1, earlier, later, i, today) }
-}
-
 pub proof fn the_likely_count_gets_no_warning(
   names: [Text],
   earlier: Plan,
@@ -104,7 +98,5 @@ pub proof fn the_likely_count_gets_no_warning(
     prove every i in 0..earlier.bookings.size { not is_hurt(earlier, later, i, today) } by {
       confirming_the_likely_count_moves_nobody(earlier, later, id, pages, i)
     }
-
-    filter_none(range_list(0, earlier.bookings.size), i => is_hurt(earlier, later, i, today))
   }
 }
