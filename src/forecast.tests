@@ -1,6 +1,6 @@
 import ./calendar { date }
 import ./plan { plan_of, school_of }
-import ./shop { Settings }
+import ./shop { PagesPerDay, Settings }
 
 const today = date("2027-03-01")
 
@@ -20,10 +20,20 @@ test "the work fits at the pace that's needed, and at no less" (drawn: List<(Day
   schools =
     drawn.map(((days, pages)) => school_of(Date.from_day_number(today.day_number() + days), pages))
   needed = pace_needed(plan_of(schools, Settings { pages_per_day: 1 }), today) else 1
-  expect pages_behind(plan_of(schools, Settings { pages_per_day: needed }), today) == 0
-  if needed > 1 {
-    expect pages_behind(plan_of(schools, Settings { pages_per_day: needed - 1 }), today) > 0
+  if PagesPerDay.of(needed) is some(enough) {
+    expect pages_behind(plan_of(schools, Settings { pages_per_day: enough }), today) == 0
   }
+
+  if needed > 1 {
+    too_slow = min(needed - 1, 100_000)
+    expect pages_behind(plan_of(schools, Settings { pages_per_day: too_slow }), today) > 0
+  }
+}
+
+test "the pace that's needed may be more than can be set" {
+  tomorrow = date("2027-03-02")
+  schools = List.filled(240, school_of(tomorrow, 416)) + [school_of(tomorrow, 161)]
+  expect of(plan_of(schools), today).pace_needed == 100_001
 }
 
 // Elm's 500 pages fill this week, so its last safe day was last Friday.
