@@ -1,5 +1,5 @@
 import test_tabs { open_tab }
-import server/scenarios { TestClient, anonymous, checkpoint }
+import server/scenarios { TestClient, anonymous, checkpoint, kill, start }
 import ./account { mailed_code, signed_in }
 import ./main { play }
 import ./people
@@ -10,10 +10,26 @@ pub fn coordinator(name: Str) -> TestClient { invited(name).0 }
 
 // Returns someone whom the production manager has invited, and their account's id.
 pub fn invited(name: Str, role: Role = :coordinator) -> (TestClient, Text) {
-  (manager, since) = (signed_in("manager"), checkpoint())
-  manager.send(Server.people.invite(name, "{name}@example.com", role))
-  anonymous().send(Server.reset.set_password(mailed_code(name, since), "a-password"))
+  manager = signed_in("manager")
+  accept(send_invitation(manager, name, role))
   (signed_in(name), id_of(manager, name))
+}
+
+// Returns the code in the link that's mailed.
+fn send_invitation(sender: TestClient, name: Str, role: Role = :coordinator) -> Text {
+  since = checkpoint()
+  sender.send(Server.people.invite(name, "{name}@example.com", role))
+  mailed_code(name, since)
+}
+
+fn accept(code: Str) {
+  anonymous().send(Server.reset.set_password(code, "a-password"))
+}
+
+fn expect_refused(code: Str) { expect accept(code) fails e and e.code == "bad-link" }
+
+fn names_listed(staff: TestClient) -> List<Text> {
+  staff.send(Server.people.list()).map(it => it.name)
 }
 
 fn id_of(staff: TestClient, name: Str) -> Text {
@@ -69,4 +85,44 @@ test "each manager that ADMIN_EMAIL adds gets a name of their own" {
   for id in ["a", "b", "c"] { name_new_manager(edit db, id) }
   expect db.names.all().values()
     == ["Production manager", "Production manager 2", "Production manager 3"]
+}
+
+// The ways to stop being a production manager.
+type Departure = disabled | demoted
+
+fn Departure.happen(self, staff: TestClient, id: Str) {
+  match self {
+    :disabled => staff.send(Server.people.set_disabled(id, true))
+    :demoted => staff.send(Server.people.set_role(id, :coordinator))
+  }
+}
+
+fn Departure.undo(self, staff: TestClient, id: Str) {
+  match self {
+    :disabled => staff.send(Server.people.set_disabled(id, false))
+    :demoted => staff.send(Server.people.set_role(id, :manager))
+  }
+}
+
+test "a manager's invitations end when they're disabled or demoted, and don't come back"
+    with scenarios {
+  play(() => {
+    (manager, (bo, bo_id)) = (signed_in("manager"), invited("bo", :manager))
+    bos_links = [send_invitation(bo, "cy", :manager), send_invitation(bo, "di")]
+    eds_link = send_invitation(manager, "ed")
+    if each(false, true) {
+      kill()
+      start([])
+    }
+
+    departure = each(Departure.all)
+    departure.happen(manager, bo_id)
+    for link in bos_links { expect_refused(link) }
+    expect names_listed(manager) == ["Production manager", "bo", "ed"]
+    accept(eds_link)
+
+    departure.undo(manager, bo_id)
+    for link in bos_links { expect_refused(link) }
+    accept(send_invitation(manager, "cy"))
+  })
 }
