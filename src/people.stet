@@ -72,6 +72,7 @@ Invitation is backend.Change {
     member = password_reset.invite(edit tx, @email, members.as_staff(staff), database)
     members.set_role(edit tx, member.id, @role.rank(), members.as_staff(staff), database)
     account.set_name(edit db, member.id, @name)
+    db.senders.put(member.id, staff.id)
   }
 }
 
@@ -79,6 +80,7 @@ Invitation is backend.Change {
 export mutation withdraw(staff: Staff, edit db: State, edit tx: Tx, id: Text) {
   members.withdraw_invitation(edit tx, id, members.as_staff(staff), database)
   db.names.remove(id)
+  db.senders.remove(id)
 
   // Any schools that they had been given go back to whoever will take them.
   for (school_id, saved) in db.schools.all().to_list() {

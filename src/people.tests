@@ -126,3 +126,88 @@ test "a manager's invitations end when they're disabled or demoted, and don't co
     accept(send_invitation(manager, "cy"))
   })
 }
+
+// ## A plain model of who may join
+
+type Sender = ann | bo
+type Guest = cy | di
+
+type Step =
+  | invite(Sender, Guest, Role)
+  | depart(Sender, Departure)
+  | come_back(Sender, Departure)
+  | accept(Guest)
+  | restart
+
+type Steps = List<Step> where it.size <= 12
+
+// `open_links` has each invitation that should work, with its sender and its code.
+data Model {
+  departures: Set<(Sender, Departure)> = Set(),
+  open_links: Map<Guest, (Sender, Text)> = Map(),
+  ended_links: List<Text> = [],
+  joined: Set<Guest> = Set(),
+}
+
+fn Model.end_link(edit self, guest: Guest) {
+  if @open_links.swap_remove(guest) is some((_, code)) { @ended_links.push(code) }
+}
+
+fn Model.take_step(edit self, manager: TestClient, step: Step) {
+  match step {
+    :invite(sender, guest, role) => {
+      if @joined.has(guest) or Departure.all.any(it => @departures.has((sender, it))) { return }
+      @end_link(guest)
+      @open_links[guest] = (sender, send_invitation(signed_in(sender.name), guest.name, role))
+    }
+    :depart(sender, departure) => {
+      departure.happen(manager, id_of(manager, sender.name))
+      @departures.add((sender, departure))
+      for guest in Guest.all {
+        if @open_links.get(guest)?.0 == sender { @end_link(guest) }
+      }
+    }
+    :come_back(sender, departure) => {
+      departure.undo(manager, id_of(manager, sender.name))
+      _ = @departures.swap_remove((sender, departure))
+    }
+    :accept(guest) => if @open_links.get(guest) is some((_, code)) {
+      accept(code)
+      @end_link(guest)
+      @joined.add(guest)
+    }
+    :restart => {
+      kill()
+      start([])
+    }
+  }
+}
+
+test "a link works just while its last sender has been a manager ever since" (
+  first_invitations: [(Sender, Role); 2],
+  steps: Steps,
+) with scenarios {
+  set_time_limit(2m)
+  play(() => {
+    manager = signed_in("manager")
+    for sender in Sender.all { _ = invited(sender.name, :manager) }
+    var model = Model {}
+    for i, (sender, role) in first_invitations {
+      model.take_step(manager, :invite(sender, Guest.all[i], role))
+    }
+
+    for step in steps {
+      model.take_step(manager, step)
+      for guest in Guest.all {
+        expect names_listed(manager).has(guest.name)
+          == (model.open_links.has(guest) or model.joined.has(guest))
+      }
+    }
+
+    for code in model.ended_links { expect_refused(code) }
+    for guest in Guest.all { model.take_step(manager, :accept(guest)) }
+    for guest in model.joined {
+      expect signed_in(guest.name).send(Server.account.my_name()) == guest.name
+    }
+  })
+}

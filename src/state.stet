@@ -18,6 +18,11 @@ pub type UserName = Text
 pub type State {
   // By user id. Show these to others, and not email addresses.
   pub names: store.Table<Text, UserName> = store.Table(),
+
+  // Who last sent each invitation that hasn't been accepted, by the id of the person invited. One
+  // that an earlier release saved has no row.
+  pub senders: store.Table<Text, Text> = store.Table(),
+
   pub schools: store.Table<Text, School, store.InMemory, SchoolIndexes> = store.Table(),  // by id
 
   // By the school's id and then the entry's. Notes from calls may mention a child, so they're
@@ -87,7 +92,7 @@ pub State is saved_state.Stored {
   // This runs after every change, whichever mutation made it. If a rule is broken, nothing is
   // saved. `stet prove` also shows that no mutation can break one that has a `proved require`.
   fn rules(before: State, after: State, edit tx: saved_state.Tx) {
-    State { names, schools, entries, settings, closures } = after
+    State { names, senders, schools, entries, settings, closures } = after
     is_manager = roles.is_manager(tx.role)
 
     only_own_name = names.all_changes(before.names, (member_id, _, _) => member_id == tx.user_id)
@@ -102,6 +107,13 @@ pub State is saved_state.Stored {
     })
 
     tx.guard_rule("nobody takes a name that someone else goes by", names_differ)
+
+    // This looks at every row, since it's a change to the sender's account that would break it.
+    senders_remain = senders.all().values().all(id => {
+      tx.members.get(id) is some(sender) and roles.is_manager(sender.role) and not sender.disabled
+    })
+
+    tx.guard_rule("an invitation's sender is still a production manager", senders_remain)
 
     orders_stand = schools.all_changes(before.schools, (_, was, now) => {
       was?.answer is not some(:confirmed(_)) or now?.answer == was?.answer

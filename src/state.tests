@@ -65,6 +65,11 @@ test "nobody takes a name that someone else goes by, though two may already shar
   expect broken_rule_after(named, :manager, db => db.names.put("bo", each("Bo", "Bo K"))) is none
 }
 
+test "an invitation can't be from someone who isn't a production manager" {
+  expect broken_rule(:manager, db => db.senders.put("cy", "nobody"))
+    == "an invitation's sender is still a production manager"
+}
+
 test "only a production manager can alter a confirmed page count, by any route" {
   news: (Answer, Event) = each(
     (order_of(501), :confirmed(501)),
