@@ -10,7 +10,6 @@
 - **Should anything but a confirmation get a warning first?** We say no. The production manager can raise a confirmed count, and anyone can add a school or raise an estimate, and make another school late. It then shows on the call list, the schedule and Production, and they can change it back.
 - **How much of today is left?** We count all of it until midnight, even once today's finished pages are recorded. So in the evening, up to a day's pages may seem to fit when they don't. The alternative is to schedule from tomorrow.
 - **Who is in charge of accounts?** The brief names nobody, so the production manager is. There may be more than one.
-- **Should a production manager's invitations end when they're disabled?** They don't, so one who invited a second address of their own can use its link for a week. Whoever disables them has to look under People, and withdraw it.
 
 ## Rules that must always hold
 
@@ -20,6 +19,8 @@
 - A **production manager** does all of that, and also invites people, gives roles and disables accounts.
 - Only a production manager can alter a confirmed page count. That includes reopening, declining or removing a confirmed order, and changing its school's name or first day.
 - Only a production manager can record finished pages, remove a school, or set the pages per day and the working days.
+- An invitation can be accepted only while its sender is a production manager who isn't disabled, and has been ever since sending it. It belongs to whoever sent it last.
+- An invitation whose sender isn't known, because an earlier release saved it, is withdrawn when any production manager is disabled or made a coordinator.
 
 ### The schedule
 - No day is given more pages than the shop completes in a day, and a day off is given none.
@@ -53,6 +54,8 @@
 - A school is "due soon" when its last safe day is today or in the next seven days.
 - A school can be given to one person to follow up, but anyone may still work on it.
 - Two names are the same if they differ only in case, spacing, invisible characters, or how a letter or an apostrophe was typed. Punctuation, accents and look-alike letters from another alphabet still count.
+- Disabling a production manager, or making them a coordinator, withdraws their unaccepted invitations as withdrawing each by hand would. Whoever did it is told which. Enabling or promoting them again brings none back.
+- Someone who is invited as a production manager isn't one until they accept, so disabling or demoting them withdraws nothing.
 - A history shows each author by the name that they go by now.
 - Page counts run from 1 to 100,000, and dates from 2000 to 2099.
 - A closure lasts up to a year, and one that's already over can't be added.

@@ -6,6 +6,8 @@ A braille publisher's follow-up list. It schedules all expected transcription ba
 - **The production manager** sets the pages per day, the working days and the holidays, and can try a pace before saving it. They also record finished pages, correct confirmed counts and invite people.
 - **Everyone** sees the schedule, as a timeline of schools or a calendar of days, and sees each other's changes as they happen.
 
+Disabling a production manager, or making them a coordinator, withdraws the invitations that they sent. **An account that was already accepted stays,** even if it's a second one of their own, so look through People when a manager leaves.
+
 NOTES.md has the rules, and the questions that the brief leaves open.
 
 ## Starting it
@@ -56,7 +58,7 @@ Open http://127.0.0.1:8081 and sign in with those, as the first production manag
 - The rules about changes don't cover entries that an earlier release saved.
 
 ## What's checked on every save
-A history doesn't outlive its school, no school is newly listed twice for one first day, nobody takes a name that someone else goes by, and no more pages are finished than were confirmed. The proved rules about changes are checked again too.
+A history doesn't outlive its school, no school is newly listed twice for one first day, nobody takes a name that someone else goes by, every known sender of an open invitation is a production manager who isn't disabled, and no more pages are finished than were confirmed. The proved rules about changes are checked again too.
 
 ## What's only tested
 - That a fair request is accepted, and that a school's details, the settings, a closure and a changed order are saved as they were typed. That ids sort in the order that schools were added, and that a school's screen is sent its history. For these, src/outlook.tests takes generated steps on both the server and a slow model that places one page at a time.
@@ -64,6 +66,7 @@ A history doesn't outlive its school, no school is newly listed twice for one fi
 - That a note is saved or refused, and which names count as the same.
 - Who follows a school up, its last call, and that a new estimate or first day gets an entry.
 - That visitors and people who have left see nothing, and that only a production manager changes accounts. Call notes are also private rows, which the compiler lets only the rules and one other function open.
+- That a departing manager's invitations are withdrawn, with those whose sender isn't known, and that all others still work. src/people.tests compares generated steps with a plain model.
 - That people can do what they're allowed to, even two at once, from an old screen, or through a lost reply or a crash.
 - Everything on the page. The tests in src/screens/ read its figures and drawings back against a schedule that was worked out by hand. It hasn't been tried with a real screen reader.
 
@@ -80,4 +83,5 @@ For a hosting service, run `stet release --verify --target x86_64-linux-gnu` and
 - STET_BEHIND_PROXY=https says that a proxy in front of it handles TLS. With no proxy, as on a local network, set it to `none`. Passwords and cookies then travel unencrypted.
 - DATA is the folder that it saves in, which has to be on a disk that lasts. After the first start, set DATA_THERE=1, so that it won't start empty if that disk is missing. Back it up with `out/backup --from FOLDER --to NEW_FOLDER`, and never with cp.
 - ADMIN_EMAIL and ADMIN_PASSWORD add a production manager. Use an address that's yours, since its mail can reset the password. If no production manager can sign in, a new address adds another. They can demote or disable each other.
+- When you upgrade from a release that didn't save who sent each invitation, back up first, since that release can't open the data afterward. Withdraw by hand any invitation from a manager who has already left.
 - SMTP is the mail relay's HOST:PORT, and SMTP_LOGIN is user:password@HOST if it needs a login. MAIL_FROM is the sender's address, and SITE_URL is where a mail's links lead.

@@ -40,7 +40,7 @@ test "neither a visitor nor someone who has left can tell anything of a school" 
   set_time_limit(5m)
   two_worlds.run(play, worlds => {
     (manager, (bo, bo_id)) = (signed_in("manager"), invited("bo"))
-    manager.send(Server.people.set_disabled(bo_id, true))
+    _ = manager.send(Server.people.set_disabled(bo_id, true))
     _ = worlds.secretly(owner: manager, outsiders: [bo, anonymous()], () => {
       call = answers.Call { outcome: :still_deciding, note: "For a pupil in year 4." }
       manager.post_call(Server.answers.log_call(add_school(manager, "Oak"), call))

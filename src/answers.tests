@@ -111,7 +111,7 @@ test "a production manager alters a confirmed count, until they're demoted" {
     confirm_pages(bo, oak, 620)
     change_order(bo, oak, Order { pages: 700, finished: 150 })
     expect listed(bo, oak).timing.work?.pages == 550
-    signed_in("manager").send(Server.people.set_role(bo_id, :coordinator))
+    _ = signed_in("manager").send(Server.people.set_role(bo_id, :coordinator))
     expect change_order(bo, oak, Order { pages: 800 }) fails e and e.kind is :forbidden
   })
 }

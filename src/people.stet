@@ -76,8 +76,12 @@ Invitation is backend.Change {
   }
 }
 
-// Removes someone who hasn't accepted, which ends their link and frees their address.
 export mutation withdraw(staff: Staff, edit db: State, edit tx: Tx, id: Text) {
+  remove_invitee(staff, edit db, edit tx, id)
+}
+
+// Removes someone who hasn't accepted, which ends their link and frees their address.
+fn remove_invitee(staff: Staff, edit db: State, edit tx: Tx, id: Str) {
   members.withdraw_invitation(edit tx, id, members.as_staff(staff), database)
   db.names.remove(id)
   db.senders.remove(id)
@@ -89,21 +93,52 @@ export mutation withdraw(staff: Staff, edit db: State, edit tx: Tx, id: Text) {
   }
 }
 
-export mutation set_role(staff: Staff, edit _db: State, edit tx: Tx, id: Text, role: Role) {
+// Someone whose invitation has ended along with its sender's authority.
+pub data Withdrawn { name: Text, email: Text }
+
+export mutation set_role(
+  staff: Staff,
+  edit db: State,
+  edit tx: Tx,
+  id: Text,
+  role: Role,
+) -> List<Withdrawn> {
+  is_demotion = is_joined_manager(tx, id) and role is not :manager
   members.set_role(edit tx, id, role.rank(), members.as_staff(staff), database)
+  if is_demotion { withdraw_sent_by(staff, edit db, edit tx, id) } else { [] }
 }
 
 // For someone who has left. They're signed out and can't sign in, and their rows stay.
 export mutation set_disabled(
   staff: Staff,
-  edit _db: State,
+  edit db: State,
   edit tx: Tx,
   id: Text,
   is_disabled: Bool,
-) {
-  if is_disabled {
-    members.disable(edit tx, id, members.as_staff(staff), database)
-  } else {
+) -> List<Withdrawn> {
+  if not is_disabled {
     members.enable(edit tx, id, members.as_staff(staff), database)
+    return []
   }
+
+  members.disable(edit tx, id, members.as_staff(staff), database)
+  if is_joined_manager(tx, id) { withdraw_sent_by(staff, edit db, edit tx, id) } else { [] }
+}
+
+// Someone who has only been invited as one can't have sent any invitation.
+fn is_joined_manager(tx: Tx, id: Str) -> Bool {
+  tx.members.get(id) is some(member) and roles.is_manager(member.role) and not member.invited
+}
+
+// An invitation whose sender isn't known may be theirs, so that goes too.
+fn withdraw_sent_by(staff: Staff, edit db: State, edit tx: Tx, sender_id: Str) -> List<Withdrawn> {
+  var withdrawn = List<Withdrawn>()
+  invitees = tx.members.list().items.filter(it => it.invited)
+  for invitee in invitees {
+    if db.senders.get(invitee.id) is some(known) and known != sender_id { continue }
+    withdrawn.push(Withdrawn { name: account.name_of(db, invitee.id), email: invitee.name })
+    remove_invitee(staff, edit db, edit tx, invitee.id)
+  }
+
+  withdrawn
 }

@@ -1,10 +1,15 @@
-import test_tabs { open_tab }
-import server/scenarios { TestClient, anonymous, checkpoint, kill, start }
+import tasks
+import test_tabs { css, open_tab }
+import server/rules
+import server/saved_state
+import server/scenarios { TestClient, anonymous, checkpoint, kill, start, wait }
 import ./account { mailed_code, signed_in }
-import ./main { play }
+import ./main { play, play_beside }
 import ./people
 import ./reset
 import ./roles { Role }
+import ./school { Details }
+import ./schools { details_of, listed }
 
 pub fn coordinator(name: Str) -> TestClient { invited(name).0 }
 
@@ -74,7 +79,7 @@ test "a coordinator can't invite anyone, or change an account" with scenarios {
 test "a manager can disable another, even the first, but not themselves" with scenarios {
   play(() => {
     ((ann, ann_id), first) = (invited("ann", :manager), signed_in("manager"))
-    ann.send(Server.people.set_disabled(id_of(ann, "manager"), true))
+    _ = ann.send(Server.people.set_disabled(id_of(ann, "manager"), true))
     expect first.send(Server.people.list()) fails e and e.kind is :signed_out
     expect ann.send(Server.people.set_disabled(ann_id, true)) fails e and e.kind is :forbidden
   })
@@ -90,18 +95,23 @@ test "each manager that ADMIN_EMAIL adds gets a name of their own" {
 // The ways to stop being a production manager.
 type Departure = disabled | demoted
 
-fn Departure.happen(self, staff: TestClient, id: Str) {
-  match self {
+// Returns the names of those whose invitations are said to be withdrawn.
+fn Departure.happen(self, staff: TestClient, id: Str) -> List<Text> {
+  withdrawn = match self {
     :disabled => staff.send(Server.people.set_disabled(id, true))
     :demoted => staff.send(Server.people.set_role(id, :coordinator))
   }
+
+  withdrawn.map(it => it.name)
 }
 
 fn Departure.undo(self, staff: TestClient, id: Str) {
-  match self {
+  withdrawn = match self {
     :disabled => staff.send(Server.people.set_disabled(id, false))
     :demoted => staff.send(Server.people.set_role(id, :manager))
   }
+
+  expect withdrawn.is_empty()
 }
 
 test "a manager's invitations end when they're disabled or demoted, and don't come back"
@@ -116,7 +126,7 @@ test "a manager's invitations end when they're disabled or demoted, and don't co
     }
 
     departure = each(Departure.all)
-    departure.happen(manager, bo_id)
+    expect departure.happen(manager, bo_id) == ["cy", "di"]
     for link in bos_links { expect_refused(link) }
     expect names_listed(manager) == ["Production manager", "bo", "ed"]
     accept(eds_link)
@@ -124,6 +134,96 @@ test "a manager's invitations end when they're disabled or demoted, and don't co
     departure.undo(manager, bo_id)
     for link in bos_links { expect_refused(link) }
     accept(send_invitation(manager, "cy"))
+  })
+}
+
+test "whoever disables or demotes a manager is told which invitations went"
+    with scenarios, test_tabs {
+  play(() => {
+    (bo, _) = invited("bo", :manager)
+    _ = (send_invitation(bo, "cy", :manager), send_invitation(bo, "di"))
+    office = signed_in("manager").open_tab("/people")
+    office.click("Change bo@example.com")
+    office.click(each("Disable", "Make coordinator"))
+    wait(1m)
+    expect office.is_visible(
+      "2 invitations were withdrawn: cy (cy@example.com) and di (di@example.com)."
+    )
+    expect office.count(css("main li")) == 2
+  })
+}
+
+test "someone who has accepted stays, and so does one whom another has invited again"
+    with scenarios {
+  play(() => {
+    (manager, (bo, bo_id)) = (signed_in("manager"), invited("bo", :manager))
+    accept(send_invitation(bo, "cy"))
+    (bos_link, later_link) = (send_invitation(bo, "di"), send_invitation(manager, "di"))
+    expect each(Departure.all).happen(manager, bo_id).is_empty()
+    expect signed_in("cy").send(Server.account.my_name()) == "cy"
+    expect_refused(bos_link)
+    accept(later_link)
+  })
+}
+
+test "an invitation ends as one that's withdrawn by hand does, even if it was disabled"
+    with scenarios {
+  play(() => {
+    (manager, (bo, bo_id)) = (signed_in("manager"), invited("bo", :manager))
+    _ = send_invitation(bo, "cy", :manager)
+    cy_id = id_of(manager, "cy")
+    oak = bo.send(Server.schools.add(Details { ..details_of("Oak"), coordinator_id: cy_id }))
+    expect Departure.disabled.happen(manager, cy_id).is_empty()
+    expect each(Departure.all).happen(manager, bo_id) == ["cy"]
+    expect listed(manager, oak).details.coordinator_id is none
+  })
+}
+
+// Leaves the saved invitations as an earlier release did. The server has to be stopped.
+fn forget_senders() -> u8 {
+  with saved_state.Store = database.open(state.store_options) {
+    database.change(rules.no_caller(), (db, _) => { _ = db.senders.remove_range(:all) })
+    database.close()
+  }
+
+  0
+}
+
+test "an invitation with no known sender ends when any production manager goes" with scenarios {
+  play_beside(
+    _ => forget_senders(),
+    () => {
+      (manager, (_, ann_id), (_, bo_id)) =
+        (signed_in("manager"), invited("ann"), invited("bo", :manager))
+      old_link = send_invitation(manager, "cy", :manager)
+      _ = send_invitation(manager, "di")
+      kill()
+      expect scenarios.run_command("", program: "forget").exit_code == 0
+      start([])
+      new_link = send_invitation(manager, "di")
+
+      departure = each(Departure.all)
+      expect departure.happen(manager, each(ann_id, id_of(manager, "cy"))).is_empty()
+      expect departure.happen(manager, bo_id) == ["cy"]
+      expect_refused(old_link)
+      accept(new_link)
+    },
+  )
+}
+
+test "a manager who invites someone just as they're removed leaves no invitation" with scenarios {
+  play(() => {
+    (manager, (bo, bo_id)) = (signed_in("manager"), invited("bo", :manager))
+    departure = each(Departure.all)
+    simulate(only: [], () => {
+      _ = tasks.map_index(2, i => if i == 0 {
+        _ = bo.post_call(Server.people.invite("cy", "cy@example.com", :manager))
+      } else {
+        _ = departure.happen(manager, bo_id)
+      })
+
+      expect names_listed(manager) == ["Production manager", "bo"]
+    })
   })
 }
 
@@ -161,11 +261,11 @@ fn Model.take_step(edit self, manager: TestClient, step: Step) {
       @open_links[guest] = (sender, send_invitation(signed_in(sender.name), guest.name, role))
     }
     :depart(sender, departure) => {
-      departure.happen(manager, id_of(manager, sender.name))
+      theirs = Guest.all.filter(guest => @open_links.get(guest)?.0 == sender)
+      expect departure.happen(manager, id_of(manager, sender.name)).sorted()
+        == theirs.map(it => Text(it.name))
       @departures.add((sender, departure))
-      for guest in Guest.all {
-        if @open_links.get(guest)?.0 == sender { @end_link(guest) }
-      }
+      for guest in theirs { @end_link(guest) }
     }
     :come_back(sender, departure) => {
       departure.undo(manager, id_of(manager, sender.name))

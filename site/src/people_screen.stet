@@ -2,9 +2,10 @@
 // error page.
 import avatar { Avatar }
 import icons { Icon }
+import locale
 import widgets/menus { Menu, MenuItem }
 import widgets/toasts
-import ../../src/people { Person }
+import ../../src/people { Person, Withdrawn }
 import ../../src/roles { Role }
 import ./form_parts { Field }
 import ./layout { Shell }
@@ -68,15 +69,25 @@ view PersonMenu(person: Person) {
   <Menu class="ghost icon" aria-label="Change {person.email}">
     view label() { <Icon name={icons.ellipsis}/> }
     for role in Role.all if role != person.role key role {
-      <MenuItem on.click={await Server.people.set_role(person.id, role)}>
+      <MenuItem on.click={tell_of(await Server.people.set_role(person.id, role))}>
         "Make {role.name}"
       </MenuItem>
     }
-    <MenuItem on.click={await Server.people.set_disabled(person.id, not person.is_disabled)}>
+    <MenuItem
+      on.click={tell_of(await Server.people.set_disabled(person.id, not person.is_disabled))}
+    >
       if person.is_disabled { "Enable" } else { "Disable" }
     </MenuItem>
     if person.is_invited {
       <MenuItem on.click={await Server.people.withdraw(person.id)}>"Withdraw invitation"</MenuItem>
     }
   </Menu>
+}
+
+// This stays until it's dismissed, since the list no longer shows whom to invite again.
+fn tell_of(withdrawn: [Withdrawn]) {
+  if withdrawn.is_empty() { return }
+  count = withdrawn.size.with_noun("invitation was", "invitations were")
+  whose = locale.list(withdrawn.map(it => "{it.name} ({it.email})"))
+  toasts.show("{count} withdrawn: {whose}.", kind: :warning, duration: 0s)
 }
