@@ -6,9 +6,11 @@ A braille publisher's follow-up list. It schedules all expected transcription ba
 - **The production manager** sets the pages per day, the working days and the holidays, and can try a pace before saving it. They also record finished pages, correct confirmed counts and invite people.
 - **Everyone** sees the schedule, as a timeline of schools or a calendar of days, and sees each other's changes as they happen.
 
+Today counts as a whole working day until midnight. So once today's finished pages are recorded, up to a day's pages may seem to fit when they don't.
+
 Disabling a production manager, or making them a coordinator, withdraws the invitations that they sent. **An account that was already accepted stays,** even if it's a second one of their own, so look through People when a manager leaves.
 
-NOTES.md has the rules, and the questions that the brief leaves open.
+NOTES.md has the rules.
 
 ## Starting it
 You need Stet, and Node 22.15 or later.
