@@ -18,6 +18,7 @@ test "each route keeps users apart" with scenarios {
     :shared("/_calls/production/*"),
     :shared("/_calls/schedule/*"),
     :shared("/_calls/schools/*"),
+    :shared("/_calls/warning/*"),
   ])
 }
 

@@ -1,12 +1,13 @@
 // Following a school up: the calls, its answer, and changes to an order that it has confirmed.
 import calls { Edit, Seen }
-import server/backend { Now, Tx, User }
+import server/backend { Tx, User }
 import ./access
-import ./forecast
+import ./forecast { Listing }
 import ./history { Outcome }
-import ./outlook { Outlook }
+import ./outlook
 import ./school { Answer, Note, Order, Pages, PlainDate, School }
 import ./state { State }
+import ./warning
 
 // What someone saw of a school when they decided something about it.
 pub data Status { key id: Text, answer: Answer }
@@ -24,24 +25,13 @@ export mutation log_call(user: User, edit db: State, edit tx: Tx, id: Text, call
   db.record(edit tx, id, :called(call.outcome, call.call_back), call.note)
 }
 
-// Lets a coordinator see whom a larger order would hurt, while the school is still on the phone.
-export query made_late_by(user: User, db: State, now: Now, id: Text, pages: Pages) -> List<Text> {
-  claim succeeds and any shown: Outlook {
-    shown.is_current(db, now)
-      and forecast.is_the_warning(result, shown.plan, shown.today, id, pages)
-  }
-
-  current = outlook.current(db, user, now)
-  forecast.made_late_by(current.plan, current.today, id, pages)
-}
-
-// `warned_of` is the answer from `made_late_by` that was on the person's screen.
+// Here and below, `warned_of` is the answer from `warning.for_answer` that the person was shown.
 export mutation confirm(
   user: User,
   edit db: State,
   edit tx: Tx,
   seen: Seen<Status>,
-  warned_of: List<Text>,
+  warned_of: List<Listing>,
   pages: Pages,
   note: Note,
 ) {
@@ -49,41 +39,15 @@ export mutation confirm(
     outlook.is_after_confirming(db, old db, seen.value.id, pages)
   }
 
-  claim if succeeds {
-    is_fair_warning(warned_of, old db, old tx.now, seen.value.id, pages)
-  }
+  claim if succeeds { warning.is_fair(warned_of, old db, db, old tx.now) }
 
   id = seen.value.id
   saved = access.school(db, user, id)
   check_waiting(saved)
   seen.check_unchanged(Status { id, answer: saved.answer })
-  check_warned(db, user, tx.now, warned_of, id, pages)
-  db.schools.put(id, saved.answering(:confirmed(Order { pages })))
+  confirmed = saved.answering(:confirmed(Order { pages }))
+  warning.save_school(edit db, user, tx.now, warned_of, id, confirmed)
   db.record(edit tx, id, :confirmed(pages), note)
-}
-
-// Whether these include every school that a confirmation would hurt at this moment.
-spec fn is_fair_warning(names: [Text], db: State, now: Moment, id: Str, pages: Pages) -> Bool {
-  any current: Outlook {
-    any hurt: List<Text> {
-      current.is_current(db, now)
-        and forecast.is_the_warning(hurt, current.plan, current.today, id, pages)
-        and every name in hurt { names.has(name) }
-    }
-  }
-}
-
-// The schedule may have changed since the warning was drawn, or the warning may not have come yet.
-fn check_warned(db: State, user: User, now: Moment, warned_of: [Text], id: Str, pages: Pages) {
-  claim if succeeds { is_fair_warning(warned_of, db, now, id, pages) }
-
-  current = outlook.current(db, user, now)
-  hurt = forecast.made_late_by(current.plan, current.today, id, pages)
-  if not hurt.all(name => warned_of.has(name)) {
-    fail calls.invalid(
-      "That wasn't saved, because there's a new warning. Confirm again to go ahead."
-    )
-  }
 }
 
 export mutation decline(user: User, edit db: State, edit tx: Tx, seen: Seen<Status>, note: Note) {

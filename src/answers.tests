@@ -5,6 +5,7 @@ import ./calendar { date }
 import ./main { play }
 import ./people { coordinator, invited }
 import ./schools { add_school, details_of, listed }
+import ./warning { listings }
 
 with scenarios
 
@@ -13,8 +14,8 @@ pub fn as_seen_by(who: TestClient, id: Str) -> Seen<Status> {
 }
 
 pub fn confirm_pages(who: TestClient, id: Str, pages: Int) {
-  warning = who.send(Server.answers.made_late_by(id, pages))
-  who.send(Server.answers.confirm(as_seen_by(who, id), warning, pages, ""))
+  shown = who.send(Server.warning.for_answer(id, :confirmed(Order { pages })))
+  who.send(Server.answers.confirm(as_seen_by(who, id), shown, pages, ""))
 }
 
 pub fn change_order(who: TestClient, id: Str, order: Order) {
@@ -58,12 +59,12 @@ test "a confirmation needs a warning that named every school that it hurts" {
     (oak, _) = (add_school(ann, "Oak"), add_school(ann, "Elm"))
     seen = as_seen_by(ann, oak)
     too_few: List<List<Text>> = [[], ["Oak"], ["Elm", "Yew"]]
-    for warned_of in too_few {
-      expect ann.send(Server.answers.confirm(seen, warned_of, 5000, "")) fails e
+    for names in too_few {
+      expect ann.send(Server.answers.confirm(seen, listings(names), 5000, "")) fails e
         and e.message.contains("there's a new warning")
     }
 
-    ann.send(Server.answers.confirm(seen, ["Elm", "Oak", "Yew"], 5000, ""))
+    ann.send(Server.answers.confirm(seen, listings(["Elm", "Oak", "Yew"]), 5000, ""))
     expect listed(ann, oak).answer == :confirmed(Order { pages: 5000 })
   })
 }

@@ -1,13 +1,12 @@
-// Whether the work fits, and what pace it would take.
+// Whether the work fits, what pace it would take, and whom a change makes late.
 part forecast_promises
 
 import time { Date }
-import ./meaning
 import ./plan {
   Booking, Plan, confirming_keeps_the_order, confirming_the_likely_count_moves_nobody, due_day,
-  there_is_only_one_plan, work_that_could_fit_does,
+  work_that_could_fit_does,
 }
-import ./school { Order, Pages }
+import ./school { Pages }
 import ./timing
 
 // `pace_needed` is the fewest pages a day that would catch up. It's none if a faster pace wouldn't
@@ -47,34 +46,31 @@ fn pace_needed(plan: Plan, today: Date) -> Int? {
   if needed > plan.settings.pages_per_day { needed } else { none }
 }
 
-// The names of the schools that would miss their day, or fall further behind, if this one confirmed
-// so many pages. It may be one of them itself.
-pub fn made_late_by(plan: Plan, today: Date, id: Str, pages: Pages) -> List<Text> {
-  claim is_the_warning(result, plan, today, id, pages)
+// A school in one term, as a warning names it. One that's being added has no id yet.
+pub data Listing { name: Text, first_day: Date }
 
-  schools = plan.bookings.map(it => {
-    (it.id, if it.id == id { it.school.answering(:confirmed(Order { pages })) } else { it.school })
-  })
+// The schools that newly miss their day in the later plan, or fall further behind. A change can
+// move a school in the queue, so they're matched by id.
+pub fn made_late(earlier: Plan, later: Plan, today: Date) -> List<Listing> {
+  claim result == those_hurt(earlier, later, today)
 
-  supposed = Plan(plan.settings, plan.calendar, schools)
-  prove schools == plan.rows().map(row => meaning.once_confirmed(row, id, pages))
+  before = Map.of(earlier.bookings, it => (it.id, lateness_of(earlier, it, today)))
+  later.bookings
+    .filter(it => {
+      (was, now) = (before.get(it.id) else Lateness {}, lateness_of(later, it, today))
+      (now.is_missed and not was.is_missed) or now.pages_behind > was.pages_behind
+    })
+    .map(it => Listing { name: it.school.details.name, first_day: it.school.details.first_day })
+}
 
-  // Each school has the same place in both plans.
-  proof confirming_keeps_the_order(plan, supposed, id, pages)
+// The defaults are for a school that isn't in a plan.
+data Lateness { is_missed: Bool = false, pages_behind: Int = 0 }
 
-  var names = List<Text>()
-  for i, was in plan.bookings {
-    invariant names == hurt_among(i, plan, supposed, today)
-
-    now = supposed.bookings[i]
-    misses_its_day = is_missed(supposed, now, today) and not is_missed(plan, was, today)
-    falls_behind =
-      supposed.pages_before(now, today.day_number()) > plan.pages_before(was, today.day_number())
-    prove (misses_its_day or falls_behind) == is_hurt(plan, supposed, i, today)
-    if misses_its_day or falls_behind { names.push(was.school.details.name) }
+fn lateness_of(plan: Plan, booking: Booking, today: Date) -> Lateness {
+  Lateness {
+    is_missed: is_missed(plan, booking, today),
+    pages_behind: plan.pages_before(booking, today.day_number()),
   }
-
-  names
 }
 
 fn is_missed(plan: Plan, booking: Booking, today: Date) -> Bool {

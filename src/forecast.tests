@@ -1,5 +1,6 @@
 import ./calendar { date }
 import ./plan { plan_of, school_of }
+import ./school { Order }
 import ./shop { PagesPerDay, Settings }
 
 const today = date("2027-03-01")
@@ -36,6 +37,14 @@ test "the pace that's needed may be more than can be set" {
   expect of(plan_of(schools), today).pace_needed == 100_001
 }
 
+fn hurt_by_confirming(earlier: Plan, id: Str, pages: Pages) -> List<Text> {
+  schools = earlier.bookings.sorted_by(it => it.id).map(it => {
+    if it.id == id { it.school.answering(:confirmed(Order { pages })) } else { it.school }
+  })
+
+  made_late(earlier, plan_of(schools), today).map(it => it.name)
+}
+
 // Elm's 500 pages fill this week, so its last safe day was last Friday.
 test "a school that has missed its day is still warned about, if its pages would stop fitting" {
   var oak = school_of(date("2027-03-15"), 500), elm = school_of(date("2027-03-08"), 500)
@@ -43,8 +52,8 @@ test "a school that has missed its day is still warned about, if its pages would
   full = plan_of([oak, elm])
   (oak_id, elm_id) = (full.bookings[0].id, full.bookings[1].id)
   expect of(full, today) == Forecast { missed_count: 1, pages_behind: 0, pace_needed: none }
-  expect made_late_by(full, today, each(oak_id, elm_id), 500).is_empty()
-  expect made_late_by(full, today, each(oak_id, elm_id), 501) == ["Elm"]
+  expect hurt_by_confirming(full, each(oak_id, elm_id), 500).is_empty()
+  expect hurt_by_confirming(full, each(oak_id, elm_id), 501) == ["Elm"]
 }
 
 test "a school with one page that doesn't fit is warned about, if it would have more" {
@@ -53,6 +62,6 @@ test "a school with one page that doesn't fit is warned about, if it would have 
   over = plan_of([oak, elm])
   (oak_id, elm_id) = (over.bookings[0].id, over.bookings[1].id)
   expect of(over, today).pages_behind == 1
-  expect made_late_by(over, today, each(oak_id, elm_id), 900) == ["Elm"]
-  expect made_late_by(over, today, elm_id, each(500, 501)).is_empty()
+  expect hurt_by_confirming(over, each(oak_id, elm_id), 900) == ["Elm"]
+  expect hurt_by_confirming(over, elm_id, each(500, 501)).is_empty()
 }

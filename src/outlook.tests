@@ -13,6 +13,7 @@ import ./production { close_shop, set_up_shop }
 import ./school { Order }
 import ./schools
 import ./schedule
+import ./warning
 
 type Which = ash | elm | oak
 
@@ -70,7 +71,7 @@ fn Model.has_missed(self, which: Which) -> Bool {
 fn Model.take_step(edit self, manager: TestClient, ids: [Text], step: Step) {
   match step {
     :confirm(which, pages) => if @schools[Int(which)].kind is :waiting {
-      warning = manager.send(Server.answers.made_late_by(ids[Int(which)], pages))
+      shown = manager.send(Server.warning.for_answer(ids[Int(which)], :confirmed(Order { pages })))
       earlier = copy self
       confirm_pages(manager, ids[Int(which)], pages)
       @answer(which, :confirmed(pages, 0), [:confirmed(pages)])
@@ -79,7 +80,7 @@ fn Model.take_step(edit self, manager: TestClient, ids: [Text], step: Step) {
           or @pages_behind(it) > earlier.pages_behind(it)
       })
 
-      expect warning.sorted() == hurt.map(it => Text(it.name))
+      expect shown.map(it => it.name).sorted() == hurt.map(it => Text(it.name))
     }
     :decline(which) => {
       manager.send(Server.answers.decline(as_seen_by(manager, ids[Int(which)]), ""))

@@ -10,6 +10,7 @@ import ./reset
 import ./schedule
 import ./schools
 import ./state { database }
+import ./warning
 
 // To keep one user from filling the server, add `calls_per_tenant` (`stet doc OVERLOAD`).
 pub fn config() -> http.Config {
@@ -27,6 +28,7 @@ pub fn add(edit router: backend.Router) {
   reset.add_routes(edit router)
   schedule.add_routes(edit router)
   schools.add_routes(edit router)
+  warning.add_routes(edit router)
   backend.add_sign_out(edit router, database)
   router.background(() => account_mail.send_links(database))
 }

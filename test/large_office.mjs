@@ -58,7 +58,7 @@ async function confirmLargestOrder() {
   const { id } = (await call("schools/overview")).schools.at(-1), pages = 100_000;
   const was = await call("production/settings");
   await call("production/save_settings", { change: { was, now: { ...was, pages_per_day: 80 } } });
-  const warning = await call("answers/made_late_by", { id, pages });
+  const warning = await call("warning/for_answer", { id, answer: { confirmed: { pages } } });
   assert.equal(warning.length, schoolCount);
   await call("answers/confirm", { seen: { id, answer: "waiting" }, warned_of: warning, pages, note: "" });
 }

@@ -2,14 +2,15 @@
 // that it stays open if a colleague's change moves the school's row.
 import calls
 import editing { Draft }
-import locale
 import time { Date }
 import widgets/toasts
 import ../../src/answers { Status }
 import ../../src/outlook { Listed }
 import ../../src/school { Order, Pages }
+import ../../src/warning
 import ./call_form { CallForm }
 import ./form_parts { Field, FormDialog, FormFooter, NoteField }
+import ./late_warning { LateWarning }
 import ./wording
 
 pub table News | title: Str {
@@ -43,8 +44,8 @@ view ConfirmForm(school: Listed, on.close) {
   // This starts as the estimate, and doesn't follow a colleague's change to that.
   var pages: Pages? = school.details.likely_pages
 
-  // No estimate is under one page, so a field with no count in it gets no warning.
-  live warning = Server.answers.made_late_by(school.id, @pages else 1)
+  live warning =
+    Server.warning.for_answer(school.id, @pages.map(count => :confirmed(Order { pages: count })))
   live made_late = @warning else []
 
   <form
@@ -72,13 +73,7 @@ view ConfirmForm(school: Listed, on.close) {
       required
       autofocus
     />
-    <div role="status">
-      if not @made_late.is_empty() {
-        <p class="alert warning">
-          "That many pages would leave too little time for {locale.list(@made_late)}."
-        </p>
-      }
-    </div>
+    <LateWarning made_late={@made_late} cause="That many pages"/>
     <p class="muted">"Once this is saved, only the production manager can change the count."</p>
     <NoteField label="Notes"/>
     <FormFooter submit="Confirm order" on.cancel={on.close()}/>

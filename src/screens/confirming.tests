@@ -123,3 +123,16 @@ test "whatever happens before the save arrives, late pages are saved only once t
     expect (listed(ann, oak).timing.standing is :behind) == is_late
   })
 }
+
+test "a warning that names a school twice gives each first day" {
+  play(() => {
+    ann = coordinator("ann")
+    (_, later) = (add_school(ann, "Oak", "2027-03-15"), add_school(ann, "Oak", "2027-03-29"))
+    tab = ann.open_tab("/schools/{later}")
+    tab.click("Confirm")
+    tab.type("Confirmed page count", "2001")
+    expect tab.is_visible(
+      "That many pages would leave too little time for Oak (Mar 29, 2027) and Oak (Mar 15, 2027)."
+    )
+  })
+}

@@ -1,0 +1,125 @@
+// The warning that a change to a school would make some school late. The page asks for it as the
+// person types, and sends the one that it showed along with the change.
+import calls
+import server/backend { Now, User }
+import ./forecast { Listing }
+import ./outlook { Outlook }
+import ./school { Answer, Details, Pages, PlainDate, School, SchoolName }
+import ./state { State }
+
+// Saved ids are hex digits, so this sorts after them all, as a new school's will.
+const unsaved_id = "unsaved"
+
+// Whom these details would make late. `id` is none for a school that's being added. Here and below,
+// a field that isn't filled in yet is none, and there's then no warning.
+export query for_details(
+  user: User,
+  db: State,
+  now: Now,
+  id: Text?,
+  name: SchoolName?,
+  first_day: PlainDate?,
+  likely_pages: Pages?,
+) -> List<Listing> {
+  spec answer = db.schools.row(id else unsaved_id)?.answer else :waiting
+  claim succeeds
+    and if (name, first_day, likely_pages) is (some(typed), some(day), some(pages)) {
+      is_for_saving(result, db, now, id else unsaved_id, School {
+        details: Details { name: typed, first_day: day, likely_pages: pages },
+        answer,
+      })
+    }
+
+  (some(typed), some(day), some(pages)) = (name, first_day, likely_pages) else return []
+  school_id = id else unsaved_id
+  for_saving(db, user, now, school_id, School {
+    details: Details { name: typed, first_day: day, likely_pages: pages },
+    answer: db.schools.get(school_id)?.answer else :waiting,
+  })
+}
+
+// Whom a confirmation, a reopening or a changed order would make late.
+export query for_answer(
+  user: User,
+  db: State,
+  now: Now,
+  id: Text,
+  answer: Answer?,
+) -> List<Listing> {
+  claim succeeds
+    and if (db.schools.row(id), answer) is (some(was), some(given)) {
+      is_for_saving(result, db, now, id, was.answering(given))
+    }
+
+  (some(saved), some(given)) = (db.schools.get(id), answer) else return []
+  for_saving(db, user, now, id, saved.answering(given))
+}
+
+fn for_saving(db: State, user: User, now: Moment, id: Str, changed: School) -> List<Listing> {
+  claim is_for_saving(result, db, now, id, changed)
+
+  made_late(db, with_school(copy db, id, changed), user, now)
+}
+
+fn with_school(take db: State, id: Str, changed: School) -> State {
+  db.schools.put(id, changed)
+  db
+}
+
+// Saves a school, unless that hurts one that the warning on the person's screen didn't name. The
+// schedule may have changed since that was drawn, or the warning may not have come yet.
+pub fn save_school(
+  edit db: State,
+  user: User,
+  now: Moment,
+  warned_of: [Listing],
+  id: Str,
+  changed: School,
+) {
+  claim any hurt: List<Listing> {
+    is_the_warning(hurt, old db, db, now) and succeeds == every it in hurt { warned_of.has(it) }
+  }
+
+  before = copy db
+  db.schools.put(id, changed)
+  if not made_late(before, db, user, now).all(it => warned_of.has(it)) {
+    fail calls.invalid("That wasn't saved, because there's a new warning. Press again to go ahead.")
+      .with_code("new_warning")
+  }
+}
+
+fn made_late(before: State, after: State, user: User, now: Moment) -> List<Listing> {
+  claim is_the_warning(result, before, after, now)
+
+  (earlier, later) = (outlook.current(before, user, now), outlook.current(after, user, now))
+  forecast.made_late(earlier.plan, later.plan, later.today)
+}
+
+// Whether a warning named every school that a change hurt, at the moment that it was saved.
+pub spec fn is_fair(warned_of: [Listing], before: State, after: State, now: Moment) -> Bool {
+  any hurt: List<Listing> {
+    is_the_warning(hurt, before, after, now) and every it in hurt { warned_of.has(it) }
+  }
+}
+
+spec fn is_the_warning(named: [Listing], before: State, after: State, now: Moment) -> Bool {
+  any earlier: Outlook {
+    any later: Outlook {
+      earlier.is_current(before, now)
+        and later.is_current(after, now)
+        and named == forecast.those_hurt(earlier.plan, later.plan, later.today)
+    }
+  }
+}
+
+// Whether this is the warning for saving one school, with nothing else that the schedule depends
+// on.
+spec fn is_for_saving(named: [Listing], db: State, now: Moment, id: Str, changed: School) -> Bool {
+  any after: State {
+    after.schools.row(id) == changed
+      and after.schools.differs_only_at(db.schools, id)
+      and outlook.saved_settings(after) == outlook.saved_settings(db)
+      and outlook.saved_closures(after) == outlook.saved_closures(db)
+      and is_the_warning(named, db, after, now)
+  }
+}
