@@ -5,7 +5,7 @@ import ./account { signed_in }
 import ./answers
 import ./main { play }
 import ./people { coordinator, invited }
-import ./schools { add_school }
+import ./schools { add_school, details_of, warning_for }
 
 // This finds each export by itself, and fails if a coordinator can use one that's for managers, or
 // reach anything of another's that isn't listed as shared.
@@ -34,6 +34,11 @@ test "only a manager can tell what someone's email address is" with scenarios {
       () => manager.post_call(Server.people.invite("Ann", "ann@example.com", :coordinator)),
       () => manager.post_call(Server.people.invite("Ann", "amy@example.com", :coordinator)),
     )
+
+    // A school that the test made up would be refused for want of a warning.
+    for outsider in [bo, anonymous()] {
+      _ = outsider.post_call(Server.schools.add([], details_of("Oak")))
+    }
   })
 }
 
@@ -48,7 +53,9 @@ test "neither a visitor nor someone who has left can tell anything of a school" 
     })
 
     for outsider in [bo, anonymous()] {
-      expect add_school(outsider, "Elm") fails e and e.kind is :signed_out
+      elm = details_of("Elm")
+      expect warning_for(outsider, none, elm) fails e and e.kind is :signed_out
+      expect outsider.send(Server.schools.add([], elm)) fails e and e.kind is :signed_out
     }
   })
 }

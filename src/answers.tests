@@ -83,7 +83,7 @@ test "a coordinator has no way to alter a confirmed page count" {
     expect confirm_pages(ann, oak, 1) fails e and e.message.contains("already confirmed")
 
     new_estimate = Edit.of(details_of("Oak"), details_of("Oak", pages: 1))
-    expect ann.send(Server.schools.update(oak, new_estimate)) fails e
+    expect ann.send(Server.schools.update(oak, [], new_estimate)) fails e
       and e.message.contains("no longer used")
     expect listed(ann, oak).answer == :confirmed(Order { pages: 620 })
   })
@@ -95,10 +95,10 @@ test "a coordinator can't replace a confirmed order by renaming it, or by moving
     oak = add_school(ann, "Oak")
     confirm_pages(ann, oak, 620)
     change = Edit.of(details_of("Oak"), each(details_of("Elm"), details_of("Oak", "2099-01-01")))
-    expect ann.send(Server.schools.update(oak, change)) fails e and e.kind is :forbidden
+    expect ann.send(Server.schools.update(oak, [], change)) fails e and e.kind is :forbidden
     expect add_school(ann, "Oak") fails e and e.message.contains("already listed")
-    moved = signed_in("manager").send(Server.schools.update(oak, change))
-    _ = ann.send(Server.schools.update(oak, Edit.of(moved, school.Details {
+    moved = signed_in("manager").send(Server.schools.update(oak, [], change))
+    _ = ann.send(Server.schools.update(oak, [], Edit.of(moved, school.Details {
       ..moved,
       phone: "555-0100",
     })))

@@ -1,7 +1,6 @@
 // Takes the same steps on the server and on a plain list, and compares what each screen is sent
 // with a schedule that's made a page at a time. This covers what the proofs leave out: that a fair
 // request is accepted and saved, that ids sort as schools were added, and that the history is sent.
-import calls { Edit }
 import server/scenarios { TestClient, kill, start }
 import ./account { signed_in }
 import ./answers { as_seen_by, change_order, confirm_pages }
@@ -11,7 +10,7 @@ import ./main { play }
 import ./plan { Drawn, Small, place_pages, works_on }
 import ./production { close_shop, set_up_shop }
 import ./school { Order }
-import ./schools
+import ./schools { add_details, change_details }
 import ./schedule
 import ./warning
 
@@ -103,7 +102,7 @@ fn Model.take_step(edit self, manager: TestClient, ids: [Text], step: Step) {
       was = @details(which)
       @schools[Int(which)].days_away = days_away
       now = @details(which)
-      _ = manager.send(Server.schools.update(ids[Int(which)], Edit.of(was, now)))
+      change_details(manager, ids[Int(which)], now)
       if now != was {
         @histories[Int(which)].push(:first_day_changed(was.first_day, now.first_day))
       }
@@ -168,7 +167,7 @@ test "the server agrees with a plain list of schools" (
     }
 
     set_up_shop(manager, model.settings)
-    ids = Which.all.map(which => manager.send(Server.schools.add(model.details(which))))
+    ids = Which.all.map(which => add_details(manager, model.details(which)))
     model.expect_same_screens(manager, ids)
     for step in steps {
       model.take_step(manager, ids, step)

@@ -172,7 +172,7 @@ test "an invitation ends as one that's withdrawn by hand does, even if it was di
     (manager, (bo, bo_id)) = (signed_in("manager"), invited("bo", :manager))
     _ = send_invitation(bo, "cy", :manager)
     cy_id = id_of(manager, "cy")
-    oak = bo.send(Server.schools.add(Details { ..details_of("Oak"), coordinator_id: cy_id }))
+    oak = bo.send(Server.schools.add([], Details { ..details_of("Oak"), coordinator_id: cy_id }))
     expect Departure.disabled.happen(manager, cy_id).is_empty()
     expect each(Departure.all).happen(manager, bo_id) == ["cy"]
     expect listed(manager, oak).details.coordinator_id is none

@@ -5,12 +5,13 @@ import server/backend { Now, Tx, User }
 import ./access
 import ./account
 import ./answers { Status }
-import ./forecast { Forecast }
+import ./forecast { Forecast, Listing }
 import ./history { Event }
 import ./outlook { Listed, Outlook }
 import ./plan { Booking, Plan }
 import ./school { Details, School }
 import ./state { State }
+import ./warning
 
 // `schools` is in the order that their work is scheduled. `pace_set_by` is none while the pace is
 // only assumed.
@@ -106,12 +107,21 @@ fn happening(db: State, signed: access.Signed) -> Happening {
   Happening { id: signed.id, at, author: account.name_of(db, signed.author_id), event, note }
 }
 
-export mutation add(user: User, edit db: State, edit tx: Tx, details: Details) -> Text {
+// Here and below, `warned_of` is the answer from `warning.for_details` that the person was shown.
+export mutation add(
+  user: User,
+  edit db: State,
+  edit tx: Tx,
+  warned_of: List<Listing>,
+  details: Details,
+) -> Text {
+  claim if succeeds { warning.is_fair(warned_of, old db, db, old tx.now) }
+
   id = tx.new_id()
   check_first_day(details.first_day, outlook.today(db, user, tx.now))
   check_not_listed(db, id, details)
   check_coordinator(db, details.coordinator_id)
-  db.schools.insert(id, School { details })
+  warning.save_school(edit db, user, tx.now, warned_of, id, School { details })
   db.record(edit tx, id, :added(details.likely_pages))
   id
 }
@@ -121,8 +131,11 @@ export mutation update(
   edit db: State,
   edit tx: Tx,
   id: Text,
+  warned_of: List<Listing>,
   change: Edit<Details>,
 ) -> Details {
+  claim if succeeds { warning.is_fair(warned_of, old db, db, old tx.now) }
+
   saved = access.school(db, user, id)
   (was, details) = (saved.details, change.over(saved.details))
   if details.name != was.name or details.first_day != was.first_day {
@@ -142,7 +155,7 @@ export mutation update(
     db.record(edit tx, id, :estimate_changed(was.likely_pages, details.likely_pages))
   }
 
-  db.schools.put(id, School { ..saved, details })
+  warning.save_school(edit db, user, tx.now, warned_of, id, School { ..saved, details })
   details
 }
 

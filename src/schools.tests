@@ -18,7 +18,21 @@ pub fn add_school(
   first_day: Str = "2027-03-29",
   pages: Int = 500,
 ) -> Text {
-  who.send(Server.schools.add(details_of(name, first_day, pages)))
+  add_details(who, details_of(name, first_day, pages))
+}
+
+pub fn warning_for(who: TestClient, id: Text?, typed: Details) -> List<Listing> {
+  who.send(Server.warning.for_details(id, typed.name, typed.first_day, typed.likely_pages))
+}
+
+// These go ahead whatever the warning says.
+pub fn add_details(who: TestClient, details: Details) -> Text {
+  who.send(Server.schools.add(warning_for(who, none, details), details))
+}
+
+pub fn change_details(who: TestClient, id: Text, details: Details) {
+  change = Edit.of(listed(who, id).details, details)
+  _ = who.send(Server.schools.update(id, warning_for(who, id, details), change))
 }
 
 pub fn listed(who: TestClient, id: Str) -> Listed {
@@ -41,10 +55,11 @@ test "a school is added once, even if it's sent again after a crash" {
   play(() => {
     ann = coordinator("ann")
     same_call = ann.with_header("idempotency-key", "first")
-    id = add_school(same_call, "Oak")
+    adding = Server.schools.add([], details_of("Oak"))
+    id = same_call.send(adding)
     kill()
     start([])
-    expect add_school(same_call, "Oak") == id
+    expect same_call.send(adding) == id
     expect ann.send(Server.schools.overview()).schools.size == 1
   })
 }
@@ -52,13 +67,14 @@ test "a school is added once, even if it's sent again after a crash" {
 test "two people who add the same school at once list it once, but another term is allowed" {
   play(() => {
     (team, names) = ([coordinator("ann"), coordinator("bo")], ["Oak Hill", " oak hill"])
-    replies = tasks.map_index(2, i => team[i].post_call(Server.schools.add(details_of(names[i]))))
+    replies =
+      tasks.map_index(2, i => team[i].post_call(Server.schools.add([], details_of(names[i]))))
     expect replies.count(reply => reply.status() == 200) == 1
     expect replies.count(reply => reply.contains("already listed")) == 1
 
     autumn = add_school(team[0], "Oak Hill", "2027-09-01")
     change = Edit.of(details_of("Oak Hill", "2027-09-01"), details_of("Oak Hill"))
-    expect team[0].send(Server.schools.update(autumn, change)) fails e
+    expect team[0].send(Server.schools.update(autumn, [], change)) fails e
       and e.message.contains("already listed")
   })
 }
@@ -81,9 +97,9 @@ test "a first day can't be set in the past, but a school whose day has gone can 
     (id, was) = (add_school(ann, "Oak", "2027-03-01"), details_of("Oak", "2027-03-01"))
     wait(24h)
     backdated = Edit.of(was, details_of("Oak", "2027-02-01"))
-    expect ann.send(Server.schools.update(id, backdated)) fails e
+    expect ann.send(Server.schools.update(id, [], backdated)) fails e
       and e.message == "That day has already passed."
-    _ = ann.send(Server.schools.update(id, Edit.of(was, Details { ..was, phone: "555-0100" })))
+    _ = ann.send(Server.schools.update(id, [], Edit.of(was, Details { ..was, phone: "555-0100" })))
     expect listed(ann, id).details.phone == "555-0100"
   })
 }
@@ -91,7 +107,7 @@ test "a first day can't be set in the past, but a school whose day has gone can 
 test "a school can't be given to someone who has no account" {
   play(() => {
     details = Details { ..details_of("Oak"), coordinator_id: "nobody" }
-    expect coordinator("ann").send(Server.schools.add(details)) fails e
+    expect coordinator("ann").send(Server.schools.add([], details)) fails e
       and e.message == "That person no longer has an account."
   })
 }
@@ -102,7 +118,11 @@ test "withdrawing an invitation frees the schools that its person was given" {
     manager.send(Server.people.invite("Cy", "cy@example.com", :coordinator))
     cy = manager.send(Server.account.colleagues()).first_where(it => not it.is_me)
       else panic("Cy isn't listed")
-    oak = manager.send(Server.schools.add(Details { ..details_of("Oak"), coordinator_id: cy.id }))
+    oak = manager.send(Server.schools.add([], Details {
+      ..details_of("Oak"),
+      coordinator_id: cy.id,
+    }))
+
     expect listed(manager, oak).coordinator == "Cy"
     manager.send(Server.people.withdraw(cy.id))
     expect listed(manager, oak).coordinator is none

@@ -33,7 +33,7 @@ async function waitUntilServing() {
 
 async function addSchool(number) {
   const details = { name: `School ${number}`, first_day: `${year}-09-01`, likely_pages: pagesEach };
-  const id = await call("schools/add", { details });
+  const id = await call("schools/add", { warned_of: [], details });
   for (let i = 0; i < callsEach; i++) {
     await call("answers/log_call", { id, call: { outcome: "no_answer", note: "Try again after lunch." } });
   }

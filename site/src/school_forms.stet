@@ -3,10 +3,13 @@ import editing { Draft }
 import icons { Icon }
 import widgets/toasts
 import ../../src/account { Colleague }
+import ../../src/forecast { Listing }
 import ../../src/outlook { Listed }
 import ../../src/school { Details }
 import ../../src/schools
+import ../../src/warning
 import ./form_parts { Field, FormDialog, FormFooter }
+import ./late_warning { LateWarning }
 
 pub view AddSchoolButton() {
   var is_open = false
@@ -19,19 +22,26 @@ pub view AddSchoolButton() {
 
 view NewSchoolDialog(on.close) {
   var draft = Draft<Details>.blank()
+  live warning = Server.warning.for_details(
+    none,
+    @draft.name.value(),
+    @draft.first_day.value(),
+    @draft.likely_pages.value(),
+  )
+  live made_late = @warning else []
 
   <FormDialog title="New school" on.close={on.close()}>
     <form
       edits={edit @draft}
       key={1}
       on.submit={
-        _ = await Server.schools.add(form)
+        _ = await Server.schools.add(@made_late, form)
         toasts.show("The school has been added.", kind: :success)
         form.reset()
         on.close()
       }
     >
-      <SchoolFields details={edit @draft}/>
+      <SchoolFields details={edit @draft} made_late={@made_late}/>
       <FormFooter submit="Add school" on.cancel={on.close()}/>
     </form>
   </FormDialog>
@@ -50,23 +60,30 @@ pub view EditSchoolButton(school: Listed) {
 
 view EditSchoolDialog(school: Listed, on.close) {
   var draft = Draft.of(school.details)
+  live warning = Server.warning.for_details(
+    school.id,
+    @draft.name.value(),
+    @draft.first_day.value(),
+    @draft.likely_pages.value(),
+  )
+  live made_late = @warning else []
 
   <FormDialog title="Edit school" on.close={on.close()}>
     <form
       edits={edit @draft}
       key={school.id}
       on.submit={
-        await Server.schools.update(school.id, form)
+        await Server.schools.update(school.id, @made_late, form)
         on.close()
       }
     >
-      <SchoolFields details={edit @draft}/>
+      <SchoolFields details={edit @draft} made_late={@made_late}/>
       <FormFooter submit="Save" on.cancel={on.close()}/>
     </form>
   </FormDialog>
 }
 
-view SchoolFields(edit details: Draft<Details>) {
+view SchoolFields(edit details: Draft<Details>, made_late: [Listing]) {
   live colleagues = Server.account.colleagues()
 
   <Field label="School name" value={edit @details.name} required autofocus autocomplete="off"/>
@@ -78,6 +95,9 @@ view SchoolFields(edit details: Draft<Details>) {
       value={edit @details.likely_pages}
       required
     />
+  </div>
+  <LateWarning made_late={made_late}/>
+  <div class="field-pair">
     <Field label="Who to call" value={edit @details.contact} autocomplete="off"/>
     <Field label="Phone" type="tel" value={edit @details.phone} autocomplete="off"/>
     <Field label="Email" type="email" value={edit @details.email} autocomplete="off"/>

@@ -123,7 +123,7 @@ test "a coordinator is told whom a larger order would make late" {
     office = open_office()
     office.ann.send(Server.answers.reopen(as_seen_by(office.ann, office.yew)))
     change = Edit.of(details_of("Yew", pages: 900), details_of("Yew", pages: 1))
-    _ = office.ann.send(Server.schools.update(office.yew, change))
+    _ = office.ann.send(Server.schools.update(office.yew, [], change))
     tab = office.ann.open_tab("/schools/{office.yew}")
     tab.click("Confirm")
     tab.type("Confirmed page count", "1")

@@ -1,5 +1,4 @@
 // A coordinator can't take a confirmation back, so what's saved has to be what they were shown.
-import calls { Edit }
 import test_tabs
 import server/scenarios { TestClient, move_clock, wait }
 import ../account { signed_in }
@@ -8,14 +7,13 @@ import ../main { play }
 import ../people { coordinator }
 import ../production { set_up_shop }
 import ../school { Details, Order }
-import ../schools { add_school, listed }
+import ../schools { add_school, change_details, listed }
 import ../shop { Settings }
 
 with scenarios, test_tabs
 
 fn change_estimate(who: TestClient, id: Str, likely_pages: Int) {
-  was = listed(who, id).details
-  _ = who.send(Server.schools.update(id, Edit.of(was, Details { ..was, likely_pages })))
+  change_details(who, id, Details { ..listed(who, id).details, likely_pages })
 }
 
 test "a colleague's new estimate doesn't change the count that's being confirmed" {
@@ -42,8 +40,7 @@ fn Meanwhile.happen(self, id: Str) {
     :lower_estimate => change_estimate(manager, id, 80)
     :earlier_class => {
       was = listed(manager, id).details
-      sooner = Details { ..was, first_day: date("2027-03-24") }
-      _ = manager.send(Server.schools.update(id, Edit.of(was, sooner)))
+      change_details(manager, id, Details { ..was, first_day: date("2027-03-24") })
     }
     :new_school => _ = add_school(manager, "Yew", "2027-03-30")
     :slower_pace => set_up_shop(manager, Settings { pages_per_day: 90 })

@@ -15,7 +15,7 @@ import ../account { signed_in }
 import ../answers { as_seen_by, change_order, confirm_pages }
 import ../people { invited }
 import ../school { Details, Order }
-import ../schools { add_school, details_of }
+import ../schools { add_details, add_school, details_of }
 
 pub data Office {
   manager: TestClient,
@@ -40,7 +40,7 @@ pub fn open_office() -> Office {
   oak = add_school(ann, "Oak", "2027-03-29", 400)
   ash = add_school(ann, "Ash", "2027-03-15", 600)
   pine = add_school(ann, "Pine", "2027-05-03", 200)
-  elm = ann.send(Server.schools.add(anns_school))
+  elm = add_details(ann, anns_school)
   yew = add_school(ann, "Yew", "2027-03-29", 900)
   confirm_pages(ann, oak, 700)
   change_order(manager, oak, Order { pages: 700, finished: 150 })

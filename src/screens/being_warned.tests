@@ -1,0 +1,152 @@
+// Each scene starts on Friday, January 8, 2027, at 100 pages a day. There are 11 working days until
+// Oak's class starts, and 16 until Elm's.
+import test_tabs { BrowserTab, css }
+import server/scenarios { TestClient, move_clock, wait }
+import ../account { signed_in }
+import ../answers { confirm_pages }
+import ../calendar { date }
+import ../main { play }
+import ../people { coordinator }
+import ../schools { add_school, listed }
+
+with scenarios, test_tabs
+
+data January { ann: TestClient, oak: Text, elm: Text }
+
+// Oak has confirmed 800 pages, and Elm is waiting with 500 likely.
+fn start_january() -> January {
+  move_clock(24h * -52)
+  ann = coordinator("ann")
+  (oak, elm) =
+    (add_school(ann, "Oak", "2027-01-25", 800), add_school(ann, "Elm", "2027-02-01", 500))
+  confirm_pages(ann, oak, 800)
+  expect ann.send(Server.schools.overview()).today == date("2027-01-08")
+  January { ann, oak, elm }
+}
+
+fn January.pages_behind(self, id: Str) -> Int? { listed(@ann, id).timing.work?.pages_behind }
+
+fn January.history_size(self, id: Str) -> Int { @ann.send(Server.schools.profile(id)).history.size }
+
+fn January.edit_elm(self) -> BrowserTab {
+  tab = @ann.open_tab("/schools/{@elm}")
+  tab.click("Edit details")
+  tab
+}
+
+fn expect_warning(tab: BrowserTab, names: Str) {
+  expect tab.texts(css("dialog .alert")) == ["This change would leave too little time for {names}."]
+}
+
+fn expect_no_warning(tab: BrowserTab) { expect tab.count(css("dialog .alert")) == 0 }
+
+test "a larger estimate is warned about from the first page that wouldn't fit, and can be canceled" {
+  play(() => {
+    january = start_january()
+    tab = january.edit_elm()
+    tab.type("Likely page count", "800")
+    expect_no_warning(tab)
+    for pages in ["801", "1400"] {
+      tab.type("Likely page count", pages)
+      expect_warning(tab, "Oak")
+    }
+
+    tab.click("Cancel")
+    expect listed(january.ann, january.elm).details.likely_pages == 500
+    expect january.history_size(january.elm) == 1
+  })
+}
+
+test "someone goes ahead with a larger estimate, and lowers it with no warning" {
+  play(() => {
+    january = start_january()
+    tab = january.edit_elm()
+    tab.type("Likely page count", "1400")
+    tab.click("Save")
+    expect january.pages_behind(january.oak) == 600
+
+    tab.click("Edit details")
+    expect_no_warning(tab)
+    tab.type("Likely page count", "1000")
+    expect_no_warning(tab)
+    tab.click("Save")
+    expect january.pages_behind(january.oak) == 200
+  })
+}
+
+fn fill_in(tab: BrowserTab, name: Str, first_day: Str, pages: Str) {
+  tab.type("School name", name)
+  tab.type("First day of class", first_day)
+  tab.type("Likely page count", pages)
+}
+
+test "a new school is warned about if it would make another late, or be missed itself" {
+  play(() => {
+    ann = start_january().ann
+    tab = ann.open_tab("/schools")
+    tab.click("Add a school")
+    fill_in(tab, "Ash", "2027-02-01", "300")
+    expect_no_warning(tab)
+    tab.type("Likely page count", "301")
+    expect_warning(tab, "Oak")
+    tab.click("Cancel")
+
+    tab.click("Add a school")
+    fill_in(tab, "Fir", "2027-01-11", "100")
+    expect_warning(tab, "Fir")
+    tab.click("Add school")
+    expect tab.texts(css("tbody tr > :nth-child(1)")) == ["Elm", "Fir", "Oak"]
+    expect tab.texts(css("tbody tr > :nth-child(3)"))[1] == "Jan 7, 2027"
+  })
+}
+
+test "an earlier first day is warned about, for the school that loses its place" {
+  play(() => {
+    january = start_january()
+    tab = january.edit_elm()
+    tab.type("First day of class", "2027-01-25")
+    expect_warning(tab, "Elm")
+    tab.click("Save")
+    expect tab.is_visible("Missed its last safe day, Tue, Jan 5 (3 days ago).")
+    expect january.pages_behind(january.elm) == 200
+  })
+}
+
+// Ash takes the last 300 pages of room, just before the save arrives.
+fn press_behind_a_colleague(tab: BrowserTab, button: Str) {
+  tab.set_network(:late_request(2s))
+  tab.click(button)
+  _ = add_school(signed_in("manager"), "Ash", "2027-02-01", 300)
+  wait(5s)
+  tab.set_network(:ok)
+}
+
+test "an estimate that has become too large isn't saved until the new warning has been shown" {
+  play(() => {
+    january = start_january()
+    tab = january.edit_elm()
+    tab.type("Likely page count", "800")
+    expect_no_warning(tab)
+    press_behind_a_colleague(tab, "Save")
+    expect listed(january.ann, january.elm).details.likely_pages == 500
+    expect january.history_size(january.elm) == 1
+    expect tab.value("Likely page count") == "800"
+    expect_warning(tab, "Oak")
+    tab.click("Save")
+    expect january.pages_behind(january.oak) == 300
+  })
+}
+
+test "nor is a new school that no longer fits" {
+  play(() => {
+    january = start_january()
+    tab = january.ann.open_tab("/schools")
+    tab.click("Add a school")
+    fill_in(tab, "Yew", "2027-02-01", "300")
+    press_behind_a_colleague(tab, "Add school")
+    expect january.pages_behind(january.oak) == 0 and tab.value("School name") == "Yew"
+    expect_warning(tab, "Oak")
+    tab.click("Add school")
+    expect january.pages_behind(january.oak) == 300
+  })
+}
