@@ -66,14 +66,21 @@ export mutation decline(user: User, edit db: State, edit tx: Tx, seen: Seen<Stat
 }
 
 // Puts a school back on the call list.
-export mutation reopen(user: User, edit db: State, edit tx: Tx, seen: Seen<Status>) {
+export mutation reopen(
+  user: User,
+  edit db: State,
+  edit tx: Tx,
+  seen: Seen<Status>,
+  warned_of: List<Listing>,
+) {
   claim if succeeds { db.schools.row(seen.value.id)?.answer is some(:waiting) }
+  claim if succeeds { warning.is_fair(warned_of, old db, db, old tx.now) }
 
   id = seen.value.id
   saved = access.school_to_answer(db, user, id)
   seen.check_unchanged(Status { id, answer: saved.answer })
   if saved.answer is :waiting { return }
-  db.schools.put(id, saved.answering(:waiting))
+  warning.save_school(edit db, user, tx.now, warned_of, id, saved.answering(:waiting))
   db.record(edit tx, id, :reopened)
 }
 
@@ -83,16 +90,18 @@ export mutation update_order(
   edit db: State,
   edit tx: Tx,
   id: Text,
+  warned_of: List<Listing>,
   change: Edit<Order>,
   note: Note,
 ) -> Order {
   claim if succeeds { db.schools.row(id)?.answer == Answer.confirmed(result) }
+  claim if succeeds { warning.is_fair(warned_of, old db, db, old tx.now) }
 
   access.permit(user, :alter_order)
   saved = access.school(db, user, id)
   :confirmed(was) = saved.answer else fail calls.invalid("This school's order isn't confirmed.")
   order = change.over(was)
-  db.schools.put(id, saved.answering(:confirmed(order)))
+  warning.save_school(edit db, user, tx.now, warned_of, id, saved.answering(:confirmed(order)))
 
   is_recount = order.pages != was.pages
   if is_recount {

@@ -20,7 +20,13 @@ pub fn confirm_pages(who: TestClient, id: Str, pages: Int) {
 
 pub fn change_order(who: TestClient, id: Str, order: Order) {
   :confirmed(was) = listed(who, id).answer else panic("it isn't confirmed")
-  _ = who.send(Server.answers.update_order(id, Edit.of(was, order), ""))
+  shown = who.send(Server.warning.for_answer(id, :confirmed(order)))
+  _ = who.send(Server.answers.update_order(id, shown, Edit.of(was, order), ""))
+}
+
+pub fn reopen_school(who: TestClient, id: Str) {
+  shown = who.send(Server.warning.for_answer(id, :waiting))
+  who.send(Server.answers.reopen(as_seen_by(who, id), shown))
 }
 
 test "calls are logged until a school answers, and each sets the day to call back" {
@@ -48,7 +54,7 @@ test "a school that declines gives its days to the next, until it's reopened" {
     ann.send(Server.answers.decline(as_seen_by(ann, oak), "They're borrowing a set."))
     expect listed(ann, elm).timing.last_safe_day == date("2027-03-19")
     expect confirm_pages(ann, oak, 500) fails e and e.message.contains("Reopen it first")
-    ann.send(Server.answers.reopen(as_seen_by(ann, oak)))
+    reopen_school(ann, oak)
     expect listed(ann, elm).timing.last_safe_day == date("2027-03-12")
   })
 }
@@ -78,7 +84,7 @@ test "a coordinator has no way to alter a confirmed page count" {
     refusal = "Only the production manager can change an order that's been confirmed."
     expect change_order(ann, oak, Order { pages: 1 }) fails e and e.message == refusal
     expect ann.send(Server.answers.decline(seen, "")) fails e and e.message == refusal
-    expect ann.send(Server.answers.reopen(seen)) fails e and e.message == refusal
+    expect ann.send(Server.answers.reopen(seen, [])) fails e and e.message == refusal
     expect ann.send(Server.schools.remove(seen)) fails e and e.kind is :forbidden
     expect confirm_pages(ann, oak, 1) fails e and e.message.contains("already confirmed")
 
@@ -139,7 +145,7 @@ test "a manager whose screen is out of date can't undo a confirmation unseen" {
     stale = as_seen_by(manager, oak)
     confirm_pages(ann, oak, 620)
     expect manager.send(Server.answers.decline(stale, "")) fails e and e.code == "changed_elsewhere"
-    expect manager.send(Server.answers.reopen(stale)) fails e and e.code == "changed_elsewhere"
+    expect manager.send(Server.answers.reopen(stale, [])) fails e and e.code == "changed_elsewhere"
     expect manager.send(Server.schools.remove(stale)) fails e and e.code == "changed_elsewhere"
 
     manager.send(Server.schools.remove(as_seen_by(manager, oak)))
@@ -161,7 +167,7 @@ fn News.send(self, who: TestClient, id: Str, note: Note) {
     :recount_and_progress => Order { pages: 400, finished: 9 }
   }
 
-  _ = who.send(Server.answers.update_order(id, Edit.of(was, now), note))
+  _ = who.send(Server.answers.update_order(id, [], Edit.of(was, now), note))
 }
 
 test "whatever a school has answered, a note is in its history once, or its sender is refused" {

@@ -3,7 +3,7 @@
 // request is accepted and saved, that ids sort as schools were added, and that the history is sent.
 import server/scenarios { TestClient, kill, start }
 import ./account { signed_in }
-import ./answers { as_seen_by, change_order, confirm_pages }
+import ./answers { as_seen_by, change_order, confirm_pages, reopen_school }
 import ./calendar { Weekday, date }
 import ./history { Event }
 import ./main { play }
@@ -86,7 +86,7 @@ fn Model.take_step(edit self, manager: TestClient, ids: [Text], step: Step) {
       @answer(which, :declined, [:declined])
     }
     :reopen(which) => {
-      manager.send(Server.answers.reopen(as_seen_by(manager, ids[Int(which)])))
+      reopen_school(manager, ids[Int(which)])
       @answer(which, :waiting, [:reopened])
     }
     :update_order(which, left, finished) => {

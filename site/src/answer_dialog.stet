@@ -101,12 +101,14 @@ view DeclineForm(school: Listed, on.close) {
 
 view OrderForm(id: Text, order: Order, on.close) {
   var draft = Draft.of(order)
+  live warning = Server.warning.for_answer(id, @draft.value().map(typed => :confirmed(typed)))
+  live made_late = @warning else []
 
   <form
     edits={edit @draft}
     key={id}
     on.submit={
-      await Server.answers.update_order(id, form)
+      await Server.answers.update_order(id, @made_late, form)
       on.close()
     }
   >
@@ -120,6 +122,7 @@ view OrderForm(id: Text, order: Order, on.close) {
       />
       <Field label="Confirmed page count" inputmode="numeric" value={edit @draft.pages} required/>
     </div>
+    <LateWarning made_late={@made_late}/>
     <p class="muted">
       "Finished pages leave the schedule, which can give other schools longer to answer."
     </p>

@@ -6,25 +6,27 @@ import time { Date }
 import widgets/dialog
 import widgets/menus { Menu, MenuItem }
 import ../../src/answers
+import ../../src/forecast { Listing }
 import ../../src/outlook { Listed }
 import ../../src/schools
+import ../../src/warning
 import ./answer_dialog { AnswerDialog, News, status_of }
+import ./form_parts { FormDialog, FormFooter }
+import ./late_warning { LateWarning }
 
 pub view SchoolActions(school: Listed, today: Date, is_manager: Bool) {
   live decision = calls.deciding_on(status_of(school))
   var news: News? = none
+  var is_reopening = false
 
-  action reopen() {
+  // One press reopens a school that declined, unless that needs a warning.
+  action reopen_declined() {
     skip if running
 
-    if school.answer is :confirmed(_) {
-      detail = "Its confirmed count and finished pages will be cleared, and it will go back on the call list."
-      if not await dialog.confirm("Reopen {school.details.name}?", detail, accept: "Reopen it") {
-        return
-      }
+    await Server.answers.reopen(@decision.seen, []) catch e {
+      if e.code != "new_warning" { fail e }
+      @is_reopening = true
     }
-
-    await Server.answers.reopen(@decision.seen)
   }
 
   action remove() {
@@ -58,13 +60,15 @@ pub view SchoolActions(school: Listed, today: Date, is_manager: Bool) {
           <Icon name={icons.lock}/>" Only the production manager can change this order."
         </small>
       }
-      :declined => <button on.click={reopen()}><Icon name={icons.rotate_ccw}/>"Reopen"</button>
+      :declined => <button on.click={reopen_declined()}>
+        <Icon name={icons.rotate_ccw}/>"Reopen"
+      </button>
     }
     if is_manager {
       <Menu class="ghost icon" aria-label="More">
         view label() { <Icon name={icons.ellipsis}/> }
         if school.answer is :confirmed(_) {
-          <MenuItem on.click={reopen()}>"Reopen"</MenuItem>
+          <MenuItem on.click={@is_reopening = true}>"Reopen"</MenuItem>
           <MenuItem on.click={@news = :refusal}>"Decline"</MenuItem>
         }
         <MenuItem on.click={remove()}>"Remove school"</MenuItem>
@@ -74,4 +78,33 @@ pub view SchoolActions(school: Listed, today: Date, is_manager: Bool) {
   if @news is some(news) {
     <AnswerDialog news={news} school={school} today={today} on.close={@news = none}/>
   }
+  if @is_reopening {
+    <ReopenDialog
+      school={school}
+      on.reopen={await Server.answers.reopen(@decision.seen, value)}
+      on.close={@is_reopening = false}
+    />
+  }
+}
+
+view ReopenDialog(school: Listed, on.reopen: List<Listing>, on.close) {
+  live warning = Server.warning.for_answer(school.id, :waiting)
+  live made_late = @warning else []
+
+  <FormDialog title="Reopen {school.details.name}?" on.close={on.close()}>
+    <form
+      on.submit={
+        await on.reopen(@made_late)
+        on.close()
+      }
+    >
+      if school.answer is :confirmed(_) {
+        <p>
+          "Its confirmed count and finished pages will be cleared, and it will go back on the call list."
+        </p>
+      }
+      <LateWarning made_late={@made_late}/>
+      <FormFooter submit="Reopen it" on.cancel={on.close()}/>
+    </form>
+  </FormDialog>
 }

@@ -1,7 +1,7 @@
 import calls { Edit }
 import test_tabs { BrowserTab, css }
 import server/scenarios { becomes_true, wait }
-import ../answers { as_seen_by, confirm_pages }
+import ../answers { as_seen_by, confirm_pages, reopen_school }
 import ../main { play }
 import ../school { Order }
 import ../schools { details_of, listed }
@@ -63,6 +63,8 @@ test "a school that declined can be reopened by a coordinator, and a confirmed o
     anns.click("Mark as declined")
     expect newest_entry(anns) == "Declined"
     anns.click("Reopen")
+    expect anns.is_visible("This change would leave too little time for Ash.")
+    anns.click("Reopen it")
     expect anns.is_visible("Has to answer by Thu, Mar 4 (in 3 days).")
 
     managers = office.manager.open_tab("/schools/{office.oak}")
@@ -121,7 +123,7 @@ test "the manager removes a school, and someone who has it open is told" {
 test "a coordinator is told whom a larger order would make late" {
   play(() => {
     office = open_office()
-    office.ann.send(Server.answers.reopen(as_seen_by(office.ann, office.yew)))
+    reopen_school(office.ann, office.yew)
     change = Edit.of(details_of("Yew", pages: 900), details_of("Yew", pages: 1))
     _ = office.ann.send(Server.schools.update(office.yew, [], change))
     tab = office.ann.open_tab("/schools/{office.yew}")

@@ -3,11 +3,12 @@
 import test_tabs { BrowserTab, css }
 import server/scenarios { TestClient, move_clock, wait }
 import ../account { signed_in }
-import ../answers { confirm_pages }
+import ../answers { change_order, confirm_pages }
 import ../calendar { date }
 import ../main { play }
 import ../people { coordinator }
-import ../schools { add_school, listed }
+import ../school { Order }
+import ../schools { add_school, change_details, details_of, listed }
 
 with scenarios, test_tabs
 
@@ -148,5 +149,110 @@ test "nor is a new school that no longer fits" {
     expect_warning(tab, "Oak")
     tab.click("Add school")
     expect january.pages_behind(january.oak) == 300
+  })
+}
+
+fn January.update_oaks_order(self) -> BrowserTab {
+  tab = signed_in("manager").open_tab(each("/production", "/schools/{@oak}"))
+  tab.click(if tab.address() == "/production" { "Update Oak" } else { "Update order" })
+  tab
+}
+
+test "the manager is warned about a larger confirmed count, and a coordinator is still refused" {
+  play(() => {
+    january = start_january()
+    for pages in [1100, 1101] {
+      expect change_order(january.ann, january.oak, Order { pages }) fails e
+        and e.kind is :forbidden
+    }
+
+    tab = january.update_oaks_order()
+    tab.type("Confirmed page count", "1100")
+    expect_no_warning(tab)
+    tab.type("Confirmed page count", "1101")
+    expect_warning(tab, "Oak")
+    tab.click("Save order")
+    expect january.pages_behind(january.oak) == 1
+  })
+}
+
+test "the manager is warned about fewer finished pages, even if that's only true at the save" {
+  play(() => {
+    january = start_january()
+    change_order(signed_in("manager"), january.oak, Order { pages: 1200, finished: 400 })
+    tab = january.update_oaks_order()
+    tab.type("Finished so far", "99")
+    expect_warning(tab, "Oak")
+    tab.type("Finished so far", "100")
+    expect_no_warning(tab)
+    press_behind_a_colleague(tab, "Save order")
+    expect january.pages_behind(january.oak) == 0 and tab.value("Finished so far") == "100"
+    expect_warning(tab, "Oak")
+    tab.click("Save order")
+    expect january.pages_behind(january.oak) == 300
+  })
+}
+
+// Returns Elm's screen, once it has declined.
+fn January.decline_elm(self, likely_pages: Int) -> BrowserTab {
+  change_details(@ann, @elm, details_of("Elm", "2027-02-01", likely_pages))
+  tab = @ann.open_tab("/schools/{@elm}")
+  tab.click("Decline")
+  expect_no_warning(tab)
+  tab.click("Mark as declined")
+  tab
+}
+
+test "a reopening that hurts nobody takes one press" {
+  play(() => {
+    january = start_january()
+    tab = january.decline_elm(800)
+    tab.click("Reopen")
+    expect listed(january.ann, january.elm).answer == :waiting and not tab.is_visible("Reopen it")
+  })
+}
+
+test "a school stays declined until someone has seen whom reopening it hurts, and gone ahead" {
+  play(() => {
+    january = start_january()
+    tab = january.decline_elm(1400)
+    tab.click("Reopen")
+    expect_warning(tab, "Oak")
+    tab.click("Cancel")
+    expect listed(january.ann, january.elm).answer == :declined
+    expect january.history_size(january.elm) == 3
+
+    tab.click("Reopen")
+    tab.click("Reopen it")
+    expect january.pages_behind(january.oak) == 600 and not tab.is_visible("Reopen it")
+  })
+}
+
+test "a reopening that now hurts another school shows the new warning, and then goes ahead" {
+  play(() => {
+    january = start_january()
+    tab = january.decline_elm(1400)
+    tab.click("Reopen")
+    expect_warning(tab, "Oak")
+    press_behind_a_colleague(tab, "Reopen it")
+    expect listed(january.ann, january.elm).answer == :declined
+    expect_warning(tab, "Ash and Oak")
+    tab.click("Reopen it")
+    expect january.pages_behind(january.oak) == 800
+  })
+}
+
+test "reopening a confirmed order is warned about, if its estimate is larger than its count" {
+  play(() => {
+    january = start_january()
+    change_details(january.ann, january.elm, details_of("Elm", "2027-02-01", 1400))
+    confirm_pages(january.ann, january.elm, 500)
+    tab = signed_in("manager").open_tab("/schools/{january.elm}")
+    tab.click("More")
+    tab.click("Reopen")
+    expect tab.has_text(css("dialog"), "Its confirmed count and finished pages will be cleared")
+    expect_warning(tab, "Oak")
+    tab.click("Reopen it")
+    expect january.pages_behind(january.oak) == 600
   })
 }
