@@ -65,3 +65,24 @@ test "a school with one page that doesn't fit is warned about, if it would have 
   expect hurt_by_confirming(over, each(oak_id, elm_id), 900) == ["Elm"]
   expect hurt_by_confirming(over, elm_id, each(500, 501)).is_empty()
 }
+
+// These two are saved with no warning.
+test "a school that declines or is removed makes nobody late" (
+  drawn: List<(DaysAway, FewPages, Bool)>,
+  chosen: u8,
+) {
+  schools = drawn.map(
+    ((days, pages, is_confirmed)) => school_of(
+      Date.from_day_number(today.day_number() + days),
+      pages,
+      if is_confirmed { :confirmed(Order { pages }) } else { :waiting },
+    )
+  )
+
+  if schools.is_empty() { return }
+  earlier = plan_of(schools)
+  var rows = earlier.bookings.map(it => (it.id, it.school))
+  i = Int(chosen) % rows.size
+  if each(false, true) { _ = rows.remove(i) } else { rows[i].1.answer = :declined }
+  expect made_late(earlier, Plan(earlier.settings, earlier.calendar, rows), today).is_empty()
+}

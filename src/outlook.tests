@@ -1,16 +1,18 @@
 // Takes the same steps on the server and on a plain list, and compares what each screen is sent
 // with a schedule that's made a page at a time. This covers what the proofs leave out: that a fair
 // request is accepted and saved, that ids sort as schools were added, and that the history is sent.
+import calls { Edit }
 import server/scenarios { TestClient, kill, start }
 import ./account { signed_in }
-import ./answers { as_seen_by, change_order, confirm_pages, reopen_school }
+import ./answers { as_seen_by }
 import ./calendar { Weekday, date }
+import ./forecast { Listing }
 import ./history { Event }
 import ./main { play }
 import ./plan { Drawn, Small, place_pages, works_on }
 import ./production { close_shop, set_up_shop }
 import ./school { Order }
-import ./schools { add_details, change_details }
+import ./schools { warning_for }
 import ./schedule
 import ./warning
 
@@ -24,7 +26,7 @@ type Step =
   | decline(Which)
   | reopen(Which)
   | update_order(Which, left: Small, finished: Small)
-  | move(Which, days_away: Small)
+  | revise(Which, days_away: Small, likely: Small)
   | set_up(Pace, shipping_days: Pace, day_of_rest: Weekday)
   | close(days_from_now: Small, more_days: Pace)
   | crash
@@ -67,45 +69,92 @@ fn Model.has_missed(self, which: Which) -> Bool {
   @last_safe_day(which) is some(day) and day < march_first
 }
 
+// Sends a change that has taken the model from `earlier` to what it is now. Its warning has to name
+// just those that are hurt, and the change has to be refused if any one of them is left out.
+fn Model.send_warned(
+  self,
+  earlier: Model,
+  shown: [Listing],
+  send: fn(List<Listing>) fails calls.CallError,
+) {
+  hurt = Which.all.filter(it => {
+    (@has_missed(it) and not earlier.has_missed(it)) or @pages_behind(it) > earlier.pages_behind(it)
+  })
+
+  expect shown.map(it => it.name).sorted() == hurt.map(it => Text(it.name))
+  for left_out in shown {
+    expect send(shown.filter(it => it != left_out)) fails e and e.code == "new_warning"
+  }
+
+  send(shown)
+}
+
+// Until a school is added, the model has it as declined, so that it takes no time.
+fn Model.add(edit self, manager: TestClient, which: Which) -> Text {
+  earlier = copy self
+  @schools[Int(which)].kind = :waiting
+  details = @details(which)
+  var id = ""
+  @send_warned(earlier, warning_for(manager, none, details), warned_of => {
+    id = manager.send(Server.schools.add(warned_of, details))
+  })
+
+  id
+}
+
 fn Model.take_step(edit self, manager: TestClient, ids: [Text], step: Step) {
+  earlier = copy self
   match step {
     :confirm(which, pages) => if @schools[Int(which)].kind is :waiting {
-      shown = manager.send(Server.warning.for_answer(ids[Int(which)], :confirmed(Order { pages })))
-      earlier = copy self
-      confirm_pages(manager, ids[Int(which)], pages)
+      id = ids[Int(which)]
       @answer(which, :confirmed(pages, 0), [:confirmed(pages)])
-      hurt = Which.all.filter(it => {
-        (@has_missed(it) and not earlier.has_missed(it))
-          or @pages_behind(it) > earlier.pages_behind(it)
+      shown = manager.send(Server.warning.for_answer(id, :confirmed(Order { pages })))
+      @send_warned(earlier, shown, warned_of => {
+        manager.send(Server.answers.confirm(as_seen_by(manager, id), warned_of, pages, ""))
       })
-
-      expect shown.map(it => it.name).sorted() == hurt.map(it => Text(it.name))
     }
     :decline(which) => {
-      manager.send(Server.answers.decline(as_seen_by(manager, ids[Int(which)]), ""))
       @answer(which, :declined, [:declined])
+      @send_warned(earlier, [], _ => {
+        manager.send(Server.answers.decline(as_seen_by(manager, ids[Int(which)]), ""))
+      })
     }
     :reopen(which) => {
-      reopen_school(manager, ids[Int(which)])
+      id = ids[Int(which)]
       @answer(which, :waiting, [:reopened])
+      @send_warned(earlier, manager.send(Server.warning.for_answer(id, :waiting)), warned_of => {
+        manager.send(Server.answers.reopen(as_seen_by(manager, id), warned_of))
+      })
     }
     :update_order(which, left, finished) => {
       :confirmed(was_left, was_finished) = @schools[Int(which)].kind else return
-      (was, pages) = (was_left + was_finished, left + finished)
-      change_order(manager, ids[Int(which)], Order { pages, finished })
+      (id, was, pages) = (ids[Int(which)], was_left + was_finished, left + finished)
       var events = List<Event>()
       if pages != was { events.push(:recounted(was, pages)) }
       if finished != was_finished { events.push(:progressed(finished, pages)) }
+      change = Edit.of(Order { pages: was, finished: was_finished }, Order { pages, finished })
       @answer(which, :confirmed(left, finished), events)
+      shown = manager.send(Server.warning.for_answer(id, :confirmed(Order { pages, finished })))
+      @send_warned(earlier, shown, warned_of => {
+        _ = manager.send(Server.answers.update_order(id, warned_of, change, ""))
+      })
     }
-    :move(which, days_away) => {
-      was = @details(which)
-      @schools[Int(which)].days_away = days_away
-      now = @details(which)
-      change_details(manager, ids[Int(which)], now)
-      if now != was {
-        @histories[Int(which)].push(:first_day_changed(was.first_day, now.first_day))
+    :revise(which, days_away, likely) => {
+      i = Int(which)
+      @schools[i].days_away = days_away
+      if @schools[i].kind is not :confirmed(_, _) { @schools[i].likely = likely }
+      (was, now) = (earlier.details(which), @details(which))
+      if now.first_day != was.first_day {
+        @histories[i].push(:first_day_changed(was.first_day, now.first_day))
       }
+
+      if now.likely_pages != was.likely_pages {
+        @histories[i].push(:estimate_changed(was.likely_pages, now.likely_pages))
+      }
+
+      @send_warned(earlier, warning_for(manager, ids[i], now), warned_of => {
+        _ = manager.send(Server.schools.update(ids[i], warned_of, Edit.of(was, now)))
+      })
     }
     :set_up(pages_per_day, shipping_days, day_of_rest) => {
       weekdays = Weekday.all.filter(it => it != day_of_rest)
@@ -161,13 +210,13 @@ test "the server agrees with a plain list of schools" (
   play(() => {
     manager = signed_in("manager")
     var model = Model {
-      schools: drawn.map(((days_away, likely)) => Drawn { days_away, likely, kind: :waiting }),
+      schools: drawn.map(((days_away, likely)) => Drawn { days_away, likely, kind: :declined }),
       histories: drawn.map(((_, likely)) => [:added(likely)]),
       settings: Settings { pages_per_day: pace },
     }
 
     set_up_shop(manager, model.settings)
-    ids = Which.all.map(which => add_details(manager, model.details(which)))
+    ids = Which.all.map(which => model.add(manager, which))
     model.expect_same_screens(manager, ids)
     for step in steps {
       model.take_step(manager, ids, step)

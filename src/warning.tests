@@ -1,9 +1,11 @@
+import calls { Edit }
+import tasks
 import server/scenarios
 import ./answers { as_seen_by }
 import ./calendar { date }
 import ./main { play }
 import ./people { coordinator }
-import ./schools { add_school }
+import ./schools { add_school, details_of }
 
 with scenarios
 
@@ -17,5 +19,24 @@ test "a warning about one of a school's terms doesn't cover another" {
     (_, later) = (add_school(ann, "Oak", "2027-03-15"), add_school(ann, "Oak", "2027-03-29"))
     confirming = Server.answers.confirm(as_seen_by(ann, later), listings(["Oak"]), 2001, "")
     expect ann.send(confirming) fails e and e.code == "new_warning"
+  })
+}
+
+// There's room for 2,000 pages, and each school likely needs 500.
+test "of three people who each take the last of the room at once, two are stopped" {
+  play(() => {
+    team = ["ann", "bo", "cy"].map(name => coordinator(name))
+    names = ["Oak", "Elm", "Ash"]
+    ids = names.map(name => add_school(team[0], name))
+    simulate(only: [], () => {
+      replies = tasks.map_index(3, i => {
+        change = Edit.of(details_of(names[i]), details_of(names[i], pages: 900))
+        team[i].post_call(Server.schools.update(ids[i], [], change))
+      })
+
+      expect replies.count(reply => reply.contains("there's a new warning")) == 2
+      overview = team[0].send(Server.schools.overview())
+      expect overview.schools.sum(it => Int(it.details.likely_pages)) == 1900
+    })
   })
 }
