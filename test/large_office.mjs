@@ -32,7 +32,7 @@ async function waitUntilServing() {
 }
 
 async function addSchool(number) {
-  const details = { name: `School ${number}`, first_day: `${year}-09-01`, likely_pages: pagesEach };
+  const details = { name: `School ${number} `.padEnd(120, "é"), first_day: `${year}-09-01`, likely_pages: pagesEach };
   const id = await call("schools/add", { warned_of: [], details });
   for (let i = 0; i < callsEach; i++) {
     await call("answers/log_call", { id, call: { outcome: "no_answer", note: "Try again after lunch." } });
@@ -52,15 +52,38 @@ async function checkSchedule() {
   assert.ok(took < 10_000);
 }
 
-// The longest warning has to fit in the request that confirms the order. At 80 pages a day all
-// the work fits, and this order alone doesn't, whichever day of the year it is.
-async function confirmLargestOrder() {
-  const { id } = (await call("schools/overview")).schools.at(-1), pages = 100_000;
-  const was = await call("production/settings");
-  await call("production/save_settings", { change: { was, now: { ...was, pages_per_day: 80 } } });
-  const warning = await call("warning/for_answer", { id, answer: { confirmed: { pages } } });
+// The longest warning has to fit in the request that saves each kind of change. At 80 pages a day
+// all the work fits, and 100,000 pages alone don't, whichever day of the year it is.
+async function makeLargestChanges() {
+  const { id, details } = (await call("schools/overview")).schools.at(-1), pages = 100_000;
+  const pace = await call("production/settings");
+  await call("production/save_settings", { change: { was: pace, now: { ...pace, pages_per_day: 80 } } });
+  const larger = { ...details, likely_pages: pages };
+  const seen = answer => ({ id, answer });
+  const forDetails = (id, { name, first_day, likely_pages }) =>
+    call("warning/for_details", { id, name, first_day, likely_pages });
+  const forAnswer = answer => call("warning/for_answer", { id, answer });
+
+  await saveWarned("schools/update", await forDetails(id, larger), { id, change: { was: details, now: larger } });
+  await call("answers/decline", { seen: seen("waiting"), note: "" });
+  await saveWarned("answers/reopen", await forAnswer("waiting"), { seen: seen("declined") });
+  await call("schools/update", { id, warned_of: [], change: { was: larger, now: details } });
+  await saveWarned("answers/confirm", await forAnswer({ confirmed: { pages } }), { seen: seen("waiting"), pages, note: "" });
+
+  const [begun, done] = [{ pages, finished: 0 }, { pages, finished: pages }];
+  await call("answers/update_order", { id, warned_of: [], change: { was: begun, now: done }, note: "" });
+  const latest = { name: "Latest", first_day: `${year}-09-02`, likely_pages: pages };
+  const latestId = await saveWarned("schools/add", await forDetails(null, latest), { details: latest });
+  await call("schools/remove", { seen: { id: latestId, answer: "waiting" } });
+  await saveWarned("answers/update_order", await forAnswer({ confirmed: begun }), { id, change: { was: done, now: begun }, note: "" });
+}
+
+async function saveWarned(name, warning, parameters) {
   assert.equal(warning.length, schoolCount);
-  await call("answers/confirm", { seen: { id, answer: "waiting" }, warned_of: warning, pages, note: "" });
+  const started = performance.now();
+  const result = await call(name, { ...parameters, warned_of: warning });
+  console.log(`${name} took ${Math.round(performance.now() - started)} ms with the longest warning.`);
+  return result;
 }
 
 const server = spawn(PROGRAM, {
@@ -76,7 +99,7 @@ try {
     await Promise.all(Array.from({ length: 10 }, (_, i) => addSchool(first + i)));
   }
   await checkSchedule();
-  await confirmLargestOrder();
+  await makeLargestChanges();
 } finally {
   server.kill();
 }
