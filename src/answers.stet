@@ -74,7 +74,9 @@ export mutation reopen(
   warned_of: List<Listing>,
 ) {
   claim if succeeds { db.schools.row(seen.value.id)?.answer is some(:waiting) }
-  claim if succeeds { warning.is_fair(warned_of, old db, db, old tx.now) }
+  claim if succeeds and not identical(db, old db) {
+    warning.is_fair(warned_of, old db, db, old tx.now)
+  }
 
   id = seen.value.id
   saved = access.school_to_answer(db, user, id)

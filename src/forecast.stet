@@ -54,23 +54,26 @@ pub data Listing { name: Text, first_day: Date }
 pub fn made_late(earlier: Plan, later: Plan, today: Date) -> List<Listing> {
   claim result == those_hurt(earlier, later, today)
 
-  before = Map.of(earlier.bookings, it => (it.id, lateness_of(earlier, it, today)))
-  later.bookings
-    .filter(it => {
-      (was, now) = (before.get(it.id) else Lateness {}, lateness_of(later, it, today))
-      (now.is_missed and not was.is_missed) or now.pages_behind > was.pages_behind
-    })
-    .map(it => Listing { name: it.school.details.name, first_day: it.school.details.first_day })
-}
+  earlier_by_id = Map.of(earlier.bookings, it => (it.id, it))
+  var hurt = List<Listing>()
+  for i, now in later.bookings {
+    invariant hurt == hurt_among(i, earlier, later, today)
 
-// The defaults are for a school that isn't in a plan.
-data Lateness { is_missed: Bool = false, pages_behind: Int = 0 }
+    var was_missed = false, was_behind = 0
+    if earlier_by_id.get(now.id) is some(was) {
+      was_missed = is_missed(earlier, was, today)
+      was_behind = earlier.pages_before(was, today.day_number())
+    }
 
-fn lateness_of(plan: Plan, booking: Booking, today: Date) -> Lateness {
-  Lateness {
-    is_missed: is_missed(plan, booking, today),
-    pages_behind: plan.pages_before(booking, today.day_number()),
+    misses_its_day = is_missed(later, now, today) and not was_missed
+    falls_behind = later.pages_before(now, today.day_number()) > was_behind
+    prove (misses_its_day or falls_behind) == is_hurt(earlier, later, now, today)
+    if misses_its_day or falls_behind {
+      hurt.push(Listing { name: now.school.details.name, first_day: now.school.details.first_day })
+    }
   }
+
+  hurt
 }
 
 fn is_missed(plan: Plan, booking: Booking, today: Date) -> Bool {

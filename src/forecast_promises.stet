@@ -3,18 +3,34 @@ part of forecast
 
 // The schools that are hurt if one plan gives way to another, with the latest work first.
 pub spec fn those_hurt(earlier: Plan, later: Plan, today: Date) -> List<Listing> {
-  later.bookings
-    .filter(it => is_hurt(earlier, later, it, today))
-    .map(it => Listing { name: it.school.details.name, first_day: it.school.details.first_day })
+  hurt_among(later.bookings.size, earlier, later, today)
+}
+
+// Those that are hurt, among the later plan's first `count` bookings.
+spec fn hurt_among(count: Int, earlier: Plan, later: Plan, today: Date) -> List<Listing> {
+  require 0 <= count <= later.bookings.size
+  claim result.is_empty()
+    == every i in 0..count { not is_hurt(earlier, later, later.bookings[i], today) }
+  decreases count
+
+  if count == 0 { return [] }
+  (last, others) = (later.bookings[count - 1], hurt_among(count - 1, earlier, later, today))
+  listing = Listing { name: last.school.details.name, first_day: last.school.details.first_day }
+  if is_hurt(earlier, later, last, today) { others + [listing] } else { others }
 }
 
 // Whether a school in the later plan newly misses its day, or has more pages that don't fit.
 spec fn is_hurt(earlier: Plan, later: Plan, now: Booking, today: Date) -> Bool {
   (day, is_missed_now) = (today.day_number(), timing.has_missed(later, now, today))
-  was = earlier.bookings.first_where(it => it.id == now.id)
-    else return is_missed_now or later.has_work_before(now, day)
-  later.work_before(now, day) > earlier.work_before(was, day)
-    or (is_missed_now and not timing.has_missed(earlier, was, today))
+  if every was in earlier.bookings { was.id != now.id } {
+    return is_missed_now or later.has_work_before(now, day)
+  }
+
+  any was in earlier.bookings {
+    was.id == now.id
+      and (later.work_before(now, day) > earlier.work_before(was, day)
+        or (is_missed_now and not timing.has_missed(earlier, was, today)))
+  }
 }
 
 // No school gains a page that doesn't fit without a warning, however far behind the shop is.
@@ -61,7 +77,25 @@ pub proof fn the_likely_count_gets_no_warning(
   claim those_hurt(earlier, later, today).is_empty()
 
   confirming_keeps_the_order(earlier, later, id, pages)
-  prove every i, booking in later.bookings { not is_hurt(earlier, later, booking, today) } by {
-    confirming_the_likely_count_moves_nobody(earlier, later, id, pages, i)
-  }
+  the_likely_count_hurts_none_among(later.bookings.size, earlier, later, today, id, pages)
+}
+
+proof fn the_likely_count_hurts_none_among(
+  count: Int,
+  earlier: Plan,
+  later: Plan,
+  today: Date,
+  id: Str,
+  pages: Pages,
+) {
+  require earlier.expects(id, pages) and later.follows_confirming(earlier, id, pages)
+  require 0 <= count <= later.bookings.size == earlier.bookings.size
+  claim hurt_among(count, earlier, later, today).is_empty()
+
+  if count == 0 { return }
+  the_likely_count_hurts_none_among(count - 1, earlier, later, today, id, pages)
+  confirming_keeps_the_order(earlier, later, id, pages)
+  confirming_the_likely_count_moves_nobody(earlier, later, id, pages, count - 1)
+  only_key(earlier.bookings, it => it.id, count - 1)
+  prove not is_hurt(earlier, later, later.bookings[count - 1], today)
 }

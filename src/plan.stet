@@ -35,6 +35,7 @@ pub type Plan {
   claim every j in 0..@bookings.size {
     every i in 0..j { meaning.goes_later(@bookings[i].row(), @bookings[j].row()) }
   }
+  claim @bookings.all_distinct(it => it.id)
 
 // A school with its id, as it's saved.
 pub spec fn Booking.row(self) -> (Text, School) { (@id, @school) }
@@ -57,6 +58,7 @@ pub fn Plan.new(settings: Settings, calendar: Calendar, schools: [(Text, School)
     }
   }
 
+  proved require schools.all_distinct(it => it.0)
   claim result.settings == settings and identical(result.calendar, calendar)
   claim is_permutation(result.rows(), schools)
 

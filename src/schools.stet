@@ -118,6 +118,7 @@ export mutation add(
   claim if succeeds { warning.is_fair(warned_of, old db, db, old tx.now) }
 
   id = tx.new_id()
+  if db.schools.has(id) { panic("an id is never given twice") }
   check_first_day(details.first_day, outlook.today(db, user, tx.now))
   check_not_listed(db, id, details)
   check_coordinator(db, details.coordinator_id)

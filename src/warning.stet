@@ -4,7 +4,7 @@ import calls
 import server/backend { Now, User }
 import ./forecast { Listing }
 import ./outlook { Outlook }
-import ./school { Answer, Details, Pages, PlainDate, School, SchoolName }
+import ./school { Answer, Details, Order, Pages, PlainDate, School, SchoolName }
 import ./state { State }
 
 // Saved ids are hex digits, so this sorts after them all, as a new school's will.
@@ -112,14 +112,43 @@ spec fn is_the_warning(named: [Listing], before: State, after: State, now: Momen
   }
 }
 
-// Whether this is the warning for saving one school, with nothing else that the schedule depends
-// on.
 spec fn is_for_saving(named: [Listing], db: State, now: Moment, id: Str, changed: School) -> Bool {
   any after: State {
-    after.schools.row(id) == changed
-      and after.schools.differs_only_at(db.schools, id)
-      and outlook.saved_settings(after) == outlook.saved_settings(db)
-      and outlook.saved_closures(after) == outlook.saved_closures(db)
-      and is_the_warning(named, db, after, now)
+    is_after_saving(after, db, id, changed) and is_the_warning(named, db, after, now)
   }
+}
+
+// Whether one school has been saved, and nothing else that the schedule depends on has changed.
+spec fn is_after_saving(after: State, before: State, id: Str, changed: School) -> Bool {
+  after.schools.row(id) == changed
+    and after.schools.differs_only_at(before.schools, id)
+    and outlook.saved_settings(after) == outlook.saved_settings(before)
+    and outlook.saved_closures(after) == outlook.saved_closures(before)
+}
+
+// This carries forecast's lemma about two plans over to what `for_answer` sends.
+pub proof fn the_likely_count_gets_no_warning(
+  before: State,
+  after: State,
+  earlier: Outlook,
+  later: Outlook,
+  now: Moment,
+  id: Str,
+  was: School,
+) {
+  spec pages = was.details.likely_pages
+
+  require before.schools.row(id) == was and was.answer is :waiting
+  require is_after_saving(after, before, id, was.answering(:confirmed(Order { pages })))
+  require earlier.is_current(before, now) and later.is_current(after, now)
+
+  claim forecast.those_hurt(earlier.plan, later.plan, later.today).is_empty()
+
+  outlook.the_plan_follows_a_saved_confirmation(before, after, earlier, later, now, id, pages)
+  permutation_all(
+    earlier.plan.rows(),
+    before.schools.entries(),
+    row => before.schools.row(row.0) == row.1,
+  )
+  forecast.the_likely_count_gets_no_warning(earlier.plan, later.plan, later.today, id, pages)
 }
