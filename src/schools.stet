@@ -135,7 +135,13 @@ export mutation update(
   warned_of: List<Listing>,
   change: Edit<Details>,
 ) -> Details {
-  claim if succeeds { warning.is_fair(warned_of, old db, db, old tx.now) }
+  claim if succeeds {
+    warning.is_fair(warned_of, old db, db, old tx.now)
+      or ((old db).schools.row(id) is some(earlier)
+        and db.schools.row(id) is some(later)
+        and later.details.first_day == earlier.details.first_day
+        and later.details.likely_pages == earlier.details.likely_pages)
+  }
 
   saved = access.school(db, user, id)
   (was, details) = (saved.details, change.over(saved.details))
@@ -156,7 +162,13 @@ export mutation update(
     db.record(edit tx, id, :estimate_changed(was.likely_pages, details.likely_pages))
   }
 
-  warning.save_school(edit db, user, tx.now, warned_of, id, School { ..saved, details })
+  // The other details don't affect the schedule, so there's no need to work it out for them.
+  if details.first_day == was.first_day and details.likely_pages == was.likely_pages {
+    db.schools.put(id, School { ..saved, details })
+  } else {
+    warning.save_school(edit db, user, tx.now, warned_of, id, School { ..saved, details })
+  }
+
   details
 }
 
