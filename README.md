@@ -2,7 +2,7 @@
 
 A braille publisher's follow-up list. It schedules all expected transcription backward from each school's first day of class, and gives each school a last safe day to confirm its books.
 
-- **Coordinators** work down a call list that has the most pressing school on top. They log calls, set a day to call back, and record each answer. If a larger order would make a school late, they're told before they save it.
+- **Coordinators** work down a call list that has the most pressing school on top. They log calls, set a day to call back, and record each answer. If a change to a school would make any school late, they're told before they save it.
 - **The production manager** sets the pages per day, the working days and the holidays, and can try a pace before saving it. They also record finished pages, correct confirmed counts and invite people.
 - **Everyone** sees the schedule, as a timeline of schools or a calendar of days, and sees each other's changes as they happen.
 
@@ -41,11 +41,13 @@ Open http://127.0.0.1:8081 and sign in with those, as the first production manag
 - The call list gets every school, with the earliest last safe day first. A school's screen is refused only if there's no such school.
 - The calendar gets every day of its month. A day's shares add up to its load, which is within the saved pace, and is nothing on a day off.
 
-**Confirming** (src/plan_confirming.stet, src/forecast_promises.stet and src/answers.stet):
+**Confirming** (src/plan_confirming.stet, src/answers.stet and src/warning.stet):
 - A confirmation saves the count that was given, and changes no other school.
 - Confirming the likely count moves nobody's work or day, and gets no warning.
-- The warning names just the schools that would newly miss their day, or have more pages that don't fit. With no warning, no school gains such a page, and work that all fitted still fits.
-- A confirmation is saved only if it comes with a warning that has the name of every school that it would hurt at that moment. That the page sends the warning that it showed is only tested.
+
+**The warning** (src/forecast_promises.stet, src/warning.stet, src/schools.stet and src/answers.stet):
+- It names just the schools that would newly miss their day, or have more pages that don't fit. With no warning, no school gains such a page, and work that all fitted still fits.
+- A new school, a new estimate or first day, a confirmation, a reopening or a changed order is saved only if it comes with a warning that names every school that it hurts at that moment. The server checks that on each such save, and the check is proved to refuse nothing else. That the page sends the warning that it showed is only tested.
 
 **Every change that the server can make** (src/state.stet):
 - Only a production manager can alter, reopen, decline or remove a confirmed order, or change its school's name or first day.
@@ -64,6 +66,7 @@ A history doesn't outlive its school, no school is newly listed twice for one fi
 
 ## What's only tested
 - That a fair request is accepted, and that a school's details, the settings, a closure and a changed order are saved as they were typed. That ids sort in the order that schools were added, and that a school's screen is sent its history. For these, src/outlook.tests takes generated steps on both the server and a slow model that places one page at a time.
+- That the warning which the page asks for is enough to save its change, and that declining or removing a school, or editing its other details, makes nobody late.
 - The pace that it would take to catch up.
 - That a note is saved or refused, and which names count as the same.
 - Who follows a school up, its last call, and that a new estimate or first day gets an entry.
@@ -73,7 +76,7 @@ A history doesn't outlive its school, no school is newly listed twice for one fi
 - Everything on the page. The tests in src/screens/ read its figures and drawings back against a schedule that was worked out by hand. It hasn't been tried with a real screen reader.
 
 ## Finding your way
-src/ is the server. Start with school.stet and plan.stet, and then state.stet and access.stet for who may do what. meaning.stet defines the words that the claims use. site/ is the page, with a file for each screen in site/src/.
+src/ is the server. Start with school.stet and plan.stet, and then state.stet and access.stet for who may do what, and warning.stet for what a change has to be warned about. meaning.stet defines the words that the claims use. site/ is the page, with a file for each screen in site/src/.
 
 The page uses Stet's look, data table, dialogs, toasts, tabs, menus, tooltips and combobox. The timeline and the calendar are drawn by hand, since there's no part for charts. The call list doesn't use the data table, because its order is the point and mustn't be sorted away. Nor do the short lists of orders, days off and people, which have no columns.
 
@@ -85,5 +88,5 @@ For a hosting service, run `stet release --verify --target x86_64-linux-gnu` and
 - STET_BEHIND_PROXY=https says that a proxy in front of it handles TLS. With no proxy, as on a local network, set it to `none`. Passwords and cookies then travel unencrypted.
 - DATA is the folder that it saves in, which has to be on a disk that lasts. After the first start, set DATA_THERE=1, so that it won't start empty if that disk is missing. Back it up with `out/backup --from FOLDER --to NEW_FOLDER`, and never with cp.
 - ADMIN_EMAIL and ADMIN_PASSWORD add a production manager. Use an address that's yours, since its mail can reset the password. If no production manager can sign in, a new address adds another. They can demote or disable each other.
-- When you upgrade from a release that didn't save who sent each invitation, back up first, since that release can't open the data afterward. Withdraw by hand any invitation from a manager who has already left.
+- When you upgrade from a release that didn't save who sent each invitation, withdraw by hand any from a manager who has already left. To go back to that release, first withdraw those that were sent since and are still open, or it won't start.
 - SMTP is the mail relay's HOST:PORT, and SMTP_LOGIN is user:password@HOST if it needs a login. MAIL_FROM is the sender's address, and SITE_URL is where a mail's links lead.

@@ -1,6 +1,7 @@
 // Takes the same steps on the server and on a plain list, and compares what each screen is sent
 // with a schedule that's made a page at a time. This covers what the proofs leave out: that a fair
-// request is accepted and saved, that ids sort as schools were added, and that the history is sent.
+// request is accepted and saved, that ids sort as schools were added, that the history is sent, and
+// that the warning which is asked for is the one that a save needs.
 import calls { Edit }
 import server/scenarios { TestClient, kill, start }
 import ./account { signed_in }

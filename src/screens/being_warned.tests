@@ -75,6 +75,19 @@ test "someone goes ahead with a larger estimate, and lowers it with no warning" 
   })
 }
 
+test "a new phone number gets no warning, even for a school that's late" {
+  play(() => {
+    january = start_january()
+    change_details(january.ann, january.elm, details_of("Elm", "2027-02-01", 2000))
+    tab = january.edit_elm()
+    tab.type("Phone", "555-0100")
+    expect_no_warning(tab)
+    tab.click("Save")
+    expect listed(january.ann, january.elm).details.phone == "555-0100"
+    expect (january.pages_behind(january.oak), january.pages_behind(january.elm)) == (800, 400)
+  })
+}
+
 fn fill_in(tab: BrowserTab, name: Str, first_day: Str, pages: Str) {
   tab.type("School name", name)
   tab.type("First day of class", first_day)
