@@ -19,10 +19,17 @@ There are none.
 - A declined order uses no capacity.
 - Every page that's still expected is scheduled, and none after its books are due.
 - Pages are said not to fit only if no order of the work would fit them. No school is missed if all the work would fit after the first working day that hasn't passed.
-- Confirming the likely count moves nobody's day.
+- Confirming the likely count moves nobody's last safe day.
 - No change to a school makes any school late, or later, until the person has been shown a warning that names it.
 - If a school answers by its last safe day, none of its work was needed before it answered.
 - A last safe day that has passed is shown as missed. On the day itself, it isn't missed yet.
+
+### The work plan
+- It gives every unfinished confirmed page one working day from today on, never exceeds the pace, and leaves no room unused while pages remain.
+- No order is late if the confirmed work could be arranged to meet every due day.
+- If nothing else has changed, a school that confirms gets just the days that were shown for it.
+- Confirming a likely count moves no other order's cautious day, and gets a warning only when some pages already don't fit.
+- A screen says that a school's books will be late only when its ready day is late. It never hides that, even for an order that isn't "behind".
 
 ### The record
 - Nobody logs a call in someone else's name, or takes a name that someone else goes by, even someone who has left.
@@ -41,10 +48,18 @@ There are none.
 - Only a school that's waiting has a last safe day, or can be missed. A confirmed order whose work should have begun is shown as "behind".
 - Work that doesn't fit runs back into days that have passed, and is counted as pages that don't fit. It never takes the place of a school whose class starts later, so the shortfall is on the schools that start soonest, even confirmed ones. The screens say how many pages don't fit, and leave what to do about it to the production manager.
 - A school that has missed its day can still confirm.
+- The work plan holds only the unfinished pages of confirmed orders. It runs forward from today, and orders may share a day.
+- In the work plan, the order whose class starts first goes first, and on a tie the one that confirmed first. Correcting an order or its first day keeps its turn, and reopening or declining it loses that. Orders that an earlier release saved count as confirmed before all others, in the order that their schools were added.
+- An order's ready day is the day of its last page. It's late by the calendar days from its due day to that, and is on time on the due day itself. Declined and finished schools have none.
+- An order's cautious day is the ready day that it would have if every waiting school now confirmed its likely pages. It's given with the ready day wherever it differs, including in a warning. It never makes an order count as late.
+- A waiting school is offered the days that it would get by confirming now, ahead of the others that are waiting. Its screen gives them for its likely pages, and the confirmation dialog for the count that's typed. The call list gives them if the school is missed, or if that ready day is late.
+- A day past 2099 is given only as "after 2099". Such an order is said to be late, but not by how many days.
+- Production lists the orders in the work plan's order, counts those that are late, and shows the next ten working days, even any that the work doesn't reach. Trying a pace counts the late orders too. The Schools table and the timeline mark them.
 - The warning is given for adding a school, changing its likely page count or first day, confirming or reopening it, and changing a confirmed count or finished pages. The pace and the days off don't get it.
-- It names just the schools that would newly miss their day, or have more pages that don't fit. That can be the school itself. One that's being added or reopened is named if it would be missed.
+- It names the schools that would newly miss their day, or have more pages that don't fit. That can be the school itself. One that's being added or reopened is named if it would be missed.
+- It also names each order that would become late, or late by more days, including the one being confirmed, and gives its new ready day. That holds after 2099 too. A cautious day alone causes no warning.
 - The person may go ahead or cancel. Cancelling saves nothing, and adds nothing to the history. A change that hurts nobody takes no extra step.
-- If by the time of saving a change would hurt a school that the warning didn't name, it isn't saved. The new warning is shown, what was typed is kept, and a second press goes ahead.
+- If by the time of saving a change would hurt a school that the warning didn't name, it isn't saved. The new warning is shown, what was typed is kept, and a second press goes ahead. A school that was named doesn't stop the save, even if its ready day has moved since.
 - A warning about one of a school's terms doesn't cover another. If it names a school twice, it gives each first day.
 - Until the production manager sets the pace, the app assumes 100 pages a day, Monday to Friday, and says so.
 - "Today" is the date in the shop's time zone, which is UTC until the production manager picks one. It counts as a whole working day until midnight, even once its finished pages are recorded.
