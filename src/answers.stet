@@ -45,7 +45,7 @@ export mutation confirm(
   saved = access.school(db, user, id)
   check_waiting(saved)
   seen.check_unchanged(Status { id, answer: saved.answer })
-  confirmed = saved.answering(:confirmed(Order { pages }))
+  confirmed = db.with_answer(saved, :confirmed(Order { pages }))
   warning.save_school(edit db, user, tx.now, warned_of, id, confirmed)
   db.record(edit tx, id, :confirmed(pages), note)
 }

@@ -72,12 +72,13 @@ pub proof fn the_likely_count_gets_no_warning(
   today: Date,
   id: Str,
   pages: Pages,
+  turn: Size,
 ) {
-  require earlier.expects(id, pages) and later.follows_confirming(earlier, id, pages)
+  require earlier.expects(id, pages) and later.follows_confirming(earlier, id, pages, turn)
   claim those_hurt(earlier, later, today).is_empty()
 
-  confirming_keeps_the_order(earlier, later, id, pages)
-  the_likely_count_hurts_none_among(later.bookings.size, earlier, later, today, id, pages)
+  confirming_keeps_the_order(earlier, later, id, pages, turn)
+  the_likely_count_hurts_none_among(later.bookings.size, earlier, later, today, id, pages, turn)
 }
 
 proof fn the_likely_count_hurts_none_among(
@@ -87,15 +88,16 @@ proof fn the_likely_count_hurts_none_among(
   today: Date,
   id: Str,
   pages: Pages,
+  turn: Size,
 ) {
-  require earlier.expects(id, pages) and later.follows_confirming(earlier, id, pages)
+  require earlier.expects(id, pages) and later.follows_confirming(earlier, id, pages, turn)
   require 0 <= count <= later.bookings.size == earlier.bookings.size
   claim hurt_among(count, earlier, later, today).is_empty()
 
   if count == 0 { return }
-  the_likely_count_hurts_none_among(count - 1, earlier, later, today, id, pages)
-  confirming_keeps_the_order(earlier, later, id, pages)
-  confirming_the_likely_count_moves_nobody(earlier, later, id, pages, count - 1)
+  the_likely_count_hurts_none_among(count - 1, earlier, later, today, id, pages, turn)
+  confirming_keeps_the_order(earlier, later, id, pages, turn)
+  confirming_the_likely_count_moves_nobody(earlier, later, id, pages, turn, count - 1)
   only_key(earlier.bookings, it => it.id, count - 1)
   prove not is_hurt(earlier, later, later.bookings[count - 1], today)
 }

@@ -36,7 +36,12 @@ pub spec fn goes_later(one: (Text, School), other: (Text, School)) -> Bool {
 }
 
 // What becomes of any school's row when the one with this id confirms.
-pub spec fn once_confirmed(row: (Text, School), id: Str, pages: Pages) -> (Text, School) {
+pub spec fn once_confirmed(
+  row: (Text, School),
+  id: Str,
+  pages: Pages,
+  turn: Size,
+) -> (Text, School) {
   if row.0 != id { return row }
-  (row.0, School { details: row.1.details, answer: :confirmed(Order { pages }) })
+  (row.0, School { details: row.1.details, answer: :confirmed(Order { pages }), turn })
 }

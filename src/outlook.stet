@@ -53,8 +53,8 @@ pub fn today(db: State, user: User, now: Moment) -> Date { access.settings(db, u
 pub spec fn is_after_confirming(after: State, before: State, id: Str, pages: Pages) -> Bool {
   saved_settings(after) == saved_settings(before)
     and saved_closures(after) == saved_closures(before)
-    and after.schools.entries()
-      == before.schools.entries().map(row => meaning.once_confirmed(row, id, pages))
+    and after.schools.entries() == before.schools.entries()
+      .map(row => meaning.once_confirmed(row, id, pages, before.next_turn()))
 }
 
 // So what's proved of a supposed confirmation is true of one that's saved.
@@ -69,12 +69,12 @@ pub proof fn the_plan_follows_a_saved_confirmation(
 ) {
   require is_after_confirming(after, before, id, pages)
   require earlier.is_current(before, now) and later.is_current(after, now)
-  claim later.plan.follows_confirming(earlier.plan, id, pages)
+  claim later.plan.follows_confirming(earlier.plan, id, pages, before.next_turn())
 
   permutation_map(
     earlier.plan.rows(),
     before.schools.entries(),
-    row => meaning.once_confirmed(row, id, pages),
+    row => meaning.once_confirmed(row, id, pages, before.next_turn()),
   )
 }
 

@@ -2,21 +2,36 @@
 part of plan
 
 // Whether this is a plan for the same shop and schools as `earlier`, once one has confirmed.
-pub spec fn Plan.follows_confirming(self, earlier: Plan, id: Str, pages: Pages) -> Bool {
+pub spec fn Plan.follows_confirming(
+  self,
+  earlier: Plan,
+  id: Str,
+  pages: Pages,
+  turn: Size,
+) -> Bool {
   @settings == earlier.settings
     and identical(@calendar, earlier.calendar)
-    and is_permutation(@rows(), earlier.rows().map(row => meaning.once_confirmed(row, id, pages)))
+    and is_permutation(
+      @rows(),
+      earlier.rows().map(row => meaning.once_confirmed(row, id, pages, turn)),
+    )
 }
 
 // Whatever the count is, every school keeps its place in the queue.
-pub proof fn confirming_keeps_the_order(earlier: Plan, later: Plan, id: Str, pages: Pages) {
-  require later.follows_confirming(earlier, id, pages)
+pub proof fn confirming_keeps_the_order(
+  earlier: Plan,
+  later: Plan,
+  id: Str,
+  pages: Pages,
+  turn: Size,
+) {
+  require later.follows_confirming(earlier, id, pages, turn)
   claim later.bookings.size == earlier.bookings.size
   claim every i, booking in earlier.bookings {
-    later.bookings[i].row() == meaning.once_confirmed(booking.row(), id, pages)
+    later.bookings[i].row() == meaning.once_confirmed(booking.row(), id, pages, turn)
   }
 
-  in_place = earlier.rows().map(row => meaning.once_confirmed(row, id, pages))
+  in_place = earlier.rows().map(row => meaning.once_confirmed(row, id, pages, turn))
   permutation_sorted(later.rows(), in_place, meaning.goes_later)
 }
 
@@ -25,9 +40,10 @@ pub proof fn confirming_the_likely_count_moves_nobody(
   later: Plan,
   id: Str,
   pages: Pages,
+  turn: Size,
   i: Int,
 ) {
-  require later.follows_confirming(earlier, id, pages) and earlier.expects(id, pages)
+  require later.follows_confirming(earlier, id, pages, turn) and earlier.expects(id, pages)
   require 0 <= i < earlier.bookings.size and i < later.bookings.size
 
   spec was = earlier.bookings[i]
@@ -35,9 +51,9 @@ pub proof fn confirming_the_likely_count_moves_nobody(
   claim (now.id, now.start, now.end) == (was.id, was.start, was.end)
   claim later.last_safe_day(now) == earlier.last_safe_day(was)
 
-  confirming_keeps_the_order(earlier, later, id, pages)
+  confirming_keeps_the_order(earlier, later, id, pages, turn)
   if i > 0 {
-    confirming_the_likely_count_moves_nobody(earlier, later, id, pages, i - 1)
+    confirming_the_likely_count_moves_nobody(earlier, later, id, pages, turn, i - 1)
   }
 }
 

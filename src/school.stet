@@ -33,7 +33,14 @@ pub fn Answer.finished(self) -> Size {
   if self is :confirmed(order) { order.finished } else { 0 }
 }
 
-pub data School { details: Details, answer: Answer = :waiting, call_back: PlainDate? = none }
+// Of two orders, the one with the lower `turn` was confirmed first. It's 0 for a school that hasn't
+// confirmed, and for an order that was confirmed before turns were saved.
+pub data School {
+  details: Details,
+  answer: Answer = :waiting,
+  call_back: PlainDate? = none,
+  turn: Size = 0,
+}
 
 // How many pages the shop still expects to transcribe for this school.
 pub fn School.pages_left(self) -> Size {
@@ -47,4 +54,6 @@ pub fn School.pages_left(self) -> Size {
 }
 
 // A day to call back was for the question that was open before, so it goes.
-pub fn School.answering(self, answer: Answer) -> School { School { details: @details, answer } }
+pub fn School.answering(self, answer: Answer) -> School {
+  School { ..self, answer, call_back: none, turn: if answer is :confirmed(_) { @turn } else { 0 } }
+}

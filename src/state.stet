@@ -7,7 +7,7 @@ import server/saved_state
 import server/store
 import ./history { Entry }
 import ./roles { Role }
-import ./school { Details, School }
+import ./school { Answer, Details, School }
 import ./shop { Chosen, Closure, Settings }
 import ./spelling
 
@@ -53,6 +53,18 @@ pub fn listing_key(details: Details) -> (Text, Date) {
 pub fn State.is_free_name(self, member_id: Str, name: Str) -> Bool {
   key = spelling.key_of(name)
   @names.all().to_list().all(((id, other)) => id == member_id or spelling.key_of(other) != key)
+}
+
+// What a school becomes with this answer. A new order takes its turn after all the others.
+pub fn State.with_answer(self, saved: School, answer: Answer) -> School {
+  if answer is not :confirmed(_) or saved.answer is :confirmed(_) { return saved.answering(answer) }
+  School { ..saved.answering(answer), turn: @next_turn() }
+}
+
+pub fn State.next_turn(self) -> Size {
+  claim every row in @schools.entries() { row.1.turn < result }
+
+  (@schools.all().to_list().map(((_, it)) => it.turn).max() else 0) + 1
 }
 
 // Adds to a school's history, in the name of whoever is making the change.
@@ -138,6 +150,16 @@ pub State is saved_state.Stored {
       orders_stay_put or is_manager,
     )
     proved require kept_listings
+
+    turns_stand = schools.all_changes(before.schools, (_, was, now) => {
+      (some(earlier), some(later)) = (was, now) else return true
+      earlier.answer is not :confirmed(_)
+        or later.answer is not :confirmed(_)
+        or later.turn == earlier.turn
+    })
+
+    kept_turns = tx.keeps_rule("an order keeps its turn while it's confirmed", turns_stand)
+    proved require kept_turns
 
     none_finished =
       schools.all_new_values(before.schools, it => it.answer.finished(), pages => pages == 0)

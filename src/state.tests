@@ -95,6 +95,25 @@ test "only a production manager can give a confirmed order to another school or 
   })
 }
 
+test "not even a production manager can change an order's turn" {
+  jumped = School { ..school_named("elm", order_of(500)), turn: 7 }
+  expect broken_rule(:manager, db => db.schools.put("elm", jumped))
+    == "an order keeps its turn while it's confirmed"
+}
+
+test "a new order takes the last turn, keeps it when it's corrected, and loses it when it's reopened" {
+  var db = sample_state()
+  db.schools.put("ash", School { ..school_named("ash", order_of(9, finished: 9)), turn: 7 })
+  confirmed = db.with_answer(school_named("oak", :waiting), order_of(500))
+  expect confirmed.turn == 8
+  db.schools.put("oak", confirmed)
+  expect db.with_answer(confirmed, order_of(600)).turn == 8
+  expect db.with_answer(confirmed, each(:waiting, :declined)).turn == 0
+
+  // An earlier release saved Elm's order.
+  expect db.with_answer(school_named("elm", order_of(500)), order_of(600)).turn == 0
+}
+
 fn remove(edit db: State, id: Str) {
   db.schools.remove(id)
   db.entries.remove((id, "0"))

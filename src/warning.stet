@@ -22,19 +22,23 @@ export query for_details(
   likely_pages: Pages?,
 ) -> List<Listing> {
   spec answer = db.schools.row(id else unsaved_id)?.answer else :waiting
+  spec turn = db.schools.row(id else unsaved_id)?.turn else 0
   claim succeeds
     and if (name, first_day, likely_pages) is (some(typed), some(day), some(pages)) {
       is_for_saving(result, db, now, id else unsaved_id, School {
         details: Details { name: typed, first_day: day, likely_pages: pages },
         answer,
+        turn,
       })
     }
 
   (some(typed), some(day), some(pages)) = (name, first_day, likely_pages) else return []
   school_id = id else unsaved_id
+  saved = db.schools.get(school_id)
   for_saving(db, user, now, school_id, School {
     details: Details { name: typed, first_day: day, likely_pages: pages },
-    answer: db.schools.get(school_id)?.answer else :waiting,
+    answer: saved?.answer else :waiting,
+    turn: saved?.turn else 0,
   })
 }
 
@@ -48,11 +52,11 @@ export query for_answer(
 ) -> List<Listing> {
   claim succeeds
     and if (db.schools.row(id), answer) is (some(was), some(given)) {
-      is_for_saving(result, db, now, id, was.answering(given))
+      is_for_saving(result, db, now, id, db.with_answer(was, given))
     }
 
   (some(saved), some(given)) = (db.schools.get(id), answer) else return []
-  for_saving(db, user, now, id, saved.answering(given))
+  for_saving(db, user, now, id, db.with_answer(saved, given))
 }
 
 fn for_saving(db: State, user: User, now: Moment, id: Str, changed: School) -> List<Listing> {
@@ -139,7 +143,7 @@ pub proof fn the_likely_count_gets_no_warning(
   spec pages = was.details.likely_pages
 
   require before.schools.row(id) == was and was.answer is :waiting
-  require is_after_saving(after, before, id, was.answering(:confirmed(Order { pages })))
+  require is_after_saving(after, before, id, before.with_answer(was, :confirmed(Order { pages })))
   require earlier.is_current(before, now) and later.is_current(after, now)
 
   claim forecast.those_hurt(earlier.plan, later.plan, later.today).is_empty()
@@ -150,5 +154,12 @@ pub proof fn the_likely_count_gets_no_warning(
     before.schools.entries(),
     row => before.schools.row(row.0) == row.1,
   )
-  forecast.the_likely_count_gets_no_warning(earlier.plan, later.plan, later.today, id, pages)
+  forecast.the_likely_count_gets_no_warning(
+    earlier.plan,
+    later.plan,
+    later.today,
+    id,
+    pages,
+    before.next_turn(),
+  )
 }
