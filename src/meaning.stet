@@ -45,3 +45,23 @@ pub spec fn once_confirmed(
   if row.0 != id { return row }
   (row.0, School { details: row.1.details, answer: :confirmed(Order { pages }), turn })
 }
+
+pub spec fn is_unfinished_order(school: School) -> Bool {
+  school.answer is :confirmed(order) and order.finished < order.pages
+}
+
+// Whether one order is ahead of another in the work plan.
+pub spec fn goes_first(one: (Text, School), other: (Text, School)) -> Bool {
+  (day, other_day) = (one.1.details.first_day, other.1.details.first_day)
+  if day != other_day { return day < other_day }
+  if one.1.turn != other.1.turn { one.1.turn < other.1.turn } else { one.0 < other.0 }
+}
+
+pub spec fn pages_ahead_of(rows: [(Text, School)], order: (Text, School)) -> Int {
+  rows.sum(it => if goes_first(it, order) { expected_pages(it.1) } else { 0 })
+}
+
+// The pages of the schools whose classes start before a day.
+pub spec fn pages_needed_before(rows: [(Text, School)], day: Int) -> Int {
+  rows.sum(it => if it.1.details.first_day.day_number() < day { expected_pages(it.1) } else { 0 })
+}
