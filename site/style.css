@@ -49,6 +49,11 @@ form > [role=status]:empty { position: absolute }
   gap: 1rem;
 }
 
+/* Ready days */
+.ready-days { margin: 0 }
+.delivery .ready-days { max-width: none }
+.delivery .ready-days > span { display: block; font: 600 1.35rem/1.3 var(--font-heading) }
+
 /* Text that people typed */
 .note { white-space: pre-line; overflow-wrap: anywhere }
 .facts { display: grid; grid-template-columns: auto 1fr; align-items: baseline; gap: .5rem 1.25rem }

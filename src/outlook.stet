@@ -1,4 +1,4 @@
-// The schedule as it stands now. It's worked out afresh for each query and never saved, so it can't
+// The schedule and the work plan as they stand now. They're worked out afresh for each query and never saved, so they can't
 // disagree with the schools or the settings.
 import time { Date }
 import tzdata
@@ -12,8 +12,15 @@ import ./school { Answer, Details, Pages }
 import ./shop { Settings }
 import ./state { State }
 import ./timing { Timing }
+import ./work_plan { Delivery, WorkPlan }
 
-pub data Outlook { today: Date, plan: Plan }
+pub type Outlook { pub readonly today: Date, pub readonly plan: Plan, pub readonly work: WorkPlan }
+  claim @work.is_for(@plan, @today)
+
+pub fn Outlook.new(take plan: Plan, today: Date) -> Outlook {
+  work = WorkPlan(plan, today)
+  Outlook { today, plan, work }
+}
 
 // Whether this is the plan for the saved schools, pace and days off, with the date in the shop.
 pub spec fn Outlook.is_current(self, db: State, now: Moment) -> Bool {
@@ -44,7 +51,7 @@ pub fn supposing(db: State, user: User, now: Moment, settings: Settings) -> Outl
   claim result.is_supposing(db, now, settings)
 
   calendar = settings.calendar(access.closures(db, user).map(((_, closure)) => closure.value))
-  Outlook { today: settings.date_at(now), plan: Plan(settings, calendar, access.schools(db, user)) }
+  Outlook(Plan(settings, calendar, access.schools(db, user)), settings.date_at(now))
 }
 
 pub fn today(db: State, user: User, now: Moment) -> Date { access.settings(db, user).date_at(now) }
@@ -86,6 +93,7 @@ pub data Listed {
   details: Details,
   answer: Answer,
   timing: Timing,
+  delivery: Delivery?,
   coordinator: Text?,
   is_mine: Bool,
   call_back: Date?,
@@ -99,6 +107,7 @@ pub spec fn Listed.shows(self, outlook: Outlook, booking: Booking) -> Bool {
     and @answer == booking.school.answer
     and @call_back == booking.school.call_back
     and @timing == timing.of(outlook.plan, booking, outlook.today)
+    and @delivery == outlook.work.delivery(booking)
 }
 
 pub fn Outlook.listed(self, db: State, user: User, booking: Booking) -> Listed {
@@ -110,6 +119,7 @@ pub fn Outlook.listed(self, db: State, user: User, booking: Booking) -> Listed {
     details,
     answer: booking.school.answer,
     timing: timing.of(@plan, booking, @today),
+    delivery: @work.delivery(booking),
     coordinator: details.coordinator_id.map(id => Text(account.name_of(db, id))),
     is_mine: details.coordinator_id == user.id,
     call_back: booking.school.call_back,

@@ -10,7 +10,7 @@ pub view Verdict(timing: Timing, today: Date) {
   </p>
   if timing.work is some(work) and work.pages_behind > 0 {
     <p class="alert danger">
-      "{wording.pages(work.pages_behind)} should have been finished by now. The books will be late unless the shop catches up."
+      "{wording.pages(work.pages_behind)} should have been finished by now."
     </p>
   }
 }

@@ -4,6 +4,7 @@ import locale
 import time { Date }
 import ../../src/outlook { Listed }
 import ./answer_dialog { News }
+import ./ready_days { Offer, is_late }
 import ./school_parts { PhoneLink }
 import ./wording
 
@@ -26,6 +27,9 @@ pub view CallRow(school: Listed, today: Date, on.record: News) {
         if standing is :missed { "Missed " } else { "Answer by " }
         "{wording.day(safe_day, today)} ({wording.days_away(safe_day, today)})"
       </p>
+      if school.delivery is some(delivery) and (standing is :missed or is_late(delivery)) {
+        <Offer pages={school.details.likely_pages} delivery={delivery} today={today}/>
+      }
       <p class="muted">
         {wording.joined([
           wording.order_size(school),

@@ -6,6 +6,7 @@ import ../../src/schools
 import ./backward_steps { BackwardSteps, Verdict }
 import ./history_list { HistoryList }
 import ./layout { Shell }
+import ./ready_days { Offer, ReadyDays }
 import ./school_actions { SchoolActions }
 import ./school_forms { EditSchoolButton }
 import ./school_parts { PhoneLink, StandingBadge }
@@ -24,6 +25,15 @@ view SchoolScreen(id: Text) at "/schools/{id}" in Shell {
     </hgroup>
     <SchoolActions school={@school} today={@profile.today} is_manager={@is_manager}/>
   </header>
+  if @school.delivery is some(delivery) {
+    <div class="card delivery">
+      if @school.answer is :waiting {
+        <Offer pages={@school.details.likely_pages} delivery={delivery} today={@profile.today}/>
+      } else {
+        <ReadyDays lead="The books will be ready" delivery={delivery} today={@profile.today}/>
+      }
+    </div>
+  }
   <div class="card stack">
     <Verdict timing={@school.timing} today={@profile.today}/>
     <BackwardSteps profile={@profile}/>

@@ -1,31 +1,14 @@
-// Each scene starts on Friday, January 8, 2027, at 100 pages a day. There are 11 working days until
-// Oak's class starts, and 16 until Elm's.
+// Each scene starts as january.tests says.
 import test_tabs { BrowserTab, css }
-import server/scenarios { TestClient, move_clock, wait }
+import server/scenarios { wait }
 import ../account { signed_in }
 import ../answers { change_order, confirm_pages }
-import ../calendar { date }
 import ../main { play }
-import ../people { coordinator }
 import ../school { Order }
 import ../schools { add_school, change_details, details_of, listed }
+import ./january { January, start_january }
 
 with scenarios, test_tabs
-
-data January { ann: TestClient, oak: Text, elm: Text }
-
-// Oak has confirmed 800 pages, and Elm is waiting with 500 likely.
-fn start_january() -> January {
-  move_clock(24h * -52)
-  ann = coordinator("ann")
-  (oak, elm) =
-    (add_school(ann, "Oak", "2027-01-25", 800), add_school(ann, "Elm", "2027-02-01", 500))
-  confirm_pages(ann, oak, 800)
-  expect ann.send(Server.schools.overview()).today == date("2027-01-08")
-  January { ann, oak, elm }
-}
-
-fn January.pages_behind(self, id: Str) -> Int? { listed(@ann, id).timing.work?.pages_behind }
 
 fn January.history_size(self, id: Str) -> Int { @ann.send(Server.schools.profile(id)).history.size }
 
