@@ -2,6 +2,7 @@
 part forecast_promises
 
 import time { Date }
+import ./outlook { Outlook }
 import ./plan {
   Booking, Plan, confirming_keeps_the_order, confirming_the_likely_count_moves_nobody, due_day,
   work_that_could_fit_does,
@@ -10,17 +11,23 @@ import ./school { Pages }
 import ./timing
 
 // `pace_needed` is the fewest pages a day that would catch up. It's none if a faster pace wouldn't
-// help, since everything fits already or is past its due day.
-pub data Forecast { missed_count: Int, pages_behind: Int, pace_needed: Int? }
+// help, since everything fits already or is past its due day. `late_count` is how many orders have
+// a late ready day.
+pub data Forecast { missed_count: Int, pages_behind: Int, pace_needed: Int?, late_count: Int }
 
-pub fn of(plan: Plan, today: Date) -> Forecast {
-  claim result.missed_count == plan.bookings.count(it => is_missed(plan, it, today))
-  claim result.pages_behind == plan.bookings.sum(it => plan.pages_before(it, today.day_number()))
+pub fn of(shown: Outlook) -> Forecast {
+  claim result.missed_count
+    == shown.plan.bookings.count(it => is_missed(shown.plan, it, shown.today))
+  claim result.pages_behind
+    == shown.plan.bookings.sum(it => shown.plan.pages_before(it, shown.today.day_number()))
+  claim result.late_count == shown.work.late_count()
 
+  (plan, today) = (shown.plan, shown.today)
   Forecast {
     missed_count: plan.bookings.count(it => is_missed(plan, it, today)),
     pages_behind: pages_behind(plan, today),
     pace_needed: pace_needed(plan, today),
+    late_count: shown.work.late_count(),
   }
 }
 

@@ -7,11 +7,12 @@ const today = date("2027-03-01")
 
 test "1,301 pages in ten working days need 131 a day, whatever is already overdue" {
   due = [school_of(date("2027-03-08"), 300), school_of(date("2027-03-15"), 1001)]
-  expect of(plan_of(due), today)
-    == Forecast { missed_count: 2, pages_behind: 301, pace_needed: 131 }
-  expect of(plan_of(due + [school_of(today, 50)]), today)
-    == Forecast { missed_count: 3, pages_behind: 351, pace_needed: 131 }
-  expect of(plan_of([]), today) == Forecast { missed_count: 0, pages_behind: 0, pace_needed: none }
+  expect of(Outlook(plan_of(due), today))
+    == Forecast { missed_count: 2, pages_behind: 301, pace_needed: 131, late_count: 0 }
+  expect of(Outlook(plan_of(due + [school_of(today, 50)]), today))
+    == Forecast { missed_count: 3, pages_behind: 351, pace_needed: 131, late_count: 0 }
+  expect of(Outlook(plan_of([]), today))
+    == Forecast { missed_count: 0, pages_behind: 0, pace_needed: none, late_count: 0 }
 }
 
 type DaysAway = Int where 1 <= it <= 30
@@ -34,7 +35,7 @@ test "the work fits at the pace that's needed, and at no less" (drawn: List<(Day
 test "the pace that's needed may be more than can be set" {
   tomorrow = date("2027-03-02")
   schools = List.filled(240, school_of(tomorrow, 416)) + [school_of(tomorrow, 161)]
-  expect of(plan_of(schools), today).pace_needed == 100_001
+  expect of(Outlook(plan_of(schools), today)).pace_needed == 100_001
 }
 
 fn hurt_by_confirming(earlier: Plan, id: Str, pages: Pages) -> List<Text> {
@@ -51,7 +52,8 @@ test "a school that has missed its day is still warned about, if its pages would
   (oak.details.name, elm.details.name) = ("Oak", "Elm")
   full = plan_of([oak, elm])
   (oak_id, elm_id) = (full.bookings[0].id, full.bookings[1].id)
-  expect of(full, today) == Forecast { missed_count: 1, pages_behind: 0, pace_needed: none }
+  expect of(Outlook(full, today))
+    == Forecast { missed_count: 1, pages_behind: 0, pace_needed: none, late_count: 0 }
   expect hurt_by_confirming(full, each(oak_id, elm_id), 500).is_empty()
   expect hurt_by_confirming(full, each(oak_id, elm_id), 501) == ["Elm"]
 }
@@ -61,7 +63,7 @@ test "a school with one page that doesn't fit is warned about, if it would have 
   (oak.details.name, elm.details.name) = ("Oak", "Elm")
   over = plan_of([oak, elm])
   (oak_id, elm_id) = (over.bookings[0].id, over.bookings[1].id)
-  expect of(over, today).pages_behind == 1
+  expect of(Outlook(over, today)).pages_behind == 1
   expect hurt_by_confirming(over, each(oak_id, elm_id), 900) == ["Elm"]
   expect hurt_by_confirming(over, elm_id, each(500, 501)).is_empty()
 }

@@ -17,13 +17,12 @@ export query time_zones(_: User) -> List<Text> { tzdata.names() }
 export query preview(user: User, db: State, now: Now, proposed: Settings) -> Forecast {
   claim if succeeds {
     any shown: Outlook {
-      shown.is_supposing(db, now, proposed) and result == forecast.of(shown.plan, shown.today)
+      shown.is_supposing(db, now, proposed) and result == forecast.of(shown)
     }
   }
 
   check_zone(proposed)
-  supposed = outlook.supposing(db, user, now, proposed)
-  forecast.of(supposed.plan, supposed.today)
+  forecast.of(outlook.supposing(db, user, now, proposed))
 }
 
 export mutation save_settings(user: User, edit db: State, change: Edit<Settings>) -> Settings {

@@ -1,4 +1,4 @@
-// The schedule day by day, a month at a time.
+// The schedule day by day, a month at a time, and the first days of the work plan.
 import time { Date, YearMonth }
 import server/backend { Now, User }
 import ./access
@@ -7,6 +7,7 @@ import ./outlook { Outlook }
 import ./plan { Booking, Plan, no_day_is_overbooked }
 import ./shop { Closure }
 import ./state { State }
+import ./work_plan { WorkPlan }
 
 // The pages that one school has on one day.
 pub data Share { key school_id: Text, name: Text, pages: Int, is_confirmed: Bool }
@@ -92,4 +93,55 @@ fn work_day(plan: Plan, closures: [Closure], date: Date) -> WorkDay {
     load: plan.load_on(day),
     shares,
   }
+}
+
+pub data PlannedDay { date: Date, shares: List<Share> }
+
+// `order_ids` has the unfinished orders, in the order to work on them.
+pub data WorkAhead { order_ids: List<Text>, days: List<PlannedDay> }
+
+spec fn WorkAhead.shows(self, work: WorkPlan) -> Bool {
+  @order_ids == work.orders.bookings.map(it => it.id)
+    and @days.size == 10
+    and every i, day in @days { day.shows(work, i) }
+}
+
+// `position` is 0 for the first working day.
+spec fn PlannedDay.shows(self, work: WorkPlan, position: Int) -> Bool {
+  first = work.calendar.number_of(work.today.day_number())
+  @date.day_number() == work.calendar.day_numbered(first + position)
+    and @shares == work.orders.bookings.flat_map(it => planned_share_if_any(work, it, @date))
+}
+
+spec fn planned_share_if_any(work: WorkPlan, order: Booking, date: Date) -> List<Share> {
+  pages = work.pages_on(order, date.day_number())
+  if pages == 0 { return [] }
+  [Share { school_id: order.id, name: order.school.details.name, pages, is_confirmed: true }]
+}
+
+export query work_ahead(user: User, db: State, now: Now) -> WorkAhead {
+  claim succeeds and any sent: Outlook { sent.is_current(db, now) and result.shows(sent.work) }
+
+  current = outlook.current(db, user, now)
+  WorkAhead {
+    order_ids: current.work.orders.bookings.map(it => it.id),
+    days: List.filled_by(10, position => planned_day(current.work, position)),
+  }
+}
+
+fn planned_day(work: WorkPlan, position: Int) -> PlannedDay {
+  claim result.shows(work, position)
+
+  day = work.calendar.day_numbered(work.calendar.number_of(work.today.day_number()) + position)
+  date = Date.from_day_number(day)
+  var shares = List<Share>()
+  for done, order in work.orders.bookings {
+    invariant shares
+      == work.orders.bookings[..done].flat_map(it => planned_share_if_any(work, it, date))
+
+    (name, pages) = (order.school.details.name, work.pages_on(order, day))
+    if pages > 0 { shares.push(Share { school_id: order.id, name, pages, is_confirmed: true }) }
+  }
+
+  PlannedDay { date, shares }
 }

@@ -27,7 +27,7 @@ spec fn Overview.shows(self, current: Outlook) -> Bool {
   bookings = current.plan.bookings
   @today == current.today
     and @pages_per_day == current.plan.settings.pages_per_day
-    and @forecast == forecast.of(current.plan, current.today)
+    and @forecast == forecast.of(current)
     and @schools.size == bookings.size
     and every i, listed in @schools { listed.shows(current, bookings[bookings.size - 1 - i]) }
 }
@@ -40,7 +40,7 @@ export query overview(user: User, db: State, now: Now) -> Overview {
   Overview {
     today: current.today,
     schools,
-    forecast: forecast.of(current.plan, current.today),
+    forecast: forecast.of(current),
     pages_per_day: current.plan.settings.pages_per_day,
     pace_set_by: db.settings.map(it => Text(account.name_of(db, it.manager_id))),
   }

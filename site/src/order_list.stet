@@ -1,16 +1,26 @@
 // The confirmed orders that aren't finished, in the order to work on them.
 import time { Date }
 import ../../src/outlook { Listed }
+import ../../src/schools { Overview }
 import ./answer_dialog { AnswerDialog }
+import ./ready_days { ReadyDays }
 import ./wording
 
-pub view OrderList(schools: [Listed], today: Date, may_change: Bool) {
-  live unfinished = schools.filter(it => it.timing.standing is :confirmed | :behind)
+pub view OrderList(overview: Overview, order_ids: [Text], may_change: Bool) {
+  live by_id = Map.of(overview.schools, it => (it.id, it))
+  live unfinished = order_ids.filter_map(id => copy @by_id.get(id))
   var updating_id: Text? = none
 
-  <section class="orders">
+  (today, late_count) = (overview.today, overview.forecast.late_count)
+  <section class="orders wide">
     <h2>"Confirmed orders"</h2>
-    if @unfinished.is_empty() { <p class="muted">"No confirmed order has work left."</p> }
+    if @unfinished.is_empty() {
+      <p class="muted">"No confirmed order has work left."</p>
+    } else if late_count == 0 {
+      <p class="muted">"No order is late."</p>
+    } else {
+      <p class="danger">"{late_count.with_noun("order is", "orders are")} late."</p>
+    }
     <ul class="list">
       for school in @unfinished {
         <li tabindex="-1">
@@ -28,7 +38,7 @@ pub view OrderList(schools: [Listed], today: Date, may_change: Bool) {
       }
     </ul>
   </section>
-  if schools.first_where(it => @updating_id == it.id) is some(school) {
+  if overview.schools.first_where(it => @updating_id == it.id) is some(school) {
     <AnswerDialog
       news={:order_change}
       school={school}
@@ -45,6 +55,9 @@ view OrderProgress(school: Listed, today: Date) {
 
   <div>
     <a href="/schools/{school.id}">{school.details.name}</a>
+    if school.delivery is some(delivery) {
+      <ReadyDays lead="Ready" delivery={delivery} today={today}/>
+    }
     <small>
       "{order.finished.with_commas()} of {wording.pages(order.pages)} finished · "
       if school.timing.standing is :behind {
@@ -59,7 +72,7 @@ view OrderProgress(school: Listed, today: Date) {
   <progress
     class="wide-only"
     aria-hidden="true"
-    style.width="16rem"
+    style.width="8rem"
     max={order.pages}
     value={order.finished}
   ></progress>

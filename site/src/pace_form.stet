@@ -102,16 +102,20 @@ view Preview(proposed: Settings) {
     } else {
       count.with_noun("last safe day is", "last safe days are")
     }
-    <p
+    late = if forecast.late_count == 0 { "No order" } else { forecast.late_count.with_noun("order", "orders") }
+    <div
       class="alert preview"
       class.success={forecast.missed_count == 0 and forecast.pages_behind == 0}
     >
-      "At this pace, {missed} missed, and "
-      if forecast.pages_behind == 0 {
-        "every page fits."
-      } else {
-        "{forecast.pages_behind.with_noun("page doesn't", "pages don't")} fit."
-      }
-    </p>
+      <p>
+        "At this pace, {missed} missed, and "
+        if forecast.pages_behind == 0 {
+          "every page fits."
+        } else {
+          "{forecast.pages_behind.with_noun("page doesn't", "pages don't")} fit."
+        }
+      </p>
+      <p>"{late} would be late."</p>
+    </div>
   }
 }

@@ -1,15 +1,18 @@
 // The production manager's screen. Coordinators can read it, but get none of its controls.
 import ../../src/account
 import ../../src/production
+import ../../src/schedule
 import ../../src/schools
 import ./closure_list { ClosureList }
 import ./layout { Shell }
+import ./next_days { NextDays }
 import ./order_list { OrderList }
 import ./pace_form { PaceFacts, PaceForm }
 import ./warnings { Warnings }
 
 view ProductionScreen() at "/production" in Shell {
   live overview = await Server.schools.overview()
+  live ahead = await Server.schedule.work_ahead()
   live settings = await Server.production.settings()
   live closures = await Server.production.closures()
   live is_manager = await Server.account.is_manager()
@@ -18,11 +21,14 @@ view ProductionScreen() at "/production" in Shell {
   <header>
     <hgroup>
       <h1>"Production"</h1>
-      <p>"Every last safe day is worked out from what the production manager sets here."</p>
+      <p>"Every last safe day and ready day is worked out from what the production manager sets here."</p>
     </hgroup>
   </header>
   <Warnings overview={@overview}/>
-  <OrderList schools={@overview.schools} today={@overview.today} may_change={@is_manager}/>
+  <div class="columns">
+    <OrderList overview={@overview} order_ids={@ahead.order_ids} may_change={@is_manager}/>
+    if not @ahead.order_ids.is_empty() { <NextDays days={@ahead.days} today={@overview.today}/> }
+  </div>
   <div class="columns">
     <section>
       <h2>"Pace"</h2>

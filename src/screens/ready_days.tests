@@ -1,10 +1,10 @@
 // Each scene starts as january.tests says.
-import test_tabs { BrowserTab, css }
+import test_tabs { css }
 import server/scenarios { kill, move_clock, start }
 import ../account { signed_in }
 import ../answers { as_seen_by, change_order, confirm_pages, reopen_school }
 import ../main { play }
-import ../production { close_shop, set_up_shop }
+import ../production { set_up_shop }
 import ../school { Details, Order }
 import ../schools { add_school, change_details, details_of }
 import ../shop { Settings }

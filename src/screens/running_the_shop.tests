@@ -69,7 +69,7 @@ test "an order that's behind comes first, and says so" {
       "150 of 700 pages finished · Resume by Fri, Mar 19",
       "0 of 200 pages finished · Start by Thu, Apr 29",
     ]
-    tab.click("Ash")
+    tab.click(css(".orders a", text: "Ash"))
     expect tab.is_visible("The work that's left was due to start on Thu, Feb 25.")
   })
 }
