@@ -7,14 +7,16 @@ import ../../src/outlook { Listed }
 import ../../src/schools
 import ../../src/timing { Standing }
 import ./layout { Shell }
+import ./ready_days { is_late_order }
 import ./school_forms { AddSchoolButton }
-import ./school_parts { StandingBadge }
+import ./school_parts { LateBadge, StandingBadge }
 import ./wording
 
 data SchoolRow {
   id: Text,
   name: Text,
   standing: Standing,
+  is_late: Bool,
   last_safe_day: Date?,
   first_day: Date,
   pages: Int?,
@@ -29,6 +31,7 @@ fn row_of(school: Listed) -> SchoolRow {
     id: school.id,
     name: school.details.name,
     standing: school.timing.standing,
+    is_late: is_late_order(school),
     last_safe_day: school.timing.last_safe_day,
     first_day: school.details.first_day,
     pages: match school.answer {
@@ -90,7 +93,10 @@ view SchoolsScreen(
     view cell(row, field) {
       match field {
         "name" => <a class="row-link" href="/schools/{row.id}">{row.name}</a>
-        "standing" => <StandingBadge standing={row.standing}/>
+        "standing" => {
+          <StandingBadge standing={row.standing}/>
+          <LateBadge is_late={row.is_late}/>
+        }
         "last_safe_day" => if row.last_safe_day is some(day) {
           <span class.danger={row.standing is :missed}>{locale.date(day)}</span>
         }

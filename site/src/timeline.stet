@@ -3,7 +3,8 @@ import icons { Icon }
 import locale
 import time { Date }
 import ../../src/outlook { Listed }
-import ./school_parts { StandingBadge }
+import ./ready_days { is_late_order }
+import ./school_parts { LateBadge, StandingBadge }
 import ./wording
 
 // The days that the timeline covers, from `first` up to but not including `end`.
@@ -78,6 +79,7 @@ view TimelineRow(school: Listed, axis: Axis, today: Date) {
       <div>
         <a href="/schools/{school.id}">{school.details.name}</a>
         <StandingBadge standing={school.timing.standing}/>
+        <LateBadge is_late={is_late_order(school)}/>
       </div>
       <small class="muted">
         "{wording.pages(work.pages)}, {wording.day_range(work.start, work.finish, today)}"

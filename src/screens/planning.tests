@@ -98,6 +98,10 @@ test "an order that's late is shown as late, though it isn't behind" {
       == ["Oak", "Ready on Wed, Jan 20, 1 day late.", "Elm", "Ready on Wed, Jan 27, 1 day late."]
     tab.visit("/schools/{january.elm}")
     expect tab.is_visible("The books will be ready on Wed, Jan 27, 1 day late.")
+    tab.visit("/schools")
+    expect tab.texts(css("tbody .badge")) == ["Confirmed", "Late", "Behind", "Late"]
+    tab.visit("/schedule")
+    expect tab.texts(css(".timeline .badge")) == ["Behind", "Late", "Confirmed", "Late"]
   })
 }
 

@@ -73,6 +73,8 @@ test "an order that's behind isn't said to be late while its ready day is on tim
     tab.visit("/")
     expect tab.texts(css(".group-due_soon .ready-days"))
       == [offer("1,400", "Mon, Feb 8, 8 days late")]
+    tab.visit("/schools")
+    expect tab.texts(css("tbody .badge")) == ["Due soon", "Behind"]
   })
 }
 
