@@ -1,13 +1,14 @@
 // Following a school up: the calls, its answer, and changes to an order that it has confirmed.
 import calls { Edit, Seen }
-import server/backend { Tx, User }
+import server/backend { Now, Tx, User }
 import ./access
 import ./forecast { Listing }
 import ./history { Outcome }
-import ./outlook
+import ./outlook { Outlook }
 import ./school { Answer, Note, Order, Pages, PlainDate, School }
 import ./state { State }
 import ./warning
+import ./work_plan { Delivery }
 
 // What someone saw of a school when they decided something about it.
 pub data Status { key id: Text, answer: Answer }
@@ -23,6 +24,21 @@ export mutation log_call(user: User, edit db: State, edit tx: Tx, id: Text, call
 
   db.schools.put(id, School { ..saved, call_back: call.call_back })
   db.record(edit tx, id, :called(call.outcome, call.call_back), call.note)
+}
+
+// The days that a school would get by confirming this count now. There are none if the count isn't
+// filled in yet, or if the school is no longer waiting.
+export query offer(user: User, db: State, now: Now, id: Text, pages: Pages?) -> Delivery? {
+  claim succeeds
+    and if (db.schools.row(id), pages) is (some(was), some(typed)) and was.answer is :waiting {
+      any shown: Outlook { shown.is_current(db, now) and result == shown.work.offer(was, typed) }
+    } else {
+      result is none
+    }
+
+  (some(saved), some(typed)) = (db.schools.get(id), pages) else return none
+  if saved.answer is not :waiting { return none }
+  outlook.current(db, user, now).work.offer(saved, typed)
 }
 
 // Here and below, `warned_of` is the answer from `warning.for_answer` that the person was shown.

@@ -11,6 +11,7 @@ import ../../src/warning
 import ./call_form { CallForm }
 import ./form_parts { Field, FormDialog, FormFooter, NoteField }
 import ./late_warning { LateWarning }
+import ./ready_days { Offer }
 import ./wording
 
 pub table News | title: Str {
@@ -26,7 +27,7 @@ pub view AnswerDialog(news: News, school: Listed, today: Date, on.close) {
   <FormDialog title={news.title} subtitle={school.details.name} on.close={on.close()}>
     match news {
       :call => <CallForm school={school} today={today} on.close={on.close()}/>
-      :confirmation => <ConfirmForm key={school.id} school={school} on.close={on.close()}/>
+      :confirmation => <ConfirmForm key={school.id} school={school} today={today} on.close={on.close()}/>
       :refusal => <DeclineForm school={school} on.close={on.close()}/>
       :order_change => if school.answer is :confirmed(order) {
         <OrderForm id={school.id} order={order} on.close={on.close()}/>
@@ -38,12 +39,13 @@ pub view AnswerDialog(news: News, school: Listed, today: Date, on.close) {
   </FormDialog>
 }
 
-view ConfirmForm(school: Listed, on.close) {
+view ConfirmForm(school: Listed, today: Date, on.close) {
   live decision = calls.deciding_on(status_of(school))
 
   // This starts as the estimate, and doesn't follow a colleague's change to that.
   var pages: Pages? = school.details.likely_pages
 
+  live offer = Server.answers.offer(school.id, @pages)
   live warning =
     Server.warning.for_answer(school.id, @pages.map(count => :confirmed(Order { pages: count })))
   live made_late = @warning else []
@@ -61,9 +63,7 @@ view ConfirmForm(school: Listed, on.close) {
         "This school is now confirmed at {wording.pages(order.pages)}."
       </p>
     } else if school.timing.standing is :missed {
-      <p class="alert warning">
-        "Their last safe day has passed, so tell them that the books may be late."
-      </p>
+      <p class="alert">"Their last safe day has passed."</p>
     }
     <Field
       label="Confirmed page count"
@@ -73,6 +73,11 @@ view ConfirmForm(school: Listed, on.close) {
       required
       autofocus
     />
+    <div role="status">
+      if (@pages, @offer) is (some(typed), some(some(delivery))) {
+        <Offer pages={typed} delivery={delivery} today={today}/>
+      }
+    </div>
     <LateWarning made_late={@made_late} cause="That many pages"/>
     <p class="muted">"Once this is saved, only the production manager can change the count."</p>
     <NoteField label="Notes"/>

@@ -93,7 +93,8 @@ test "a list that's left open overnight shows the day as missed, and the school 
     expect becomes_true(4m, () => deadlines(tab) == ["Missed Mon, Mar 1 (yesterday)"])
 
     tab.click("Confirm Oak")
-    expect tab.has_text(css(".form-dialog"), "tell them that the books may be late")
+    expect tab.is_visible("Their last safe day has passed.")
+    expect tab.has_text(css(".form-dialog"), "the books would be ready on Fri, Mar 5.")
     tab.click("Confirm order")
     expect tab.is_visible("Every school has answered")
   })

@@ -1,6 +1,6 @@
 // Each scene starts as january.tests says.
 import test_tabs { css }
-import server/scenarios { kill, move_clock, start }
+import server/scenarios { kill, move_clock, start, wait }
 import ../account { signed_in }
 import ../answers { as_seen_by, change_order, confirm_pages, reopen_school }
 import ../main { play }
@@ -93,6 +93,39 @@ test "a missed school is offered a day, and gives the others a cautious one unti
     january.ann.send(Server.answers.decline(as_seen_by(january.ann, fir), ""))
     expect january.days_of(fir) == "" and january.days_of(january.oak) == ready("Tue, Jan 19")
     expect january.days_of(january.elm) == offer("500", "Tue, Jan 26")
+  })
+}
+
+test "the confirmation dialog gives the days for the count that's typed" {
+  play(() => {
+    january = start_january()
+    _ = add_school(january.ann, "Fir", "2027-01-18", 400)
+    tab = january.ann.open_tab("/")
+    tab.click("Confirm Fir")
+    for (pages, day) in [
+      ("300", "Tue, Jan 12"),
+      ("301", "Wed, Jan 13"),
+      ("400", "Wed, Jan 13"),
+      ("700", "Mon, Jan 18, 1 day late"),
+    ] {
+      tab.type("Confirmed page count", pages)
+      expect tab.texts(css("dialog [role=status] > .ready-days")) == [offer(pages, day)]
+    }
+
+    tab.type("Confirmed page count", "")
+    expect tab.count(css("dialog .ready-days")) == 0
+  })
+}
+
+test "a dialog offers nothing once a colleague has confirmed the school" {
+  play(() => {
+    january = start_january()
+    tab = january.ann.open_tab("/")
+    tab.click("Confirm Elm")
+    expect tab.count(css("dialog .ready-days")) == 1
+    confirm_pages(signed_in("manager"), january.elm, 400)
+    wait(5s)
+    expect tab.count(css("dialog .ready-days")) == 0
   })
 }
 
