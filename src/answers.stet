@@ -31,7 +31,9 @@ export mutation log_call(user: User, edit db: State, edit tx: Tx, id: Text, call
 export query offer(user: User, db: State, now: Now, id: Text, pages: Pages?) -> Delivery? {
   claim succeeds
     and if (db.schools.row(id), pages) is (some(was), some(typed)) and was.answer is :waiting {
-      any shown: Outlook { shown.is_current(db, now) and result == shown.work.offer(was, typed) }
+      any shown: Outlook {
+        shown.is_current(db, now) and result == shown.work.offer(was, typed)
+      }
     } else {
       result is none
     }
@@ -41,7 +43,7 @@ export query offer(user: User, db: State, now: Now, id: Text, pages: Pages?) -> 
   outlook.current(db, user, now).work.offer(saved, typed)
 }
 
-// Here and below, `warned_of` is the answer from `warning.for_answer` that the person was shown.
+// Here and below, `warned_of` is whom the person saw named by `warning.for_answer`.
 export mutation confirm(
   user: User,
   edit db: State,

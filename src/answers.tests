@@ -5,7 +5,7 @@ import ./calendar { date }
 import ./main { play }
 import ./people { coordinator, invited }
 import ./schools { add_school, details_of, listed }
-import ./warning { listings }
+import ./warning { listings, named }
 
 with scenarios
 
@@ -15,18 +15,18 @@ pub fn as_seen_by(who: TestClient, id: Str) -> Seen<Status> {
 
 pub fn confirm_pages(who: TestClient, id: Str, pages: Int) {
   shown = who.send(Server.warning.for_answer(id, :confirmed(Order { pages })))
-  who.send(Server.answers.confirm(as_seen_by(who, id), shown, pages, ""))
+  who.send(Server.answers.confirm(as_seen_by(who, id), named(shown), pages, ""))
 }
 
 pub fn change_order(who: TestClient, id: Str, order: Order) {
   :confirmed(was) = listed(who, id).answer else panic("it isn't confirmed")
   shown = who.send(Server.warning.for_answer(id, :confirmed(order)))
-  _ = who.send(Server.answers.update_order(id, shown, Edit.of(was, order), ""))
+  _ = who.send(Server.answers.update_order(id, named(shown), Edit.of(was, order), ""))
 }
 
 pub fn reopen_school(who: TestClient, id: Str) {
   shown = who.send(Server.warning.for_answer(id, :waiting))
-  who.send(Server.answers.reopen(as_seen_by(who, id), shown))
+  who.send(Server.answers.reopen(as_seen_by(who, id), named(shown)))
 }
 
 test "calls are logged until a school answers, and each sets the day to call back" {

@@ -9,6 +9,7 @@ import ./plan {
 }
 import ./school { Pages }
 import ./timing
+import ./work_plan { Delivery }
 
 // `pace_needed` is the fewest pages a day that would catch up. It's none if a faster pace wouldn't
 // help, since everything fits already or is past its due day. `late_count` is how many orders have
@@ -56,27 +57,38 @@ fn pace_needed(plan: Plan, today: Date) -> Int? {
 // A school in one term, as a warning names it. One that's being added has no id yet.
 pub data Listing { name: Text, first_day: Date }
 
-// The schools that newly miss their day in the later plan, or fall further behind. A change can
-// move a school in the queue, so they're matched by id.
-pub fn made_late(earlier: Plan, later: Plan, today: Date) -> List<Listing> {
-  claim result == those_hurt(earlier, later, today)
+// `delivery` has an order's new days, if the change makes it late or later.
+pub data Harm { listing: Listing, delivery: Delivery? }
 
+// The schools that newly miss their day after a change, fall further behind, or would be ready late
+// or later. A change can move a school in the queue, so they're matched by id.
+pub fn made_late(before: Outlook, after: Outlook) -> List<Harm> {
+  claim result == those_hurt(before, after)
+
+  (earlier, later, today) = (before.plan, after.plan, after.today)
   earlier_by_id = Map.of(earlier.bookings, it => (it.id, it))
-  var hurt = List<Listing>()
+  var hurt = List<Harm>()
   for i, now in later.bookings {
-    invariant hurt == hurt_among(i, earlier, later, today)
+    invariant hurt == hurt_among(i, before, after)
 
-    var was_missed = false, was_behind = 0
+    var was_missed = false, was_behind = 0, is_put_back = false
     if earlier_by_id.get(now.id) is some(was) {
       was_missed = is_missed(earlier, was, today)
       was_behind = earlier.pages_before(was, today.day_number())
+      is_put_back = after.work.has_delayed(now, before.work, was)
+    } else {
+      is_put_back = after.work.days_late(now) > 0
     }
 
     misses_its_day = is_missed(later, now, today) and not was_missed
     falls_behind = later.pages_before(now, today.day_number()) > was_behind
     prove (misses_its_day or falls_behind) == is_hurt(earlier, later, now, today)
-    if misses_its_day or falls_behind {
-      hurt.push(Listing { name: now.school.details.name, first_day: now.school.details.first_day })
+    prove is_put_back == is_delayed(before, after, now)
+    if misses_its_day or falls_behind or is_put_back {
+      hurt.push(Harm {
+        listing: Listing { name: now.school.details.name, first_day: now.school.details.first_day },
+        delivery: if is_put_back { after.work.delivery(now) } else { none },
+      })
     }
   }
 

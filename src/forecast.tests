@@ -2,6 +2,7 @@ import ./calendar { date }
 import ./plan { plan_of, school_of }
 import ./school { Order }
 import ./shop { PagesPerDay, Settings }
+import ./work_plan { order_of }
 
 const today = date("2027-03-01")
 
@@ -43,7 +44,7 @@ fn hurt_by_confirming(earlier: Plan, id: Str, pages: Pages) -> List<Text> {
     if it.id == id { it.school.answering(:confirmed(Order { pages })) } else { it.school }
   })
 
-  made_late(earlier, plan_of(schools), today).map(it => it.name)
+  made_late(Outlook(earlier, today), Outlook(plan_of(schools), today)).map(it => it.listing.name)
 }
 
 // Elm's 500 pages fill this week, so its last safe day was last Friday.
@@ -65,7 +66,22 @@ test "a school with one page that doesn't fit is warned about, if it would have 
   (oak_id, elm_id) = (over.bookings[0].id, over.bookings[1].id)
   expect of(Outlook(over, today)).pages_behind == 1
   expect hurt_by_confirming(over, each(oak_id, elm_id), 900) == ["Elm"]
-  expect hurt_by_confirming(over, elm_id, each(500, 501)).is_empty()
+  expect hurt_by_confirming(over, elm_id, 500).is_empty()
+
+  // Its likely count leaves it no further behind, but as an order it would be ready late.
+  expect hurt_by_confirming(over, elm_id, 501) == ["Elm"]
+}
+
+// At a page a week, one of these orders ends after 2099, and five run past the year 9999.
+test "an order that's ready after 2099 is still warned about, if it would be later" {
+  slowest = Settings { pages_per_day: 1, weekdays: [:monday] }
+  others = List.filled(each(1, 5), order_of("2027-04-01", 100_000))
+  [fewer, more] = [10, 11].map(
+    pages => Outlook(plan_of([order_of("2027-03-31", pages)] + others, slowest), today)
+  ) else panic("there are two")
+  expect made_late(fewer, more).map(it => it.delivery?.ready is some(:after_2099))
+    == List.filled(others.size, true) + [false]
+  expect made_late(more, fewer).is_empty() and made_late(more, more).is_empty()
 }
 
 // These two are saved with no warning.
@@ -86,5 +102,6 @@ test "a school that declines or is removed makes nobody late" (
   var rows = earlier.bookings.map(it => (it.id, it.school))
   i = Int(chosen) % rows.size
   if each(false, true) { _ = rows.remove(i) } else { rows[i].1.answer = :declined }
-  expect made_late(earlier, Plan(earlier.settings, earlier.calendar, rows), today).is_empty()
+  later = Plan(earlier.settings, earlier.calendar, rows)
+  expect made_late(Outlook(earlier, today), Outlook(later, today)).is_empty()
 }

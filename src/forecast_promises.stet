@@ -1,22 +1,37 @@
 // What people rely on the warning for. None of this runs.
 part of forecast
 
-// The schools that are hurt if one plan gives way to another, with the latest work first.
-pub spec fn those_hurt(earlier: Plan, later: Plan, today: Date) -> List<Listing> {
-  hurt_among(later.bookings.size, earlier, later, today)
+// The schools that are hurt by a change, with the latest work first.
+pub spec fn those_hurt(before: Outlook, after: Outlook) -> List<Harm> {
+  hurt_among(after.plan.bookings.size, before, after)
 }
 
 // Those that are hurt, among the later plan's first `count` bookings.
-spec fn hurt_among(count: Int, earlier: Plan, later: Plan, today: Date) -> List<Listing> {
-  require 0 <= count <= later.bookings.size
+spec fn hurt_among(count: Int, before: Outlook, after: Outlook) -> List<Harm> {
+  require 0 <= count <= after.plan.bookings.size
   claim result.is_empty()
-    == every i in 0..count { not is_hurt(earlier, later, later.bookings[i], today) }
+    == every i in 0..count { not is_named(before, after, after.plan.bookings[i]) }
   decreases count
 
   if count == 0 { return [] }
-  (last, others) = (later.bookings[count - 1], hurt_among(count - 1, earlier, later, today))
-  listing = Listing { name: last.school.details.name, first_day: last.school.details.first_day }
-  if is_hurt(earlier, later, last, today) { others + [listing] } else { others }
+  (last, others) = (after.plan.bookings[count - 1], hurt_among(count - 1, before, after))
+  harm = Harm {
+    listing: Listing { name: last.school.details.name, first_day: last.school.details.first_day },
+    delivery: if is_delayed(before, after, last) { after.work.delivery(last) } else { none },
+  }
+
+  if is_named(before, after, last) { others + [harm] } else { others }
+}
+
+spec fn is_named(before: Outlook, after: Outlook, now: Booking) -> Bool {
+  is_hurt(before.plan, after.plan, now, after.today) or is_delayed(before, after, now)
+}
+
+// Whether an order is late after a change, and by more than it was.
+spec fn is_delayed(before: Outlook, after: Outlook, now: Booking) -> Bool {
+  after.work.days_late(now) > 0 and every was in before.plan.bookings {
+    if was.id == now.id { after.work.has_delayed(now, before.work, was) }
+  }
 }
 
 // Whether a school in the later plan newly misses its day, or has more pages that don't fit.
@@ -34,70 +49,66 @@ spec fn is_hurt(earlier: Plan, later: Plan, now: Booking, today: Date) -> Bool {
 }
 
 // No school gains a page that doesn't fit without a warning, however far behind the shop is.
-pub proof fn no_warning_means_nobody_falls_further_behind(
-  earlier: Plan,
-  later: Plan,
-  today: Date,
-  i: Int,
-) {
-  require those_hurt(earlier, later, today).is_empty() and 0 <= i < later.bookings.size
+pub proof fn no_warning_means_nobody_falls_further_behind(before: Outlook, after: Outlook, i: Int) {
+  require those_hurt(before, after).is_empty() and 0 <= i < after.plan.bookings.size
 
-  spec now = later.bookings[i]
-  spec day = today.day_number()
-  claim not later.has_work_before(now, day) or any was in earlier.bookings {
-    was.id == now.id and later.work_before(now, day) <= earlier.work_before(was, day)
+  spec now = after.plan.bookings[i]
+  spec day = after.today.day_number()
+  claim not after.plan.has_work_before(now, day) or any was in before.plan.bookings {
+    was.id == now.id and after.plan.work_before(now, day) <= before.plan.work_before(was, day)
   }
 }
 
 // Work that all fits never stops fitting without a warning.
-pub proof fn no_warning_means_it_still_fits(earlier: Plan, later: Plan, today: Date) {
-  require those_hurt(earlier, later, today).is_empty()
-  require earlier.could_fit_from(today.day_number())
-  claim later.could_fit_from(today.day_number())
+pub proof fn no_warning_means_it_still_fits(before: Outlook, after: Outlook) {
+  spec today = after.today.day_number()
 
-  work_that_could_fit_does(earlier, today.day_number())
-  prove every i, booking in later.bookings {
-    not later.has_work_before(booking, today.day_number())
+  require those_hurt(before, after).is_empty() and before.plan.could_fit_from(today)
+
+  claim after.plan.could_fit_from(today)
+
+  work_that_could_fit_does(before.plan, today)
+  prove every i, booking in after.plan.bookings {
+    not after.plan.has_work_before(booking, today)
   } by {
-    no_warning_means_nobody_falls_further_behind(earlier, later, today, i)
+    no_warning_means_nobody_falls_further_behind(before, after, i)
   }
 
   // No school has work before today, so it all fits.
-  work_that_could_fit_does(later, today.day_number())
+  work_that_could_fit_does(after.plan, today)
 }
 
+// Confirming the likely count gets a warning only when some pages already don't fit.
 pub proof fn the_likely_count_gets_no_warning(
-  earlier: Plan,
-  later: Plan,
-  today: Date,
+  before: Outlook,
+  after: Outlook,
   id: Str,
   pages: Pages,
   turn: Size,
 ) {
-  require earlier.expects(id, pages) and later.follows_confirming(earlier, id, pages, turn)
-  claim those_hurt(earlier, later, today).is_empty()
+  require before.plan.expects(id, pages)
+    and after.plan.follows_confirming(before.plan, id, pages, turn)
+  require before.plan.could_fit_from(after.today.day_number())
+  claim those_hurt(before, after).is_empty()
 
-  confirming_keeps_the_order(earlier, later, id, pages, turn)
-  the_likely_count_hurts_none_among(later.bookings.size, earlier, later, today, id, pages, turn)
+  confirming_keeps_the_order(before.plan, after.plan, id, pages, turn)
 }
 
-proof fn the_likely_count_hurts_none_among(
-  count: Int,
+// Whether or not the work fits, it makes nobody miss their day or fall further behind.
+pub proof fn the_likely_count_puts_nobody_behind(
   earlier: Plan,
   later: Plan,
   today: Date,
   id: Str,
   pages: Pages,
   turn: Size,
+  i: Int,
 ) {
   require earlier.expects(id, pages) and later.follows_confirming(earlier, id, pages, turn)
-  require 0 <= count <= later.bookings.size == earlier.bookings.size
-  claim hurt_among(count, earlier, later, today).is_empty()
+  require 0 <= i < later.bookings.size
+  claim not is_hurt(earlier, later, later.bookings[i], today)
 
-  if count == 0 { return }
-  the_likely_count_hurts_none_among(count - 1, earlier, later, today, id, pages, turn)
   confirming_keeps_the_order(earlier, later, id, pages, turn)
-  confirming_the_likely_count_moves_nobody(earlier, later, id, pages, turn, count - 1)
-  only_key(earlier.bookings, it => it.id, count - 1)
-  prove not is_hurt(earlier, later, later.bookings[count - 1], today)
+  confirming_the_likely_count_moves_nobody(earlier, later, id, pages, turn, i)
+  only_key(earlier.bookings, it => it.id, i)
 }

@@ -1,5 +1,5 @@
-// The schedule and the work plan as they stand now. They're worked out afresh for each query and never saved, so they can't
-// disagree with the schools or the settings.
+// The schedule and the work plan as they stand now. They're worked out afresh for each query and
+// never saved, so they can't disagree with the schools or the settings.
 import time { Date }
 import tzdata
 import server/backend { User }

@@ -7,7 +7,7 @@ import server/scenarios { TestClient, kill, start }
 import ./account { signed_in }
 import ./answers { as_seen_by }
 import ./calendar { Weekday, date }
-import ./forecast { Listing }
+import ./forecast { Harm, Listing }
 import ./history { Event }
 import ./main { play }
 import ./plan { Drawn, Small, place_pages, works_on }
@@ -15,7 +15,8 @@ import ./production { close_shop, set_up_shop }
 import ./school { Order }
 import ./schools { warning_for }
 import ./schedule
-import ./warning
+import ./warning { named }
+import ./work_plan { SlowPlan }
 
 type Which = ash | elm | oak
 
@@ -34,11 +35,13 @@ type Step =
 
 type Steps = List<Step> where it.size <= 12
 
-// The schools are in the order that they were added, and each history is oldest first.
+// The schools are in the order that they were added, and each history is oldest first. `confirmed`
+// has the positions of those that have confirmed, in the order that they did.
 data Model {
   schools: List<Drawn>,
   histories: List<List<Event>>,
   settings: Settings,
+  confirmed: List<Int> = [],
   days_off: List<time.DayNumber> = [],
 }
 
@@ -70,24 +73,45 @@ fn Model.has_missed(self, which: Which) -> Bool {
   @last_safe_day(which) is some(day) and day < march_first
 }
 
+fn Model.forward(self) -> SlowPlan {
+  SlowPlan {
+    schools: @schools,
+    confirmed: @confirmed,
+    settings: @settings,
+    days_off: @days_off,
+    today: march_first,
+  }
+}
+
+fn Model.days_late(self, which: Which) -> Int {
+  if @forward().ready_day(Int(which)) is some(:late(_, days)) { days } else { 0 }
+}
+
 // Sends a change that has taken the model from `earlier` to what it is now. Its warning has to name
-// just those that are hurt, and the change has to be refused if any one of them is left out.
+// just those that are hurt, with the new days of those that it delays, and the change has to be
+// refused if any one of them is left out.
 fn Model.send_warned(
   self,
   earlier: Model,
-  shown: [Listing],
+  shown: [Harm],
   send: fn(List<Listing>) fails calls.CallError,
 ) {
+  delayed = Which.all.filter(it => @days_late(it) > earlier.days_late(it))
   hurt = Which.all.filter(it => {
-    (@has_missed(it) and not earlier.has_missed(it)) or @pages_behind(it) > earlier.pages_behind(it)
+    delayed.has(it)
+      or (@has_missed(it) and not earlier.has_missed(it))
+      or @pages_behind(it) > earlier.pages_behind(it)
   })
 
-  expect shown.map(it => it.name).sorted() == hurt.map(it => Text(it.name))
+  by_name = shown.sorted_by(it => it.listing.name)
+  expect by_name.map(it => it.listing.name) == hurt.map(it => Text(it.name))
+  expect by_name.map(it => it.delivery)
+    == hurt.map(it => if delayed.has(it) { @forward().delivery(Int(it)) } else { none })
   for left_out in shown {
-    expect send(shown.filter(it => it != left_out)) fails e and e.code == "new_warning"
+    expect send(named(shown.filter(it => it != left_out))) fails e and e.code == "new_warning"
   }
 
-  send(shown)
+  send(named(shown))
 }
 
 // Until a school is added, the model has it as declined, so that it takes no time.
@@ -109,6 +133,7 @@ fn Model.take_step(edit self, manager: TestClient, ids: [Text], step: Step) {
     :confirm(which, pages) => if @schools[Int(which)].kind is :waiting {
       id = ids[Int(which)]
       @answer(which, :confirmed(pages, 0), [:confirmed(pages)])
+      expect manager.send(Server.answers.offer(id, pages)) == @forward().delivery(Int(which))
       shown = manager.send(Server.warning.for_answer(id, :confirmed(Order { pages })))
       @send_warned(earlier, shown, warned_of => {
         manager.send(Server.answers.confirm(as_seen_by(manager, id), warned_of, pages, ""))
@@ -176,6 +201,12 @@ fn Model.take_step(edit self, manager: TestClient, ids: [Text], step: Step) {
 
 fn Model.answer(edit self, which: Which, kind: plan.Kind, events: [Event]) {
   if @schools[Int(which)].kind == kind { return }
+  if kind is not :confirmed(_, _) {
+    @confirmed.retain(i => i != Int(which))
+  } else if not @confirmed.has(Int(which)) {
+    @confirmed.push(Int(which))
+  }
+
   @schools[Int(which)].kind = kind
   @histories[Int(which)].extend(events)
 }
@@ -185,7 +216,9 @@ fn Model.expect_same_screens(self, manager: TestClient, ids: [Text]) {
   march = manager.send(Server.schedule.month(none))
   expect overview.forecast.missed_count == Which.all.count(it => @has_missed(it))
   expect overview.forecast.pages_behind == Which.all.sum(it => @pages_behind(it))
+  expect overview.forecast.late_count == Which.all.count(it => @days_late(it) > 0)
   expect march.days.size == 31
+  @expect_same_work_ahead(manager, ids)
 
   for i, which in Which.all {
     (profile, days) = (manager.send(Server.schools.profile(ids[i])), @days_of(which))
@@ -194,11 +227,28 @@ fn Model.expect_same_screens(self, manager: TestClient, ids: [Text]) {
     expect profile.school.answer == @schools[i].school().answer
     expect profile.history.map(it => it.event) == @histories[i].reversed()
     expect sent.last_safe_day.map(it => Int(it.day_number())) == @last_safe_day(which)
+    expect profile.school.delivery == @forward().delivery(i)
     expect (sent.standing is :missed) == @has_missed(which)
     for day in march.days {
       expect day.shares.filter(it => it.school_id == ids[i]).sum(it => it.pages)
         == days.count(it => it == day.date.day_number())
     }
+  }
+}
+
+fn Model.expect_same_work_ahead(self, manager: TestClient, ids: [Text]) {
+  (ahead, placed) = (manager.send(Server.schedule.work_ahead()), @forward().pages())
+  in_order =
+    @confirmed.sorted_by(i => placed.find_where(it => it.0 == i) else panic("it has pages"))
+  expect ahead.order_ids == in_order.map(i => ids[i])
+
+  var day = march_first
+  for sent in ahead.days {
+    while not @is_open(day) { day += 1 }
+    shares = in_order.map(i => (ids[i], placed.count(it => it.0 == i and it.1 == day)))
+    expect sent.date.day_number() == day
+    expect sent.shares.map(it => (it.school_id, it.pages)) == shares.filter(it => it.1 > 0)
+    day += 1
   }
 }
 

@@ -1,6 +1,5 @@
 // Schools in the work plan's order, with a running total of their pages. It says how many pages are
 // ahead of any school by a binary search, so a screen can ask that for thousands of them.
-import time { Date }
 import ./meaning
 import ./plan { Booking }
 import ./school { School }

@@ -140,7 +140,9 @@ fn planned_day(work: WorkPlan, position: Int) -> PlannedDay {
       == work.orders.bookings[..done].flat_map(it => planned_share_if_any(work, it, date))
 
     (name, pages) = (order.school.details.name, work.pages_on(order, day))
-    if pages > 0 { shares.push(Share { school_id: order.id, name, pages, is_confirmed: true }) }
+    if pages > 0 {
+      shares.push(Share { school_id: order.id, name, pages, is_confirmed: true })
+    }
   }
 
   PlannedDay { date, shares }

@@ -107,7 +107,7 @@ fn happening(db: State, signed: access.Signed) -> Happening {
   Happening { id: signed.id, at, author: account.name_of(db, signed.author_id), event, note }
 }
 
-// Here and below, `warned_of` is the answer from `warning.for_details` that the person was shown.
+// Here and below, `warned_of` is whom the person saw named by `warning.for_details`.
 export mutation add(
   user: User,
   edit db: State,

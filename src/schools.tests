@@ -5,6 +5,8 @@ import ./calendar { date }
 import ./main { play }
 import ./people { coordinator }
 import ./account { signed_in }
+import ./forecast { Harm }
+import ./warning { named }
 
 with scenarios
 
@@ -21,18 +23,18 @@ pub fn add_school(
   add_details(who, details_of(name, first_day, pages))
 }
 
-pub fn warning_for(who: TestClient, id: Text?, typed: Details) -> List<Listing> {
+pub fn warning_for(who: TestClient, id: Text?, typed: Details) -> List<Harm> {
   who.send(Server.warning.for_details(id, typed.name, typed.first_day, typed.likely_pages))
 }
 
 // These go ahead whatever the warning says.
 pub fn add_details(who: TestClient, details: Details) -> Text {
-  who.send(Server.schools.add(warning_for(who, none, details), details))
+  who.send(Server.schools.add(named(warning_for(who, none, details)), details))
 }
 
 pub fn change_details(who: TestClient, id: Text, details: Details) {
   change = Edit.of(listed(who, id).details, details)
-  _ = who.send(Server.schools.update(id, warning_for(who, id, details), change))
+  _ = who.send(Server.schools.update(id, named(warning_for(who, id, details)), change))
 }
 
 pub fn listed(who: TestClient, id: Str) -> Listed {

@@ -1,8 +1,8 @@
 // The warning that a change to a school would make some school late. The page asks for it as the
-// person types, and sends the one that it showed along with the change.
+// person types, and sends the schools that it named along with the change.
 import calls
 import server/backend { Now, User }
-import ./forecast { Listing }
+import ./forecast { Harm, Listing }
 import ./outlook { Outlook }
 import ./school { Answer, Details, Order, Pages, PlainDate, School, SchoolName }
 import ./state { State }
@@ -20,7 +20,7 @@ export query for_details(
   name: SchoolName?,
   first_day: PlainDate?,
   likely_pages: Pages?,
-) -> List<Listing> {
+) -> List<Harm> {
   spec answer = db.schools.row(id else unsaved_id)?.answer else :waiting
   spec turn = db.schools.row(id else unsaved_id)?.turn else 0
   claim succeeds
@@ -43,13 +43,7 @@ export query for_details(
 }
 
 // Whom a confirmation, a reopening or a changed order would make late.
-export query for_answer(
-  user: User,
-  db: State,
-  now: Now,
-  id: Text,
-  answer: Answer?,
-) -> List<Listing> {
+export query for_answer(user: User, db: State, now: Now, id: Text, answer: Answer?) -> List<Harm> {
   claim succeeds
     and if (db.schools.row(id), answer) is (some(was), some(given)) {
       is_for_saving(result, db, now, id, db.with_answer(was, given))
@@ -59,7 +53,7 @@ export query for_answer(
   for_saving(db, user, now, id, db.with_answer(saved, given))
 }
 
-fn for_saving(db: State, user: User, now: Moment, id: Str, changed: School) -> List<Listing> {
+fn for_saving(db: State, user: User, now: Moment, id: Str, changed: School) -> List<Harm> {
   claim is_for_saving(result, db, now, id, changed)
 
   made_late(db, with_school(copy db, id, changed), user, now)
@@ -80,43 +74,43 @@ pub fn save_school(
   id: Str,
   changed: School,
 ) {
-  claim any hurt: List<Listing> {
-    is_the_warning(hurt, old db, db, now) and succeeds == every it in hurt { warned_of.has(it) }
+  claim any hurt: List<Harm> {
+    is_the_warning(hurt, old db, db, now)
+      and succeeds == every it in hurt { warned_of.has(it.listing) }
   }
 
   before = copy db
   db.schools.put(id, changed)
-  if not made_late(before, db, user, now).all(it => warned_of.has(it)) {
+  if not made_late(before, db, user, now).all(it => warned_of.has(it.listing)) {
     fail calls.invalid("That wasn't saved, because there's a new warning. Press again to go ahead.")
       .with_code("new_warning")
   }
 }
 
-fn made_late(before: State, after: State, user: User, now: Moment) -> List<Listing> {
+fn made_late(before: State, after: State, user: User, now: Moment) -> List<Harm> {
   claim is_the_warning(result, before, after, now)
 
-  (earlier, later) = (outlook.current(before, user, now), outlook.current(after, user, now))
-  forecast.made_late(earlier.plan, later.plan, later.today)
+  forecast.made_late(outlook.current(before, user, now), outlook.current(after, user, now))
 }
 
 // Whether a warning named every school that a change hurt, at the moment that it was saved.
 pub spec fn is_fair(warned_of: [Listing], before: State, after: State, now: Moment) -> Bool {
-  any hurt: List<Listing> {
-    is_the_warning(hurt, before, after, now) and every it in hurt { warned_of.has(it) }
+  any hurt: List<Harm> {
+    is_the_warning(hurt, before, after, now) and every it in hurt { warned_of.has(it.listing) }
   }
 }
 
-spec fn is_the_warning(named: [Listing], before: State, after: State, now: Moment) -> Bool {
+spec fn is_the_warning(named: [Harm], before: State, after: State, now: Moment) -> Bool {
   any earlier: Outlook {
     any later: Outlook {
       earlier.is_current(before, now)
         and later.is_current(after, now)
-        and named == forecast.those_hurt(earlier.plan, later.plan, later.today)
+        and named == forecast.those_hurt(earlier, later)
     }
   }
 }
 
-spec fn is_for_saving(named: [Listing], db: State, now: Moment, id: Str, changed: School) -> Bool {
+spec fn is_for_saving(named: [Harm], db: State, now: Moment, id: Str, changed: School) -> Bool {
   any after: State {
     is_after_saving(after, db, id, changed) and is_the_warning(named, db, after, now)
   }
@@ -145,8 +139,9 @@ pub proof fn the_likely_count_gets_no_warning(
   require before.schools.row(id) == was and was.answer is :waiting
   require is_after_saving(after, before, id, before.with_answer(was, :confirmed(Order { pages })))
   require earlier.is_current(before, now) and later.is_current(after, now)
+  require earlier.plan.could_fit_from(earlier.today.day_number())
 
-  claim forecast.those_hurt(earlier.plan, later.plan, later.today).is_empty()
+  claim forecast.those_hurt(earlier, later).is_empty()
 
   outlook.the_plan_follows_a_saved_confirmation(before, after, earlier, later, now, id, pages)
   permutation_all(
@@ -154,12 +149,5 @@ pub proof fn the_likely_count_gets_no_warning(
     before.schools.entries(),
     row => before.schools.row(row.0) == row.1,
   )
-  forecast.the_likely_count_gets_no_warning(
-    earlier.plan,
-    later.plan,
-    later.today,
-    id,
-    pages,
-    before.next_turn(),
-  )
+  forecast.the_likely_count_gets_no_warning(earlier, later, id, pages, before.next_turn())
 }

@@ -13,6 +13,8 @@ pub fn listings(names: [Text], first_day: Str = "2027-03-29") -> List<Listing> {
   names.map(name => Listing { name, first_day: date(first_day) })
 }
 
+pub fn named(shown: [Harm]) -> List<Listing> { shown.map(it => it.listing) }
+
 test "a warning about one of a school's terms doesn't cover another" {
   play(() => {
     ann = coordinator("ann")
@@ -37,6 +39,21 @@ test "of three people who each take the last of the room at once, two are stoppe
       expect replies.count(reply => reply.contains("there's a new warning")) == 2
       overview = team[0].send(Server.schools.overview())
       expect overview.schools.sum(it => Int(it.details.likely_pages)) == 1900
+    })
+  })
+}
+
+// Each order alone would be on time, and none is larger than its estimate.
+test "of three people who each confirm the last of the room at once, two are stopped" {
+  play(() => {
+    team = ["ann", "bo", "cy"].map(name => coordinator(name))
+    ids = ["Oak", "Elm", "Ash"].map(name => add_school(team[0], name, pages: 1500))
+    seen = ids.map(id => as_seen_by(team[0], id))
+    simulate(only: [], () => {
+      replies =
+        tasks.map_index(3, i => team[i].post_call(Server.answers.confirm(seen[i], [], 1500, "")))
+      expect replies.count(reply => reply.contains("there's a new warning")) == 2
+      expect team[0].send(Server.schools.overview()).forecast.late_count == 0
     })
   })
 }

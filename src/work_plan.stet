@@ -85,6 +85,18 @@ pub fn WorkPlan.days_late(self, booking: Booking) -> Int {
   max(0, @day_for(@pages_through(booking)) - due_day(@settings, booking.school))
 }
 
+// Whether a change has made an order late, or late by more days. `was` is its booking before that.
+pub fn WorkPlan.has_delayed(self, now: Booking, earlier: WorkPlan, was: Booking) -> Bool {
+  late_by = @days_late(now)
+  if late_by == 0 { return false }
+  if late_by > earlier.days_late(was) { return true }
+
+  // Dates stop in the year 9999, but the working days can still be counted.
+  number = @working_day_for(@pages_through(now))
+  number >= @calendar.number_of(calendar.latest_day)
+    and number > earlier.working_day_for(earlier.pages_through(was))
+}
+
 pub fn WorkPlan.late_count(self) -> Int { @orders.bookings.count(it => @days_late(it) > 0) }
 
 // An order's days, or those that a waiting school would get by confirming its likely pages now.

@@ -81,7 +81,7 @@ async function makeLargestChanges() {
 async function saveWarned(name, warning, parameters) {
   assert.equal(warning.length, schoolCount);
   const started = performance.now();
-  const result = await call(name, { ...parameters, warned_of: warning });
+  const result = await call(name, { ...parameters, warned_of: warning.map(harm => harm.listing) });
   console.log(`${name} took ${Math.round(performance.now() - started)} ms with the longest warning.`);
   return result;
 }

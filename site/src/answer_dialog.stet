@@ -10,7 +10,7 @@ import ../../src/school { Order, Pages }
 import ../../src/warning
 import ./call_form { CallForm }
 import ./form_parts { Field, FormDialog, FormFooter, NoteField }
-import ./late_warning { LateWarning }
+import ./late_warning { LateWarning, named }
 import ./ready_days { Offer }
 import ./wording
 
@@ -27,10 +27,15 @@ pub view AnswerDialog(news: News, school: Listed, today: Date, on.close) {
   <FormDialog title={news.title} subtitle={school.details.name} on.close={on.close()}>
     match news {
       :call => <CallForm school={school} today={today} on.close={on.close()}/>
-      :confirmation => <ConfirmForm key={school.id} school={school} today={today} on.close={on.close()}/>
+      :confirmation => <ConfirmForm
+        key={school.id}
+        school={school}
+        today={today}
+        on.close={on.close()}
+      />
       :refusal => <DeclineForm school={school} on.close={on.close()}/>
       :order_change => if school.answer is :confirmed(order) {
-        <OrderForm id={school.id} order={order} on.close={on.close()}/>
+        <OrderForm id={school.id} order={order} today={today} on.close={on.close()}/>
       } else {
         <p class="alert">"This order is no longer confirmed."</p>
         <button on.click={on.close()}>"Close"</button>
@@ -53,7 +58,7 @@ view ConfirmForm(school: Listed, today: Date, on.close) {
   <form
     key={school.id}
     on.submit={
-      await Server.answers.confirm(@decision.seen, @made_late, form)
+      await Server.answers.confirm(@decision.seen, named(@made_late), form)
       toasts.show("{school.details.name} has confirmed.", kind: :success)
       on.close()
     }
@@ -78,7 +83,7 @@ view ConfirmForm(school: Listed, today: Date, on.close) {
         <Offer pages={typed} delivery={delivery} today={today}/>
       }
     </div>
-    <LateWarning made_late={@made_late} cause="That many pages"/>
+    <LateWarning made_late={@made_late} today={today} cause="That many pages"/>
     <p class="muted">"Once this is saved, only the production manager can change the count."</p>
     <NoteField label="Notes"/>
     <FormFooter submit="Confirm order" on.cancel={on.close()}/>
@@ -104,7 +109,7 @@ view DeclineForm(school: Listed, on.close) {
   </form>
 }
 
-view OrderForm(id: Text, order: Order, on.close) {
+view OrderForm(id: Text, order: Order, today: Date, on.close) {
   var draft = Draft.of(order)
   live warning = Server.warning.for_answer(id, @draft.value().map(typed => :confirmed(typed)))
   live made_late = @warning else []
@@ -113,7 +118,7 @@ view OrderForm(id: Text, order: Order, on.close) {
     edits={edit @draft}
     key={id}
     on.submit={
-      await Server.answers.update_order(id, @made_late, form)
+      await Server.answers.update_order(id, named(@made_late), form)
       on.close()
     }
   >
@@ -127,7 +132,7 @@ view OrderForm(id: Text, order: Order, on.close) {
       />
       <Field label="Confirmed page count" inputmode="numeric" value={edit @draft.pages} required/>
     </div>
-    <LateWarning made_late={@made_late}/>
+    <LateWarning made_late={@made_late} today={today}/>
     <p class="muted">
       "Finished pages leave the schedule, which can give other schools longer to answer."
     </p>

@@ -30,7 +30,7 @@ view CallListScreen(edit mine: Bool = false) at "/" in Shell {
   <header>
     <hgroup><h1>"Call list"</h1><p>{locale.date(@overview.today, :full)}</p></hgroup>
     <label><input type="checkbox" role="switch" checked={edit @mine}/>"Only my schools"</label>
-    <AddSchoolButton/>
+    <AddSchoolButton today={@overview.today}/>
   </header>
   <Warnings overview={@overview}/>
   if @to_call.is_empty() {

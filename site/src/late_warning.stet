@@ -1,13 +1,24 @@
-// Says whom a change would make late. A form sends the server the same list that it draws here.
+// Says whom a change would make late. A form sends the server the same schools that it names here.
 import locale
-import ../../src/forecast { Listing }
+import time { Date }
+import ../../src/forecast { Harm, Listing }
+import ./ready_days { ReadyDays }
 
-pub view LateWarning(made_late: [Listing], cause: Str = "This change") {
+pub fn named(made_late: [Harm]) -> List<Listing> { made_late.map(it => it.listing) }
+
+pub view LateWarning(made_late: [Harm], today: Date, cause: Str = "This change") {
+  live labels = labels_of(named(made_late))
+
   <div role="status">
     if not made_late.is_empty() {
-      <p class="alert warning">
-        "{cause} would leave too little time for {locale.list(labels_of(made_late))}."
-      </p>
+      <div class="alert warning">
+        <p>"{cause} would leave too little time for {locale.list(@labels)}."</p>
+        for i, harm in made_late key i {
+          if harm.delivery is some(delivery) {
+            <ReadyDays lead="{@labels[i]} would be ready" delivery={delivery} today={today}/>
+          }
+        }
+      </div>
     }
   </div>
 }

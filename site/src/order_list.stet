@@ -12,6 +12,7 @@ pub view OrderList(overview: Overview, order_ids: [Text], may_change: Bool) {
   var updating_id: Text? = none
 
   (today, late_count) = (overview.today, overview.forecast.late_count)
+
   <section class="orders wide">
     <h2>"Confirmed orders"</h2>
     if @unfinished.is_empty() {

@@ -102,7 +102,11 @@ view Preview(proposed: Settings) {
     } else {
       count.with_noun("last safe day is", "last safe days are")
     }
-    late = if forecast.late_count == 0 { "No order" } else { forecast.late_count.with_noun("order", "orders") }
+    late = if forecast.late_count == 0 {
+      "No order"
+    } else {
+      forecast.late_count.with_noun("order", "orders")
+    }
     <div
       class="alert preview"
       class.success={forecast.missed_count == 0 and forecast.pages_behind == 0}

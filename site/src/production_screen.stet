@@ -21,7 +21,9 @@ view ProductionScreen() at "/production" in Shell {
   <header>
     <hgroup>
       <h1>"Production"</h1>
-      <p>"Every last safe day and ready day is worked out from what the production manager sets here."</p>
+      <p>
+        "Every last safe day and ready day is worked out from what the production manager sets here."
+      </p>
     </hgroup>
   </header>
   <Warnings overview={@overview}/>

@@ -12,7 +12,7 @@ import ../../src/schools
 import ../../src/warning
 import ./answer_dialog { AnswerDialog, News, status_of }
 import ./form_parts { FormDialog, FormFooter }
-import ./late_warning { LateWarning }
+import ./late_warning { LateWarning, named }
 
 pub view SchoolActions(school: Listed, today: Date, is_manager: Bool) {
   live decision = calls.deciding_on(status_of(school))
@@ -81,20 +81,21 @@ pub view SchoolActions(school: Listed, today: Date, is_manager: Bool) {
   if @is_reopening {
     <ReopenDialog
       school={school}
+      today={today}
       on.reopen={await Server.answers.reopen(@decision.seen, value)}
       on.close={@is_reopening = false}
     />
   }
 }
 
-view ReopenDialog(school: Listed, on.reopen: List<Listing>, on.close) {
+view ReopenDialog(school: Listed, today: Date, on.reopen: List<Listing>, on.close) {
   live warning = Server.warning.for_answer(school.id, :waiting)
   live made_late = @warning else []
 
   <FormDialog title="Reopen {school.details.name}?" on.close={on.close()}>
     <form
       on.submit={
-        await on.reopen(@made_late)
+        await on.reopen(named(@made_late))
         on.close()
       }
     >
@@ -103,7 +104,7 @@ view ReopenDialog(school: Listed, on.reopen: List<Listing>, on.close) {
           "Its confirmed count and finished pages will be cleared, and it will go back on the call list."
         </p>
       }
-      <LateWarning made_late={@made_late}/>
+      <LateWarning made_late={@made_late} today={today}/>
       <FormFooter submit="Reopen it" on.cancel={on.close()}/>
     </form>
   </FormDialog>

@@ -1,26 +1,29 @@
 // The dialogs that add a school and edit one.
 import editing { Draft }
 import icons { Icon }
+import time { Date }
 import widgets/toasts
 import ../../src/account { Colleague }
-import ../../src/forecast { Listing }
+import ../../src/forecast { Harm }
 import ../../src/outlook { Listed }
 import ../../src/school { Details }
 import ../../src/schools
 import ../../src/warning
 import ./form_parts { Field, FormDialog, FormFooter }
-import ./late_warning { LateWarning }
+import ./late_warning { LateWarning, named }
 
-pub view AddSchoolButton() {
+pub view AddSchoolButton(today: Date) {
   var is_open = false
 
   <button class="primary" on.click={@is_open = true}>
     <Icon name={icons.plus}/>"Add a school"
   </button>
-  if @is_open { <NewSchoolDialog on.close={@is_open = false}/> }
+  if @is_open {
+    <NewSchoolDialog today={today} on.close={@is_open = false}/>
+  }
 }
 
-view NewSchoolDialog(on.close) {
+view NewSchoolDialog(today: Date, on.close) {
   var draft = Draft<Details>.blank()
   live warning = Server.warning.for_details(
     none,
@@ -35,30 +38,30 @@ view NewSchoolDialog(on.close) {
       edits={edit @draft}
       key={1}
       on.submit={
-        _ = await Server.schools.add(@made_late, form)
+        _ = await Server.schools.add(named(@made_late), form)
         toasts.show("The school has been added.", kind: :success)
         form.reset()
         on.close()
       }
     >
-      <SchoolFields details={edit @draft} made_late={@made_late}/>
+      <SchoolFields details={edit @draft} made_late={@made_late} today={today}/>
       <FormFooter submit="Add school" on.cancel={on.close()}/>
     </form>
   </FormDialog>
 }
 
-pub view EditSchoolButton(school: Listed) {
+pub view EditSchoolButton(school: Listed, today: Date) {
   var is_open = false
 
   <button class="ghost small" on.click={@is_open = true}>
     <Icon name={icons.pencil}/>"Edit details"
   </button>
   if @is_open {
-    <EditSchoolDialog school={school} on.close={@is_open = false}/>
+    <EditSchoolDialog school={school} today={today} on.close={@is_open = false}/>
   }
 }
 
-view EditSchoolDialog(school: Listed, on.close) {
+view EditSchoolDialog(school: Listed, today: Date, on.close) {
   var draft = Draft.of(school.details)
   live warning = Server.warning.for_details(
     school.id,
@@ -73,17 +76,17 @@ view EditSchoolDialog(school: Listed, on.close) {
       edits={edit @draft}
       key={school.id}
       on.submit={
-        await Server.schools.update(school.id, @made_late, form)
+        await Server.schools.update(school.id, named(@made_late), form)
         on.close()
       }
     >
-      <SchoolFields details={edit @draft} made_late={@made_late}/>
+      <SchoolFields details={edit @draft} made_late={@made_late} today={today}/>
       <FormFooter submit="Save" on.cancel={on.close()}/>
     </form>
   </FormDialog>
 }
 
-view SchoolFields(edit details: Draft<Details>, made_late: [Listing]) {
+view SchoolFields(edit details: Draft<Details>, made_late: [Harm], today: Date) {
   live colleagues = Server.account.colleagues()
 
   <Field label="School name" value={edit @details.name} required autofocus autocomplete="off"/>
@@ -96,7 +99,7 @@ view SchoolFields(edit details: Draft<Details>, made_late: [Listing]) {
       required
     />
   </div>
-  <LateWarning made_late={made_late}/>
+  <LateWarning made_late={made_late} today={today}/>
   <div class="field-pair">
     <Field label="Who to call" value={edit @details.contact} autocomplete="off"/>
     <Field label="Phone" type="tel" value={edit @details.phone} autocomplete="off"/>

@@ -44,7 +44,7 @@ view SchoolScreen(id: Text) at "/schools/{id}" in Shell {
       <HistoryList happenings={@profile.history}/>
     </section>
     <section>
-      <header><h2>"Details"</h2><EditSchoolButton school={@school}/></header>
+      <header><h2>"Details"</h2><EditSchoolButton school={@school} today={@profile.today}/></header>
       <SchoolFacts school={@school} today={@profile.today}/>
     </section>
   </div>

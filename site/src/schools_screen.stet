@@ -87,7 +87,7 @@ view SchoolsScreen(
       <h1>"Schools"</h1>
       <p>"A school's pages are an estimate until it confirms."</p>
     </hgroup>
-    <AddSchoolButton/>
+    <AddSchoolButton today={@overview.today}/>
   </header>
   <DataTable table={@table} label="All schools" empty="No schools have been added yet.">
     view cell(row, field) {

@@ -2,7 +2,7 @@
 import test_tabs { BrowserTab, css }
 import server/scenarios { wait }
 import ../account { signed_in }
-import ../answers { change_order, confirm_pages }
+import ../answers { as_seen_by, change_order, confirm_pages }
 import ../main { play }
 import ../school { Order }
 import ../schools { add_school, change_details, details_of, listed }
@@ -18,8 +18,12 @@ fn January.edit_elm(self) -> BrowserTab {
   tab
 }
 
-fn expect_warning(tab: BrowserTab, names: Str) {
-  expect tab.texts(css("dialog .alert")) == ["This change would leave too little time for {names}."]
+fn warning_in(tab: BrowserTab) -> List<Text> { tab.texts(css("dialog .alert > p")) }
+
+// `days` has a sentence for each order that would be ready late, or later.
+fn expect_warning(tab: BrowserTab, names: Str, days: List<Text> = []) {
+  expect tab.count(css("dialog .alert")) == 1
+  expect warning_in(tab) == [Text("This change would leave too little time for {names}.")] + days
 }
 
 fn expect_no_warning(tab: BrowserTab) { expect tab.count(css("dialog .alert")) == 0 }
@@ -166,7 +170,7 @@ test "the manager is warned about a larger confirmed count, and a coordinator is
     tab.type("Confirmed page count", "1100")
     expect_no_warning(tab)
     tab.type("Confirmed page count", "1101")
-    expect_warning(tab, "Oak")
+    expect_warning(tab, "Oak", days: ["Oak would be ready on Mon, Jan 25, 1 day late."])
     tab.click("Save order")
     expect january.pages_behind(january.oak) == 1
   })
@@ -178,7 +182,7 @@ test "the manager is warned about fewer finished pages, even if that's only true
     change_order(signed_in("manager"), january.oak, Order { pages: 1200, finished: 400 })
     tab = january.update_oaks_order()
     tab.type("Finished so far", "99")
-    expect_warning(tab, "Oak")
+    expect_warning(tab, "Oak", days: ["Oak would be ready on Mon, Jan 25, 1 day late."])
     tab.type("Finished so far", "100")
     expect_no_warning(tab)
     press_behind_a_colleague(tab, "Save order")
@@ -250,5 +254,99 @@ test "reopening a confirmed order is warned about, if its estimate is larger tha
     expect_warning(tab, "Oak")
     tab.click("Reopen it")
     expect january.pages_behind(january.oak) == 600
+  })
+}
+
+fn January.confirming(self, name: Str) -> BrowserTab {
+  tab = @ann.open_tab("/")
+  tab.click("Confirm {name}")
+  tab
+}
+
+fn too_many_for(names: Str) -> Text { "That many pages would leave too little time for {names}." }
+
+test "confirming the likely count is warned about, if the school's own books would be late" {
+  play(() => {
+    january = start_january()
+    change_details(january.ann, january.elm, details_of("Elm", "2027-02-01", 1400))
+    tab = january.confirming("Elm")
+    expect warning_in(tab)
+      == [too_many_for("Elm"), "Elm would be ready on Mon, Feb 8, 8 days late."]
+    tab.click("Confirm order")
+    tab.visit("/production")
+    expect tab.texts(css(".ready-days"))
+      == ["Ready on Tue, Jan 19.", "Ready on Mon, Feb 8, 8 days late."]
+    expect tab.is_visible("1 order is late.")
+  })
+}
+
+test "a confirmation's warning gives the new day of each order that it makes late" {
+  play(() => {
+    january = start_january()
+    _ = add_school(january.ann, "Fir", "2027-01-18", 400)
+    tab = january.confirming("Fir")
+    tab.type("Confirmed page count", "300")
+    expect tab.count(css("dialog .alert.warning")) == 0
+    tab.type("Confirmed page count", "700")
+    expect warning_in(tab) == [
+      too_many_for("Oak and Fir"),
+      "Oak would be ready on Thu, Jan 28, 4 days late.",
+      "Fir would be ready on Mon, Jan 18, 1 day late.",
+    ]
+
+    for pages in ["301", "400"] {
+      tab.type("Confirmed page count", pages)
+      expect warning_in(tab)
+        == [too_many_for("Oak"), "Oak would be ready on Mon, Jan 25, 1 day late."]
+    }
+
+    tab.click("Confirm order")
+    tab.visit("/schools/{january.oak}")
+    expect tab.texts(css(".ready-days")) == ["The books will be ready on Mon, Jan 25, 1 day late."]
+  })
+}
+
+test "a cautious day gets no warning, until a colleague's confirmation makes it the ready day" {
+  play(() => {
+    (january, colleague) = (start_january(), signed_in("manager"))
+    change_details(january.ann, january.elm, details_of("Elm", "2027-02-01", 800))
+    fir = add_school(january.ann, "Fir", "2027-01-18", 200)
+    tab = january.confirming("Elm")
+    tab.type("Confirmed page count", "800")
+    expect_no_warning(tab)
+    expect tab.texts(css("dialog .ready-days")) == [
+      "If they confirm 800 pages now, the books would be ready on Fri, Jan 29. If all the other waiting schools confirm, the books would be ready on Tue, Feb 2, 2 days late.",
+    ]
+
+    tab.set_network(:late_request(2s))
+    tab.click("Confirm order")
+    colleague.send(Server.answers.confirm(as_seen_by(colleague, fir), [], 200, ""))
+    wait(5s)
+    expect listed(colleague, january.elm).answer == :waiting
+    expect tab.value("Confirmed page count") == "800"
+    expect warning_in(tab)
+      == [too_many_for("Elm"), "Elm would be ready on Tue, Feb 2, 2 days late."]
+    tab.click("Confirm order")
+    expect listed(colleague, january.elm).answer == :confirmed(Order { pages: 800 })
+  })
+}
+
+// Ash confirmed before Elm, so it goes first when it moves to Elm's day, and the warning knows
+// that.
+test "an order keeps its turn when its first day moves, and a warning gives a cautious day too" {
+  play(() => {
+    january = start_january()
+    ash = add_school(january.ann, "Ash", "2027-03-01", 400)
+    confirm_pages(january.ann, ash, 400)
+    confirm_pages(january.ann, january.elm, 500)
+    _ = add_school(january.ann, "Fir", "2027-01-18", 100)
+    tab = signed_in("manager").open_tab("/schools/{ash}")
+    tab.click("Edit details")
+    tab.type("First day of class", "2027-02-01")
+    expect_warning(tab, "Elm, Oak, and Fir", days: [
+      "Elm would be ready on Mon, Feb 1, 1 day late. If all the other waiting schools confirm, the books would be ready on Tue, Feb 2, 2 days late.",
+    ])
+    tab.click("Save")
+    expect tab.has_text(css(".delivery"), "The books will be ready on Mon, Jan 25.")
   })
 }
