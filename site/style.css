@@ -8,6 +8,7 @@
 }
 
 .alert > p, p.alert { max-width: none }
+.alert:has(> p + p) { flex-direction: column; gap: .25rem }
 .columns { --column-width: 22rem }
 header > label { margin-inline-end: .75rem }
 .list > li:has(> .avatar) { gap: .75rem; align-items: center }
