@@ -72,6 +72,7 @@ There are none.
 - A history shows each author by the name that they go by now.
 - Page counts run from 1 to 100,000, and dates from 2000 to 2099.
 - A closure lasts up to a year, and one that's already over can't be added.
+- A list of over 200 schools draws only the rows near the window, so a screen reader or a phone's Find reaches the others by scrolling.
 - Escape closes a dialog as Cancel does, and what was typed in it isn't kept.
 - Each call replaces the day to call back, and an answer clears it.
 - A school's likely page count can't be edited while its order is confirmed.

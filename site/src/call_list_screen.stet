@@ -9,6 +9,7 @@ import ./answer_dialog { AnswerDialog, News }
 import ./call_row { CallRow, is_call_back_due }
 import ./layout { Shell }
 import ./school_forms { AddSchoolButton }
+import ./school_rows { SchoolRows }
 import ./warnings { Warnings }
 
 data Group { key standing: Standing, title: Text }
@@ -44,13 +45,15 @@ view CallListScreen(edit mine: Bool = false) at "/" in Shell {
     <section class="group-{group.standing.name}">
       <h2>{group.title}</h2>
       <ul class="list">
-        for school in members {
-          <CallRow
-            school={school}
-            today={@overview.today}
-            on.record={@recording = (value, school.id)}
-          />
-        }
+        <SchoolRows schools={members}>
+          view row(school) {
+            <CallRow
+              school={school}
+              today={@overview.today}
+              on.record={@recording = (value, school.id)}
+            />
+          }
+        </SchoolRows>
       </ul>
     </section>
   }

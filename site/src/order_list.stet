@@ -4,6 +4,7 @@ import ../../src/outlook { Listed }
 import ../../src/schools { Overview }
 import ./answer_dialog { AnswerDialog }
 import ./ready_days { ReadyDays }
+import ./school_rows { SchoolRows }
 import ./wording
 
 pub view OrderList(overview: Overview, order_ids: [Text], may_change: Bool) {
@@ -23,20 +24,22 @@ pub view OrderList(overview: Overview, order_ids: [Text], may_change: Bool) {
       <p class="danger">"{late_count.with_noun("order is", "orders are")} late."</p>
     }
     <ul class="list">
-      for school in @unfinished {
-        <li tabindex="-1">
-          <OrderProgress school={school} today={today}/>
-          if may_change {
-            <button
-              class="small"
-              aria-label="Update {school.details.name}"
-              on.click={@updating_id = school.id}
-            >
-              "Update"
-            </button>
-          }
-        </li>
-      }
+      <SchoolRows schools={@unfinished}>
+        view row(school) {
+          <li tabindex="-1">
+            <OrderProgress school={school} today={today}/>
+            if may_change {
+              <button
+                class="small"
+                aria-label="Update {school.details.name}"
+                on.click={@updating_id = school.id}
+              >
+                "Update"
+              </button>
+            }
+          </li>
+        }
+      </SchoolRows>
     </ul>
   </section>
   if overview.schools.first_where(it => @updating_id == it.id) is some(school) {

@@ -5,6 +5,7 @@ import time { Date }
 import ../../src/outlook { Listed }
 import ./ready_days { is_late_order }
 import ./school_parts { LateBadge, StandingBadge }
+import ./school_rows { SchoolRows }
 import ./wording
 
 // The days that the timeline covers, from `first` up to but not including `end`.
@@ -60,9 +61,11 @@ pub view Timeline(schools: [Listed], today: Date) {
       <div class="past" style.width="{@axis.at(today)}%"><span>"Today"</span></div>
     </div>
     <ol>
-      for school in @scheduled {
-        <TimelineRow school={school} axis={@axis} today={today}/>
-      }
+      <SchoolRows schools={@scheduled}>
+        view row(school) {
+          <TimelineRow school={school} axis={@axis} today={today}/>
+        }
+      </SchoolRows>
     </ol>
   </div>
 }

@@ -9,7 +9,7 @@ import ../main { play }
 import ../people { coordinator }
 import ../production { close_shop, set_up_shop }
 import ../school { Order }
-import ../schools { add_school, listed }
+import ../schools { add_school, details_of, listed }
 import ../shop { Settings }
 import ./january { start_january }
 
@@ -111,5 +111,23 @@ test "a working day past 2099 is given only as that" {
     ann = coordinator("ann")
     confirm_pages(ann, add_school(ann, "Oak", "2099-12-31"), 500)
     expect days(ann.open_tab("/production")) == ["Thu, Dec 31"] + List<Text>.filled(9, "After 2099")
+  })
+}
+
+test "the first rows of a list that's too long to draw whole still work" {
+  set_time_limit(2m)
+  play(() => {
+    manager = signed_in("manager")
+    for number in 1..=201 {
+      _ = manager.send(Server.schools.add([], details_of("School {number}", "2027-09-01", 10)))
+    }
+
+    tab = manager.open_tab("/")
+    expect tab.texts(css("h3"))[..2] == ["School 201", "School 200"]
+    expect tab.count(css(".call-row")) < 201
+    tab.click("Confirm School 200")
+    tab.click("Confirm order")
+    expect tab.texts(css("h3"))[..2] == ["School 201", "School 199"]
+    expect tab.count(css(".call-row")) == 200
   })
 }
