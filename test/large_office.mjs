@@ -6,6 +6,7 @@ import { spawn } from "node:child_process";
 import { setTimeout as sleep } from "node:timers/promises";
 
 const schoolCount = 2000, pagesEach = 30, callsEach = 3;
+const orderCount = Number(process.env.ORDER_COUNT ?? 200);  // slow/every_school_confirms.sh sets this.
 const { PROGRAM, URL: site } = process.env;
 const login = { email: "manager@example.com", password: "a-long-password" };
 const year = new Date().getUTCFullYear() + 4;
@@ -78,11 +79,48 @@ async function makeLargestChanges() {
   await saveWarned("answers/update_order", await forAnswer({ confirmed: begun }), { id, change: { was: done, now: begun }, note: "" });
 }
 
-async function saveWarned(name, warning, parameters) {
-  assert.equal(warning.length, schoolCount);
+// At 80 pages a day every school fits, so they confirm with no warning, the last added first. Then
+// the first order grows to 100,000 pages, which makes every one late.
+async function checkWorkPlan() {
+  const { schools } = await call("schools/overview"), { id: largest, answer } = schools.at(-1);
+  await call("answers/reopen", { seen: { id: largest, answer }, warned_of: [] });
+  await timed("answers/offer", { id: largest, pages: 100_000 });
+  const confirming = schools.slice(0, orderCount).map(({ id }) => id);
+  for (const id of confirming) {
+    await call("answers/confirm", { seen: { id, answer: "waiting" }, warned_of: [], pages: pagesEach, note: "" });
+  }
+
+  const { order_ids, days } = await timed("schedule/work_ahead");
+  assert.deepEqual(order_ids, confirming);
+  assert.ok(days.every(({ shares }) => shares.reduce((sum, { pages }) => sum + pages, 0) === 80));
+  assert.equal((await timed("schools/overview")).forecast.late_count, 0);
+
+  const id = order_ids[0], [was, now] = [{ pages: pagesEach, finished: 0 }, { pages: 100_000, finished: 0 }];
+  const warning = await timed("warning/for_answer", { id, answer: { confirmed: now } });
+  assert.ok(warning.every(({ delivery }) => delivery.ready.late));
+  await saveWarned("answers/update_order", warning, { id, change: { was, now }, note: "" }, orderCount);
+  assert.equal((await timed("schools/overview")).forecast.late_count, orderCount);
+  await timed("schools/profile", { id });
+  await timed("production/preview", { proposed: await call("production/settings") });
+  for (const [name, took] of slowest) console.log(`${name} took up to ${took} ms.`);
+}
+
+const slowest = new Map();
+
+async function timed(name, parameters) {
+  const started = performance.now();
+  const result = await call(name, parameters);
+  const took = Math.round(performance.now() - started);
+  assert.ok(took < 10_000);
+  slowest.set(name, Math.max(took, slowest.get(name) ?? 0));
+  return result;
+}
+
+async function saveWarned(name, warning, parameters, namedCount = schoolCount) {
+  assert.equal(warning.length, namedCount);
   const started = performance.now();
   const result = await call(name, { ...parameters, warned_of: warning.map(harm => harm.listing) });
-  console.log(`${name} took ${Math.round(performance.now() - started)} ms with the longest warning.`);
+  console.log(`${name} took ${Math.round(performance.now() - started)} ms with ${namedCount} schools in its warning.`);
   return result;
 }
 
@@ -100,6 +138,7 @@ try {
   }
   await checkSchedule();
   await makeLargestChanges();
+  await checkWorkPlan();
 } finally {
   server.kill();
 }
