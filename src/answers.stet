@@ -4,6 +4,7 @@ import server/backend { Now, Tx, User }
 import ./access
 import ./forecast { Listing }
 import ./history { Outcome }
+import ./meaning
 import ./outlook { Outlook }
 import ./school { Answer, Note, Order, Pages, PlainDate, School }
 import ./state { State }
@@ -54,7 +55,9 @@ export mutation confirm(
   note: Note,
 ) {
   claim if succeeds {
-    outlook.is_after_confirming(db, old db, seen.value.id, pages)
+    db.schools.row(seen.value.id) is some(order)
+      and outlook.is_after_confirming(db, old db, seen.value.id, pages, order.turn)
+      and meaning.is_next_turn((old db).schools.entries(), order.turn)
   }
 
   claim if succeeds { warning.is_fair(warned_of, old db, db, old tx.now) }

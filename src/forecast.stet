@@ -84,11 +84,15 @@ pub fn made_late(before: Outlook, after: Outlook) -> List<Harm> {
     falls_behind = later.pages_before(now, today.day_number()) > was_behind
     prove (misses_its_day or falls_behind) == is_hurt(earlier, later, now, today)
     prove is_put_back == is_delayed(before, after, now)
+    prove (misses_its_day or falls_behind or is_put_back) == is_named(before, after, now)
     if misses_its_day or falls_behind or is_put_back {
-      hurt.push(Harm {
+      harm = Harm {
         listing: Listing { name: now.school.details.name, first_day: now.school.details.first_day },
         delivery: if is_put_back { after.work.delivery(now) } else { none },
-      })
+      }
+
+      prove harm == harm_to(before, after, now)
+      hurt.push(harm)
     }
   }
 

@@ -15,12 +15,16 @@ spec fn hurt_among(count: Int, before: Outlook, after: Outlook) -> List<Harm> {
 
   if count == 0 { return [] }
   (last, others) = (after.plan.bookings[count - 1], hurt_among(count - 1, before, after))
-  harm = Harm {
-    listing: Listing { name: last.school.details.name, first_day: last.school.details.first_day },
-    delivery: if is_delayed(before, after, last) { after.work.delivery(last) } else { none },
-  }
+  if is_named(before, after, last) { others + [harm_to(before, after, last)] } else { others }
+}
 
-  if is_named(before, after, last) { others + [harm] } else { others }
+spec fn harm_to(before: Outlook, after: Outlook, now: Booking) -> Harm {
+  opaque
+
+  Harm {
+    listing: Listing { name: now.school.details.name, first_day: now.school.details.first_day },
+    delivery: if is_delayed(before, after, now) { after.work.delivery(now) } else { none },
+  }
 }
 
 spec fn is_named(before: Outlook, after: Outlook, now: Booking) -> Bool {
@@ -29,6 +33,8 @@ spec fn is_named(before: Outlook, after: Outlook, now: Booking) -> Bool {
 
 // Whether an order is late after a change, and by more than it was.
 spec fn is_delayed(before: Outlook, after: Outlook, now: Booking) -> Bool {
+  opaque
+
   after.work.days_late(now) > 0 and every was in before.plan.bookings {
     if was.id == now.id { after.work.has_delayed(now, before.work, was) }
   }
@@ -56,6 +62,16 @@ pub proof fn no_warning_means_nobody_falls_further_behind(before: Outlook, after
   spec day = after.today.day_number()
   claim not after.plan.has_work_before(now, day) or any was in before.plan.bookings {
     was.id == now.id and after.plan.work_before(now, day) <= before.plan.work_before(was, day)
+  }
+}
+
+// No order becomes late, or late by more days, without a warning.
+pub proof fn no_warning_means_no_order_is_later(before: Outlook, after: Outlook, i: Int) {
+  require those_hurt(before, after).is_empty() and 0 <= i < after.plan.bookings.size
+
+  spec now = after.plan.bookings[i]
+  claim after.work.days_late(now) == 0 or any was in before.plan.bookings {
+    was.id == now.id and after.work.days_late(now) <= before.work.days_late(was)
   }
 }
 
@@ -92,6 +108,40 @@ pub proof fn the_likely_count_gets_no_warning(
   claim those_hurt(before, after).is_empty()
 
   confirming_keeps_the_order(before.plan, after.plan, id, pages, turn)
+  today = after.today.day_number()
+  work_that_could_fit_does(before.plan, today)
+  prove every i, booking in after.plan.bookings {
+    not after.plan.has_work_before(booking, today)
+  } by {
+    confirming_the_likely_count_moves_nobody(before.plan, after.plan, id, pages, turn, i)
+  }
+
+  work_that_could_fit_does(after.plan, today)
+  the_likely_count_hurts_none_among(after.plan.bookings.size, before, after, id, pages, turn)
+}
+
+proof fn the_likely_count_hurts_none_among(
+  count: Int,
+  before: Outlook,
+  after: Outlook,
+  id: Str,
+  pages: Pages,
+  turn: Size,
+) {
+  require before.plan.expects(id, pages)
+    and after.plan.follows_confirming(before.plan, id, pages, turn)
+  require after.plan.could_fit_from(after.today.day_number())
+  require 0 <= count <= after.plan.bookings.size
+  claim hurt_among(count, before, after).is_empty()
+
+  if count == 0 { return }
+  the_likely_count_hurts_none_among(count - 1, before, after, id, pages, turn)
+  confirming_keeps_the_order(before.plan, after.plan, id, pages, turn)
+  confirming_the_likely_count_moves_nobody(before.plan, after.plan, id, pages, turn, count - 1)
+  only_key(before.plan.bookings, it => it.id, count - 1)
+  prove not is_hurt(before.plan, after.plan, after.plan.bookings[count - 1], after.today)
+  work_plan.no_order_is_late_while_all_pages_fit(after, count - 1)
+  prove not is_named(before, after, after.plan.bookings[count - 1])
 }
 
 // Whether or not the work fits, it makes nobody miss their day or fall further behind.

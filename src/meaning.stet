@@ -35,6 +35,11 @@ pub spec fn goes_later(one: (Text, School), other: (Text, School)) -> Bool {
   day > other_day or (day == other_day and one.0 < other.0)
 }
 
+// Whether this comes after every turn that has been taken.
+pub spec fn is_next_turn(rows: [(Text, School)], turn: Size) -> Bool {
+  every row in rows { row.1.turn < turn }
+}
+
 // What becomes of any school's row when the one with this id confirms.
 pub spec fn once_confirmed(
   row: (Text, School),
@@ -44,6 +49,12 @@ pub spec fn once_confirmed(
 ) -> (Text, School) {
   if row.0 != id { return row }
   (row.0, School { details: row.1.details, answer: :confirmed(Order { pages }), turn })
+}
+
+// What becomes of any school's row when all those that are waiting confirm their likely pages.
+pub spec fn confirmed_as_likely(row: (Text, School), turn: Size) -> (Text, School) {
+  if row.1.answer is not :waiting { return row }
+  once_confirmed(row, row.0, row.1.details.likely_pages, turn)
 }
 
 pub spec fn is_unfinished_order(school: School) -> Bool {

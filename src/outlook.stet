@@ -57,11 +57,17 @@ pub fn supposing(db: State, user: User, now: Moment, settings: Settings) -> Outl
 pub fn today(db: State, user: User, now: Moment) -> Date { access.settings(db, user).date_at(now) }
 
 // Whether one school has confirmed, and nothing else that the schedule depends on has changed.
-pub spec fn is_after_confirming(after: State, before: State, id: Str, pages: Pages) -> Bool {
+pub spec fn is_after_confirming(
+  after: State,
+  before: State,
+  id: Str,
+  pages: Pages,
+  turn: Size,
+) -> Bool {
   saved_settings(after) == saved_settings(before)
     and saved_closures(after) == saved_closures(before)
-    and after.schools.entries() == before.schools.entries()
-      .map(row => meaning.once_confirmed(row, id, pages, before.next_turn()))
+    and after.schools.entries()
+      == before.schools.entries().map(row => meaning.once_confirmed(row, id, pages, turn))
 }
 
 // So what's proved of a supposed confirmation is true of one that's saved.
@@ -73,15 +79,19 @@ pub proof fn the_plan_follows_a_saved_confirmation(
   now: Moment,
   id: Str,
   pages: Pages,
+  turn: Size,
 ) {
-  require is_after_confirming(after, before, id, pages)
+  require is_after_confirming(after, before, id, pages, turn)
   require earlier.is_current(before, now) and later.is_current(after, now)
-  claim later.plan.follows_confirming(earlier.plan, id, pages, before.next_turn())
+  claim later.plan.follows_confirming(earlier.plan, id, pages, turn)
+  claim if meaning.is_next_turn(before.schools.entries(), turn) {
+    meaning.is_next_turn(earlier.plan.rows(), turn)
+  }
 
   permutation_map(
     earlier.plan.rows(),
     before.schools.entries(),
-    row => meaning.once_confirmed(row, id, pages, before.next_turn()),
+    row => meaning.once_confirmed(row, id, pages, turn),
   )
 }
 

@@ -13,7 +13,7 @@ spec fn has_room(plan: Plan, first: DayNumber, due: DayNumber) -> Bool {
     <= working_days(plan.calendar, first, due) * plan.settings.pages_per_day
 }
 
-spec fn pages_due_by(settings: Settings, bookings: [Booking], day: DayNumber) -> Int {
+pub spec fn pages_due_by(settings: Settings, bookings: [Booking], day: DayNumber) -> Int {
   bookings.sum(it => if due_day(settings, it.school) <= day {
     meaning.expected_pages(it.school)
   } else {
@@ -22,7 +22,7 @@ spec fn pages_due_by(settings: Settings, bookings: [Booking], day: DayNumber) ->
 }
 
 // This includes both the first day and the last.
-spec fn working_days(days: Calendar, first: DayNumber, last: DayNumber) -> Int {
+pub spec fn working_days(days: Calendar, first: DayNumber, last: DayNumber) -> Int {
   decreases max(0, last - first)
 
   if last < first { return 0 }
@@ -108,7 +108,7 @@ proof fn slots_count_working_days(plan: Plan, first: DayNumber, last: DayNumber)
   numbers_count_working_days(plan.calendar, first, last)
 }
 
-proof fn numbers_count_working_days(days: Calendar, first: DayNumber, last: DayNumber) {
+pub proof fn numbers_count_working_days(days: Calendar, first: DayNumber, last: DayNumber) {
   require last < calendar.latest_day
   claim working_days(days, first, last) == max(0, days.number_of(last + 1) - days.number_of(first))
   decreases max(0, last - first)

@@ -6,6 +6,7 @@ import server/private_rows { Private }
 import server/saved_state
 import server/store
 import ./history { Entry }
+import ./meaning
 import ./roles { Role }
 import ./school { Answer, Details, School }
 import ./shop { Chosen, Closure, Settings }
@@ -61,8 +62,8 @@ pub fn State.with_answer(self, saved: School, answer: Answer) -> School {
   School { ..saved.answering(answer), turn: @next_turn() }
 }
 
-pub fn State.next_turn(self) -> Size {
-  claim every row in @schools.entries() { row.1.turn < result }
+fn State.next_turn(self) -> Size {
+  claim meaning.is_next_turn(@schools.entries(), result)
 
   (@schools.all().to_list().map(((_, it)) => it.turn).max() else 0) + 1
 }

@@ -133,21 +133,26 @@ pub proof fn the_likely_count_gets_no_warning(
   now: Moment,
   id: Str,
   was: School,
+  turn: Size,
 ) {
   spec pages = was.details.likely_pages
 
   require before.schools.row(id) == was and was.answer is :waiting
-  require is_after_saving(after, before, id, before.with_answer(was, :confirmed(Order { pages })))
+  require is_after_saving(after, before, id, School {
+    ..was.answering(:confirmed(Order { pages })),
+    turn,
+  })
+
   require earlier.is_current(before, now) and later.is_current(after, now)
   require earlier.plan.could_fit_from(earlier.today.day_number())
 
   claim forecast.those_hurt(earlier, later).is_empty()
 
-  outlook.the_plan_follows_a_saved_confirmation(before, after, earlier, later, now, id, pages)
+  outlook.the_plan_follows_a_saved_confirmation(before, after, earlier, later, now, id, pages, turn)
   permutation_all(
     earlier.plan.rows(),
     before.schools.entries(),
     row => before.schools.row(row.0) == row.1,
   )
-  forecast.the_likely_count_gets_no_warning(earlier, later, id, pages, before.next_turn())
+  forecast.the_likely_count_gets_no_warning(earlier, later, id, pages, turn)
 }

@@ -3,9 +3,13 @@
 // As in plan.stet, the shop's time is a row of slots that each hold a page. Here slot 0 is the
 // first of today, or of the next working day, and the orders take the slots from there with no
 // gaps.
+part work_plan_confirming
+part work_plan_promises
+
 import time { Date, DayNumber }
 import ./calendar { Calendar }
 import ./meaning
+import ./outlook { Outlook }
 import ./plan { Booking, Plan, due_day }
 import ./queue { Queue }
 import ./school { Pages, School }
@@ -56,6 +60,8 @@ fn is_planned(school: School) -> Bool {
 
 // The pages that one of `orders` has on a day.
 pub fn WorkPlan.pages_on(self, order: Booking, day: DayNumber) -> Int {
+  claim result == @share_of(order, day)
+
   if not @calendar.is_open(day) { return 0 }
   first = @first_slot(day)
   max(0, min(order.end, first + @settings.pages_per_day) - max(order.start, first))
@@ -67,7 +73,13 @@ fn WorkPlan.first_slot(self, day: DayNumber) -> Int {
 
 // The number of the working day by which the shop has done this many pages.
 fn WorkPlan.working_day_for(self, pages: Int) -> Int {
-  @calendar.number_of(@today.day_number()) + (pages - 1).floor_div(@settings.pages_per_day)
+  claim if pages > 0 {
+    0 <= result - @calendar.number_of(@today.day_number()) < pages
+  }
+
+  full_days = (pages - 1).floor_div(@settings.pages_per_day)
+  prove if pages > 0 { 0 <= full_days < pages }
+  @calendar.number_of(@today.day_number()) + full_days
 }
 
 fn WorkPlan.day_for(self, pages: Int) -> DayNumber {
@@ -81,12 +93,19 @@ fn WorkPlan.pages_through(self, order: Booking) -> Int {
 
 // This is 0 for a school that has no work in the plan.
 pub fn WorkPlan.days_late(self, booking: Booking) -> Int {
+  // The warning's definition calls this and the next two, so it needs them to return.
+  claim never panics
+  claim terminates
+
   if not is_planned(booking.school) { return 0 }
   max(0, @day_for(@pages_through(booking)) - due_day(@settings, booking.school))
 }
 
 // Whether a change has made an order late, or late by more days. `was` is its booking before that.
 pub fn WorkPlan.has_delayed(self, now: Booking, earlier: WorkPlan, was: Booking) -> Bool {
+  claim never panics
+  claim terminates
+
   late_by = @days_late(now)
   if late_by == 0 { return false }
   if late_by > earlier.days_late(was) { return true }
@@ -97,16 +116,21 @@ pub fn WorkPlan.has_delayed(self, now: Booking, earlier: WorkPlan, was: Booking)
     and number > earlier.working_day_for(earlier.pages_through(was))
 }
 
-pub fn WorkPlan.late_count(self) -> Int { @orders.bookings.count(it => @days_late(it) > 0) }
-
 // An order's days, or those that a waiting school would get by confirming its likely pages now.
 pub fn WorkPlan.delivery(self, booking: Booking) -> Delivery? {
+  claim never panics
+  claim terminates
   claim (result is none) == (meaning.expected_pages(booking.school) == 0)
+  claim if booking.school.answer is :waiting {
+    result == @offer(booking.school, booking.school.details.likely_pages)
+  }
 
   school = booking.school
   if school.answer is :waiting { return @offer(school, school.details.likely_pages) }
   if is_planned(school) { @delivery_after(@pages_through(booking), school) } else { none }
 }
+
+pub fn WorkPlan.late_count(self) -> Int { @orders.bookings.count(it => @days_late(it) > 0) }
 
 // A school that confirms now goes after every order whose class starts with its own.
 pub fn WorkPlan.offer(self, school: School, pages: Pages) -> Delivery {
@@ -125,6 +149,13 @@ fn WorkPlan.delivery_after(self, pages: Int, school: School) -> Delivery {
 }
 
 fn judged(day: DayNumber, due: DayNumber) -> ReadyDay {
+  claim match result {
+    :on_time(date) => date.day_number() == day and date.year <= 2099 and day <= due
+    :late(date, days) =>
+      date.day_number() == day and date.year <= 2099 and day == due + days and days > 0
+    :after_2099 => Date.from_day_number(day).year > 2099
+  }
+
   date = Date.from_day_number(day)
   if date.year > 2099 { return :after_2099 }
   if day > due { :late(date, day - due) } else { :on_time(date) }
