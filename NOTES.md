@@ -52,7 +52,7 @@ There are none.
 - In the work plan, the order whose class starts first goes first, and on a tie the one that confirmed first. Correcting an order or its first day keeps its turn, and reopening or declining it loses that. Orders that an earlier release saved count as confirmed before all others, in the order that their schools were added.
 - An order's ready day is the day of its last page. It's late by the calendar days from its due day to that, and is on time on the due day itself. Declined and finished schools have none.
 - An order's cautious day is the ready day that it would have if every waiting school now confirmed its likely pages. It's given with the ready day wherever it differs, including in a warning. It never makes an order count as late.
-- A waiting school is offered the days that it would get by confirming now, ahead of the others that are waiting. Its screen gives them for its likely pages, and the confirmation dialog for the count that's typed. The call list gives them if the school is missed, or if that ready day is late.
+- A waiting school is offered the days that it would get by confirming now, before any other waiting school does. Its screen gives them for its likely pages, and the confirmation dialog for the count that's typed. The call list gives them if the school is missed, or if that ready day is late.
 - A day past 2099 is given only as "after 2099". Such an order is said to be late, but not by how many days.
 - Production lists the orders in the work plan's order, counts those that are late, and shows the next ten working days, even any that the work doesn't reach. Trying a pace counts the late orders too. The Schools table and the timeline mark them.
 - The warning is given for adding a school, changing its likely page count or first day, confirming or reopening it, and changing a confirmed count or finished pages. The pace and the days off don't get it.

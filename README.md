@@ -1,12 +1,12 @@
 # Book Lists Before the Bell
 
-A braille publisher's follow-up list. It schedules all expected transcription backward from each school's first day of class, and gives each school a last safe day to confirm its books.
+A braille publisher's follow-up list. It schedules all expected transcription backward from each school's first day of class, and gives each school a last safe day to confirm its books. It also plans the confirmed work forward from today, and says when each school's books will be ready.
 
-- **Coordinators** work down a call list that has the most pressing school on top. They log calls, set a day to call back, and record each answer. If a change to a school would make any school late, they're told before they save it.
+- **Coordinators** work down a call list that has the most pressing school on top. They log calls, set a day to call back, and record each answer. They can tell a school its ready day, and the cautious day that it would have if every waiting school confirmed. If a change to a school would make any school late, they're told before they save it.
 - **The production manager** sets the pages per day, the working days and the holidays, and can try a pace before saving it. They also record finished pages, correct confirmed counts and invite people.
-- **Everyone** sees the schedule, as a timeline of schools or a calendar of days, and sees each other's changes as they happen.
+- **Everyone** sees the schedule, as a timeline of schools or a calendar of days, and the work plan under Production. They see each other's changes as they happen.
 
-Today counts as a whole working day until midnight. So once today's finished pages are recorded, up to a day's pages may seem to fit when they don't.
+Today counts as a whole working day until midnight. So once today's finished pages are recorded, up to a day's pages may seem to fit when they don't, and a ready day may seem a working day sooner than it is.
 
 Disabling a production manager, or making them a coordinator, withdraws the invitations that they sent. **An account that was already accepted stays,** even if it's a second one of their own, so look through People when a manager leaves.
 
@@ -21,6 +21,7 @@ Open http://127.0.0.1:8081 and sign in with those, as the first production manag
 
     stet prove --thorough             # proves the claims
     stet test --thorough --scripts    # runs the tests, some of which need Chromium
+    slow/every_school_confirms.sh     # after `stet build`, times a plan of 2,000 orders
     stet accept                       # records the saved types, after they change
 
 ## What's proved
@@ -36,21 +37,33 @@ Open http://127.0.0.1:8081 and sign in with those, as the first production manag
 - None of a school's work falls on or before its last safe day, and some does by the next working day. Its work starts and finishes on the days that are given for it. These two leave out a backlog that runs back past the year 0.
 - Every waiting school has a last safe day, and is marked as missed exactly when that's before today.
 
+**The work plan,** for any schools, pace and days off (src/work_plan.stet and its parts, and src/queue.stet):
+- It holds just the unfinished confirmed orders, by first day of class, then by turn, then by id.
+- No day has more pages than the pace, and a day off or a past day has none. A working day is full if any page is left for a later one.
+- An order's pages on its days add up to those that are unfinished, and its ready day is the last of those days. This leaves out work that runs past the year 9999.
+- A ready day is late by the calendar days after the due day, and has no date if it's after 2099. The count of late orders and the warning go by the same lateness.
+- No order is late if, by each order's due day, the working days from today can hold the confirmed pages that are due.
+- An order's cautious day is the ready day that it has once every waiting school confirms its likely pages.
+
 **What the screens are sent** (src/outlook.stet, src/schools.stet and src/schedule.stet):
-- The call list, a school's screen and the calendar each get that schedule's figures, for the saved schools, pace and days off, and for today in the shop's time zone. A preview gets the forecast for the settings that are being tried.
+- The call list, a school's screen and the calendar each get that schedule's figures, and the first two get each school's ready and cautious days, for the saved schools, pace and days off, and for today in the shop's time zone. A preview gets the forecast for the settings that are being tried.
 - The call list gets every school, with the earliest last safe day first. A school's screen is refused only if there's no such school.
+- Production gets the work plan's orders in order, and its first ten working days with each order's pages. The confirmation dialog gets the days for the count that it sends, if the school is waiting.
 - The calendar gets every day of its month. A day's shares add up to its load, which is within the saved pace, and is nothing on a day off.
 
-**Confirming** (src/plan_confirming.stet, src/answers.stet and src/warning.stet):
-- A confirmation saves the count that was given, and changes no other school.
-- Confirming the likely count moves nobody's work or day, and gets no warning.
+**Confirming** (src/plan_confirming.stet, src/work_plan_confirming.stet, src/answers.stet and src/warning.stet):
+- A confirmation saves the count that was given, takes a later turn than every other school's, and changes no other school.
+- If nothing else has changed, the school then has the ready day and the cautious day that it was offered.
+- Confirming the likely count moves nothing in the backward schedule, and no other order's cautious day. It gets no warning if all the pages fit.
 
 **The warning** (src/forecast_promises.stet, src/warning.stet, src/schools.stet and src/answers.stet):
-- It names just the schools that would newly miss their day, or have more pages that don't fit. With no warning, no school gains such a page, and work that all fitted still fits.
+- It names the schools that would newly miss their day, or have more pages that don't fit. With no warning, no school gains such a page, and work that all fitted still fits.
+- With no warning, no order becomes late, or late by more days. That it names no order needlessly, and notices a delay past the year 9999, is only tested.
 - A new school, a new estimate or first day, a confirmation, a reopening or a changed order is saved only if it comes with a warning that names every school that it hurts at that moment. The server checks that on each such save, and the check is proved to refuse nothing else. That the page sends the warning that it showed is only tested.
 
 **Every change that the server can make** (src/state.stet):
 - Only a production manager can alter, reopen, decline or remove a confirmed order, or change its school's name or first day.
+- An order keeps its turn for as long as it's confirmed.
 - Only a production manager can record finished pages, remove a school, or set the pace and the days off.
 - Each entry in a history is saved under the account that made it, and a history is never rewritten.
 - Every answer, and every change to a confirmed order, adds an entry of the right kind to that school's history, with the right page counts.
@@ -65,9 +78,11 @@ Open http://127.0.0.1:8081 and sign in with those, as the first production manag
 A history doesn't outlive its school, no school is newly listed twice for one first day, nobody takes a name that someone else goes by, every known sender of an open invitation is a production manager who isn't disabled, and no more pages are finished than were confirmed. The proved rules about changes are checked again too.
 
 ## What's only tested
-- That a fair request is accepted, and that a school's details, the settings, a closure and a changed order are saved as they were typed. That ids sort in the order that schools were added, and that a school's screen is sent its history. For these, src/outlook.tests takes generated steps on both the server and a slow model that places one page at a time.
+- That a fair request is accepted, and that a school's details, the settings, a closure and a changed order are saved as they were typed. That ids sort in the order that schools were added, and that a school's screen is sent its history. For these, src/outlook.tests takes generated steps on both the server and a slow model that places one page at a time, backward and forward.
 - That the warning which the page asks for is enough to save its change, and that declining or removing a school, or editing its other details, makes nobody late.
 - The pace that it would take to catch up.
+- That orders from an earlier release go first on a tie, in the order that their schools were added.
+- Speed. With 2,000 schools, the server answered each query in about a tenth of a second or less, and Chromium drew each list in about a third of a second or less. The scripts time just the server.
 - That a note is saved or refused, and which names count as the same.
 - Who follows a school up, its last call, and that a new estimate or first day gets an entry.
 - That visitors and people who have left see nothing, and that only a production manager changes accounts. Call notes are also private rows, which the compiler lets only the rules and one other function open.
@@ -76,9 +91,9 @@ A history doesn't outlive its school, no school is newly listed twice for one fi
 - Everything on the page. The tests in src/screens/ read its figures and drawings back against a schedule that was worked out by hand. It hasn't been tried with a real screen reader.
 
 ## Finding your way
-src/ is the server. Start with school.stet and plan.stet, and then state.stet and access.stet for who may do what, and warning.stet for what a change has to be warned about. meaning.stet defines the words that the claims use. site/ is the page, with a file for each screen in site/src/.
+src/ is the server. Start with school.stet, plan.stet and work_plan.stet, and then state.stet and access.stet for who may do what, and warning.stet for what a change has to be warned about. meaning.stet defines the words that the claims use. site/ is the page, with a file for each screen in site/src/.
 
-The page uses Stet's look, data table, dialogs, toasts, tabs, menus, tooltips and combobox. The timeline and the calendar are drawn by hand, since there's no part for charts. The call list doesn't use the data table, because its order is the point and mustn't be sorted away. Nor do the short lists of orders, days off and people, which have no columns.
+The page uses Stet's look, data table, dialogs, toasts, tabs, menus, tooltips and combobox. The timeline and the calendar are drawn by hand, since there's no part for charts. The call list doesn't use the data table, because its order is the point and mustn't be sorted away. The same goes for the confirmed orders and the next ten working days. Nor do the short lists of days off and people use it, since they have no columns.
 
 ## Putting it online
 Stet's pages are experimental.
@@ -89,4 +104,5 @@ For a hosting service, run `stet release --verify --target x86_64-linux-gnu` and
 - DATA is the folder that it saves in, which has to be on a disk that lasts. After the first start, set DATA_THERE=1, so that it won't start empty if that disk is missing. Back it up with `out/backup --from FOLDER --to NEW_FOLDER`, and never with cp.
 - ADMIN_EMAIL and ADMIN_PASSWORD add a production manager. Use an address that's yours, since its mail can reset the password. If no production manager can sign in, a new address adds another. They can demote or disable each other.
 - When you upgrade from a release that didn't save who sent each invitation, withdraw by hand any from a manager who has already left. To go back to that release, first withdraw those that were sent since and are still open, or it won't start.
+- Once this release has saved a confirmation, a release from before the work plan won't start on the data, since it would lose the orders' turns. Back up before you upgrade.
 - SMTP is the mail relay's HOST:PORT, and SMTP_LOGIN is user:password@HOST if it needs a login. MAIL_FROM is the sender's address, and SITE_URL is where a mail's links lead.
