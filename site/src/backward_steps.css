@@ -1,4 +1,5 @@
 .verdict { font: 600 1.35rem/1.3 var(--font-heading) }
+.steps-caption { max-width: none }
 
 /* Each step is a raised dot on a line, which runs down the side on a phone. */
 .steps { display: flex; margin: .75rem 0 0; padding: 0; list-style: none }

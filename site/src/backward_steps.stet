@@ -45,6 +45,9 @@ pub view BackwardSteps(profile: Profile) {
   (school, today) = (profile.school, profile.today)
   work = school.timing.work else return
 
+  <p class="muted steps-caption">
+    "These days are worked backward from the first day of class, keeping room for every waiting school. The work plan sets the ready day."
+  </p>
   <ol class="steps" aria-label="Working backward from the first day of class">
     if school.timing.last_safe_day is some(safe_day) {
       <Step label="Last safe day" when={wording.day(safe_day, today)}>

@@ -43,7 +43,7 @@ test "a missed, a confirmed and a declined school each say where they stand" {
 
     tab.visit("/schools/{office.yew}")
     expect tab.is_visible("Declined, so it takes none of the shop's time.")
-    expect tab.count(css(".steps")) == 0
+    expect tab.count(css(".steps")) == 0 and tab.count(css(".steps-caption")) == 0
   })
 }
 

@@ -78,6 +78,20 @@ test "an order that's behind isn't said to be late while its ready day is on tim
   })
 }
 
+test "the card below the ready day says that its own days are worked backward" {
+  play(() => {
+    ann = start_january().ann
+    ash = add_school(ann, "Ash", "2027-02-01", 950)
+    confirm_pages(ann, ash, 950)
+    tab = ann.open_tab("/schools/{ash}")
+    expect tab.is_visible(ready("Tue, Feb 2, 2 days late"))
+    expect tab.texts(css(".steps strong"))[0] == "Jan 11 to Jan 22"
+    expect tab.texts(css(".card .steps-caption")) == [
+      "These days are worked backward from the first day of class, keeping room for every waiting school. The work plan sets the ready day.",
+    ]
+  })
+}
+
 test "a missed school is offered a day, and gives the others a cautious one until it declines" {
   play(() => {
     january = start_january()
