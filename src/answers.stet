@@ -3,7 +3,7 @@ import calls { Edit, Seen }
 import server/backend { Now, Tx, User }
 import ./access
 import ./forecast { Listing }
-import ./history { Outcome }
+import ./history { Outcome, Replaced }
 import ./meaning
 import ./outlook { Outlook }
 import ./school { Answer, Note, Order, Pages, PlainDate, School }
@@ -68,7 +68,7 @@ export mutation confirm(
   seen.check_unchanged(Status { id, answer: saved.answer })
   confirmed = db.with_answer(saved, :confirmed(Order { pages }))
   warning.save_school(edit db, user, tx.now, warned_of, id, confirmed)
-  db.record(edit tx, id, :confirmed(pages), note)
+  db.record(edit tx, id, :confirmed(pages), note, replaced: replaced_in(saved))
 }
 
 export mutation decline(user: User, edit db: State, edit tx: Tx, seen: Seen<Status>, note: Note) {
@@ -83,7 +83,11 @@ export mutation decline(user: User, edit db: State, edit tx: Tx, seen: Seen<Stat
   }
 
   db.schools.put(id, saved.answering(:declined))
-  db.record(edit tx, id, :declined, note)
+  db.record(edit tx, id, :declined, note, replaced: replaced_in(saved))
+}
+
+fn replaced_in(saved: School) -> Replaced {
+  Replaced { answer: saved.answer, call_back: saved.call_back }
 }
 
 // Puts a school back on the call list.

@@ -1,6 +1,6 @@
 // What has happened to a school, as it's saved.
 import time { Date }
-import ./school { Answer, Note, School }
+import ./school { Answer, Note, PlainDate, School }
 
 // How a call went, if it didn't end in an answer.
 pub type Outcome = no_answer | left_message | still_deciding
@@ -16,9 +16,13 @@ pub type Event =
   | recounted(was: Int, now: Int)
   | progressed(finished: Int, pages: Int)
 
-pub data Entry { at: Moment, event: Event, note: Note }
+// What a confirmation or a decline took from a school, for an undo to put back.
+pub data Replaced { answer: Answer, call_back: PlainDate? }
 
-// `State.rules` judges each change by the next two functions. Mutations mustn't use them to write
+// Only an answer has `replaced`, and not one that was recorded before answers could be undone.
+pub data Entry { at: Moment, event: Event, note: Note, replaced: Replaced? = none }
+
+// `State.rules` judges each change by the functions below. Mutations mustn't use them to write
 // their entries, or one slip would be in both.
 
 // Whether a history has gained all the entries that a change of answer calls for.
@@ -42,7 +46,16 @@ pub fn tells_of(was: Answer, now: Answer, has_gained: fn(Event) -> Bool) -> Bool
 }
 
 // Whether this is what happened to a school in one change. `before` is none if it's new.
-pub fn Event.is_true_of(self, before: School?, after: School) -> Bool {
+pub fn Entry.is_true_of(self, before: School?, after: School) -> Bool {
+  if not @event.is_true_of(before, after) { return false }
+  replaced = @replaced else return true
+  @event is :confirmed(_) | :declined
+    and before is some(was)
+    and replaced.answer == was.answer
+    and replaced.call_back == was.call_back
+}
+
+fn Event.is_true_of(self, before: School?, after: School) -> Bool {
   (was, now) = (before?.answer else :waiting, after.answer)
   match self {
     :added(pages) => before is none and after.details.likely_pages == pages

@@ -33,8 +33,9 @@ pub fn Answer.finished(self) -> Size {
   if self is :confirmed(order) { order.finished } else { 0 }
 }
 
-// Of two orders, the one with the lower `turn` was confirmed first. It's 0 for a school that hasn't
-// confirmed, and for an order that was confirmed before turns were saved.
+// Of two orders, the one with the lower `turn` was confirmed first. It's 0 for a school that's
+// waiting, and for an order that was confirmed before turns were saved. An order that's declined
+// holds on to its turn, so that nobody else is given it before an undo.
 pub data School {
   details: Details,
   answer: Answer = :waiting,
@@ -55,5 +56,5 @@ pub fn School.pages_left(self) -> Size {
 
 // A day to call back was for the question that was open before, so it goes.
 pub fn School.answering(self, answer: Answer) -> School {
-  School { ..self, answer, call_back: none, turn: if answer is :confirmed(_) { @turn } else { 0 } }
+  School { ..self, answer, call_back: none, turn: if answer is :waiting { 0 } else { @turn } }
 }

@@ -103,7 +103,7 @@ fn safe_day_alone(whole: Plan, booking: Booking) -> Date {
 }
 
 fn happening(db: State, signed: access.Signed) -> Happening {
-  history.Entry { at, event, note } = signed.entry
+  history.Entry { at, event, note, .. } = signed.entry
   Happening { id: signed.id, at, author: account.name_of(db, signed.author_id), event, note }
 }
 

@@ -75,6 +75,7 @@ pub fn State.record(
   school_id: Str,
   event: history.Event,
   note: school.Note = "",
+  replaced: history.Replaced? = none,
 ) {
   claim any key: (Text, Text) {
     key.0 == school_id
@@ -82,7 +83,8 @@ pub fn State.record(
       and @entries.differs_only_at(old @entries, key)
   }
 
-  @entries.insert((school_id, tx.new_id()), Private(tx.user_id, Entry { at: tx.now, event, note }))
+  entry = Entry { at: tx.now, event, note, replaced }
+  @entries.insert((school_id, tx.new_id()), Private(tx.user_id, entry))
 }
 
 pub const database = saved_state.Database<State>.new()
@@ -154,12 +156,10 @@ pub State is saved_state.Stored {
 
     turns_stand = schools.all_changes(before.schools, (_, was, now) => {
       (some(earlier), some(later)) = (was, now) else return true
-      earlier.answer is not :confirmed(_)
-        or later.answer is not :confirmed(_)
-        or later.turn == earlier.turn
+      earlier.answer is :waiting or later.answer is :waiting or later.turn == earlier.turn
     })
 
-    kept_turns = tx.keeps_rule("an order keeps its turn while it's confirmed", turns_stand)
+    kept_turns = tx.keeps_rule("a school keeps its turn until it's waiting again", turns_stand)
     proved require kept_turns
 
     none_finished =
@@ -214,8 +214,9 @@ pub State is saved_state.Stored {
     proved require kept_answers
 
     entries_are_true = entries.all_changes(before.entries, (key, _, now) => {
-      (some(entry), some(saved)) = (now, schools.get(key.0)) else return true
-      event_in(entry).is_true_of(before.schools.get(key.0), saved)
+      (some(stored), some(saved)) = (now, schools.get(key.0)) else return true
+      entry = opened(stored)
+      entry.at == tx.now and entry.is_true_of(before.schools.get(key.0), saved)
     })
 
     kept_truth = tx.keeps_rule("a history says only what happened", entries_are_true)
@@ -244,17 +245,18 @@ fn has_gained(before: State, after: State, school_id: Str, event: history.Event)
   after.entries.keys_in(:under(school_id)).any(key => {
     not before.entries.has(key)
       and after.entries.get(key) is some(entry)
-      and event_in(entry) == event
+      and opened(entry).event == event
   })
 }
 
 spec fn is_new_entry(before: State, after: State, key: (Text, Text), event: history.Event) -> Bool {
   before.entries.row(key) is none
     and after.entries.row(key) is some(entry)
-    and event_in(entry) == event
+    and opened(entry).event == event
 }
 
 // This is only for `State.rules`, and leaves out the entry's note.
-fn event_in(entry: Private<Entry>) -> history.Event {
-  entry.read(private_rows.read_as(entry.owner))?.event else panic("its owner can read it")
+fn opened(stored: Private<Entry>) -> Entry {
+  entry = stored.read(private_rows.read_as(stored.owner)) else panic("its owner can read it")
+  Entry { ..entry, note: "" }
 }

@@ -1,7 +1,7 @@
 // These tests break each rule in `State.rules` on purpose. The mutations never do, so nothing else
 // would notice if a rule were weakened or removed.
 import ./calendar { date }
-import ./history { Event }
+import ./history { Event, Replaced }
 import ./school { Answer, Order }
 
 // Oak is waiting and Elm has confirmed 500 pages. Ann has written one entry for each.
@@ -96,9 +96,9 @@ test "only a production manager can give a confirmed order to another school or 
 }
 
 test "not even a production manager can change an order's turn" {
-  jumped = School { ..school_named("elm", order_of(500)), turn: 7 }
+  jumped = School { ..school_named("elm", each(order_of(500), :declined)), turn: 7 }
   expect broken_rule(:manager, db => db.schools.put("elm", jumped))
-    == "an order keeps its turn while it's confirmed"
+    == "a school keeps its turn until it's waiting again"
 }
 
 test "a new order takes the last turn, keeps it when it's corrected, and loses it when it's reopened" {
@@ -108,7 +108,13 @@ test "a new order takes the last turn, keeps it when it's corrected, and loses i
   expect confirmed.turn == 8
   db.schools.put("oak", confirmed)
   expect db.with_answer(confirmed, order_of(600)).turn == 8
-  expect db.with_answer(confirmed, each(:waiting, :declined)).turn == 0
+  expect db.with_answer(confirmed, :waiting).turn == 0
+
+  // Nobody is given a declined order's turn, since the decline may be undone.
+  declined = db.with_answer(confirmed, :declined)
+  db.schools.put("oak", declined)
+  expect db.with_answer(school_named("yew", :waiting), order_of(500)).turn == 9
+  expect (declined.turn, db.with_answer(declined, :waiting).turn) == (8, 0)
 
   // An earlier release saved Elm's order.
   expect db.with_answer(school_named("elm", order_of(500)), order_of(600)).turn == 0
@@ -207,6 +213,31 @@ test "a history can't gain an entry for something that didn't happen" {
   id = each("oak", "elm")
   expect broken_rule(:manager, db => add_entry(edit db, id, event)) == untrue
   expect broken_by_answer("oak", order_of(620), [:confirmed(620), :confirmed(400)]) == untrue
+}
+
+// Ann declines Elm's order, with this entry.
+fn decline_elm(edit db: State, at: Moment, replaced: Replaced?) {
+  set_answer(edit db, "elm", :declined, [])
+  db.entries.put(("elm", "1"), Private("ann", Entry { at, event: :declined, note: "", replaced }))
+}
+
+test "an entry can't be wrong about its time, or about what it replaced" {
+  (untrue, now) = ("a history says only what happened", Moment.epoch())
+  order = Replaced { answer: order_of(500), call_back: none }
+  expect broken_rule(:manager, db => decline_elm(edit db, now, order)) is none
+  expect broken_rule(:manager, db => decline_elm(edit db, now + 1h, order)) == untrue
+  wrong = each(
+    Replaced { ..order, answer: order_of(501) },
+    Replaced { ..order, call_back: date("2027-03-02") },
+  )
+  expect broken_rule(:manager, db => decline_elm(edit db, now, wrong)) == untrue
+
+  // Only an answer can be undone.
+  reopening = Private("ann", Entry { at: now, event: :reopened, note: "", replaced: order })
+  expect broken_rule(:manager, db => {
+    set_answer(edit db, "elm", :waiting, [])
+    db.entries.put(("elm", "1"), reopening)
+  }) == untrue
 }
 
 test "a history doesn't outlive its school" {
