@@ -13,6 +13,7 @@ import ./state { State }
 pub table Duty  | deed: Str {
   alter_order   | "change an order that's been confirmed"
   move_order    | "change a school's name or first day once it has confirmed"
+  restore_work  | "put back an order that has finished pages"
   remove_school | "remove a school"
   run_shop      | "set the pace or the days off"
 }
@@ -38,6 +39,33 @@ pub fn school_to_answer(db: State, user: User, id: Str) -> School {
   saved = school(db, user, id)
   if saved.answer is :confirmed(_) { permit(user, :alter_order) }
   saved
+}
+
+const time_to_undo = 15m
+
+// What a school would be if this person undid an answer now. `entry_id` is the answer's, in the
+// school's history. If they may not undo it, this fails with the reason.
+pub fn school_after_undo(db: State, user: User, now: Moment, id: Str, entry_id: Str) -> School {
+  saved = school(db, user, id)
+  newest = history_of(db, user, id).first() else panic("a history begins when its school is added")
+  if newest.id != entry_id {
+    fail calls.invalid("That can't be undone, because this school's history has a newer entry.")
+  }
+
+  replaced =
+    newest.entry.replaced else fail calls.invalid("That isn't an answer that can be undone.")
+  if newest.author_id != user.id {
+    fail calls.forbidden("Only the person who recorded an answer can undo it.")
+  }
+
+  if now - newest.entry.at > time_to_undo {
+    fail calls.invalid("It's too late to undo that. An answer can only be undone for 15 minutes.")
+  }
+
+  // Having recorded the answer doesn't let a coordinator do what's only for a production manager.
+  if saved.answer is :confirmed(_) { permit(user, :alter_order) }
+  if replaced.answer.finished() > 0 { permit(user, :restore_work) }
+  School { ..saved.answering(replaced.answer), call_back: replaced.call_back }
 }
 
 pub fn settings(db: State, _user: User) -> Settings { db.settings?.value else Settings {} }

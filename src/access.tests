@@ -1,11 +1,15 @@
+import calls { Edit }
 import server/access_test { Customer }
 import server/scenarios { anonymous }
 import server/two_worlds
 import ./account { signed_in }
 import ./answers
+import ./calendar { date }
 import ./main { play }
 import ./people { coordinator, invited }
+import ./school { Order }
 import ./schools { add_school, details_of, warning_for }
+import ./warning
 
 // This finds each export by itself, and fails if a coordinator can use one that's for managers, or
 // reach anything of another's that isn't listed as shared.
@@ -39,6 +43,16 @@ test "only a manager can tell what someone's email address is" with scenarios {
     for outsider in [bo, anonymous()] {
       _ = outsider.post_call(Server.schools.add([], details_of("Oak")))
     }
+
+    // Nor could it make up an answer to undo.
+    elm = add_school(bo, "Elm")
+    answers.decline_school(bo, elm)
+    entry_id = answers.newest_entry(bo, elm)
+    for outsider in [anonymous(), bo] {
+      _ = outsider.post_call(Server.warning.for_details(elm, "Elm", date("2027-03-29"), 5000))
+      _ = outsider.post_call(Server.warning.for_undo(elm, entry_id))
+      _ = outsider.post_call(Server.answers.undo(elm, entry_id, []))
+    }
   })
 }
 
@@ -46,6 +60,9 @@ test "neither a visitor nor someone who has left can tell anything of a school" 
   set_time_limit(5m)
   two_worlds.run(play, worlds => {
     (manager, (bo, bo_id)) = (signed_in("manager"), invited("bo"))
+    yew = add_school(bo, "Yew")
+    answers.decline_school(bo, yew)
+    entry_id = answers.newest_entry(bo, yew)
     _ = manager.send(Server.people.set_disabled(bo_id, true))
     _ = worlds.secretly(owner: manager, outsiders: [bo, anonymous()], () => {
       call = answers.Call { outcome: :still_deciding, note: "For a pupil in year 4." }
@@ -56,6 +73,11 @@ test "neither a visitor nor someone who has left can tell anything of a school" 
       elm = details_of("Elm")
       expect warning_for(outsider, none, elm) fails e and e.kind is :signed_out
       expect outsider.send(Server.schools.add([], elm)) fails e and e.kind is :signed_out
+      expect outsider.send(Server.warning.for_undo(yew, entry_id)) fails e and e.kind is :signed_out
+      expect outsider.send(Server.answers.undo(yew, entry_id, [])) fails e and e.kind is :signed_out
+      recount =
+        Server.answers.update_order(yew, [], Edit.of(Order { pages: 1 }, Order { pages: 2 }), "")
+      expect outsider.send(recount) fails e and e.kind is :signed_out
     }
   })
 }

@@ -111,6 +111,24 @@ export mutation reopen(
   db.record(edit tx, id, :reopened)
 }
 
+// Puts back what a confirmation or a decline replaced. `entry_id` is that answer's, in the school's
+// history, and `warned_of` is whom the person saw named by `warning.for_undo`.
+export mutation undo(
+  user: User,
+  edit db: State,
+  edit tx: Tx,
+  id: Text,
+  entry_id: Text,
+  warned_of: List<Listing>,
+) {
+  claim if succeeds { warning.is_fair(warned_of, old db, db, old tx.now) }
+
+  saved = access.school(db, user, id)
+  restored = access.school_after_undo(db, user, tx.now, id, entry_id)
+  warning.save_school(edit db, user, tx.now, warned_of, id, restored)
+  db.record(edit tx, id, :undone(saved.answer, restored.answer))
+}
+
 // Changes a confirmed page count, or how many of the pages are finished.
 export mutation update_order(
   user: User,

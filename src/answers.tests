@@ -1,5 +1,5 @@
 import tasks
-import server/scenarios { TestClient }
+import server/scenarios { TestClient, move_clock }
 import ./account { signed_in }
 import ./calendar { date }
 import ./main { play }
@@ -27,6 +27,30 @@ pub fn change_order(who: TestClient, id: Str, order: Order) {
 pub fn reopen_school(who: TestClient, id: Str) {
   shown = who.send(Server.warning.for_answer(id, :waiting))
   who.send(Server.answers.reopen(as_seen_by(who, id), named(shown)))
+}
+
+pub fn decline_school(who: TestClient, id: Str) {
+  who.send(Server.answers.decline(as_seen_by(who, id), ""))
+}
+
+pub fn newest_entry(who: TestClient, id: Str) -> Text {
+  who.send(Server.schools.profile(id)).history[0].id
+}
+
+// This expects the undo to be on offer, and to need no warning.
+pub fn undo_answer(who: TestClient, id: Str) {
+  entry_id = newest_entry(who, id)
+  expect who.send(Server.schools.profile(id)).undoable == entry_id
+  who.send(Server.answers.undo(id, entry_id, []))
+}
+
+// An undo that isn't allowed isn't offered, and saves nothing.
+pub fn expect_no_undo(who: TestClient, id: Str, entry_id: Str, reason: Str) {
+  before = who.send(Server.schools.profile(id))
+  expect before.undoable != some(Text(entry_id))
+  expect who.send(Server.warning.for_undo(id, entry_id)).is_empty()
+  expect who.send(Server.answers.undo(id, entry_id, [])) fails e and e.message.contains(reason)
+  expect who.send(Server.schools.profile(id)) == before
 }
 
 test "calls are logged until a school answers, and each sets the day to call back" {
@@ -200,5 +224,117 @@ test "a call is logged once, even if the server crashes or its disk fails" {
     same_call.send(logging)
     expect ann.send(Server.schools.profile(oak)).history.map(it => it.event)
       == [:called(:no_answer, none), :added(500)]
+  })
+}
+
+test "an undo puts back a day to call back that has passed since" {
+  play(() => {
+    manager = signed_in("manager")
+    oak = add_school(manager, "Oak")
+    call = Call { outcome: :no_answer, call_back: date("2027-03-01") }
+    manager.send(Server.answers.log_call(oak, call))
+    move_clock(24h)
+    before = listed(manager, oak)
+    if each(true, false) { confirm_pages(manager, oak, 620) } else { decline_school(manager, oak) }
+    undo_answer(manager, oak)
+    expect listed(manager, oak) == before and before.call_back == date("2027-03-01")
+  })
+}
+
+test "only a confirmation or a decline can be undone" {
+  play(() => {
+    manager = signed_in("manager")
+    oak = add_school(manager, "Oak")
+    reason = "isn't an answer that can be undone"
+    expect_no_undo(manager, oak, newest_entry(manager, oak), reason)
+    confirm_pages(manager, oak, 620)
+    change_order(manager, oak, Order { pages: 600 })
+    expect_no_undo(manager, oak, newest_entry(manager, oak), reason)
+    decline_school(manager, oak)
+    undo_answer(manager, oak)
+    expect_no_undo(manager, oak, newest_entry(manager, oak), reason)
+    reopen_school(manager, oak)
+    expect_no_undo(manager, oak, newest_entry(manager, oak), reason)
+  })
+}
+
+test "an undo is for the answer that was shown, and not for a later one that's just like it" {
+  play(() => {
+    ann = coordinator("ann")
+    (oak, elm) = (add_school(ann, "Oak"), add_school(ann, "Elm"))
+    decline_school(ann, oak)
+    shown = newest_entry(ann, oak)
+    undo_answer(ann, oak)
+    expect_no_undo(ann, oak, shown, "has a newer entry")
+    decline_school(ann, oak)
+    decline_school(ann, elm)
+    expect_no_undo(ann, oak, shown, "has a newer entry")
+    expect_no_undo(ann, oak, newest_entry(ann, elm), "has a newer entry")
+  })
+}
+
+test "a coordinator can't undo even their own confirmation" {
+  play(() => {
+    ann = coordinator("ann")
+    oak = add_school(ann, "Oak")
+    confirm_pages(ann, oak, 620)
+    entry_id = newest_entry(ann, oak)
+    expect_no_undo(ann, oak, entry_id, "Only the production manager can change an order")
+    expect_no_undo(signed_in("manager"), oak, entry_id, "Only the person who recorded")
+  })
+}
+
+test "a manager who has been demoted can undo their decline, unless it had finished pages" {
+  play(() => {
+    (bo, bo_id) = invited("bo", :manager)
+    (oak, elm) = (add_school(bo, "Oak"), add_school(bo, "Elm"))
+    for id in [oak, elm] { confirm_pages(bo, id, 620) }
+    change_order(bo, oak, Order { pages: 620, finished: 1 })
+    for id in [oak, elm] { decline_school(bo, id) }
+    _ = signed_in("manager").send(Server.people.set_role(bo_id, :coordinator))
+    expect_no_undo(bo, oak, newest_entry(bo, oak), "Only the production manager can put back")
+    undo_answer(bo, elm)
+    expect listed(bo, elm).answer == :confirmed(Order { pages: 620 })
+  })
+}
+
+test "of two undos and a reopening at once, just one is saved" {
+  play(() => {
+    (manager, ann) = (signed_in("manager"), coordinator("ann"))
+    oak = add_school(ann, "Oak")
+    confirm_pages(ann, oak, 620)
+    decline_school(manager, oak)
+    (seen, entry_id) = (as_seen_by(ann, oak), newest_entry(ann, oak))
+    simulate(only: [], () => {
+      replies = tasks.map_index(3, i => if i == 0 {
+        ann.post_call(Server.answers.reopen(seen, []))
+      } else {
+        manager.post_call(Server.answers.undo(oak, entry_id, []))
+      })
+
+      expect replies.count(reply => reply.status() < 300) == 1
+      expected: Answer = if replies[0].status() < 300 {
+        :waiting
+      } else {
+        :confirmed(Order { pages: 620 })
+      }
+
+      profile = ann.send(Server.schools.profile(oak))
+      expect (profile.school.answer, profile.history.size) == (expected, 4)
+    })
+  })
+}
+
+test "an undo is saved once, even if the server crashes or its disk fails" {
+  play(() => {
+    ann = coordinator("ann")
+    oak = add_school(ann, "Oak")
+    decline_school(ann, oak)
+    same_call = ann.with_header("idempotency-key", "first")
+    undoing = Server.answers.undo(oak, newest_entry(ann, oak), [])
+    _ = simulate(() => same_call.post_call(undoing))
+    same_call.send(undoing)
+    expect ann.send(Server.schools.profile(oak)).history.map(it => it.event)
+      == [:undone(:declined, :waiting), :declined, :added(500)]
   })
 }

@@ -15,6 +15,7 @@ pub type Event =
   | reopened
   | recounted(was: Int, now: Int)
   | progressed(finished: Int, pages: Int)
+  | undone(answer: Answer, restored: Answer)
 
 // What a confirmation or a decline took from a school, for an undo to put back.
 pub data Replaced { answer: Answer, call_back: PlainDate? }
@@ -27,7 +28,7 @@ pub data Entry { at: Moment, event: Event, note: Note, replaced: Replaced? = non
 
 // Whether a history has gained all the entries that a change of answer calls for.
 pub fn tells_of(was: Answer, now: Answer, has_gained: fn(Event) -> Bool) -> Bool {
-  if now == was { return true }
+  if now == was or has_gained(:undone(was, now)) { return true }
   match now {
     :waiting => has_gained(:reopened)
     :declined => has_gained(:declined)
@@ -69,6 +70,7 @@ fn Event.is_true_of(self, before: School?, after: School) -> Bool {
     :reopened => was is not :waiting and now is :waiting
     :recounted(from, to) => confirmed_pages(was) == from and confirmed_pages(now) == to
     :progressed(finished, pages) => now.finished() == finished and confirmed_pages(now) == pages
+    :undone(answer, restored) => was == answer and now == restored
   }
 }
 

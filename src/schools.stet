@@ -48,7 +48,8 @@ export query overview(user: User, db: State, now: Now) -> Overview {
 
 pub data Happening { key id: Text, at: Moment, author: Text, event: Event, note: Text }
 
-// `safe_day_alone` is what the last safe day would be if the shop had no other work.
+// `safe_day_alone` is what the last safe day would be if the shop had no other work. `undoable`
+// is the id of the entry in `history` that this person may undo.
 pub data Profile {
   today: Date,
   school: Listed,
@@ -56,6 +57,7 @@ pub data Profile {
   safe_day_alone: Date,
   pages_per_day: Int,
   history: List<Happening>,
+  undoable: Text?,
 }
 
 spec fn Profile.shows(self, current: Outlook, id: Str) -> Bool {
@@ -80,14 +82,22 @@ export query profile(user: User, db: State, now: Now, id: Text) -> Profile {
   settings = current.plan.settings
   booking =
     current.plan.bookings.first_where(it => it.id == id) else panic("every school is booked")
+  happenings = access.history_of(db, user, id).map(signed => happening(db, signed))
   Profile {
     today: current.today,
     school: current.listed(db, user, booking),
     due_day: Date.from_day_number(plan.due_day(settings, booking.school)),
     safe_day_alone: safe_day_alone(current.plan, booking),
     pages_per_day: settings.pages_per_day,
-    history: access.history_of(db, user, id).map(signed => happening(db, signed)),
+    history: happenings,
+    undoable: undoable(db, user, now, id, happenings),
   }
+}
+
+fn undoable(db: State, user: User, now: Moment, id: Str, newest_first: [Happening]) -> Text? {
+  newest = try newest_first.first()
+  _ = access.school_after_undo(db, user, now, id, newest.id) catch _ { return none }
+  newest.id
 }
 
 fn safe_day_alone(whole: Plan, booking: Booking) -> Date {

@@ -209,6 +209,8 @@ test "a history can't gain an entry for something that didn't happen" {
     :recounted(600, 500),
     :progressed(1, 500),
     :progressed(0, 600),
+    :undone(:declined, :waiting),
+    :undone(order_of(500), :waiting),
   )
   id = each("oak", "elm")
   expect broken_rule(:manager, db => add_entry(edit db, id, event)) == untrue

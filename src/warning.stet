@@ -2,6 +2,7 @@
 // person types, and sends the schools that it named along with the change.
 import calls
 import server/backend { Now, User }
+import ./access
 import ./forecast { Harm, Listing }
 import ./outlook { Outlook }
 import ./school { Answer, Details, Order, Pages, PlainDate, School, SchoolName }
@@ -51,6 +52,12 @@ export query for_answer(user: User, db: State, now: Now, id: Text, answer: Answe
 
   (some(saved), some(given)) = (db.schools.get(id), answer) else return []
   for_saving(db, user, now, id, db.with_answer(saved, given))
+}
+
+// Whom an undo would make late. If it isn't allowed there's no warning, and the undo says why.
+export query for_undo(user: User, db: State, now: Now, id: Text, entry_id: Text) -> List<Harm> {
+  restored = access.school_after_undo(db, user, now, id, entry_id) catch _ { return [] }
+  for_saving(db, user, now, id, restored)
 }
 
 fn for_saving(db: State, user: User, now: Moment, id: Str, changed: School) -> List<Harm> {

@@ -34,6 +34,9 @@ fn describe(event: Event) -> Text {
     :recounted(was, now) =>
       "Confirmed count changed from {was.with_commas()} to {wording.pages(now)}"
     :progressed(finished, pages) => "{finished.with_commas()} of {wording.pages(pages)} finished"
+    :undone(:confirmed(order), _) => "Undid the confirmation of {wording.pages(order.pages)}"
+    :undone(_, :confirmed(order)) => "Undid the decline, and put back the order of {wording.pages(order.pages)}, with {order.finished.with_commas()} finished"
+    :undone(_, _) => "Undid the decline"
   }
 }
 
@@ -49,6 +52,7 @@ view EventIcon(event: Event) {
       :declined => icons.x
       :reopened => icons.rotate_ccw
       :progressed(_, _) => icons.book_open
+      :undone(_, _) => icons.undo_2
     }}
   />
 }
