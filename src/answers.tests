@@ -338,3 +338,16 @@ test "an undo is saved once, even if the server crashes or its disk fails" {
       == [:undone(:declined, :waiting), :declined, :added(500)]
   })
 }
+
+test "an answer can be undone until it's 15 minutes old, and no later" {
+  play(() => {
+    ann = coordinator("ann")
+    oak = add_school(ann, "Oak")
+    decline_school(ann, oak)
+    entry = ann.send(Server.schools.profile(oak)).history[0]
+    move_clock(entry.at + 15m - 1s - Clock.now())
+    expect ann.send(Server.schools.profile(oak)).undoable == entry.id
+    move_clock(each(2s, 24h))
+    expect_no_undo(ann, oak, entry.id, "too late")
+  })
+}

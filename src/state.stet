@@ -221,6 +221,25 @@ pub State is saved_state.Stored {
 
     kept_truth = tx.keeps_rule("a history says only what happened", entries_are_true)
     proved require kept_truth
+
+    own_and_recent = all_undos(before, after, (answer, _) => {
+      answer.owner == tx.user_id and tx.now - opened(answer).at <= 15m
+    })
+
+    kept_undoers = tx.keeps_rule(
+      "nobody undoes someone else's answer, or one that's over 15 minutes old",
+      own_and_recent,
+    )
+    proved require kept_undoers
+
+    all_put_back = all_undos(before, after, (answer, saved) => {
+      opened(answer).replaced is some(replaced)
+        and saved.answer == replaced.answer
+        and saved.call_back == replaced.call_back
+    })
+
+    kept_replaced = tx.keeps_rule("an undo puts back what the newest entry replaced", all_put_back)
+    proved require kept_replaced
   }
 
   fn invariants(before: State, after: State, edit checks: saved_state.Checks) {
@@ -233,6 +252,16 @@ pub State is saved_state.Stored {
     )
     checks.guard_rule("a history doesn't outlive its school", has_school and none_left)
   }
+}
+
+// Tests each undo in a change. `rule` is given the entry that was newest before it, and the school
+// as it is now.
+fn all_undos(before: State, after: State, rule: fn(Private<Entry>, School) -> Bool) -> Bool {
+  after.entries.all_changes(before.entries, (key, _, now) => {
+    (some(stored), some(saved)) = (now, after.schools.get(key.0)) else return true
+    if opened(stored).event is not :undone(_, _) { return true }
+    before.entries.all().under(key.0).to_list().last() is some((_, newest)) and rule(newest, saved)
+  })
 }
 
 // Whether a change added this event to a school's history.

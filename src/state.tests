@@ -242,6 +242,44 @@ test "an entry can't be wrong about its time, or about what it replaced" {
   }) == untrue
 }
 
+// Someone declined Elm's order a while ago. The rules run at the epoch.
+fn declined_state(author: Str, age: Duration, replaced: Replaced?) -> State {
+  var db = sample_state()
+  set_answer(edit db, "elm", :declined, [])
+  entry = Entry { at: Moment.epoch() - age, event: :declined, note: "", replaced }
+  db.entries.put(("elm", "1"), Private(author, entry))
+  db
+}
+
+fn broken_by_undo(before: State, restored: Answer = order_of(500)) -> Text? {
+  broken_rule_after(before, :manager, db => set_answer(edit db, "elm", restored, [
+    :undone(:declined, restored),
+  ]))
+}
+
+test "not even a production manager can undo someone else's answer, or an old one" {
+  rule = "nobody undoes someone else's answer, or one that's over 15 minutes old"
+  order = Replaced { answer: order_of(500), call_back: none }
+  expect broken_by_undo(declined_state("ann", each(0s, 15m), order)) is none
+  expect broken_by_undo(declined_state("ann", 15m + 1ms, order)) == rule
+  expect broken_by_undo(declined_state("bo", 0s, order)) == rule
+}
+
+test "an undo can't put back anything but what the newest entry replaced" {
+  rule = "an undo puts back what the newest entry replaced"
+  order = Replaced { answer: order_of(500), call_back: none }
+  var declined = declined_state("ann", 0s, order)
+  expect broken_by_undo(declined, each(order_of(501), order_of(500, finished: 1), :waiting)) == rule
+  called = Replaced { answer: :waiting, call_back: date("2027-03-02") }
+  expect broken_by_undo(declined_state("ann", 0s, called), :waiting) == rule
+
+  // An earlier release saved this decline.
+  expect broken_by_undo(declined_state("ann", 0s, none)) == rule
+
+  add_entry(edit declined, "elm", :estimate_changed(300, 400))
+  expect broken_by_undo(declined) == rule
+}
+
 test "a history doesn't outlive its school" {
   rule = "a history doesn't outlive its school"
   expect broken_rule(:manager, db => db.schools.remove("oak")) == rule
