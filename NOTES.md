@@ -82,5 +82,5 @@
 - A school's screen offers Undo to the person who recorded its confirmation or decline, for 15 minutes by the server's clock, and only while that's the newest entry in its history. A reopening, a changed order, an undo and an answer that an earlier release saved can't be undone.
 - An undo puts back what the answer replaced: a waiting school's day to call back, or an order's count, finished pages and turn. Details that were edited since stay as they are.
 - The history keeps an answer that was undone, with its note, and says who undid it, with the page counts of any order that went or came back.
-- Undo is for the answer that the screen showed, and never for a later one. A screen that's left open may go on showing it after the 15 minutes. An undo that's refused saves nothing, and the person is told why.
+- Undo is for the answer that the screen showed, and never for a later one. A screen that's left open goes on showing it after the 15 minutes, so that a press can be told that it's too late. An undo that's refused saves nothing, and the person is told why.
 - Wherever a school's screen gives its backward schedule, it says that those days are worked backward, keeping room for every waiting school, and that the work plan sets the ready day.

@@ -39,15 +39,14 @@ pub fn newest_entry(who: TestClient, id: Str) -> Text {
 
 // This expects the undo to be on offer, and to need no warning.
 pub fn undo_answer(who: TestClient, id: Str) {
-  entry_id = newest_entry(who, id)
-  expect who.send(Server.schools.profile(id)).undoable == entry_id
-  who.send(Server.answers.undo(id, entry_id, []))
+  expect who.send(Server.schools.profile(id)).can_undo
+  who.send(Server.answers.undo(id, newest_entry(who, id), []))
 }
 
 // An undo that isn't allowed isn't offered, and saves nothing.
 pub fn expect_no_undo(who: TestClient, id: Str, entry_id: Str, reason: Str) {
   before = who.send(Server.schools.profile(id))
-  expect before.undoable != some(Text(entry_id))
+  expect not (before.can_undo and before.history[0].id == entry_id)
   expect who.send(Server.warning.for_undo(id, entry_id)).is_empty()
   expect who.send(Server.answers.undo(id, entry_id, [])) fails e and e.message.contains(reason)
   expect who.send(Server.schools.profile(id)) == before
@@ -346,7 +345,7 @@ test "an answer can be undone until it's 15 minutes old, and no later" {
     decline_school(ann, oak)
     entry = ann.send(Server.schools.profile(oak)).history[0]
     move_clock(entry.at + 15m - 1s - Clock.now())
-    expect ann.send(Server.schools.profile(oak)).undoable == entry.id
+    expect ann.send(Server.schools.profile(oak)).can_undo
     move_clock(each(2s, 24h))
     expect_no_undo(ann, oak, entry.id, "too late")
   })

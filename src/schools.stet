@@ -48,8 +48,8 @@ export query overview(user: User, db: State, now: Now) -> Overview {
 
 pub data Happening { key id: Text, at: Moment, author: Text, event: Event, note: Text }
 
-// `safe_day_alone` is what the last safe day would be if the shop had no other work. `undoable`
-// is the id of the entry in `history` that this person may undo.
+// `safe_day_alone` is what the last safe day would be if the shop had no other work. `history` is
+// newest first, and `can_undo` is whether this person may undo its first entry.
 pub data Profile {
   today: Date,
   school: Listed,
@@ -57,7 +57,7 @@ pub data Profile {
   safe_day_alone: Date,
   pages_per_day: Int,
   history: List<Happening>,
-  undoable: Text?,
+  can_undo: Bool,
 }
 
 spec fn Profile.shows(self, current: Outlook, id: Str) -> Bool {
@@ -90,14 +90,13 @@ export query profile(user: User, db: State, now: Now, id: Text) -> Profile {
     safe_day_alone: safe_day_alone(current.plan, booking),
     pages_per_day: settings.pages_per_day,
     history: happenings,
-    undoable: undoable(db, user, now, id, happenings),
+    can_undo: can_undo(db, user, now, id, happenings),
   }
 }
 
-fn undoable(db: State, user: User, now: Moment, id: Str, newest_first: [Happening]) -> Text? {
-  newest = try newest_first.first()
-  _ = access.school_after_undo(db, user, now, id, newest.id) catch _ { return none }
-  newest.id
+fn can_undo(db: State, user: User, now: Moment, id: Str, newest_first: [Happening]) -> Bool {
+  _ = access.school_after_undo(db, user, now, id, newest_first[0].id) catch _ { return false }
+  true
 }
 
 fn safe_day_alone(whole: Plan, booking: Booking) -> Date {

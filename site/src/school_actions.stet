@@ -14,10 +14,18 @@ import ./answer_dialog { AnswerDialog, News, status_of }
 import ./form_parts { FormDialog, FormFooter }
 import ./late_warning { LateWarning, named }
 
-pub view SchoolActions(school: Listed, today: Date, is_manager: Bool) {
+// `newest_id` is that of the newest entry in the school's history.
+pub view SchoolActions(
+  school: Listed,
+  today: Date,
+  is_manager: Bool,
+  newest_id: Text,
+  can_undo: Bool,
+) {
   live decision = calls.deciding_on(status_of(school))
   var news: News? = none
   var is_reopening = false
+  var undoing: Text? = none
 
   // One press reopens a school that declined, unless that needs a warning.
   action reopen_declined() {
@@ -26,6 +34,16 @@ pub view SchoolActions(school: Listed, today: Date, is_manager: Bool) {
     await Server.answers.reopen(@decision.seen, []) catch e {
       if e.code != "new_warning" { fail e }
       @is_reopening = true
+    }
+  }
+
+  // An undo takes one press too, unless it needs a warning.
+  action undo(entry_id: Text) {
+    skip if running
+
+    await Server.answers.undo(school.id, entry_id, []) catch e {
+      if e.code != "new_warning" { fail e }
+      @undoing = entry_id
     }
   }
 
@@ -64,6 +82,7 @@ pub view SchoolActions(school: Listed, today: Date, is_manager: Bool) {
         <Icon name={icons.rotate_ccw}/>"Reopen"
       </button>
     }
+    <UndoButton key={newest_id} is_allowed={can_undo} on.undo={undo(newest_id)}/>
     if is_manager {
       <Menu class="ghost icon" aria-label="More">
         view label() { <Icon name={icons.ellipsis}/> }
@@ -86,6 +105,26 @@ pub view SchoolActions(school: Listed, today: Date, is_manager: Bool) {
       on.close={@is_reopening = false}
     />
   }
+  if @undoing is some(entry_id) {
+    <UndoDialog school={school} entry_id={entry_id} today={today} on.close={@undoing = none}/>
+  }
+}
+
+// If the time runs out while this is on the screen, it stays for one more press. That tells the
+// person that it's too late, where they'd otherwise look for a button that has gone.
+view UndoButton(is_allowed: Bool, on.undo) {
+  var was_allowed = is_allowed
+
+  if is_allowed or @was_allowed {
+    <button
+      on.click={
+        on.undo()
+        @was_allowed = is_allowed
+      }
+    >
+      <Icon name={icons.undo_2}/>"Undo"
+    </button>
+  }
 }
 
 view ReopenDialog(school: Listed, today: Date, on.reopen: List<Listing>, on.close) {
@@ -106,6 +145,23 @@ view ReopenDialog(school: Listed, today: Date, on.reopen: List<Listing>, on.clos
       }
       <LateWarning made_late={@made_late} today={today}/>
       <FormFooter submit="Reopen it" on.cancel={on.close()}/>
+    </form>
+  </FormDialog>
+}
+
+view UndoDialog(school: Listed, entry_id: Text, today: Date, on.close) {
+  live warning = Server.warning.for_undo(school.id, entry_id)
+  live made_late = @warning else []
+
+  <FormDialog title="Undo this answer?" subtitle={school.details.name} on.close={on.close()}>
+    <form
+      on.submit={
+        await Server.answers.undo(school.id, entry_id, named(@made_late))
+        on.close()
+      }
+    >
+      <LateWarning made_late={@made_late} today={today}/>
+      <FormFooter submit="Undo it" on.cancel={on.close()}/>
     </form>
   </FormDialog>
 }

@@ -23,7 +23,13 @@ view SchoolScreen(id: Text) at "/schools/{id}" in Shell {
       <h1>{@school.details.name}</h1>
       <p><StandingBadge standing={@school.timing.standing}/>" {wording.order_size(@school)}"</p>
     </hgroup>
-    <SchoolActions school={@school} today={@profile.today} is_manager={@is_manager}/>
+    <SchoolActions
+      school={@school}
+      today={@profile.today}
+      is_manager={@is_manager}
+      newest_id={@profile.history[0].id}
+      can_undo={@profile.can_undo}
+    />
   </header>
   if @school.delivery is some(delivery) {
     <div class="card delivery">
