@@ -5,7 +5,7 @@
 import calls { Edit }
 import server/scenarios { TestClient, kill, start }
 import ./account { signed_in }
-import ./answers { as_seen_by }
+import ./answers { as_seen_by, expect_no_undo, newest_entry }
 import ./calendar { Weekday, date }
 import ./forecast { Harm, Listing }
 import ./history { Event }
@@ -27,6 +27,8 @@ type Step =
   | confirm(Which, pages: Small)
   | decline(Which)
   | reopen(Which)
+  | undo(Which)
+  | slip(Which, pages: Small)  // an answer that's undone at once
   | update_order(Which, left: Small, finished: Small)
   | revise(Which, days_away: Small, likely: Small)
   | set_up(Pace, shipping_days: Pace, day_of_rest: Weekday)
@@ -36,12 +38,15 @@ type Step =
 type Steps = List<Step> where it.size <= 12
 
 // The schools are in the order that they were added, and each history is oldest first. `confirmed`
-// has the positions of those that have confirmed, in the order that they did.
+// has the positions of those that have confirmed, in the order that they did, and `turns_taken`
+// also has those whose orders have gone. `replaced` is what each school's last answer replaced.
 data Model {
   schools: List<Drawn>,
   histories: List<List<Event>>,
   settings: Settings,
   confirmed: List<Int> = [],
+  turns_taken: List<Int> = [],
+  replaced: Map<Which, plan.Kind> = Map(),
   days_off: List<time.DayNumber> = [],
 }
 
@@ -152,6 +157,36 @@ fn Model.take_step(edit self, manager: TestClient, ids: [Text], step: Step) {
         manager.send(Server.answers.reopen(as_seen_by(manager, id), warned_of))
       })
     }
+    :undo(which) => {
+      (i, id) = (Int(which), ids[Int(which)])
+      entry_id = newest_entry(manager, id)
+      if not @can_undo(which) {
+        return expect_no_undo(manager, id, entry_id, "isn't an answer")
+      }
+
+      @schools[i].kind = @replaced.get(which) else panic("it has answered")
+      @histories[i].push(:undone(earlier.schools[i].school().answer, @schools[i].school().answer))
+      @confirmed = [0, 1, 2]
+        .filter(it => @schools[it].kind is :confirmed(_, _))
+        .sorted_by(
+          it => @turns_taken.find_last_where(taken => taken == it) else panic("it confirmed")
+        )
+      @send_warned(earlier, manager.send(Server.warning.for_undo(id, entry_id)), warned_of => {
+        manager.send(Server.answers.undo(id, entry_id, warned_of))
+      })
+    }
+    :slip(which, pages) => {
+      kind = @schools[Int(which)].kind
+      if kind is :declined { return }
+      before = manager.send(Server.schools.overview())
+      @take_step(
+        manager,
+        ids,
+        if kind is :waiting { :confirm(which, pages) } else { :decline(which) },
+      )
+      @take_step(manager, ids, :undo(which))
+      expect manager.send(Server.schools.overview()) == before
+    }
     :update_order(which, left, finished) => {
       :confirmed(was_left, was_finished) = @schools[Int(which)].kind else return
       (id, was, pages) = (ids[Int(which)], was_left + was_finished, left + finished)
@@ -205,10 +240,17 @@ fn Model.answer(edit self, which: Which, kind: plan.Kind, events: [Event]) {
     @confirmed.retain(i => i != Int(which))
   } else if not @confirmed.has(Int(which)) {
     @confirmed.push(Int(which))
+    @turns_taken.push(Int(which))
   }
 
+  @replaced[which] = @schools[Int(which)].kind
   @schools[Int(which)].kind = kind
   @histories[Int(which)].extend(events)
+}
+
+// One person takes every step, and they take far less than 15 minutes.
+fn Model.can_undo(self, which: Which) -> Bool {
+  @histories[Int(which)].last() is some(:confirmed(_) | :declined)
 }
 
 fn Model.expect_same_screens(self, manager: TestClient, ids: [Text]) {
@@ -226,6 +268,7 @@ fn Model.expect_same_screens(self, manager: TestClient, ids: [Text]) {
     expect overview.schools.has(profile.school)
     expect profile.school.answer == @schools[i].school().answer
     expect profile.history.map(it => it.event) == @histories[i].reversed()
+    expect profile.can_undo == @can_undo(which)
     expect sent.last_safe_day.map(it => Int(it.day_number())) == @last_safe_day(which)
     expect profile.school.delivery == @forward().delivery(i)
     expect (sent.standing is :missed) == @has_missed(which)
@@ -258,6 +301,24 @@ test "the server agrees with a plain list of schools" (
   steps: Steps,
 ) with scenarios {
   set_time_limit(2m)
+  compare_with_model(drawn, pace, steps)
+}
+
+// Generated steps seldom do this to schools that start together.
+test "declined orders get their turns back, whichever is undone first" with scenarios {
+  (first, second): (Which, Which) = each((:oak, :elm), (:elm, :oak))
+  compare_with_model([(9, 3); 3], 1, [
+    :confirm(:oak, 2),
+    :confirm(:elm, 3),
+    :decline(:elm),
+    :decline(:oak),
+    :confirm(:ash, 4),
+    :undo(first),
+    :undo(second),
+  ])
+}
+
+fn compare_with_model(drawn: [(Small, Small); 3], pace: Pace, steps: Steps) {
   play(() => {
     manager = signed_in("manager")
     var model = Model {
