@@ -67,6 +67,8 @@ async function makeLargestChanges() {
 
   await saveWarned("schools/update", await forDetails(id, larger), { id, change: { was: details, now: larger } });
   await call("answers/decline", { seen: seen("waiting"), note: "" });
+  await undoWarned(id, schoolCount);
+  await call("answers/decline", { seen: seen("waiting"), note: "" });
   await saveWarned("answers/reopen", await forAnswer("waiting"), { seen: seen("declined") });
   await call("schools/update", { id, warned_of: [], change: { was: larger, now: details } });
   await saveWarned("answers/confirm", await forAnswer({ confirmed: { pages } }), { seen: seen("waiting"), pages, note: "" });
@@ -100,9 +102,17 @@ async function checkWorkPlan() {
   assert.ok(warning.every(({ delivery }) => delivery.ready.late));
   await saveWarned("answers/update_order", warning, { id, change: { was, now }, note: "" }, orderCount);
   assert.equal((await timed("schools/overview")).forecast.late_count, orderCount);
-  await timed("schools/profile", { id });
+  await call("answers/decline", { seen: { id, answer: { confirmed: now } }, note: "" });
+  await undoWarned(id, orderCount);
+  assert.deepEqual((await call("schedule/work_ahead")).order_ids, confirming);
   await timed("production/preview", { proposed: await call("production/settings") });
   for (const [name, took] of slowest) console.log(`${name} took up to ${took} ms.`);
+}
+
+async function undoWarned(id, namedCount) {
+  const { history: [{ id: entry_id }], can_undo } = await timed("schools/profile", { id });
+  assert.ok(can_undo);
+  await saveWarned("answers/undo", await timed("warning/for_undo", { id, entry_id }), { id, entry_id }, namedCount);
 }
 
 const slowest = new Map();
