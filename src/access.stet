@@ -41,11 +41,24 @@ pub fn school_to_answer(db: State, user: User, id: Str) -> School {
   saved
 }
 
+pub spec fn may_undo(db: State, user: User, now: Moment, id: Str, entry_id: Str) -> Bool {
+  (some(saved), some(entry)) = (db.schools.row(id), db.entry_at((id, entry_id))) else return false
+  replaced = entry.replaced else return false
+  db.is_newest((id, entry_id))
+    and db.entries.row((id, entry_id))?.owner == user.id
+    and now - entry.at <= 15m
+    and (user.role >= roles.Role.manager.rank()
+      or (saved.answer is not :confirmed(_) and replaced.answer.finished() == 0))
+}
+
 const time_to_undo = 15m
 
 // What a school would be if this person undid an answer now. `entry_id` is the answer's, in the
 // school's history. If they may not undo it, this fails with the reason.
 pub fn school_after_undo(db: State, user: User, now: Moment, id: Str, entry_id: Str) -> School {
+  claim succeeds == may_undo(db, user, now, id, entry_id)
+  claim if succeeds { db.once_undone(id, entry_id) == result }
+
   saved = school(db, user, id)
   newest = history_of(db, user, id).first() else panic("a history begins when its school is added")
   if newest.id != entry_id {
@@ -79,6 +92,12 @@ pub data Signed { id: Text, author_id: Text, entry: Entry }
 // A school's history, newest first. This is a query's only way to look inside an entry, so nothing
 // can show one without a signed-in user.
 pub fn history_of(db: State, _user: User, school_id: Str) -> List<Signed> {
+  claim if result.first() is some(newest) {
+    db.is_newest((school_id, newest.id))
+      and db.entries.row((school_id, newest.id))?.owner == newest.author_id
+      and db.entry_at((school_id, newest.id)) == Entry { ..newest.entry, note: "" }
+  }
+
   db.entries.all().under(school_id).reversed().to_list().map(((key, stored)) => Signed {
     id: key.1,
     author_id: stored.owner,

@@ -1,4 +1,6 @@
 // Following a school up: the calls, its answer, and changes to an order that it has confirmed.
+part answers_undoing
+
 import calls { Edit, Seen }
 import server/backend { Now, Tx, User }
 import ./access
@@ -61,6 +63,11 @@ export mutation confirm(
   }
 
   claim if succeeds { warning.is_fair(warned_of, old db, db, old tx.now) }
+  claim if succeeds {
+    any key: (Text, Text) {
+      key.0 == seen.value.id and is_after_answering(db, old db, key)
+    }
+  }
 
   id = seen.value.id
   saved = access.school(db, user, id)
@@ -73,6 +80,11 @@ export mutation confirm(
 
 export mutation decline(user: User, edit db: State, edit tx: Tx, seen: Seen<Status>, note: Note) {
   claim if succeeds { db.schools.row(seen.value.id)?.answer is some(:declined) }
+  claim if succeeds and not identical(db, old db) {
+    any key: (Text, Text) {
+      key.0 == seen.value.id and is_after_answering(db, old db, key)
+    }
+  }
 
   id = seen.value.id
   saved = access.school_to_answer(db, user, id)
@@ -121,6 +133,8 @@ export mutation undo(
   entry_id: Text,
   warned_of: List<Listing>,
 ) {
+  claim if succeeds { access.may_undo(old db, user, old tx.now, id, entry_id) }
+  claim if succeeds { is_after_undoing(db, old db, (id, entry_id)) }
   claim if succeeds { warning.is_fair(warned_of, old db, db, old tx.now) }
 
   saved = access.school(db, user, id)

@@ -77,6 +77,12 @@ export query profile(user: User, db: State, now: Now, id: Text) -> Profile {
     any shown: Outlook { shown.is_current(db, now) and result.shows(shown, id) }
   }
 
+  claim if succeeds {
+    result.history.first() is some(newest)
+      and db.is_newest((id, newest.id))
+      and result.can_undo == access.may_undo(db, user, now, id, newest.id)
+  }
+
   _ = access.school(db, user, id)
   current = outlook.current(db, user, now)
   settings = current.plan.settings

@@ -80,11 +80,33 @@ pub fn State.record(
   claim any key: (Text, Text) {
     key.0 == school_id
       and is_new_entry(old self, self, key, event)
+      and @entry_at(key) == Entry { at: old tx.now, event, note: "", replaced }
       and @entries.differs_only_at(old @entries, key)
   }
 
   entry = Entry { at: tx.now, event, note, replaced }
   @entries.insert((school_id, tx.new_id()), Private(tx.user_id, entry))
+}
+
+// An entry, without its note.
+pub spec fn State.entry_at(self, key: (Text, Text)) -> Entry? { opened(try @entries.row(key)) }
+
+// Ids sort in the order that their entries were added.
+pub spec fn State.is_newest(self, key: (Text, Text)) -> Bool {
+  @entries.row(key) is not none and every other: (Text, Text) {
+    other.0 != key.0 or other.1 <= key.1 or @entries.row(other) is none
+  }
+}
+
+// A school with what one of its answers replaced. Its details are as they are now.
+pub spec fn State.once_undone(self, id: Str, entry_id: Str) -> School? {
+  (saved, replaced) = (try @schools.row(id), try @entry_at((id, entry_id))?.replaced)
+  School {
+    details: saved.details,
+    answer: replaced.answer,
+    call_back: replaced.call_back,
+    turn: if replaced.answer is :waiting { 0 } else { saved.turn },
+  }
 }
 
 pub const database = saved_state.Database<State>.new()
@@ -161,6 +183,16 @@ pub State is saved_state.Stored {
 
     kept_turns = tx.keeps_rule("a school keeps its turn until it's waiting again", turns_stand)
     proved require kept_turns
+
+    // So an undo needn't remember the turn of a school that was waiting.
+    no_early_turns = schools.all_new_values(
+      before.schools,
+      it => it.answer is :waiting and it.turn > 0,
+      is_early => not is_early,
+    )
+
+    kept_waiting = tx.keeps_rule("a school that's waiting has no turn", no_early_turns)
+    proved require kept_waiting
 
     none_finished =
       schools.all_new_values(before.schools, it => it.answer.finished(), pages => pages == 0)
@@ -260,8 +292,18 @@ fn all_undos(before: State, after: State, rule: fn(Private<Entry>, School) -> Bo
   after.entries.all_changes(before.entries, (key, _, now) => {
     (some(stored), some(saved)) = (now, after.schools.get(key.0)) else return true
     if opened(stored).event is not :undone(_, _) { return true }
-    before.entries.all().under(key.0).to_list().last() is some((_, newest)) and rule(newest, saved)
+    newest_entry(before, key.0) is some((_, newest)) and rule(newest, saved)
   })
+}
+
+fn newest_entry(db: State, school_id: Str) -> ((Text, Text), Private<Entry>)? {
+  claim if result is some((key, stored)) {
+    key.0 == school_id and db.is_newest(key) and db.entries.row(key) == stored
+  } else {
+    every key: (Text, Text) { key.0 != school_id or db.entries.row(key) is none }
+  }
+
+  db.entries.all().under(school_id).to_list().last()
 }
 
 // Whether a change added this event to a school's history.

@@ -101,6 +101,12 @@ test "not even a production manager can change an order's turn" {
     == "a school keeps its turn until it's waiting again"
 }
 
+test "a school can't keep a turn while it's waiting" {
+  early = School { ..school_named("oak", :waiting), turn: 7 }
+  expect broken_rule(:manager, db => db.schools.put("oak", early))
+    == "a school that's waiting has no turn"
+}
+
 test "a new order takes the last turn, keeps it when it's corrected, and loses it when it's reopened" {
   var db = sample_state()
   db.schools.put("ash", School { ..school_named("ash", order_of(9, finished: 9)), turn: 7 })

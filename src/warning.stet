@@ -56,6 +56,11 @@ export query for_answer(user: User, db: State, now: Now, id: Text, answer: Answe
 
 // Whom an undo would make late. If it isn't allowed there's no warning, and the undo says why.
 export query for_undo(user: User, db: State, now: Now, id: Text, entry_id: Text) -> List<Harm> {
+  claim succeeds
+    and if access.may_undo(db, user, now, id, entry_id) {
+      db.once_undone(id, entry_id) is some(school) and is_for_saving(result, db, now, id, school)
+    }
+
   restored = access.school_after_undo(db, user, now, id, entry_id) catch _ { return [] }
   for_saving(db, user, now, id, restored)
 }
@@ -124,7 +129,7 @@ spec fn is_for_saving(named: [Harm], db: State, now: Moment, id: Str, changed: S
 }
 
 // Whether one school has been saved, and nothing else that the schedule depends on has changed.
-spec fn is_after_saving(after: State, before: State, id: Str, changed: School) -> Bool {
+pub spec fn is_after_saving(after: State, before: State, id: Str, changed: School) -> Bool {
   after.schools.row(id) == changed
     and after.schools.differs_only_at(before.schools, id)
     and outlook.saved_settings(after) == outlook.saved_settings(before)

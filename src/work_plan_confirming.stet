@@ -36,6 +36,18 @@ proof fn queues_add_up(
   claim meaning.pages_needed_before(work.waiting.rows(), day) == likely_before(rows, day)
 }
 
+// The days depend only on the plan and the date, so the same schools always get the same days.
+pub proof fn the_same_plan_gives_the_same_days(one: Outlook, other: Outlook, booking: Booking) {
+  require identical(one.plan, other.plan) and one.today == other.today
+  claim one.work.delivery(booking) == other.work.delivery(booking)
+
+  (rows, day) = (one.plan.rows(), booking.school.details.first_day.day_number())
+  queues_add_up(one.work, one.plan, rows, booking.row(), day)
+  queues_add_up(one.work, one.plan, rows, booking.row(), day + 1)
+  queues_add_up(other.work, other.plan, rows, booking.row(), day)
+  queues_add_up(other.work, other.plan, rows, booking.row(), day + 1)
+}
+
 // A school that confirms gets the ready day and the cautious day that it was offered.
 pub proof fn a_school_gets_the_days_it_was_offered(
   before: Outlook,
