@@ -84,7 +84,9 @@ test "the card below the ready day says that its own days are worked backward" {
     ash = add_school(ann, "Ash", "2027-02-01", 950)
     confirm_pages(ann, ash, 950)
     tab = ann.open_tab("/schools/{ash}")
+    tab.resize(each(1280, 390), 800)
     expect tab.is_visible(ready("Tue, Feb 2, 2 days late"))
+    expect tab.is_visible("Jan 11 to Jan 22") and tab.is_visible(css(".steps-caption"))
     expect tab.texts(css(".steps strong"))[0] == "Jan 11 to Jan 22"
     expect tab.texts(css(".card .steps-caption")) == [
       "These days are worked backward from the first day of class, keeping room for every waiting school. The work plan sets the ready day.",
