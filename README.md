@@ -2,8 +2,8 @@
 
 A braille publisher's follow-up list. It schedules all expected transcription backward from each school's first day of class, and gives each school a last safe day to confirm its books. It also plans the confirmed work forward from today, and says when each school's books will be ready.
 
-- **Coordinators** work down a call list that has the most pressing school on top. They log calls, set a day to call back, and record each answer. They can tell a school its ready day, and the cautious day that it would have if every waiting school confirmed. If a change to a school would make any school late, they're told before they save it.
-- **The production manager** sets the pages per day, the working days and the holidays, and can try a pace before saving it. They also record finished pages, correct confirmed counts and invite people.
+- **Coordinators** work down a call list that has the most pressing school on top. They log calls, set a day to call back, and record each answer. They can tell a school its ready day, and the cautious day that it would have if every waiting school confirmed. If a change to a school would make any school late, they're told before they save it. For 15 minutes they can undo a decline that they recorded, from the school's screen.
+- **The production manager** sets the pages per day, the working days and the holidays, and can try a pace before saving it. They also record finished pages, correct confirmed counts and invite people. Only they can undo a confirmation, and only one of their own.
 - **Everyone** sees the schedule, as a timeline of schools or a calendar of days, and the work plan under Production. They see each other's changes as they happen.
 
 Today counts as a whole working day until midnight. So once today's finished pages are recorded, up to a day's pages may seem to fit when they don't, and a ready day may seem a working day sooner than it is.
@@ -56,18 +56,24 @@ Open http://127.0.0.1:8081 and sign in with those, as the first production manag
 - If nothing else has changed, the school then has the ready day and the cautious day that it was offered.
 - Confirming the likely count moves nothing in the backward schedule, and no other order's cautious day. It gets no warning if all the pages fit.
 
+**Undoing** (src/answers_undoing.stet, src/answers.stet, src/access.stet and src/schools.stet):
+- A school's screen is told that Undo is allowed just when the newest entry in its history is an answer that saved what it replaced, is that person's own, and is at most 15 minutes old. For a confirmation, or an order with finished pages, they also have to be a production manager. An undo is saved only then.
+- Every confirmation and decline saves what it replaced. An undo puts back that answer and day to call back, with an order's turn, and changes no details and no other school.
+- If nothing else has changed, including the date, an answer and its undo leave every school as it was, with the same last safe day, ready day and cautious day.
+
 **The warning** (src/forecast_promises.stet, src/warning.stet, src/schools.stet and src/answers.stet):
 - It names the schools that would newly miss their day, or have more pages that don't fit. With no warning, no school gains such a page, and work that all fitted still fits.
 - With no warning, no order becomes late, or late by more days. That it names no order needlessly, and notices a delay past the year 9999, is only tested.
-- A new school, a new estimate or first day, a confirmation, a reopening or a changed order is saved only if it comes with a warning that names every school that it hurts at that moment. The server checks that on each such save, and the check is proved to refuse nothing else. That the page sends the warning that it showed is only tested.
+- A new school, a new estimate or first day, a confirmation, a reopening, an undo or a changed order is saved only if it comes with a warning that names every school that it hurts at that moment. The server checks that on each such save, and the check is proved to refuse nothing else. That the page sends the warning that it showed is only tested.
 
 **Every change that the server can make** (src/state.stet):
 - Only a production manager can alter, reopen, decline or remove a confirmed order, or change its school's name or first day.
-- An order keeps its turn for as long as it's confirmed.
+- An order keeps its turn for as long as it's confirmed, and holds on to it while it's declined. A waiting school has none.
+- Nobody undoes someone else's answer, or one that's over 15 minutes old by the server's clock. An undo puts back just what the newest entry replaced.
 - Only a production manager can record finished pages, remove a school, or set the pace and the days off.
 - Each entry in a history is saved under the account that made it, and a history is never rewritten.
-- Every answer, and every change to a confirmed order, adds an entry of the right kind to that school's history, with the right page counts.
-- No new entry gives an answer, a count or a date that disagrees with what was saved. This says nothing of its note, its time or how a call went.
+- Every answer, every undo and every change to a confirmed order adds an entry of the right kind to that school's history, with the right page counts.
+- No new entry gives an answer, a count or a date that disagrees with what was saved, or is wrong about its time or what it replaced. This says nothing of its note or how a call went.
 
 ### Where the proofs stop
 - They end at what a query returns. Signing in, sending the reply and drawing it are only tested.
@@ -78,9 +84,10 @@ Open http://127.0.0.1:8081 and sign in with those, as the first production manag
 A history doesn't outlive its school, no school is newly listed twice for one first day, nobody takes a name that someone else goes by, every known sender of an open invitation is a production manager who isn't disabled, and no more pages are finished than were confirmed. The proved rules about changes are checked again too.
 
 ## What's only tested
-- That a fair request is accepted, and that a school's details, the settings, a closure and a changed order are saved as they were typed. That ids sort in the order that schools were added, and that a school's screen is sent its history. For these, src/outlook.tests takes generated steps on both the server and a slow model that places one page at a time, backward and forward.
+- That a fair request is accepted, and that a school's details, the settings, a closure and a changed order are saved as they were typed. That ids sort in the order that schools and entries were added, and that a school's screen is sent its history. For these, src/outlook.tests takes generated steps on both the server and a slow model that places one page at a time, backward and forward.
 - That the warning which the page asks for is enough to save its change, and that declining or removing a school, or editing its other details, makes nobody late.
 - The pace that it would take to catch up.
+- That an undo which is allowed is accepted, that one which is refused says why, and that an order whose decline is undone goes ahead of those that confirmed meanwhile for the same first day.
 - That orders from an earlier release go first on a tie, in the order that their schools were added.
 - Speed. With 2,000 schools, the server answered each query in about a tenth of a second or less, and Chromium drew each list in about a third of a second or less. The scripts time just the server.
 - That a note is saved or refused, and which names count as the same.
@@ -105,4 +112,5 @@ For a hosting service, run `stet release --verify --target x86_64-linux-gnu` and
 - ADMIN_EMAIL and ADMIN_PASSWORD add a production manager. Use an address that's yours, since its mail can reset the password. If no production manager can sign in, a new address adds another. They can demote or disable each other.
 - When you upgrade from a release that didn't save who sent each invitation, withdraw by hand any from a manager who has already left. To go back to that release, first withdraw those that were sent since and are still open, or it won't start.
 - Once this release has saved a confirmation, a release from before the work plan won't start on the data, since it would lose the orders' turns. Back up before you upgrade.
+- Once this release has saved a confirmation or a decline, a release from before Undo won't start on the data either. Answers that were recorded before the upgrade can't be undone.
 - SMTP is the mail relay's HOST:PORT, and SMTP_LOGIN is user:password@HOST if it needs a login. MAIL_FROM is the sender's address, and SITE_URL is where a mail's links lead.
