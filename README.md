@@ -10,7 +10,7 @@ Today counts as a whole working day until midnight. So once today's finished pag
 
 Disabling a production manager, or making them a coordinator, withdraws the invitations that they sent. **An account that was already accepted stays,** even if it's a second one of their own, so look through People when a manager leaves.
 
-NOTES.md has the rules.
+NOTES.md has the rules, and REVIEWS.md has the bugs that the last review found.
 
 ## Starting it
 You need Stet, and Node 22.15 or later.
@@ -29,24 +29,27 @@ Open http://127.0.0.1:8081 and sign in with those, as the first production manag
 - A waiting school counts for its likely pages, a confirmed one for its unfinished pages, and a declined one has no pages on any day.
 - A date is a working day just when its weekday is worked and no closure covers it.
 - No day has more pages than the shop completes in a day, and a day off has none.
-- Every school is in the schedule once, and all its pages are done by its due day.
-- The school whose class starts later is scheduled later. Of two that start together, the one with the lower id is.
+- Every school is in the schedule once, with all its pages on or before its due day. Pages that don't fit are put on days that have already passed.
+- The school whose class starts later is scheduled later. Of two that start together, the one that was added first is.
 - Each school's work ends as late as its due day allows, or just where the next school's begins. These rules allow only one schedule.
-- Some pages are said not to fit just when, by some due day, more are due than the working days from today can hold.
-- No school is marked as missed if all the work would fit after today, or on a day off, after the next working day.
-- None of a school's work falls on or before its last safe day, and some does by the next working day. Its work starts and finishes on the days that are given for it. These two leave out a backlog that runs back past the year 0.
+- The app says that some pages don't fit exactly when, by some due day, more are due than the working days from today can hold.
+- No school is marked as missed if all the work would fit after the first working day that hasn't passed.
+- None of a school's work falls on or before its last safe day, and some does by the next working day. Its work starts and finishes on the days that are given for it.
 - Every waiting school has a last safe day, and is marked as missed exactly when that's before today.
 
+Answering by the last safe day doesn't promise books on time. The schedule leaves pages that don't fit in the past, but the shop still has to do them, so go by the ready day.
+
 **The work plan,** for any schools, pace and days off (src/work_plan.stet and its parts, and src/queue.stet):
-- It holds just the unfinished confirmed orders, by first day of class, then by turn, then by id.
+- It holds just the unfinished confirmed orders. The one whose class starts first goes first, and on a tie, the one with the earlier turn. An order gets its turn when it's confirmed.
 - No day has more pages than the pace, and a day off or a past day has none. A working day is full if any page is left for a later one.
-- An order's pages on its days add up to those that are unfinished, and its ready day is the last of those days. This leaves out work that runs past the year 9999.
+- An order's pages on its days add up to those that are unfinished, and its ready day is the last of those days.
 - A ready day is late by the calendar days after the due day, and has no date if it's after 2099. The count of late orders and the warning go by the same lateness.
 - No order is late if, by each order's due day, the working days from today can hold the confirmed pages that are due.
 - An order's cautious day is the ready day that it has once every waiting school confirms its likely pages.
 
 **What the screens are sent** (src/outlook.stet, src/schools.stet and src/schedule.stet):
-- The call list, a school's screen and the calendar each get that schedule's figures, and the first two get each school's ready and cautious days, for the saved schools, pace and days off, and for today in the shop's time zone. A preview gets the forecast for the settings that are being tried.
+- The call list, a school's screen and the calendar get the schedule for the saved schools, pace and days off, as of today in the shop's time zone. The first two also get each school's ready and cautious days.
+- Trying a pace gives the number of missed schools, late orders and pages that don't fit, for the settings that are being tried.
 - The call list gets every school, with the earliest last safe day first. A school's screen is refused only if there's no such school.
 - Production gets the work plan's orders in order, and its first ten working days with each order's pages. The confirmation dialog gets the days for the count that it sends, if the school is waiting.
 - The calendar gets every day of its month. A day's shares add up to its load, which is within the saved pace, and is nothing on a day off.
@@ -57,36 +60,41 @@ Open http://127.0.0.1:8081 and sign in with those, as the first production manag
 - Confirming the likely count moves nothing in the backward schedule, and no other order's cautious day. It gets no warning if all the pages fit.
 
 **Undoing** (src/answers_undoing.stet, src/answers.stet, src/access.stet and src/schools.stet):
-- A school's screen is told that Undo is allowed just when the newest entry in its history is an answer that saved what it replaced, is that person's own, and is at most 15 minutes old. For a confirmation, or an order with finished pages, they also have to be a production manager. An undo is saved only then.
+- A person may undo an answer exactly when it's their own, is at most 15 minutes old, is the newest entry in the school's history, and was saved with what it replaced. To undo a confirmation, or to put back finished pages, they also have to be a production manager.
+- A school's screen is told whether they may, and an undo is saved only if they may.
 - Every confirmation and decline saves what it replaced. An undo puts back that answer and day to call back, with an order's turn, and changes no details and no other school.
 - If nothing else has changed, including the date, an answer and its undo leave every school as it was, with the same last safe day, ready day and cautious day.
 
 **The warning** (src/forecast_promises.stet, src/warning.stet, src/schools.stet and src/answers.stet):
 - It names the schools that would newly miss their day, or have more pages that don't fit. With no warning, no school gains such a page, and work that all fitted still fits.
-- With no warning, no order becomes late, or late by more days. That it names no order needlessly, and notices a delay past the year 9999, is only tested.
-- A new school, a new estimate or first day, a confirmation, a reopening, an undo or a changed order is saved only if it comes with a warning that names every school that it hurts at that moment. The server checks that on each such save, and the check is proved to refuse nothing else. That the page sends the warning that it showed is only tested.
+- With no warning, no order becomes late, or late by more days. That it names no order needlessly is only tested.
+- A new school, a new estimate or first day, a confirmation, a reopening, an undo or a changed order is saved only if it comes with a warning that names every school that it hurts at that moment. The server checks that on each such save, and the check is proved to refuse nothing else.
+
+That the person saw the warning isn't proved. Tests check that the page draws the one that it sends, but on a short screen it can be scrolled out of view.
 
 **Every change that the server can make** (src/state.stet):
-- Only a production manager can alter, reopen, decline or remove a confirmed order, or change its school's name or first day.
+- Only a production manager can alter, reopen, decline or remove a confirmed order, or change its school's name or first day. Once it's declined, anyone can change those two, and an undo brings the order back under the new name.
 - An order keeps its turn for as long as it's confirmed, and holds on to it while it's declined. A waiting school has none.
 - Nobody undoes someone else's answer, or one that's over 15 minutes old by the server's clock. An undo puts back just what the newest entry replaced.
 - Only a production manager can record finished pages, remove a school, or set the pace and the days off.
-- Each entry in a history is saved under the account that made it, and a history is never rewritten.
-- Every answer, every undo and every change to a confirmed order adds an entry of the right kind to that school's history, with the right page counts.
+- Each entry in a history is saved under the account that made it, and a history is never rewritten. The name that's shown for that account is only tested.
+- Every answer, reopening and undo adds an entry to that school's history, and so does every change to an order's count or finished pages. A new or changed order's entry has its page counts. That an undo's entry calls it an undo is only tested, and a new name gets no entry.
 - No new entry gives an answer, a count or a date that disagrees with what was saved, or is wrong about its time or what it replaced. This says nothing of its note or how a call went.
 
 ### Where the proofs stop
 - They end at what a query returns. Signing in, sending the reply and drawing it are only tested.
 - They're about calls that return, so they don't rule out a panic. They trust Stet's store, dates and time zones.
+- The order in which schools and entries were added is taken from their ids. That ids sort that way is only tested.
+- A school's days aren't proved if its work runs back past the year 0, or on past 9999. Nor is the warning about a delay past 9999.
 - The rules about changes don't cover entries that an earlier release saved.
 
 ## What's checked on every save
 A history doesn't outlive its school, no school is newly listed twice for one first day, nobody takes a name that someone else goes by, every known sender of an open invitation is a production manager who isn't disabled, and no more pages are finished than were confirmed. The proved rules about changes are checked again too.
 
 ## What's only tested
-- That a fair request is accepted, and that a school's details, the settings, a closure and a changed order are saved as they were typed. That ids sort in the order that schools and entries were added, and that a school's screen is sent its history. For these, src/outlook.tests takes generated steps on both the server and a slow model that places one page at a time, backward and forward.
+- That a fair request is accepted, and that a school's details, the settings, a closure and a changed order are saved as they were typed. That a school's screen is sent its history. For these, src/outlook.tests takes generated steps on both the server and a slow model that places one page at a time, backward and forward.
 - That the warning which the page asks for is enough to save its change, and that declining or removing a school, or editing its other details, makes nobody late.
-- The pace that it would take to catch up.
+- The pace that it would take to catch up. It leaves out overdue orders, so it can be too low while there are any.
 - That an undo which is allowed is accepted, that one which is refused says why, and that an order whose decline is undone goes ahead of those that confirmed meanwhile for the same first day.
 - That orders from an earlier release go first on a tie, in the order that their schools were added.
 - Speed. With 2,000 schools, the server answered each query in about a tenth of a second or less, and Chromium drew each list in about a third of a second or less. The scripts time just the server.
