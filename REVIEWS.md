@@ -44,3 +44,44 @@ These may be deliberate, but each could hurt someone.
 - **Size:** 100,000 pages at 1 a week, the first and last months of the calendar, and every time zone. With 2,000 schools and 20,000 calls, the call list's query took 0.1 seconds.
 
 I didn't try an upgrade from an earlier release, a real mail relay, a real phone or a screen reader.
+
+## January 8, 2027, a second review, at 65e5eee
+
+The code hasn't changed, so the four bugs above are still open. I looked where that review didn't, and my cases start from the same office. Each bug here breaks the same rule as one above, but by a different input, so try both after a fix.
+
+### Bugs, worst first
+
+**1. Typing a count and pressing Enter goes past the warning before anyone could read it.**
+- Input: in Chromium at 1280 by 900, with nobody else at work. Ann presses Confirm on Elm, types 5000 by mistake for 500, and presses Enter once. Her keys are 0.15 seconds apart, including the Enter.
+- Right answer: nothing is saved until she has had the chance to read the warning and cancel. NOTES.md says that no change makes a school late "until the person has been shown a warning that names it", and that they "may go ahead or cancel".
+- What it did: it confirmed 5,000 pages, which makes Elm 58 days late, and which Ann can't undo. The warning was drawn 0.13 seconds before her Enter, and was gone in under 0.2. With 0.1 seconds of network delay, it was drawn only 0.03 seconds before. With 0.4, the same keys were rightly stopped, and the warning stayed.
+
+**2. It names a pace that meets "every due day that's still ahead" when no pace can.**
+- Input: Elm confirms 600, and the production manager adds days off from January 8 to January 22. No order is overdue, and Oak's books are due on January 24.
+- Right answer: it doesn't promise that. Oak's due day is 16 days ahead with no working day before it, so Oak is late even at 100,000 pages a day. Elm alone would take 280, since Oak's 800 pages go first.
+- What it did: it said "Meeting every due day that's still ahead would take 120 pages a day". With 120 saved, Oak and Elm are both 9 days late. README.md admits a wrong pace only while an order is overdue.
+
+**3. A blank braille cell makes a colleague's name, or a listed school's, count as a new one.**
+- Input: Ann goes by "ann". Bob sets his name to "ann" followed by U+2800, which is the space in braille text, and logs a call to Elm. He then adds "Elm" followed by U+2800, for February 1 with 300 likely.
+- Right answer: both are refused. NOTES.md says that names are the same if they differ only in spacing or invisible characters.
+- What it did: it saved both. In Chromium, his call reads as "ann", with only a wider gap after it. The call list has two schools that read "Elm", and both are scheduled. The server also took "ann" followed by U+0001 or U+007F, and a name that's nothing but U+2800.
+
+### For the owner to decide
+These may be deliberate, but each could hurt someone.
+- **Logging a call silently drops a promised call-back.** Ann logs a call with a call-back on January 12, and a colleague then logs "No answer". Their dialog doesn't show her day, its own field starts empty, and saving it clears the call-back.
+- **Days off make orders late with no warning and no preview.** The dialog in bug 2 said nothing before it made both orders late. The pace at least has a preview.
+- **The month's total suggests room that has gone.** Add Ash, for February 1 with 300 likely. The calendar says "1,600 of 2,100 pages scheduled" for January, though every day from today is full. The other 500 are on days that have passed.
+- **An invitation that can't be used looks like any other.** When the relay refused an address, the page still said "The invitation is on its way", and only the server's log said otherwise. People lists that person as "Invited", as it does someone whose link has expired.
+- **Nothing asks for the time zone.** Saving the pace clears the reminder and leaves UTC. Elm is then shown as missed at 4:10 PM in Los Angeles on January 22, its last safe day.
+- **A disabled coordinator's schools still look followed up.** The call list and the school's screen give their name, with no sign that they've left.
+- **Two terms of one school look alike under Production.** With a second Oak confirmed for February 8, neither row nor its Update dialog gives the first day, so finished pages can go on the wrong order.
+
+### What I tried, and found nothing wrong in
+- **Upgrades,** from builds of 79d71c5, c4c6c42 and 2a378be, each killed with orders, calls, days off and open invitations saved. The schools and their days were the same afterward, and an old order kept its place through a decline and its undo. Each older build started again on untouched data, refused it once there was a new answer, and lost nothing.
+- **Mail,** with a relay of my own that hung, dropped the connection or refused an address, and with none set. An invitation was still sent after a kill, and not after it was withdrawn.
+- **Accounts:** inviting a member's address or a malformed one, a link that's 40 days old, disabling its sender, an ADMIN_EMAIL that's already a member's, and a demotion or a disabling while the screen is open. Also a session that ends during a call's notes, Back after signing out, and signing in before the script has come.
+- **Forms, in Chromium:** a colleague's change while Confirm, Remove, Reopen, Edit or Update is open, counts such as "1,200", "1.200" and "1e3", a note that's too long, and a double click on a closure's Remove.
+- **Lists:** the Schools table's search, sort and filter, with odd names and addresses, a screen 320 wide, nine tabs at once, and printing or tabbing through a call list of 251 schools. A name of 120 letters with no space makes its school's screen scroll sideways, which I don't count.
+- **Size:** with 2,000 schools and 30 closures of two months each, the call list's query took 0.2 seconds.
+
+I couldn't try a backup, since `stet deploy docker` needs a tool that isn't installed here. I didn't try a relay with TLS, a real phone or a screen reader.
