@@ -2,10 +2,12 @@
 // as january.tests says.
 import test_tabs { BrowserTab, css }
 import server/scenarios { wait }
+import ../account { signed_in }
+import ../answers { confirm_pages }
 import ../main { play }
 import ../people { coordinator }
 import ../school { Order }
-import ../schools { add_school, listed }
+import ../schools { add_school, change_details, details_of, listed }
 import ./january { January, start_january }
 
 with scenarios, test_tabs
@@ -85,5 +87,101 @@ test "on a short screen, Save brings a colleague's warning into view and saves n
     tab.click("Go ahead anyway")
     expect january.pages_behind(january.oak) == 300
     expect listed(january.ann, january.elm).details.books == "Algebra 1"
+  })
+}
+
+// Each dialog that can make a school late, other than those that open only to give the warning.
+table Change | button: Str {
+  adding     | "Add school"
+  editing    | "Save"
+  confirming | "Confirm order"
+  recounting | "Save order"
+  reopening  | "Reopen it"
+}
+
+// Fills in a change that takes the last 300 pages of room, on a short screen.
+fn Change.begin(self, january: January) -> BrowserTab {
+  school_id = if self is :recounting { january.oak } else { january.elm }
+  if self is :reopening {
+    change_details(january.ann, school_id, details_of("Elm", "2027-02-01", 800))
+    confirm_pages(january.ann, school_id, 500)
+  }
+
+  tab = signed_in("manager").open_tab(if self is :adding { "/" } else { "/schools/{school_id}" })
+  tab.resize(844, 340)
+  match self {
+    :adding => {
+      tab.click("Add a school")
+      tab.type("School name", "Yew")
+      tab.type("First day of class", "2027-02-01")
+      tab.type("Likely page count", "300")
+    }
+    :editing => {
+      tab.click("Edit details")
+      tab.type("Likely page count", "800")
+    }
+    :confirming => {
+      tab.click("Confirm")
+      tab.type("Confirmed page count", "800")
+    }
+    :recounting => {
+      tab.click("Update order")
+      tab.type("Confirmed page count", "1100")
+    }
+    :reopening => {
+      tab.click("More")
+      tab.click("Reopen")
+      tab.focus("Reopen it")
+    }
+  }
+
+  tab
+}
+
+type Press = enter | click
+
+fn Press.send(self, tab: BrowserTab, change: Change) {
+  if self is :enter { tab.press("enter") } else { tab.click(change.button) }
+}
+
+fn January.pages_expected(self) -> Int {
+  @ann.send(Server.schools.overview()).schools.sum(it => it.timing.work?.pages else 0)
+}
+
+test "in every dialog, a change that hurts nobody takes one press" {
+  set_time_limit(2m)
+  play(() => {
+    (january, change) = (start_january(), each(Change.all))
+    tab = change.begin(january)
+    expect not tab.is_visible("Go ahead anyway")
+    each(Press.all).send(tab, change)
+    expect january.pages_expected() == 1600 and tab.count(css("dialog")) == 0
+  })
+}
+
+test "in every dialog, only going ahead makes a school late, and the warning is then in view" {
+  set_time_limit(3m)
+  play(() => {
+    (january, change, press) = (start_january(), each(Change.all), each(Press.all))
+    tab = change.begin(january)
+
+    // Ash takes the room either before the first press, or while that's on its way.
+    if each(false, true) {
+      tab.set_network(:late_request(2s))
+      press.send(tab, change)
+    }
+
+    _ = add_school(january.ann, "Ash", "2027-02-01", 300)
+    wait(5s)
+    tab.set_network(:ok)
+    for _ in 0..3 {
+      press.send(tab, change)
+      wait(1s)
+      expect january.pages_expected() == 1600 and january.pages_behind(january.oak) == 0
+      expect is_warning_in_view(tab)
+    }
+
+    tab.click("Go ahead anyway")
+    expect january.pages_behind(january.oak) == 300 and tab.count(css("dialog")) == 0
   })
 }
