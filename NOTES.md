@@ -21,7 +21,7 @@
 - Every page that's still expected is scheduled, and none after its books are due.
 - Pages are said not to fit only if no order of the work would fit them. No school is missed if all the work would fit after the first working day that hasn't passed.
 - Confirming the likely count moves nobody's last safe day.
-- No change to a school makes any school late, or later, until the person has been shown a warning that names it.
+- No change to a school makes any school late, or later, until the person has chosen to go ahead, with a warning that names it in view.
 - If a school answers by its last safe day, none of its work was needed before it answered.
 - A last safe day that has passed is shown as missed. On the day itself, it isn't missed yet.
 
@@ -60,8 +60,10 @@
 - The warning is given for adding a school, changing its likely page count or first day, confirming or reopening it, undoing its answer, and changing a confirmed count or finished pages. The pace and the days off don't get it.
 - It names the schools that would newly miss their day, or have more pages that don't fit. That can be the school itself. One that's being added, or is going back to waiting, is named if it would be missed.
 - It also names each order that would become late, or late by more days, including the one being confirmed, and gives its new ready day. That holds after 2099 too. A cautious day alone causes no warning.
-- The person may go ahead or cancel. Cancelling saves nothing, and adds nothing to the history. A change that hurts nobody takes no extra step.
-- If by the time of saving a change would hurt a school that the warning didn't name, it isn't saved. The new warning is shown, what was typed is kept, and a second press goes ahead. A school that was named doesn't stop the save, even if its ready day has moved since.
+- The person may go ahead or cancel. Cancelling saves nothing, and adds nothing to the history. A change that hurts nobody takes one press.
+- Enter in a field, or a dialog's usual button, never saves a change that needs a warning. It brings the warning into view, and keeps what was typed. The warning is just above the dialog's buttons, and has its own, "Go ahead anyway", which Tab reaches last.
+- The dialogs for an undo, and for reopening a school that declined, open only to give the warning. So their usual button goes ahead.
+- If by the time of saving a change would hurt a school that the warning didn't name, it isn't saved. The new warning is shown, what was typed is kept, and the person has to choose again. A school that was named doesn't stop the save, even if its ready day has moved since.
 - A warning about one of a school's terms doesn't cover another. If it names a school twice, it gives each first day.
 - Until the production manager sets the pace, the app assumes 100 pages a day, Monday to Friday, and says so.
 - "Today" is the date in the shop's time zone, which is UTC until the production manager picks one. It counts as a whole working day until midnight, even once its finished pages are recorded.

@@ -2,7 +2,7 @@
 
 A braille publisher's follow-up list. It schedules all expected transcription backward from each school's first day of class, and gives each school a last safe day to confirm its books. It also plans the confirmed work forward from today, and says when each school's books will be ready.
 
-- **Coordinators** work down a call list that has the most pressing school on top. They log calls, set a day to call back, and record each answer. They can tell a school its ready day, and the cautious day that it would have if every waiting school confirmed. If a change to a school would make any school late, they're told before they save it. For 15 minutes they can undo a decline that they recorded, from the school's screen.
+- **Coordinators** work down a call list that has the most pressing school on top. They log calls, set a day to call back, and record each answer. They can tell a school its ready day, and the cautious day that it would have if every waiting school confirmed. If a change to a school would make any school late, they're told, and it's saved only if they choose to go ahead. For 15 minutes they can undo a decline that they recorded, from the school's screen.
 - **The production manager** sets the pages per day, the working days and the holidays, and can try a pace before saving it. They also record finished pages, correct confirmed counts and invite people. Only they can undo a confirmation, and only one of their own.
 - **Everyone** sees the schedule, as a timeline of schools or a calendar of days, and the work plan under Production. They see each other's changes as they happen.
 
@@ -70,7 +70,7 @@ Answering by the last safe day doesn't promise books on time. The schedule leave
 - With no warning, no order becomes late, or late by more days. That it names no order needlessly is only tested.
 - A new school, a new estimate or first day, a confirmation, a reopening, an undo or a changed order is saved only if it comes with a warning that names every school that it hurts at that moment. The server checks that on each such save, and the check is proved to refuse nothing else.
 
-That the person saw the warning isn't proved. Tests check that the page draws the one that it sends, but on a short screen it can be scrolled out of view.
+That the person saw the warning, and chose to go ahead, isn't proved. src/screens/going_ahead.tests tries Enter and the usual button in each dialog, on a short screen. A warning that's taller than the screen is shown from its start, and has its button at its end.
 
 **Every change that the server can make** (src/state.stet):
 - Only a production manager can alter, reopen, decline or remove a confirmed order, or change its school's name or first day. Once it's declined, anyone can change those two, and an undo brings the order back under the new name.

@@ -8,7 +8,7 @@
 }
 
 .alert > p, p.alert { max-width: none }
-.alert:has(> p + p) { flex-direction: column; gap: .25rem }
+.alert:has(> p + p), .alert:has(> p + button) { flex-direction: column; gap: .25rem }
 .columns { --column-width: 22rem }
 header > label { margin-inline-end: .75rem }
 .list > li:has(> .avatar) { gap: .75rem; align-items: center }
@@ -49,6 +49,11 @@ form > [role=status]:empty { position: absolute }
   grid-template-columns: repeat(auto-fit, minmax(12rem, 1fr));
   gap: 1rem;
 }
+
+/* The warning, which is drawn above any buttons that it follows */
+footer:has(+ #late-warning), #late-warning ~ * { order: 1 }
+#late-warning { scroll-margin-top: .5rem }
+#late-warning button { align-self: start; margin-top: .25rem }
 
 /* Ready days */
 .ready-days { margin: 0 }

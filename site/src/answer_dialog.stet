@@ -1,16 +1,16 @@
 // The dialog in which someone records news about a school. A screen draws it outside any list, so
 // that it stays open if a colleague's change moves the school's row.
-import calls
+import calls { Edit, Seen }
 import editing { Draft }
 import time { Date }
 import widgets/toasts
 import ../../src/answers { Status }
 import ../../src/outlook { Listed }
-import ../../src/school { Order, Pages }
+import ../../src/school { Note, Order, Pages }
 import ../../src/warning
 import ./call_form { CallForm }
 import ./form_parts { Field, FormDialog, FormFooter, NoteField }
-import ./late_warning { LateWarning, named }
+import ./late_warning { WarnedFooter, accepted, pointing_to_warning }
 import ./ready_days { Offer }
 import ./wording
 
@@ -55,13 +55,15 @@ view ConfirmForm(school: Listed, today: Date, on.close) {
     Server.warning.for_answer(school.id, @pages.map(count => :confirmed(Order { pages: count })))
   live made_late = @warning else []
 
+  fn save(seen: Seen<Status>, pages: Pages, note: Note, goes_ahead: Bool) {
+    await Server.answers.confirm(seen, accepted(@made_late, goes_ahead), pages, note)
+    toasts.show("{school.details.name} has confirmed.", kind: :success)
+    on.close()
+  }
+
   <form
     key={school.id}
-    on.submit={
-      await Server.answers.confirm(@decision.seen, named(@made_late), form)
-      toasts.show("{school.details.name} has confirmed.", kind: :success)
-      on.close()
-    }
+    on.submit={await save(@decision.seen, form) catch e { fail pointing_to_warning(e) }}
   >
     if school.answer is :confirmed(order) {
       <p class="alert warning" role="status">
@@ -83,10 +85,15 @@ view ConfirmForm(school: Listed, today: Date, on.close) {
         <Offer pages={typed} delivery={delivery} today={today}/>
       }
     </div>
-    <LateWarning made_late={@made_late} today={today} cause="That many pages"/>
     <p class="muted">"Once this is saved, only the production manager can change the count."</p>
     <NoteField label="Notes"/>
-    <FormFooter submit="Confirm order" on.cancel={on.close()}/>
+    <WarnedFooter
+      submit="Confirm order"
+      made_late={@made_late}
+      today={today}
+      cause="That many pages"
+      on.cancel={on.close()}
+    />
   </form>
 }
 
@@ -114,13 +121,15 @@ view OrderForm(id: Text, order: Order, today: Date, on.close) {
   live warning = Server.warning.for_answer(id, @draft.value().map(typed => :confirmed(typed)))
   live made_late = @warning else []
 
+  fn save(change: Edit<Order>, note: Note, goes_ahead: Bool) {
+    await Server.answers.update_order(id, accepted(@made_late, goes_ahead), change, note)
+    on.close()
+  }
+
   <form
     edits={edit @draft}
     key={id}
-    on.submit={
-      await Server.answers.update_order(id, named(@made_late), form)
-      on.close()
-    }
+    on.submit={await save(form) catch e { fail pointing_to_warning(e) }}
   >
     <div class="field-pair">
       <Field
@@ -132,11 +141,10 @@ view OrderForm(id: Text, order: Order, today: Date, on.close) {
       />
       <Field label="Confirmed page count" inputmode="numeric" value={edit @draft.pages} required/>
     </div>
-    <LateWarning made_late={@made_late} today={today}/>
     <p class="muted">
       "Finished pages leave the schedule, which can give other schools longer to answer."
     </p>
     <NoteField label="Notes"/>
-    <FormFooter submit="Save order" on.cancel={on.close()}/>
+    <WarnedFooter submit="Save order" made_late={@made_late} today={today} on.cancel={on.close()}/>
   </form>
 }

@@ -20,9 +20,9 @@ pub view FormDialog(title: Str, subtitle: Str = "", on.close, children: view()) 
   </dialog.AlertDialog>
 }
 
-pub view FormFooter(submit: Str, on.cancel) {
+pub view FormFooter(submit: Str, on.cancel, ...button) {
   <footer>
     <button type="button" on.click={on.cancel()}>"Cancel"</button>
-    <button class="primary">{submit}</button>
+    <button class="primary" ...>{submit}</button>
   </footer>
 }

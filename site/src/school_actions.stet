@@ -12,7 +12,7 @@ import ../../src/schools
 import ../../src/warning
 import ./answer_dialog { AnswerDialog, News, status_of }
 import ./form_parts { FormDialog, FormFooter }
-import ./late_warning { LateWarning, named }
+import ./late_warning { LateWarning, WarnedFooter, accepted, named, pointing_to_warning }
 
 // `newest_id` is that of the newest entry in the school's history.
 pub view SchoolActions(
@@ -99,6 +99,7 @@ pub view SchoolActions(
   }
   if @is_reopening {
     <ReopenDialog
+      key={school.id}
       school={school}
       today={today}
       on.reopen={await Server.answers.reopen(@decision.seen, value)}
@@ -131,20 +132,32 @@ view ReopenDialog(school: Listed, today: Date, on.reopen: List<Listing>, on.clos
   live warning = Server.warning.for_answer(school.id, :waiting)
   live made_late = @warning else []
 
+  // If the school declined, this opened only to give the warning, so its usual button goes ahead.
+  var is_only_a_warning = school.answer is :declined
+
+  fn reopen(goes_ahead: Bool) {
+    await on.reopen(accepted(@made_late, goes_ahead))
+    on.close()
+  }
+
   <FormDialog title="Reopen {school.details.name}?" on.close={on.close()}>
-    <form
-      on.submit={
-        await on.reopen(named(@made_late))
-        on.close()
-      }
-    >
+    <form on.submit={await reopen(form) catch e { fail pointing_to_warning(e) }}>
       if school.answer is :confirmed(_) {
         <p>
           "Its confirmed count and finished pages will be cleared, and it will go back on the call list."
         </p>
       }
-      <LateWarning made_late={@made_late} today={today}/>
-      <FormFooter submit="Reopen it" on.cancel={on.close()}/>
+      if @is_only_a_warning {
+        <LateWarning made_late={@made_late} today={today}/>
+        <FormFooter submit="Reopen it" name="goes_ahead" value="true" on.cancel={on.close()}/>
+      } else {
+        <WarnedFooter
+          submit="Reopen it"
+          made_late={@made_late}
+          today={today}
+          on.cancel={on.close()}
+        />
+      }
     </form>
   </FormDialog>
 }

@@ -1,16 +1,16 @@
 // The dialogs that add a school and edit one.
+import calls { Edit }
 import editing { Draft }
 import icons { Icon }
 import time { Date }
 import widgets/toasts
 import ../../src/account { Colleague }
-import ../../src/forecast { Harm }
 import ../../src/outlook { Listed }
 import ../../src/school { Details }
 import ../../src/schools
 import ../../src/warning
-import ./form_parts { Field, FormDialog, FormFooter }
-import ./late_warning { LateWarning, named }
+import ./form_parts { Field, FormDialog }
+import ./late_warning { WarnedFooter, accepted, pointing_to_warning }
 
 pub view AddSchoolButton(today: Date) {
   var is_open = false
@@ -33,19 +33,28 @@ view NewSchoolDialog(today: Date, on.close) {
   )
   live made_late = @warning else []
 
+  fn add(details: Details, goes_ahead: Bool) {
+    _ = await Server.schools.add(accepted(@made_late, goes_ahead), details)
+  }
+
   <FormDialog title="New school" on.close={on.close()}>
     <form
       edits={edit @draft}
       key={1}
       on.submit={
-        _ = await Server.schools.add(named(@made_late), form)
+        await add(form) catch e { fail pointing_to_warning(e) }
         toasts.show("The school has been added.", kind: :success)
         form.reset()
         on.close()
       }
     >
-      <SchoolFields details={edit @draft} made_late={@made_late} today={today}/>
-      <FormFooter submit="Add school" on.cancel={on.close()}/>
+      <SchoolFields details={edit @draft}/>
+      <WarnedFooter
+        submit="Add school"
+        made_late={@made_late}
+        today={today}
+        on.cancel={on.close()}
+      />
     </form>
   </FormDialog>
 }
@@ -71,22 +80,26 @@ view EditSchoolDialog(school: Listed, today: Date, on.close) {
   )
   live made_late = @warning else []
 
+  fn save(change: Edit<Details>, goes_ahead: Bool) {
+    await Server.schools.update(school.id, accepted(@made_late, goes_ahead), change)
+  }
+
   <FormDialog title="Edit school" on.close={on.close()}>
     <form
       edits={edit @draft}
       key={school.id}
       on.submit={
-        await Server.schools.update(school.id, named(@made_late), form)
+        await save(form) catch e { fail pointing_to_warning(e) }
         on.close()
       }
     >
-      <SchoolFields details={edit @draft} made_late={@made_late} today={today}/>
-      <FormFooter submit="Save" on.cancel={on.close()}/>
+      <SchoolFields details={edit @draft}/>
+      <WarnedFooter submit="Save" made_late={@made_late} today={today} on.cancel={on.close()}/>
     </form>
   </FormDialog>
 }
 
-view SchoolFields(edit details: Draft<Details>, made_late: [Harm], today: Date) {
+view SchoolFields(edit details: Draft<Details>) {
   live colleagues = Server.account.colleagues()
 
   <Field label="School name" value={edit @details.name} required autofocus autocomplete="off"/>
@@ -99,7 +112,6 @@ view SchoolFields(edit details: Draft<Details>, made_late: [Harm], today: Date) 
       required
     />
   </div>
-  <LateWarning made_late={made_late} today={today}/>
   <div class="field-pair">
     <Field label="Who to call" value={edit @details.contact} autocomplete="off"/>
     <Field label="Phone" type="tel" value={edit @details.phone} autocomplete="off"/>

@@ -50,7 +50,7 @@ test "someone goes ahead with a larger estimate, and lowers it with no warning" 
     january = start_january()
     tab = january.edit_elm()
     tab.type("Likely page count", "1400")
-    tab.click("Save")
+    tab.click("Go ahead anyway")
     expect january.pages_behind(january.oak) == 600
 
     tab.click("Edit details")
@@ -95,7 +95,7 @@ test "a new school is warned about if it would make another late, or be missed i
     tab.click("Add a school")
     fill_in(tab, "Fir", "2027-01-11", "100")
     expect_warning(tab, "Fir")
-    tab.click("Add school")
+    tab.click("Go ahead anyway")
     expect tab.texts(css("tbody tr > :nth-child(1)")) == ["Elm", "Fir", "Oak"]
     expect tab.texts(css("tbody tr > :nth-child(3)"))[1] == "Jan 7, 2027"
   })
@@ -107,7 +107,7 @@ test "an earlier first day is warned about, for the school that loses its place"
     tab = january.edit_elm()
     tab.type("First day of class", "2027-01-25")
     expect_warning(tab, "Elm")
-    tab.click("Save")
+    tab.click("Go ahead anyway")
     expect tab.is_visible("Missed its last safe day, Tue, Jan 5 (3 days ago).")
     expect january.pages_behind(january.elm) == 200
   })
@@ -133,7 +133,7 @@ test "an estimate that has become too large isn't saved until the new warning ha
     expect january.history_size(january.elm) == 1
     expect tab.value("Likely page count") == "800"
     expect_warning(tab, "Oak")
-    tab.click("Save")
+    tab.click("Go ahead anyway")
     expect january.pages_behind(january.oak) == 300
   })
 }
@@ -147,7 +147,7 @@ test "nor is a new school that no longer fits" {
     press_behind_a_colleague(tab, "Add school")
     expect january.pages_behind(january.oak) == 0 and tab.value("School name") == "Yew"
     expect_warning(tab, "Oak")
-    tab.click("Add school")
+    tab.click("Go ahead anyway")
     expect january.pages_behind(january.oak) == 300
   })
 }
@@ -171,7 +171,7 @@ test "the manager is warned about a larger confirmed count, and a coordinator is
     expect_no_warning(tab)
     tab.type("Confirmed page count", "1101")
     expect_warning(tab, "Oak", days: ["Oak would be ready on Mon, Jan 25, 1 day late."])
-    tab.click("Save order")
+    tab.click("Go ahead anyway")
     expect january.pages_behind(january.oak) == 1
   })
 }
@@ -188,7 +188,7 @@ test "the manager is warned about fewer finished pages, even if that's only true
     press_behind_a_colleague(tab, "Save order")
     expect january.pages_behind(january.oak) == 0 and tab.value("Finished so far") == "100"
     expect_warning(tab, "Oak")
-    tab.click("Save order")
+    tab.click("Go ahead anyway")
     expect january.pages_behind(january.oak) == 300
   })
 }
@@ -252,7 +252,7 @@ test "reopening a confirmed order is warned about, if its estimate is larger tha
     tab.click("Reopen")
     expect tab.has_text(css("dialog"), "Its confirmed count and finished pages will be cleared")
     expect_warning(tab, "Oak")
-    tab.click("Reopen it")
+    tab.click("Go ahead anyway")
     expect january.pages_behind(january.oak) == 600
   })
 }
@@ -272,7 +272,7 @@ test "confirming the likely count is warned about, if the school's own books wou
     tab = january.confirming("Elm")
     expect warning_in(tab)
       == [too_many_for("Elm"), "Elm would be ready on Mon, Feb 8, 8 days late."]
-    tab.click("Confirm order")
+    tab.click("Go ahead anyway")
     tab.visit("/production")
     expect tab.texts(css(".ready-days"))
       == ["Ready on Tue, Jan 19.", "Ready on Mon, Feb 8, 8 days late."]
@@ -300,7 +300,7 @@ test "a confirmation's warning gives the new day of each order that it makes lat
         == [too_many_for("Oak"), "Oak would be ready on Mon, Jan 25, 1 day late."]
     }
 
-    tab.click("Confirm order")
+    tab.click("Go ahead anyway")
     tab.visit("/schools/{january.oak}")
     expect tab.texts(css(".ready-days")) == ["The books will be ready on Mon, Jan 25, 1 day late."]
   })
@@ -326,7 +326,7 @@ test "a cautious day gets no warning, until a colleague's confirmation makes it 
     expect tab.value("Confirmed page count") == "800"
     expect warning_in(tab)
       == [too_many_for("Elm"), "Elm would be ready on Tue, Feb 2, 2 days late."]
-    tab.click("Confirm order")
+    tab.click("Go ahead anyway")
     expect listed(colleague, january.elm).answer == :confirmed(Order { pages: 800 })
   })
 }
@@ -346,7 +346,7 @@ test "an order keeps its turn when its first day moves, and a warning gives a ca
     expect_warning(tab, "Elm, Oak, and Fir", days: [
       "Elm would be ready on Mon, Feb 1, 1 day late. If all the other waiting schools confirm, the books would be ready on Tue, Feb 2, 2 days late.",
     ])
-    tab.click("Save")
+    tab.click("Go ahead anyway")
     expect tab.has_text(css(".delivery"), "The books will be ready on Mon, Jan 25.")
   })
 }

@@ -77,7 +77,7 @@ test "a count that makes a school late isn't saved before its warning has been s
     wait(5s)
     expect listed(ann, oak).answer == :waiting
     expect tab.is_visible("That many pages would leave too little time for Elm.")
-    tab.click("Confirm order")
+    tab.click("Go ahead anyway")
     expect listed(ann, oak).answer == :confirmed(Order { pages: 1800 })
   })
 }
@@ -113,7 +113,7 @@ test "whatever happens before the save arrives, late pages are saved only once t
     is_late = meanwhile is not :nothing | :lower_estimate
     if is_late {
       expect listed(ann, oak).answer == :waiting and tab.is_visible(warning)
-      tab.click("Confirm order")
+      tab.click("Go ahead anyway")
     }
 
     expect listed(ann, oak).answer == :confirmed(Order { pages: 2000 })

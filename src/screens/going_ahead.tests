@@ -44,7 +44,6 @@ test "Enter doesn't confirm a mistyped count at any speed, and confirms the righ
   play(() => {
     january = start_january()
     tab = january.mistype_elms_count(each(0s, 150ms, 1s, 1m))
-    wait(1s)
     tab.press("backspace")
     tab.press("enter")
     expect listed(january.ann, january.elm).answer == :confirmed(Order { pages: 500 })
@@ -183,5 +182,72 @@ test "in every dialog, only going ahead makes a school late, and the warning is 
 
     tab.click("Go ahead anyway")
     expect january.pages_behind(january.oak) == 300 and tab.count(css("dialog")) == 0
+  })
+}
+
+test "Enter that comes before the warning has is stopped only if the change needs one" {
+  play(() => {
+    (january, pages) = (start_january(), each(600, 6000))
+    tab = january.ann.open_tab("/")
+    tab.resize(844, 340)
+    tab.click("Confirm Elm")
+    tab.type("Confirmed page count", "{pages / 10}")
+    tab.set_network(:late_request(2s))
+    tab.press("0")
+    tab.press("enter")
+    wait(10s)
+    if pages == 600 {
+      expect listed(january.ann, january.elm).answer == :confirmed(Order { pages })
+    } else {
+      expect listed(january.ann, january.elm).answer == :waiting and is_warning_in_view(tab)
+    }
+  })
+}
+
+test "tabbing on from a count and typing a space doesn't go ahead" {
+  play(() => {
+    january = start_january()
+    tab = january.mistype_elms_count(1s)
+    for key in ["tab", "a", "space", "b"] { tab.press(key) }
+    expect tab.value("Notes") == "a b" and listed(january.ann, january.elm).answer == :waiting
+  })
+}
+
+test "a choice to go ahead doesn't cover a school that's named after it, or a later press" {
+  play(() => {
+    january = start_january()
+    tab = january.mistype_elms_count(1s)
+    tab.set_network(:late_request(2s))
+    tab.press_in("Go ahead anyway", "enter")
+    _ = add_school(january.ann, "Ash", "2027-02-01", 300)
+    wait(5s)
+    tab.set_network(:ok)
+    tab.press("enter")
+    wait(1s)
+    tab.press_in("Confirmed page count", "enter")
+    expect listed(january.ann, january.elm).answer == :waiting
+    expect warning_in(tab)[0]
+      == "That many pages would leave too little time for Elm, Ash, and Oak."
+    wait(1s)
+    tab.click("Go ahead anyway")
+    expect listed(january.ann, january.elm).answer == :confirmed(Order { pages: 5000 })
+  })
+}
+
+test "a warning that's taller than the screen is shown from its start" {
+  play(() => {
+    january = start_january()
+    for i in 1..=12 {
+      confirm_pages(january.ann, add_school(january.ann, "Yew {i}", "2027-02-08", 10), 10)
+    }
+
+    tab = january.ann.open_tab("/")
+    tab.resize(844, 340)
+    tab.click("Confirm Elm")
+    tab.type("Confirmed page count", "5000")
+    if each(true, false) { tab.press("enter") } else { tab.click("Confirm order") }
+    wait(1s)
+    (frame, warning) = (tab.bounding_box(css("dialog")), tab.bounding_box(css("dialog .alert")))
+    expect warning.height > frame.height and frame.y <= warning.y < frame.y + 20.0
   })
 }

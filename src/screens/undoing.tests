@@ -190,7 +190,7 @@ test "an undo that makes an order late gives its new ready day" {
     // Their own undo isn't taken for a colleague's change, which would stop the next press.
     tab.click("More")
     tab.click("Reopen")
-    tab.click("Reopen it")
+    tab.click("Go ahead anyway")
     expect history(tab)[0] == "Put back on the call list"
   })
 }
