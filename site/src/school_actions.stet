@@ -141,6 +141,7 @@ view ReopenDialog(school: Listed, today: Date, on.reopen: List<Listing>, on.clos
   }
 
   <FormDialog title="Reopen {school.details.name}?" on.close={on.close()}>
+    // allow(unchecked-edit): its only field is the button that was pressed.
     <form on.submit={await reopen(form) catch e { fail pointing_to_warning(e) }}>
       if school.answer is :confirmed(_) {
         <p>
