@@ -1,13 +1,15 @@
 // Whether the work fits, what pace it would take, and whom a change makes late.
+part forecast_pace
 part forecast_promises
 
 import time { Date }
+import ./meaning
 import ./outlook { Outlook }
 import ./plan {
   Booking, Plan, confirming_keeps_the_order, confirming_the_likely_count_moves_nobody, due_day,
-  work_that_could_fit_does,
+  pages_due_by, work_that_could_fit_does, working_days,
 }
-import ./school { Pages }
+import ./school { Pages, School }
 import ./timing
 import ./work_plan { Delivery }
 
@@ -22,6 +24,7 @@ pub fn of(shown: Outlook) -> Forecast {
   claim result.pages_behind
     == shown.plan.bookings.sum(it => shown.plan.pages_before(it, shown.today.day_number()))
   claim result.late_count == shown.work.late_count()
+  claim is_right_advice(result.pace_needed, shown.plan, shown.today)
 
   (plan, today) = (shown.plan, shown.today)
   Forecast {
@@ -42,6 +45,8 @@ fn pages_behind(plan: Plan, today: Date) -> Int {
 
 // The pages that are due by each day have to fit in the working days until then.
 fn pace_needed(plan: Plan, today: Date) -> Int? {
+  claim is_right_advice(result, plan, today)
+
   var pages_due = 0, needed = 0
   for _, booking in reverse plan.bookings {
     days_left = plan.calendar.number_of(due_day(plan.settings, booking.school) + 1)

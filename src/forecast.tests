@@ -1,8 +1,8 @@
 import ./calendar { date }
-import ./plan { plan_of, school_of }
+import ./plan { Drawn, Small, plan_of, school_of, works_on }
 import ./school { Order }
 import ./shop { PagesPerDay, Settings }
-import ./work_plan { order_of }
+import ./work_plan { SlowPlan, order_of }
 
 const today = date("2027-03-01")
 
@@ -30,6 +30,45 @@ test "the work fits at the pace that's needed, and at no less" (drawn: List<(Day
   if needed > 1 {
     too_slow = min(needed - 1, 100_000)
     expect pages_behind(plan_of(schools, Settings { pages_per_day: too_slow }), today) > 0
+  }
+}
+
+type FewSchools = List<Drawn> where it.size <= 8
+type SlowPace = Int where 1 <= it <= 4
+
+// Classes start from March 30 on, so some may have begun.
+test "at the advised pace every school with a working day left is on time, and at one less not" (
+  schools: FewSchools,
+  pages_per_day: SlowPace,
+  shipping_days: SlowPace,
+  weekdays: shop.Weekdays,
+  closed: List<Small>,
+  days_on: Small,
+) {
+  first = date("2027-03-20").day_number() + days_on
+  settings = Settings { pages_per_day, shipping_days, weekdays }
+  days_off: List<time.DayNumber> = closed.map(days => first + days - 1)
+  backward = plan_of(schools.map(it => it.school()), settings, days_off)
+  advice = of(Outlook(backward, Date.from_day_number(first)))
+
+  var model = SlowPlan { schools, confirmed: [], settings, days_off, today: first }
+  for i, drawn in schools {
+    if drawn.kind is :confirmed(_, _) { model.confirmed.push(i) }
+  }
+
+  for i in 0..schools.size { model.confirm_likely(i) }
+  promised = model.confirmed.filter(i => {
+    due = schools[i].school().details.first_day.day_number() - 1 - shipping_days
+    List
+      .filled_by(max(0, due - first + 1), days => first + days)
+      .any(day => works_on(day, weekdays, days_off))
+  })
+
+  model.settings.pages_per_day = advice.pace_needed else pages_per_day
+  expect promised.all(i => model.ready_day(i) is some(:on_time(_)))
+  if advice.pace_needed is some(needed) {
+    model.settings.pages_per_day = needed - 1
+    expect needed > pages_per_day and promised.any(i => model.ready_day(i) is some(:late(_, _)))
   }
 }
 

@@ -75,7 +75,7 @@ pub fn SlowPlan.ready_day(self, i: Int) -> ReadyDay? {
   if day <= due { :on_time(ready) } else { :late(ready, day - due) }
 }
 
-fn SlowPlan.confirm_likely(edit self, i: Int) {
+pub fn SlowPlan.confirm_likely(edit self, i: Int) {
   if @schools[i].kind is not :waiting { return }
   @schools[i].kind = :confirmed(@schools[i].likely, 0)
   @confirmed.push(i)

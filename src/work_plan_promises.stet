@@ -141,7 +141,7 @@ spec fn WorkPlan.could_be_on_time(self) -> Bool {
   }
 }
 
-spec fn WorkPlan.has_room_for(self, bookings: [Booking], due: DayNumber) -> Bool {
+pub spec fn WorkPlan.has_room_for(self, bookings: [Booking], due: DayNumber) -> Bool {
   plan.pages_due_by(@settings, bookings, due)
     <= plan.working_days(@calendar, @today.day_number(), due) * @settings.pages_per_day
 }
@@ -151,13 +151,53 @@ pub proof fn no_order_is_late_needlessly(work: WorkPlan) {
   claim work.late_count() == 0
 
   prove every i, order in work.orders.bookings { work.days_late(order) == 0 } by {
-    due = due_day(work.settings, order.school)
-    queue.pages_ahead_are_those_before(work.orders, i)
-    prove every it in work.orders.bookings[..i + 1] { due_day(work.settings, it.school) <= due }
-    prove order.end == plan.pages_due_by(work.settings, work.orders.bookings[..i + 1], due)
-    prove order.end <= plan.pages_due_by(work.settings, work.orders.bookings, due)
-    if is_planned(order.school) { pages_that_fit_are_on_time(work, order.end, due) }
+    an_order_that_has_room_is_on_time(work, i)
   }
+}
+
+pub proof fn an_order_that_has_room_is_on_time(work: WorkPlan, i: Int) {
+  require 0 <= i < work.orders.bookings.size
+
+  spec order = work.orders.bookings[i]
+  spec due = due_day(work.settings, order.school)
+
+  require work.has_room_for(work.orders.bookings, due)
+
+  claim work.days_late(order) == 0
+
+  queue.pages_ahead_are_those_before(work.orders, i)
+  prove every it in work.orders.bookings[..i + 1] { due_day(work.settings, it.school) <= due }
+  prove order.end == plan.pages_due_by(work.settings, work.orders.bookings[..i + 1], due)
+  prove order.end <= plan.pages_due_by(work.settings, work.orders.bookings, due)
+  if is_planned(order.school) { pages_that_fit_are_on_time(work, order.end, due) }
+}
+
+// The last of the orders that are due on a day ends after all the pages that are due by then.
+pub proof fn orders_that_are_on_time_have_room(work: WorkPlan, due: DayNumber, count: Int) {
+  require 0 <= count <= work.orders.bookings.size
+
+  spec orders = work.orders.bookings[..count]
+
+  require any order in orders { due_day(work.settings, order.school) == due }
+  require every order in orders {
+    if due_day(work.settings, order.school) == due {
+      meaning.is_unfinished_order(order.school) and work.days_late(order) == 0
+    }
+  }
+
+  claim work.has_room_for(orders, due)
+
+  last = orders[count - 1]
+  if due_day(work.settings, last.school) > due {
+    orders_that_are_on_time_have_room(work, due, count - 1)
+    return
+  }
+
+  queue.pages_ahead_are_those_before(work.orders, count - 1)
+  prove due_day(work.settings, last.school) == due
+  prove plan.pages_due_by(work.settings, orders, due) <= last.end
+  plan.numbers_count_working_days(work.calendar, work.today.day_number(), due)
+  calendar.later_days_have_higher_numbers(work.calendar, work.day_for(last.end) + 1, due + 1)
 }
 
 proof fn pages_that_fit_are_on_time(work: WorkPlan, pages: Int, due: DayNumber) {
