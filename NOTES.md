@@ -31,6 +31,7 @@
 - If nothing else has changed, a school that confirms gets just the days that were shown for it.
 - Confirming a likely count moves no other order's cautious day, and gets a warning only when some pages already don't fit.
 - If nothing else has changed, an answer and its undo leave every last safe day, ready day and cautious day as it was.
+- At the advised pace, every school that it promises is on time. At one page a day fewer, one isn't.
 - A screen says that a school's books will be late only when its ready day is late. It never hides that, even for an order that isn't "behind".
 
 ### The record
@@ -49,6 +50,8 @@
 - The last safe day is the last working day before a school's transcription has to start. So a school whose work has to start today has missed its day, though all its pages may still fit.
 - Only a school that's waiting has a last safe day, or can be missed. A confirmed order whose work should have begun is shown as "behind".
 - Work that doesn't fit runs back into days that have passed, and is counted as pages that don't fit. It never takes the place of a school whose class starts later, so the shortfall is on the schools that start soonest, even confirmed ones. The screens say how many pages don't fit, and leave what to do about it to the production manager.
+- The advised pace is the lowest at which every school with a working day left would be on time in the work plan, if all waiting schools confirmed their likely pages. It's named whenever it's above the shop's, even if it's more than can be set.
+- If any school has pages but no working day left before they're due, the notice says how many such schools no pace can help, and promises only the others. Their pages still go first.
 - A school that has missed its day can still confirm.
 - The work plan holds only the unfinished pages of confirmed orders. It runs forward from today, and orders may share a day.
 - In the work plan, the order whose class starts first goes first, and on a tie the one that confirmed first. Correcting an order or its first day keeps its turn, and reopening or declining it loses that, unless the decline is undone. Orders that an earlier release saved count as confirmed before all others, in the order that their schools were added.

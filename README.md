@@ -47,6 +47,11 @@ Answering by the last safe day doesn't promise books on time. The schedule leave
 - No order is late if, by each order's due day, the working days from today can hold the confirmed pages that are due.
 - An order's cautious day is the ready day that it has once every waiting school confirms its likely pages.
 
+**The advised pace** (src/forecast.stet and src/forecast_pace.stet):
+- If every waiting school confirmed its likely pages, then at that pace every school with a working day left would be on time in the work plan. At one page a day fewer, one wouldn't be.
+- It's given exactly when the shop's own pace falls short of that. The schools that no pace can help are counted as those with pages but no working day left.
+- Some pages don't fit exactly when there's such a pace or such a school.
+
 **What the screens are sent** (src/outlook.stet, src/schools.stet and src/schedule.stet):
 - The call list, a school's screen and the calendar get the schedule for the saved schools, pace and days off, as of today in the shop's time zone. The first two also get each school's ready and cautious days.
 - Trying a pace gives the number of missed schools, late orders and pages that don't fit, for the settings that are being tried.
@@ -94,7 +99,6 @@ A history doesn't outlive its school, no school is newly listed twice for one fi
 ## What's only tested
 - That a fair request is accepted, and that a school's details, the settings, a closure and a changed order are saved as they were typed. That a school's screen is sent its history. For these, src/outlook.tests takes generated steps on both the server and a slow model that places one page at a time, backward and forward.
 - That the warning which the page asks for is enough to save its change, and that declining or removing a school, or editing its other details, makes nobody late.
-- The pace that it would take to catch up. It leaves out overdue orders, so it can be too low while there are any.
 - That an undo which is allowed is accepted, that one which is refused says why, and that an order whose decline is undone goes ahead of those that confirmed meanwhile for the same first day.
 - That orders from an earlier release go first on a tie, in the order that their schools were added.
 - Speed. With 2,000 schools, the server answered each query in about a tenth of a second or less, and Chromium drew each list in about a third of a second or less. The scripts time just the server.

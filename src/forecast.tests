@@ -6,14 +6,31 @@ import ./work_plan { SlowPlan, order_of }
 
 const today = date("2027-03-01")
 
-test "1,301 pages in ten working days need 131 a day, whatever is already overdue" {
+test "1,301 pages in ten working days need 131 a day, and 136 behind 50 that are overdue" {
   due = [school_of(date("2027-03-08"), 300), school_of(date("2027-03-15"), 1001)]
-  expect of(Outlook(plan_of(due), today))
-    == Forecast { missed_count: 2, pages_behind: 301, pace_needed: 131, late_count: 0 }
-  expect of(Outlook(plan_of(due + [school_of(today, 50)]), today))
-    == Forecast { missed_count: 3, pages_behind: 351, pace_needed: 131, late_count: 0 }
-  expect of(Outlook(plan_of([]), today))
-    == Forecast { missed_count: 0, pages_behind: 0, pace_needed: none, late_count: 0 }
+  expect of(Outlook(plan_of(due), today)) == Forecast {
+    missed_count: 2,
+    pages_behind: 301,
+    beyond_help_count: 0,
+    pace_needed: 131,
+    late_count: 0,
+  }
+
+  expect of(Outlook(plan_of(due + [school_of(today, 50)]), today)) == Forecast {
+    missed_count: 3,
+    pages_behind: 351,
+    beyond_help_count: 1,
+    pace_needed: 136,
+    late_count: 0,
+  }
+
+  expect of(Outlook(plan_of([]), today)) == Forecast {
+    missed_count: 0,
+    pages_behind: 0,
+    beyond_help_count: 0,
+    pace_needed: none,
+    late_count: 0,
+  }
 }
 
 type DaysAway = Int where 1 <= it <= 30
@@ -64,6 +81,7 @@ test "at the advised pace every school with a working day left is on time, and a
       .any(day => works_on(day, weekdays, days_off))
   })
 
+  expect advice.beyond_help_count == model.confirmed.size - promised.size
   model.settings.pages_per_day = advice.pace_needed else pages_per_day
   expect promised.all(i => model.ready_day(i) is some(:on_time(_)))
   if advice.pace_needed is some(needed) {
@@ -92,8 +110,14 @@ test "a school that has missed its day is still warned about, if its pages would
   (oak.details.name, elm.details.name) = ("Oak", "Elm")
   full = plan_of([oak, elm])
   (oak_id, elm_id) = (full.bookings[0].id, full.bookings[1].id)
-  expect of(Outlook(full, today))
-    == Forecast { missed_count: 1, pages_behind: 0, pace_needed: none, late_count: 0 }
+  expect of(Outlook(full, today)) == Forecast {
+    missed_count: 1,
+    pages_behind: 0,
+    beyond_help_count: 0,
+    pace_needed: none,
+    late_count: 0,
+  }
+
   expect hurt_by_confirming(full, each(oak_id, elm_id), 500).is_empty()
   expect hurt_by_confirming(full, each(oak_id, elm_id), 501) == ["Elm"]
 }

@@ -5,6 +5,10 @@ spec fn working_days_left(plan: Plan, today: Date, booking: Booking) -> Int {
   working_days(plan.calendar, today.day_number(), due_day(plan.settings, booking.school))
 }
 
+spec fn is_beyond_help(plan: Plan, today: Date, booking: Booking) -> Bool {
+  meaning.expected_pages(booking.school) > 0 and working_days_left(plan, today, booking) == 0
+}
+
 // Whether a school has pages, and a working day left to do them on.
 spec fn is_promised(plan: Plan, today: Date, booking: Booking) -> Bool {
   meaning.expected_pages(booking.school) > 0 and working_days_left(plan, today, booking) > 0
@@ -126,4 +130,106 @@ proof fn the_same_pages_are_due(plan: Plan, after: Outlook, turn: Size, due: tim
 proof fn the_same_pages_are_needed(rows: [(Text, School)], others: [(Text, School)], day: Int) {
   require is_permutation(rows, others)
   claim meaning.pages_needed_before(rows, day) == meaning.pages_needed_before(others, day)
+}
+
+spec fn needs_no_advice(plan: Plan, today: Date) -> Bool {
+  is_enough(plan, today, plan.settings.pages_per_day)
+    and every booking in plan.bookings { not is_beyond_help(plan, today, booking) }
+}
+
+proof fn the_work_fits_just_if_no_advice_is_needed(plan: Plan, today: Date) {
+  claim plan.could_fit_from(today.day_number()) == needs_no_advice(plan, today)
+
+  prove every booking in plan.bookings {
+    meaning.expected_pages(booking.school)
+      <= pages_due_by(plan.settings, plan.bookings, due_day(plan.settings, booking.school))
+  }
+
+  if needs_no_advice(plan, today) {
+    prove every booking in plan.bookings {
+      has_room(plan, today, booking, plan.settings.pages_per_day)
+    } by {
+      every_due_day_has_room(plan, today, due_day(plan.settings, booking.school), 0)
+    }
+  }
+}
+
+// This covers the due day of a school that has no pages.
+proof fn every_due_day_has_room(plan: Plan, today: Date, due: time.DayNumber, first: Int) {
+  require needs_no_advice(plan, today) and 0 <= first <= plan.bookings.size
+  require due < calendar.latest_day
+  claim pages_due_by(plan.settings, plan.bookings[first..], due)
+    <= working_days(plan.calendar, today.day_number(), due) * plan.settings.pages_per_day
+
+  numbers_count_working_days(plan.calendar, today.day_number(), due)
+  booking = plan.bookings.get(first) else return
+  own_due = due_day(plan.settings, booking.school)
+  if own_due > due or meaning.expected_pages(booking.school) == 0 {
+    every_due_day_has_room(plan, today, due, first + 1)
+    return
+  }
+
+  numbers_count_working_days(plan.calendar, today.day_number(), own_due)
+  calendar.later_days_have_higher_numbers(plan.calendar, own_due + 1, due + 1)
+  prove every it in plan.bookings[first..] { due_day(plan.settings, it.school) <= own_due }
+  prove pages_due_by(plan.settings, plan.bookings[first..], due)
+    == pages_due_by(plan.settings, plan.bookings[first..], own_due)
+  prove pages_due_by(plan.settings, plan.bookings[first..], own_due)
+    <= pages_due_by(plan.settings, plan.bookings, own_due)
+}
+
+// ## How the code's running total gives the right advice
+
+// The pages of one booking, and of all those whose work is earlier.
+spec fn pages_from(plan: Plan, i: Int) -> Int {
+  plan.bookings[i..].sum(it => meaning.expected_pages(it.school))
+}
+
+spec fn keeps_up(plan: Plan, today: Date, first: Int, pace: Int) -> Bool {
+  every i in first..plan.bookings.size {
+    if is_promised(plan, today, plan.bookings[i]) {
+      pages_from(plan, i) <= working_days_left(plan, today, plan.bookings[i]) * pace
+    }
+  }
+}
+
+proof fn keeping_up_is_enough(plan: Plan, today: Date, pace: Int) {
+  claim keeps_up(plan, today, 0, pace) == is_enough(plan, today, pace)
+
+  if is_enough(plan, today, pace) {
+    prove every i, booking in plan.bookings {
+      pages_from(plan, i)
+        <= pages_due_by(plan.settings, plan.bookings, due_day(plan.settings, booking.school))
+    } by {
+      due = due_day(plan.settings, booking.school)
+      prove every it in plan.bookings[i..] { due_day(plan.settings, it.school) <= due }
+      prove pages_from(plan, i) == pages_due_by(plan.settings, plan.bookings[i..], due)
+    }
+  }
+
+  if keeps_up(plan, today, 0, pace) {
+    prove every i, booking in plan.bookings {
+      if is_promised(plan, today, booking) { has_room(plan, today, booking, pace) }
+    } by {
+      if is_promised(plan, today, booking) { keeping_up_leaves_room(plan, today, pace, i, 0) }
+    }
+  }
+}
+
+// Of the schools that are due with a promised one, the last that has pages is promised too.
+proof fn keeping_up_leaves_room(plan: Plan, today: Date, pace: Int, i: Int, first: Int) {
+  require 0 <= first <= i < plan.bookings.size
+  require keeps_up(plan, today, 0, pace) and is_promised(plan, today, plan.bookings[i])
+
+  spec due = due_day(plan.settings, plan.bookings[i].school)
+  claim pages_due_by(plan.settings, plan.bookings[first..], due)
+    <= working_days_left(plan, today, plan.bookings[i]) * pace
+
+  school = plan.bookings[first].school
+  if due_day(plan.settings, school) > due or meaning.expected_pages(school) == 0 {
+    keeping_up_leaves_room(plan, today, pace, i, first + 1)
+  } else {
+    prove due_day(plan.settings, school) == due
+    prove pages_due_by(plan.settings, plan.bookings[first..], due) <= pages_from(plan, first)
+  }
 }

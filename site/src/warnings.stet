@@ -4,6 +4,7 @@ import ./wording
 
 pub view Warnings(overview: Overview) {
   (forecast, pace) = (overview.forecast, overview.pages_per_day)
+  beyond_help = forecast.beyond_help_count
 
   if overview.pace_set_by is none {
     <div class="alert warning">
@@ -17,10 +18,18 @@ pub view Warnings(overview: Overview) {
     <div class="alert danger">
       <p>
         <strong>"{wording.pages(forecast.pages_behind)} won't fit in the time that's left."</strong>
+        if beyond_help == 1 {
+          " No pace can help one school, which has no working day left before its books are due."
+        } else if beyond_help > 1 {
+          " No pace can help {beyond_help.with_commas()} schools, which have no working day left before their books are due."
+        }
         if forecast.pace_needed is some(needed) {
-          " Meeting every due day that's still ahead would take {wording.pages(needed)} a day, and the shop does {pace.with_commas()}."
-        } else {
-          " No working day is left before they're due."
+          promise = if beyond_help == 0 {
+            "every due day that's still ahead"
+          } else {
+            "the other schools' due days"
+          }
+          " Meeting {promise} would take {wording.pages(needed)} a day, and the shop does {pace.with_commas()}."
         }
       </p>
     </div>

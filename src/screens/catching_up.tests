@@ -2,11 +2,11 @@
 import test_tabs { css }
 import server/scenarios { TestClient, move_clock }
 import ../account { signed_in }
-import ../answers { change_order, confirm_pages }
+import ../answers { change_order, confirm_pages, decline_school }
 import ../main { play }
 import ../production { close_shop, set_up_shop }
 import ../school { Order }
-import ../schools
+import ../schools { add_school }
 import ../shop { Settings }
 import ./january { start_january }
 
@@ -57,5 +57,19 @@ test "an order with only days off before it's due isn't promised, but its pages 
     expect at_pace(manager, 100).0 == notice(900, advice(280, 100))
     expect at_pace(manager, 280)
       == (notice(800), ["Ready on Wed, Jan 27, 3 days late.", "Ready on Fri, Jan 29."])
+  })
+}
+
+test "no pace is named when none can help any school, or for a school that has no pages" {
+  play(() => {
+    (january, manager) = (start_january(), signed_in("manager"))
+    decline_school(manager, add_school(manager, "Yew", "2027-02-02"))
+    close_shop(manager, "2027-01-08", "2027-01-29")
+    expect at_pace(manager, 100).0 == [
+      "1,300 pages won't fit in the time that's left. No pace can help 2 schools, which have no working day left before their books are due.",
+    ]
+
+    decline_school(manager, january.oak)
+    expect at_pace(manager, 100).0 == notice(500)
   })
 }
