@@ -1,10 +1,11 @@
 import test_tabs { BrowserTab, css }
-import server/scenarios { becomes_true, wait }
-import ../answers { Call }
+import server/scenarios { becomes_true, move_clock, wait }
+import ../answers { Call, decline_school }
 import ../calendar { date }
 import ../main { play }
 import ../people { coordinator }
-import ../schools { add_school }
+import ../schools { add_school, change_details, details_of }
+import ./january { start_january }
 import ./office { open_office }
 
 with scenarios, test_tabs
@@ -32,6 +33,28 @@ test "the list has the schools that are waiting, most pressing first, with their
 
     tab.click("Only my schools")
     expect tab.texts(css("h3")) == ["Elm"] and totals(tab) == ["0", "1", "0", "1,000"]
+  })
+}
+
+test "a school that would be late even by confirming now isn't said to have time" {
+  play(() => {
+    january = start_january()
+    decline_school(january.ann, january.elm)
+    move_clock(24h * 17)
+    fir = add_school(january.ann, "Fir", "2027-02-08", 300)
+    tab = january.ann.open_tab("/")
+    expect tab.texts(css("main h2, main h3")) == ["Late even if they confirm now", "Fir"]
+    expect deadlines(tab) == ["Answer by Tue, Feb 2 (in 8 days)"]
+    expect tab.texts(css(".ready-days"))
+      == ["If they confirm 300 pages now, the books would be ready on Mon, Feb 8, 1 day late."]
+    expect totals(tab) == ["0", "0", "0", "300"]
+    expect tab.has_text(css(".alert.danger"), "would take 110 pages a day")
+
+    change_details(january.ann, fir, details_of("Fir", "2027-02-08", 200))
+    wait(5s)
+    expect tab.texts(css("main h2, main h3")) == ["Still have time", "Fir"]
+    expect deadlines(tab) == ["Answer by Wed, Feb 3 (in 9 days)"]
+    expect not tab.has_text(css(".alert.danger"), "a day")
   })
 }
 
