@@ -1,8 +1,9 @@
 import test_tabs { BrowserTab, css }
 import server/scenarios { becomes_true, move_clock, wait }
-import ../answers { Call, decline_school }
+import ../answers { Call, confirm_pages, decline_school }
 import ../calendar { date }
 import ../main { play }
+import ../outlook { Listed }
 import ../people { coordinator }
 import ../schools { add_school, change_details, details_of }
 import ./january { start_january }
@@ -56,6 +57,45 @@ test "a school that would be late even by confirming now isn't said to have time
     expect deadlines(tab) == ["Answer by Wed, Feb 3 (in 9 days)"]
     expect not tab.has_text(css(".alert.danger"), "a day")
   })
+}
+
+type Few = Int where 0 <= it <= 5
+
+// Some of Oak's pages are overdue. They go first in the work plan, but move no last safe day.
+test "every waiting school is under the one heading that's true of it" (
+  drawn: [(Few, Few); 4],
+  overdue: Few,
+) {
+  set_time_limit(2m)
+  play(() => {
+    ann = coordinator("ann")
+    pages = 1 + overdue * 300
+    confirm_pages(ann, add_school(ann, "Oak", "2027-03-01", pages), pages)
+    for i, (away, size) in drawn {
+      _ = add_school(ann, "Elm {i}", "2027-03-{(3 + away * 5).zero_pad(2)}", 100 + size * 50)
+    }
+
+    waiting = ann.send(Server.schools.overview()).schools.filter(it => it.answer is :waiting)
+    (missed, others) = (
+      waiting.filter(it => it.timing.last_safe_day is some(day) and day < date("2027-03-01")),
+      waiting.filter(it => it.timing.last_safe_day is some(day) and day >= date("2027-03-01")),
+    )
+    in_time = others.filter(it => it.delivery?.ready is some(:on_time(_)))
+    soon = in_time.filter(it => it.timing.last_safe_day is some(day) and day <= date("2027-03-08"))
+
+    tab = ann.open_tab("/")
+    expect tab.texts(css("main h2, main h3"))
+      == under("Missed their last safe day", missed)
+        + under("Late even if they confirm now", others.filter(it => not in_time.has(it)))
+        + under("Have to answer within a week", soon)
+        + under("Still have time", in_time.filter(it => not soon.has(it)))
+    expect totals(tab)[..2]
+      == ["{missed.size}", "{others.count(it => it.timing.standing is :due_soon)}"]
+  })
+}
+
+fn under(heading: Str, members: [Listed]) -> List<Text> {
+  if members.is_empty() { [] } else { [Text(heading)] + members.map(it => Text(it.details.name)) }
 }
 
 test "each row has the latest call, and says when to call back" {
