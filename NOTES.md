@@ -72,6 +72,7 @@
 - "Today" is the date in the shop's time zone, which is UTC until the production manager picks one. It counts as a whole working day until midnight, even once its finished pages are recorded.
 - A first day of class or a day to call back can't be set in the past, though an undo puts back a day to call back that has passed.
 - A school is "due soon" when its last safe day is today or in the next seven days.
+- On the call list, a waiting school that isn't missed, but whose offered ready day is late, is under "Late even if they confirm now", just after the missed ones. It keeps its last safe day and its status, and the totals go by those.
 - A school can be given to one person to follow up, but anyone may still work on it.
 - Two names are the same if they differ only in case, spacing, invisible characters, or how a letter or an apostrophe was typed. Punctuation, accents and look-alike letters from another alphabet still count.
 - Disabling a production manager, or making them a coordinator, withdraws their unaccepted invitations as withdrawing each by hand would. Whoever did it is told which. Enabling or promoting them again brings none back.

@@ -4,21 +4,30 @@ import locale
 import time
 import ../../src/outlook { Listed }
 import ../../src/schools
-import ../../src/timing { Standing }
 import ./answer_dialog { AnswerDialog, News }
 import ./call_row { CallRow, is_call_back_due }
 import ./layout { Shell }
+import ./ready_days { is_late }
 import ./school_forms { AddSchoolButton }
 import ./school_rows { SchoolRows }
 import ./warnings { Warnings }
 
-data Group { key standing: Standing, title: Text }
+table Group | title: Str {
+  missed | "Missed their last safe day"
+  late | "Late even if they confirm now"
+  due_soon | "Have to answer within a week"
+  waiting | "Still have time"
+}
 
-const groups: List<Group> = [
-  Group { standing: :missed, title: "Missed their last safe day" },
-  Group { standing: :due_soon, title: "Have to answer within a week" },
-  Group { standing: :waiting, title: "Still have time" },
-]
+// Work that doesn't fit moves no last safe day, so a school can be late before that day comes.
+fn group_of(school: Listed) -> Group {
+  match school.timing.standing {
+    :missed => :missed
+    _ if is_late(school.delivery) => :late
+    :due_soon => :due_soon
+    else => :waiting
+  }
+}
 
 view CallListScreen(edit mine: Bool = false) at "/" in Shell {
   live overview = await Server.schools.overview()
@@ -39,10 +48,10 @@ view CallListScreen(edit mine: Bool = false) at "/" in Shell {
   } else {
     <Totals to_call={@to_call} today={@overview.today}/>
   }
-  for group in groups {
-    members = @to_call.filter(it => it.timing.standing == group.standing)
+  for group in Group.all key group {
+    members = @to_call.filter(it => group_of(it) == group)
     if members.is_empty() { continue }
-    <section class="group-{group.standing.name}">
+    <section class="group-{group.name}">
       <h2>{group.title}</h2>
       <ul class="list">
         <SchoolRows schools={members}>

@@ -71,8 +71,7 @@ test "an order that's behind isn't said to be late while its ready day is on tim
 
     // Elm hasn't missed its day, but its row doesn't hide that.
     tab.visit("/")
-    expect tab.texts(css(".group-due_soon .ready-days"))
-      == [offer("1,400", "Mon, Feb 8, 8 days late")]
+    expect tab.texts(css(".group-late .ready-days")) == [offer("1,400", "Mon, Feb 8, 8 days late")]
     tab.visit("/schools")
     expect tab.texts(css("tbody .badge")) == ["Due soon", "Behind"]
   })
