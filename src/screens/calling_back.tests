@@ -1,7 +1,7 @@
 // The day to call back, in the dialog that logs a call. Each scene starts as january.tests says.
-import test_tabs { BrowserTab }
+import test_tabs { BrowserTab, css }
 import time { Date }
-import server/scenarios { TestClient, move_clock }
+import server/scenarios { TestClient, move_clock, wait }
 import ../calendar { date }
 import ../main { play }
 import ../people { coordinator }
@@ -57,5 +57,42 @@ test "once its day has come, a call-back isn't filled in, and a call clears it" 
     expect tab.value("Call back on") == ""
     tab.click("Save call")
     expect january.call_back() is none and january.call_count() == 2
+  })
+}
+
+// When Ann's call is saved, among Bob's steps.
+type When = before_he_opens | before_he_types | before_he_saves | during_his_save
+
+// "" is an empty field, and `bobs` is none if he leaves it alone.
+test "whenever two calls overlap, a call-back goes only if the caller was shown it and changed it" {
+  set_time_limit(3m)
+  play(() => {
+    (january, bob) = (start_january(), coordinator("bob"))
+    (earlier, anns, when) = (each("", "2027-01-11"), each("", "2027-01-12"), each(When.all))
+    bobs: Str? = each(none, some(""), some("2027-01-14"))
+    log_call(january.ann, earlier)
+    if when is :before_he_opens { log_call(january.ann, anns) }
+    tab = start_call(bob)
+    if when is :before_he_types { log_call(january.ann, anns) }
+    wait(5s)
+    shown = if when is :before_he_opens | :before_he_types { anns } else { earlier }
+    expect tab.value("Call back on") == shown
+    if bobs is some(typed) { tab.type("Call back on", typed) }
+    if when is :before_he_saves { log_call(january.ann, anns) }
+    if when is :during_his_save { tab.set_network(:late_request(3s)) } else { wait(5s) }
+    tab.click("Save call")
+    if when is :during_his_save { log_call(january.ann, anns) }
+    wait(5s)
+    tab.set_network(:ok)
+
+    is_changed = bobs is some(typed) and not (typed == "" and shown == "")
+    if is_changed and anns != "" and anns != shown {
+      expect january.call_back() == Date.parse(anns) and january.call_count() == 2
+      expect tab.has_text(css("dialog"), "Tue, Jan 12") and tab.value("Call back on") == bobs
+      tab.click("Save call")
+    }
+
+    expect january.call_back() == Date.parse(if is_changed { bobs else "" } else { anns })
+    expect january.call_count() == 3
   })
 }
