@@ -39,6 +39,7 @@
 - A school's history is never rewritten. It goes only when the school is removed.
 - Every answer, every undo and every change to a confirmed order is in the school's history, with its page counts.
 - A history says only what happened.
+- Logging a call never drops a future call-back that the caller wasn't shown.
 - A note that's sent goes in the history, or its writer is told that it didn't.
 - No more pages are finished than were confirmed.
 - No school is listed twice for the same first day of class.
@@ -82,7 +83,9 @@
 - A closure lasts up to a year, and one that's already over can't be added.
 - A list of over 200 schools draws only the rows near the window, so a screen reader or a phone's Find reaches the others by scrolling.
 - Escape closes a dialog as Cancel does, and what was typed in it isn't kept.
-- Each call replaces the day to call back, and an answer clears it.
+- A day to call back that's after today is shown in the dialog for logging a call, and kept unless the caller changes or clears it. That includes one that's set while the dialog is open. The call's entry gives the day that stands.
+- If a colleague promises another day after the caller has changed the field, the call isn't saved. The dialog gives that day and keeps what was typed, and a second press replaces it.
+- If the day to call back is today or has passed, the field starts empty, and a call replaces or clears it. An answer clears any day.
 - A school's likely page count can't be edited while its order is confirmed.
 - Reopening a confirmed order forgets its confirmed count and its finished pages, though its history still shows them.
 - A school's screen offers Undo to the person who recorded its confirmation or decline, for 15 minutes by the server's clock, and only while that's the newest entry in its history. A reopening, a changed order, an undo and an answer that an earlier release saved can't be undone.

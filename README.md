@@ -64,6 +64,9 @@ Answering by the last safe day doesn't promise books on time. The schedule leave
 - If nothing else has changed, the school then has the ready day and the cautious day that it was offered.
 - Confirming the likely count moves nothing in the backward schedule, and no other order's cautious day. It gets no warning if all the pages fit.
 
+**Calling back** (src/answers.stet):
+- A logged call keeps a day to call back that's after today, unless it names that very day as the one that it replaces. A day that the caller gives or clears is saved as they sent it. That the page names only a day which it showed is only tested.
+
 **Undoing** (src/answers_undoing.stet, src/answers.stet, src/access.stet and src/schools.stet):
 - A person may undo an answer exactly when it's their own, is at most 15 minutes old, is the newest entry in the school's history, and was saved with what it replaced. To undo a confirmation, or to put back finished pages, they also have to be a production manager.
 - A school's screen is told whether they may, and an undo is saved only if they may.

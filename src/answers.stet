@@ -2,6 +2,7 @@
 part answers_undoing
 
 import calls { Edit, Seen }
+import time { Date }
 import server/backend { Now, Tx, User }
 import ./access
 import ./forecast { Listing }
@@ -16,17 +17,46 @@ import ./work_plan { Delivery }
 // What someone saw of a school when they decided something about it.
 pub data Status { key id: Text, answer: Answer }
 
-pub data Call { outcome: Outcome, note: Note = "", call_back: PlainDate? = none }
+// `replaces` is the day to call back that the caller saw, and then changed or cleared. A call that
+// has neither day leaves alone any that's after today.
+pub data Call {
+  outcome: Outcome,
+  note: Note = "",
+  call_back: PlainDate? = none,
+  replaces: PlainDate? = none,
+}
 
 export mutation log_call(user: User, edit db: State, edit tx: Tx, id: Text, call: Call) {
+  spec was = (old db).schools.row(id)?.call_back
+  claim if succeeds
+      and was is some(day)
+      and day > outlook.saved_settings(old db).date_at(old tx.now) {
+    db.schools.row(id)?.call_back == day or call.replaces == day
+  }
+
+  claim if succeeds and (call.call_back is not none or call.replaces is not none) {
+    db.schools.row(id)?.call_back == call.call_back
+  }
+
   saved = access.school(db, user, id)
   check_waiting(saved)
-  if call.call_back is some(day) and day < outlook.today(db, user, tx.now) {
+  call_back = call.next_call_back(saved, outlook.today(db, user, tx.now))
+  db.schools.put(id, School { ..saved, call_back })
+  db.record(edit tx, id, :called(call.outcome, call_back), call.note)
+}
+
+fn Call.next_call_back(self, saved: School, today: Date) -> PlainDate? {
+  if @call_back is some(day) and day < today {
     fail calls.invalid("That day has already passed.", field: "call_back")
   }
 
-  db.schools.put(id, School { ..saved, call_back: call.call_back })
-  db.record(edit tx, id, :called(call.outcome, call.call_back), call.note)
+  promised = saved.call_back else return @call_back
+  if promised <= today or @replaces == promised or @call_back == promised { return @call_back }
+  if @call_back is none and @replaces is none { return promised }
+  fail calls.invalid(
+    "That wasn't saved, because another day has just been promised. Press again to replace it.",
+    field: "call_back",
+  ).with_code("new_call_back")
 }
 
 // The days that a school would get by confirming this count now. There are none if the count isn't

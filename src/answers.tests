@@ -70,6 +70,26 @@ test "calls are logged until a school answers, and each sets the day to call bac
   })
 }
 
+test "of three people who each promise a different day at once, two are stopped" {
+  play(() => {
+    team = ["ann", "bo", "cy"].map(name => coordinator(name))
+    oak = add_school(team[0], "Oak")
+    days = ["2027-03-02", "2027-03-03", "2027-03-04"].map(day => date(day))
+    simulate(only: [], () => {
+      replies = tasks.map_index(3, i => {
+        team[i].post_call(Server.answers.log_call(oak, Call {
+          outcome: :no_answer,
+          call_back: days[i],
+        }))
+      })
+
+      expect replies.count(reply => reply.contains("another day has just been promised")) == 2
+      winner = replies.find_where(reply => reply.status() == 200) else panic("nobody succeeded")
+      expect listed(team[0], oak).call_back == days[winner]
+    })
+  })
+}
+
 test "a school that declines gives its days to the next, until it's reopened" {
   play(() => {
     ann = coordinator("ann")

@@ -26,7 +26,7 @@ pub fn status_of(school: Listed) -> Status { Status { id: school.id, answer: sch
 pub view AnswerDialog(news: News, school: Listed, today: Date, on.close) {
   <FormDialog title={news.title} subtitle={school.details.name} on.close={on.close()}>
     match news {
-      :call => <CallForm school={school} today={today} on.close={on.close()}/>
+      :call => <CallForm key={school.id} school={school} today={today} on.close={on.close()}/>
       :confirmation => <ConfirmForm
         key={school.id}
         school={school}

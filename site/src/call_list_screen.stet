@@ -13,10 +13,10 @@ import ./school_rows { SchoolRows }
 import ./warnings { Warnings }
 
 table Group | title: Str {
-  missed | "Missed their last safe day"
-  late | "Late even if they confirm now"
-  due_soon | "Have to answer within a week"
-  waiting | "Still have time"
+  missed    | "Missed their last safe day"
+  late      | "Late even if they confirm now"
+  due_soon  | "Have to answer within a week"
+  waiting   | "Still have time"
 }
 
 // Work that doesn't fit moves no last safe day, so a school can be late before that day comes.
