@@ -64,3 +64,28 @@ test "nobody can take a colleague's name, which would then be on their calls" wi
     expect ann.send(Server.account.rename(Edit.of("ann", "Ann"))) == "Ann"
   })
 }
+
+test "a name that reads as a colleague's, or as nothing, is refused with the reason"
+    with scenarios {
+  play(() => {
+    (_, bob, manager) = (coordinator("ann"), coordinator("bob"), signed_in("manager"))
+    refusals: List<(UserName, Text)> = [
+      ("\u{202e}nna\u{202c}", "changes the text's direction"),
+      ("ann\u{2800}", "Someone else goes by that name"),
+      ("ann\u{1}", "control character"),
+      ("ann\u{7f}", "control character"),
+      ("\u{2800}", "nothing visible"),
+    ]
+
+    for (name, reason) in refusals {
+      expect bob.send(Server.account.rename(Edit.of("bob", name))) fails e
+        and e.message.contains(reason)
+      expect manager.send(Server.people.invite(name, "cy@example.com", :coordinator)) fails e
+        and e.message.contains(reason)
+    }
+
+    expect manager.send(Server.people.list()).size == 3
+    expect bob.send(Server.account.rename(Edit.of("bob", "Anna"))) == "Anna"
+    manager.send(Server.people.invite("Zoë O'Neil", "zoe@example.com", :coordinator))
+  })
+}

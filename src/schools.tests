@@ -91,6 +91,42 @@ test "a school isn't listed again for an extra space, or for a phone's apostroph
   })
 }
 
+test "nor for a missing space, a blank braille cell, or an accent that's typed as an apostrophe" {
+  play(() => {
+    ann = coordinator("ann")
+    _ = add_school(ann, "St. Mary's", "2027-09-01", 100)
+    for name in [
+      "St.Mary's",
+      "St. Mary\u{b4}s",
+      "St. Mary`s",
+      "St. Mary\u{2bc}s",
+      "St. Mary's\u{2800}",
+    ] {
+      expect add_school(ann, name, "2027-09-01", 100) fails e
+        and e.message.contains("already listed")
+    }
+
+    _ = add_school(ann, "St.Mary's", "2027-09-08", 100)
+  })
+}
+
+test "a school can't be added or renamed with a name that can't be read as it's written" {
+  play(() => {
+    ann = coordinator("ann")
+    oak = add_school(ann, "Oak")
+    refusals: List<(Text, Text)> = [
+      ("\u{202e}kaO", "changes the text's direction"),
+      ("Elm\u{1}", "control character"),
+      ("\u{2800}\u{200b}", "nothing visible"),
+    ]
+
+    for (name, reason) in refusals {
+      expect add_school(ann, name) fails e and e.message.contains(reason)
+      expect change_details(ann, oak, details_of(name)) fails e and e.message.contains(reason)
+    }
+  })
+}
+
 test "a first day can't be set in the past, but a school whose day has gone can be edited" {
   play(() => {
     ann = coordinator("ann")
