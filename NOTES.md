@@ -42,7 +42,7 @@
 - Logging a call never drops a future call-back that the caller wasn't shown.
 - A note that's sent goes in the history, or its writer is told that it didn't.
 - No more pages are finished than were confirmed.
-- No school is listed twice for the same first day of class.
+- No school is newly listed twice for the same first day of class.
 
 ## Other rules
 - A waiting school is scheduled at its likely page count, and a confirmed one at its confirmed pages that aren't finished.
@@ -75,7 +75,9 @@
 - A school is "due soon" when its last safe day is today or in the next seven days.
 - On the call list, a waiting school that isn't missed, but whose offered ready day is late, is under "Late even if they confirm now", just after the missed ones. It keeps its last safe day and its status, and the totals go by those.
 - A school can be given to one person to follow up, but anyone may still work on it.
-- Two names are the same if they differ only in case, spacing, invisible characters, or how a letter or an apostrophe was typed. Punctuation, accents and look-alike letters from another alphabet still count.
+- Two names are the same if they differ only in case, spaces, invisible characters, or how a letter or an apostrophe was typed. Spaces never count, even a missing one or a blank braille cell. README.md gives the limits of this check.
+- A person's or a school's new name is refused, with the reason, if it has a control character, a character that changes the text's direction, or nothing visible.
+- Names that are already saved stay, even twins, and their schools can still be edited and answered. A twin can only be renamed to a name that's free.
 - Disabling a production manager, or making them a coordinator, withdraws their unaccepted invitations as withdrawing each by hand would. Whoever did it is told which. Enabling or promoting them again brings none back.
 - Someone who is invited as a production manager isn't one until they accept, so disabling or demoting them withdraws nothing.
 - A history shows each author by the name that they go by now.

@@ -10,6 +10,8 @@ Today counts as a whole working day until midnight. So once today's finished pag
 
 Disabling a production manager, or making them a coordinator, withdraws the invitations that they sent. **An account that was already accepted stays,** even if it's a second one of their own, so look through People when a manager leaves.
 
+**The check on names has limits.** It ignores case, spaces, the characters that Unicode calls invisible, compatible forms such as full-width letters, and whether an apostrophe is ', ‘, ’, ´, \` or ʼ. Other punctuation, accents and abbreviations still count, so "St. Mary's", "St Marys" and "Saint Mary's" are three schools. So do characters that only look alike, such as a Cyrillic а for a Latin a, or I for l, and any other that a font draws as blank. Names that an earlier release saved aren't checked again, so look through Schools and People for twins.
+
 NOTES.md has the rules, and REVIEWS.md has the bugs that the last review found.
 
 ## Starting it
@@ -97,7 +99,7 @@ That the person saw the warning, and chose to go ahead, isn't proved. src/screen
 - The rules about changes don't cover entries that an earlier release saved.
 
 ## What's checked on every save
-A history doesn't outlive its school, no school is newly listed twice for one first day, nobody takes a name that someone else goes by, every known sender of an open invitation is a production manager who isn't disabled, and no more pages are finished than were confirmed. The proved rules about changes are checked again too.
+A history doesn't outlive its school, no school is newly listed twice for one first day, nobody takes a name that someone else goes by, no new name has a control character, a change of direction or nothing visible, every known sender of an open invitation is a production manager who isn't disabled, and no more pages are finished than were confirmed. The proved rules about changes are checked again too.
 
 ## What's only tested
 - That a fair request is accepted, and that a school's details, the settings, a closure and a changed order are saved as they were typed. That a school's screen is sent its history. For these, src/outlook.tests takes generated steps on both the server and a slow model that places one page at a time, backward and forward.
@@ -105,7 +107,7 @@ A history doesn't outlive its school, no school is newly listed twice for one fi
 - That an undo which is allowed is accepted, that one which is refused says why, and that an order whose decline is undone goes ahead of those that confirmed meanwhile for the same first day.
 - That orders from an earlier release go first on a tie, in the order that their schools were added.
 - Speed. With 2,000 schools, the server answered each query in about a tenth of a second or less, and Chromium drew each list in about a third of a second or less. The scripts time just the server.
-- That a note is saved or refused, and which names count as the same.
+- That a note is saved or refused, which names count as the same, and that a school whose saved name would now be refused can still be edited and answered.
 - Who follows a school up, its last call, and that a new estimate or first day gets an entry.
 - That visitors and people who have left see nothing, and that only a production manager changes accounts. Call notes are also private rows, which the compiler lets only the rules and one other function open.
 - That a departing manager's invitations are withdrawn, with those whose sender isn't known, and that all others still work. src/people.tests compares generated steps with a plain model.

@@ -2,6 +2,7 @@
 import calls { Edit }
 import server/backend { Password, Session, User }
 import ./roles
+import ./spelling
 import ./state { database, State }
 
 pub type UserName = state.UserName
@@ -17,6 +18,8 @@ export mutation rename(user: User, edit db: State, change: Edit<UserName>) -> Us
 }
 
 pub fn set_name(edit db: State, user_id: Str, name: UserName) {
+  if db.names.get(user_id) == name { return }  // A name that's already saved stays, even a twin.
+  if spelling.flaw_in(name) is some(reason) { fail calls.invalid(reason) }
   if not db.is_free_name(user_id, name) {
     fail calls.invalid("Someone else goes by that name. Add a surname or an initial.")
   }

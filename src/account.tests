@@ -89,3 +89,14 @@ test "a name that reads as a colleague's, or as nothing, is refused with the rea
     manager.send(Server.people.invite("Zoë O'Neil", "zoe@example.com", :coordinator))
   })
 }
+
+test "someone can keep a saved name that would now be refused, but nobody else can take it" {
+  name: UserName = each("a nn", "ann\u{1}")
+  var db = State {}
+  db.names.put("ann", "ann")
+  db.names.put("bob", name)
+  set_name(edit db, "bob", name)
+  set_name(edit db, "ann", "ann")
+  expect set_name(edit db, "cy", name) fails e and e.kind is :invalid
+  expect db.names.get("bob") == name
+}

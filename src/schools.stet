@@ -10,6 +10,7 @@ import ./history { Event }
 import ./outlook { Listed, Outlook }
 import ./plan { Booking, Plan }
 import ./school { Details, School }
+import ./spelling
 import ./state { State }
 import ./warning
 
@@ -135,6 +136,7 @@ export mutation add(
   id = tx.new_id()
   if db.schools.has(id) { panic("an id is never given twice") }
   check_first_day(details.first_day, outlook.today(db, user, tx.now))
+  check_name(details.name)
   check_not_listed(db, id, details)
   check_coordinator(db, details.coordinator_id)
   warning.save_school(edit db, user, tx.now, warned_of, id, School { details })
@@ -162,6 +164,7 @@ export mutation update(
   (was, details) = (saved.details, change.over(saved.details))
   if details.name != was.name or details.first_day != was.first_day {
     if saved.answer is :confirmed(_) { access.permit(user, :move_order) }
+    if details.name != was.name { check_name(details.name) }
     check_not_listed(db, id, details)
   }
 
@@ -200,6 +203,10 @@ fn check_first_day(first_day: Date, today: Date) {
   if first_day < today {
     fail calls.invalid("That day has already passed.", field: "first_day")
   }
+}
+
+fn check_name(name: Str) {
+  if spelling.flaw_in(name) is some(reason) { fail calls.invalid(reason, field: "name") }
 }
 
 fn check_not_listed(db: State, id: Str, details: Details) {

@@ -145,6 +145,15 @@ pub State is saved_state.Stored {
 
     tx.guard_rule("nobody takes a name that someone else goes by", names_differ)
 
+    people_readable =
+      names.all_new_values(before.names, it => it, it => spelling.flaw_in(it) is none)
+    schools_readable = schools.all_new_values(
+      before.schools,
+      it => it.details.name,
+      it => spelling.flaw_in(it) is none,
+    )
+    tx.guard_rule("a new name can be read as it's written", people_readable and schools_readable)
+
     // This looks at every row, since it's a change to the sender's account that would break it.
     senders_remain = senders.all().values().all(id => {
       tx.members.get(id) is some(sender) and roles.is_manager(sender.role) and not sender.disabled

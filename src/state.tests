@@ -358,7 +358,7 @@ test "no character that's blank or invisible makes another name, or is a name by
   for blank in characters_with(["White_Space", "Default_Ignorable_Code_Point", "Cc"])
       + ['\u{2800}'] {
     expect spelling.key_of("{blank}a{blank}nn{blank}") == spelling.key_of("ann")
-    expect broken_by_name("\u{a0}{blank}").all(rule => rule == unreadable)
+    expect broken_by_name("\u{2800}{blank}").all(rule => rule == unreadable)
   }
 }
 
