@@ -1,7 +1,7 @@
 # Notes
 
 ## Open questions
-- **Should a coordinator be able to undo their own confirmation?** The ticket offers Undo to whoever recorded an answer, but the brief says that only the production manager can alter a confirmed page count, and the ticket doesn't lift that. So for now they can't, and a confirmation on the wrong row has to be reopened by a production manager, which loses the day to call back. For the same reason, someone who declined an order as a production manager, and is now a coordinator, can't undo that if it would put finished pages back.
+None.
 
 ## Rules that must always hold
 
@@ -10,6 +10,7 @@
 - A **coordinator** sees every school, its calls and the schedule. They add and edit schools, log calls, record that a school has confirmed or declined, and reopen one that declined.
 - A **production manager** does all of that, and also invites people, gives roles and disables accounts. There may be more than one.
 - Only a production manager can alter a confirmed page count. That includes reopening, declining or removing a confirmed order, undoing its confirmation, and changing its school's name or first day. A coordinator asks them, even to correct a typo, or to record that a confirmed school has backed out.
+- A coordinator can't undo their own confirmation.
 - Only a production manager can record finished pages, even by an undo, remove a school, or set the pages per day and the working days.
 - Nobody undoes someone else's answer, or one that's over 15 minutes old.
 - An invitation can be accepted only while its sender is a production manager who isn't disabled, and has been ever since sending it. It belongs to whoever sent it last.
@@ -37,7 +38,7 @@
 ### The record
 - Nobody logs a call in someone else's name, or takes a name that someone else goes by, even someone who has left.
 - A school's history is never rewritten. It goes only when the school is removed.
-- Every answer, every undo and every change to a confirmed order is in the school's history, with its page counts.
+- Every answer, every undo and every change to a confirmed order is in the school's history, with its page counts. A school's new name needs no entry, even for a confirmed order.
 - A history says only what happened.
 - Logging a call never drops a future call-back that the caller wasn't shown.
 - A note that's sent goes in the history, or its writer is told that it didn't.
@@ -91,6 +92,7 @@
 - A school's likely page count can't be edited while its order is confirmed.
 - Reopening a confirmed order forgets its confirmed count and its finished pages, though its history still shows them.
 - A school's screen offers Undo to the person who recorded its confirmation or decline, for 15 minutes by the server's clock, and only while that's the newest entry in its history. A reopening, a changed order, an undo and an answer that an earlier release saved can't be undone.
+- A coordinator's confirmation on the wrong row has to be reopened by a production manager, which loses the day to call back. Someone who declined an order as a production manager, and is now a coordinator, can't undo that if it would put finished pages back.
 - An undo puts back what the answer replaced: a waiting school's day to call back, or an order's count, finished pages and turn. Details that were edited since stay as they are.
 - The history keeps an answer that was undone, with its note, and says who undid it, with the page counts of any order that went or came back.
 - Undo is for the answer that the screen showed, and never for a later one. A screen that's left open goes on showing it after the 15 minutes, so that a press can be told that it's too late. An undo that's refused saves nothing, and the person is told why.

@@ -2,7 +2,7 @@
 
 A braille publisher's follow-up list. It schedules all expected transcription backward from each school's first day of class, and gives each school a last safe day to confirm its books. It also plans the confirmed work forward from today, and says when each school's books will be ready.
 
-- **Coordinators** work down a call list that has the most pressing school on top. They log calls, set a day to call back, and record each answer. They can tell a school its ready day, and the cautious day that it would have if every waiting school confirmed. If a change to a school would make any school late, they're told, and it's saved only if they choose to go ahead. For 15 minutes they can undo a decline that they recorded, from the school's screen.
+- **Coordinators** work down a call list that has the most pressing school on top. They log calls, set a day to call back, which a later call keeps unless it's changed, and record each answer. They can tell a school its ready day, and the cautious day that it would have if every waiting school confirmed. If a change to a school would make any school late, they're told, and it's saved only if they choose to go ahead. For 15 minutes they can undo a decline that they recorded, from the school's screen.
 - **The production manager** sets the pages per day, the working days and the holidays, and can try a pace before saving it. They also record finished pages, correct confirmed counts and invite people. Only they can undo a confirmation, and only one of their own.
 - **Everyone** sees the schedule, as a timeline of schools or a calendar of days, and the work plan under Production. They see each other's changes as they happen.
 
@@ -12,7 +12,7 @@ Disabling a production manager, or making them a coordinator, withdraws the invi
 
 **The check on names has limits.** It ignores case, spaces, the characters that Unicode calls invisible, compatible forms such as full-width letters, and whether an apostrophe is ', ‘, ’, ´, \` or ʼ. Other punctuation, accents and abbreviations still count, so "St. Mary's", "St Marys" and "Saint Mary's" are three schools. So do characters that only look alike, such as a Cyrillic а for a Latin a, or I for l, and any other that a font draws as blank. Names that an earlier release saved aren't checked again, so look through Schools and People for twins.
 
-NOTES.md has the rules, and REVIEWS.md has the bugs that the last review found.
+NOTES.md has the rules, and REVIEWS.md has what the reviews found. Their bugs have been fixed.
 
 ## Starting it
 You need Stet, and Node 22.15 or later.
