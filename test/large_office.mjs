@@ -36,7 +36,8 @@ async function addSchool(number) {
   const details = { name: `School ${number} `.padEnd(120, "é"), first_day: `${year}-09-01`, likely_pages: pagesEach };
   const id = await call("schools/add", { warned_of: [], details });
   for (let i = 0; i < callsEach; i++) {
-    await call("answers/log_call", { id, call: { outcome: "no_answer", note: "Try again after lunch." } });
+    const call_back = i === 0 ? `${year}-01-04` : null;  // The later calls keep this.
+    await call("answers/log_call", { id, call: { outcome: "no_answer", note: "Try again after lunch.", call_back } });
   }
 }
 
@@ -49,6 +50,7 @@ async function checkSchedule() {
 
   assert.equal(schools.length, schoolCount);
   assert.ok(schools.every(({ timing }) => timing.last_safe_day < timing.work.start));
+  assert.ok(schools.every(({ call_back }) => call_back === `${year}-01-04`));
   assert.ok(august.days.every(day => day.load === (day.is_open ? 100 : 0)));
   assert.ok(took < 10_000);
 }
@@ -105,8 +107,16 @@ async function checkWorkPlan() {
   await call("answers/decline", { seen: { id, answer: { confirmed: now } }, note: "" });
   await undoWarned(id, orderCount);
   assert.deepEqual((await call("schedule/work_ahead")).order_ids, confirming);
-  await timed("production/preview", { proposed: await call("production/settings") });
+  await checkAdvisedPace();
   for (const [name, took] of slowest) console.log(`${name} took up to ${took} ms.`);
+}
+
+async function checkAdvisedPace() {
+  const settings = await call("production/settings"), { pace_needed } = (await call("schools/overview")).forecast;
+  const tryPace = pages_per_day => timed("production/preview", { proposed: { ...settings, pages_per_day } });
+  const [enough, tooSlow] = [await tryPace(pace_needed), await tryPace(pace_needed - 1)];
+  assert.deepEqual([enough.pages_behind, enough.late_count, enough.pace_needed ?? null], [0, 0, null]);
+  assert.ok(tooSlow.pages_behind > 0 && tooSlow.pace_needed === pace_needed);
 }
 
 async function undoWarned(id, namedCount) {
