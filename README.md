@@ -80,7 +80,7 @@ Answering by the last safe day doesn't promise books on time. The schedule leave
 - With no warning, no order becomes late, or late by more days. That it names no order needlessly is only tested.
 - A new school, a new estimate or first day, a confirmation, a reopening, an undo or a changed order is saved only if it comes with a warning that names every school that it hurts at that moment. The server checks that on each such save, and the check is proved to refuse nothing else.
 
-That the person saw the warning, and chose to go ahead, isn't proved. src/screens/going_ahead.tests tries Enter and the usual button in each dialog, on a short screen. A warning that's taller than the screen is shown from its start, and has its button at its end.
+That the person saw the warning, and chose to go ahead, isn't proved. src/screens/going_ahead.tests tries Enter and the usual button on a short screen, in each dialog that does more than give the warning. A warning that's taller than the screen is shown from its start, and has its button at its end.
 
 **Every change that the server can make** (src/state.stet):
 - Only a production manager can alter, reopen, decline or remove a confirmed order, or change its school's name or first day. Once it's declined, anyone can change those two, and an undo brings the order back under the new name.
