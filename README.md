@@ -12,7 +12,7 @@ Disabling a production manager, or making them a coordinator, withdraws the invi
 
 **The check on names has limits.** It ignores case, spaces, the characters that Unicode calls invisible, compatible forms such as full-width letters, and whether an apostrophe is ', ‘, ’, ´, \` or ʼ. Other punctuation, accents and abbreviations still count, so "St. Mary's", "St Marys" and "Saint Mary's" are three schools. So do characters that only look alike, such as a Cyrillic а for a Latin a, or I for l, and any other that a font draws as blank. Names that an earlier release saved aren't checked again, so look through Schools and People for twins.
 
-NOTES.md has the rules, and REVIEWS.md has what the reviews found. Their bugs have been fixed.
+NOTES.md has the rules.
 
 ## Starting it
 You need Stet, and Node 22.15 or later.
