@@ -47,7 +47,7 @@ test "only a manager can tell what someone's email address is" with scenarios {
     // Nor could it make up an answer to undo.
     elm = add_school(bo, "Elm")
     answers.decline_school(bo, elm)
-    entry_id = answers.newest_entry(bo, elm)
+    entry_id = answers.newest_entry_id(bo, elm)
     for outsider in [anonymous(), bo] {
       _ = outsider.post_call(Server.warning.for_details(elm, "Elm", date("2027-03-29"), 5000))
       _ = outsider.post_call(Server.warning.for_undo(elm, entry_id))
@@ -62,7 +62,7 @@ test "neither a visitor nor someone who has left can tell anything of a school" 
     (manager, (bo, bo_id)) = (signed_in("manager"), invited("bo"))
     yew = add_school(bo, "Yew")
     answers.decline_school(bo, yew)
-    entry_id = answers.newest_entry(bo, yew)
+    entry_id = answers.newest_entry_id(bo, yew)
     _ = manager.send(Server.people.set_disabled(bo_id, true))
     _ = worlds.secretly(owner: manager, outsiders: [bo, anonymous()], () => {
       call = answers.Call { outcome: :still_deciding, note: "For a pupil in year 4." }

@@ -33,14 +33,14 @@ pub fn decline_school(who: TestClient, id: Str) {
   who.send(Server.answers.decline(as_seen_by(who, id), ""))
 }
 
-pub fn newest_entry(who: TestClient, id: Str) -> Text {
+pub fn newest_entry_id(who: TestClient, id: Str) -> Text {
   who.send(Server.schools.profile(id)).history[0].id
 }
 
 // This expects the undo to be on offer, and to need no warning.
 pub fn undo_answer(who: TestClient, id: Str) {
   expect who.send(Server.schools.profile(id)).can_undo
-  who.send(Server.answers.undo(id, newest_entry(who, id), []))
+  who.send(Server.answers.undo(id, newest_entry_id(who, id), []))
 }
 
 // An undo that isn't allowed isn't offered, and saves nothing.
@@ -222,7 +222,7 @@ test "whatever a school has answered, a note is in its history once, or its send
       match answer {
         :waiting => {}
         :confirmed(order) => confirm_pages(manager, id, order.pages)
-        :declined => News.refusal.send(manager, id, "")
+        :declined => decline_school(manager, id)
       }
 
       var is_refused = false
@@ -265,15 +265,15 @@ test "only a confirmation or a decline can be undone" {
     manager = signed_in("manager")
     oak = add_school(manager, "Oak")
     reason = "isn't an answer that can be undone"
-    expect_no_undo(manager, oak, newest_entry(manager, oak), reason)
+    expect_no_undo(manager, oak, newest_entry_id(manager, oak), reason)
     confirm_pages(manager, oak, 620)
     change_order(manager, oak, Order { pages: 600 })
-    expect_no_undo(manager, oak, newest_entry(manager, oak), reason)
+    expect_no_undo(manager, oak, newest_entry_id(manager, oak), reason)
     decline_school(manager, oak)
     undo_answer(manager, oak)
-    expect_no_undo(manager, oak, newest_entry(manager, oak), reason)
+    expect_no_undo(manager, oak, newest_entry_id(manager, oak), reason)
     reopen_school(manager, oak)
-    expect_no_undo(manager, oak, newest_entry(manager, oak), reason)
+    expect_no_undo(manager, oak, newest_entry_id(manager, oak), reason)
   })
 }
 
@@ -282,13 +282,13 @@ test "an undo is for the answer that was shown, and not for a later one that's j
     ann = coordinator("ann")
     (oak, elm) = (add_school(ann, "Oak"), add_school(ann, "Elm"))
     decline_school(ann, oak)
-    shown = newest_entry(ann, oak)
+    shown = newest_entry_id(ann, oak)
     undo_answer(ann, oak)
     expect_no_undo(ann, oak, shown, "has a newer entry")
     decline_school(ann, oak)
     decline_school(ann, elm)
     expect_no_undo(ann, oak, shown, "has a newer entry")
-    expect_no_undo(ann, oak, newest_entry(ann, elm), "has a newer entry")
+    expect_no_undo(ann, oak, newest_entry_id(ann, elm), "has a newer entry")
   })
 }
 
@@ -297,7 +297,7 @@ test "a coordinator can't undo even their own confirmation" {
     ann = coordinator("ann")
     oak = add_school(ann, "Oak")
     confirm_pages(ann, oak, 620)
-    entry_id = newest_entry(ann, oak)
+    entry_id = newest_entry_id(ann, oak)
     expect_no_undo(ann, oak, entry_id, "Only the production manager can change an order")
     expect_no_undo(signed_in("manager"), oak, entry_id, "Only the person who recorded")
   })
@@ -311,7 +311,7 @@ test "a manager who has been demoted can undo their decline, unless it had finis
     change_order(bo, oak, Order { pages: 620, finished: 1 })
     for id in [oak, elm] { decline_school(bo, id) }
     _ = signed_in("manager").send(Server.people.set_role(bo_id, :coordinator))
-    expect_no_undo(bo, oak, newest_entry(bo, oak), "Only the production manager can put back")
+    expect_no_undo(bo, oak, newest_entry_id(bo, oak), "Only the production manager can put back")
     undo_answer(bo, elm)
     expect listed(bo, elm).answer == :confirmed(Order { pages: 620 })
   })
@@ -323,7 +323,7 @@ test "of two undos and a reopening at once, just one is saved" {
     oak = add_school(ann, "Oak")
     confirm_pages(ann, oak, 620)
     decline_school(manager, oak)
-    (seen, entry_id) = (as_seen_by(ann, oak), newest_entry(ann, oak))
+    (seen, entry_id) = (as_seen_by(ann, oak), newest_entry_id(ann, oak))
     simulate(only: [], () => {
       replies = tasks.map_index(3, i => if i == 0 {
         ann.post_call(Server.answers.reopen(seen, []))
@@ -350,7 +350,7 @@ test "an undo is saved once, even if the server crashes or its disk fails" {
     oak = add_school(ann, "Oak")
     decline_school(ann, oak)
     same_call = ann.with_header("idempotency-key", "first")
-    undoing = Server.answers.undo(oak, newest_entry(ann, oak), [])
+    undoing = Server.answers.undo(oak, newest_entry_id(ann, oak), [])
     _ = simulate(() => same_call.post_call(undoing))
     same_call.send(undoing)
     expect ann.send(Server.schools.profile(oak)).history.map(it => it.event)

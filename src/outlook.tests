@@ -5,7 +5,7 @@
 import calls { Edit }
 import server/scenarios { TestClient, kill, start }
 import ./account { signed_in }
-import ./answers { as_seen_by, expect_no_undo, newest_entry }
+import ./answers { as_seen_by, decline_school, expect_no_undo, newest_entry_id }
 import ./calendar { Weekday, date }
 import ./forecast { Harm, Listing }
 import ./history { Event }
@@ -146,9 +146,7 @@ fn Model.take_step(edit self, manager: TestClient, ids: [Text], step: Step) {
     }
     :decline(which) => {
       @answer(which, :declined, [:declined])
-      @send_warned(earlier, [], _ => {
-        manager.send(Server.answers.decline(as_seen_by(manager, ids[Int(which)]), ""))
-      })
+      @send_warned(earlier, [], _ => decline_school(manager, ids[Int(which)]))
     }
     :reopen(which) => {
       id = ids[Int(which)]
@@ -159,7 +157,7 @@ fn Model.take_step(edit self, manager: TestClient, ids: [Text], step: Step) {
     }
     :undo(which) => {
       (i, id) = (Int(which), ids[Int(which)])
-      entry_id = newest_entry(manager, id)
+      entry_id = newest_entry_id(manager, id)
       if not @can_undo(which) {
         return expect_no_undo(manager, id, entry_id, "isn't an answer")
       }

@@ -91,7 +91,7 @@ test "a school isn't listed again for an extra space, or for a phone's apostroph
   })
 }
 
-test "nor for a missing space, a blank braille cell, or an accent that's typed as an apostrophe" {
+test "a school isn't listed again for a missing space, a blank cell or an accent as its apostrophe" {
   play(() => {
     ann = coordinator("ann")
     _ = add_school(ann, "St. Mary's", "2027-09-01", 100)

@@ -9,7 +9,7 @@ import ./school { Answer, Order }
 fn sample_state() -> State {
   var sample = State {}
   set_answer(edit sample, "oak", :waiting, [:added(400)])
-  set_answer(edit sample, "elm", order_of(500), [:confirmed(500)])
+  set_answer(edit sample, "elm", confirmed_at(500), [:confirmed(500)])
   sample
 }
 
@@ -17,7 +17,7 @@ fn school_named(name: Str, answer: Answer) -> School {
   School { details: Details { name, first_day: date("2027-09-01"), likely_pages: 400 }, answer }
 }
 
-fn order_of(pages: Int, finished: Int = 0) -> Answer { :confirmed(Order { pages, finished }) }
+fn confirmed_at(pages: Int, finished: Int = 0) -> Answer { :confirmed(Order { pages, finished }) }
 
 fn entry_by(
   author: Str,
@@ -73,14 +73,14 @@ test "an invitation can't be from someone who isn't a production manager" {
 
 test "only a production manager can alter a confirmed page count, by any route" {
   news: (Answer, Event) = each(
-    (order_of(501), :confirmed(501)),
+    (confirmed_at(501), :confirmed(501)),
     (:waiting, :called(:no_answer, none)),
     (:declined, :declined),
   )
   expect broken_rule(:coordinator, db => set_answer(edit db, "oak", news.0, [news.1])) is none
 
   change: (Answer, Event) =
-    each((order_of(501), :recounted(500, 501)), (:waiting, :reopened), (:declined, :declined))
+    each((confirmed_at(501), :recounted(500, 501)), (:waiting, :reopened), (:declined, :declined))
   expect_only_manager_can("alter a confirmed order", db => set_answer(edit db, "elm", change.0, [
     change.1,
   ]))
@@ -92,12 +92,12 @@ test "only a production manager can give a confirmed order to another school or 
   details = Details { name, first_day: day, likely_pages: 400 }
   expect broken_rule(:coordinator, db => db.schools.put("oak", School { details })) is none
   expect_only_manager_can("give a confirmed order to another school or term", db => {
-    db.schools.put("elm", School { details, answer: order_of(500) })
+    db.schools.put("elm", School { details, answer: confirmed_at(500) })
   })
 }
 
 test "not even a production manager can change an order's turn" {
-  jumped = School { ..school_named("elm", each(order_of(500), :declined)), turn: 7 }
+  jumped = School { ..school_named("elm", each(confirmed_at(500), :declined)), turn: 7 }
   expect broken_rule(:manager, db => db.schools.put("elm", jumped))
     == "a school keeps its turn until it's waiting again"
 }
@@ -110,21 +110,21 @@ test "a school can't keep a turn while it's waiting" {
 
 test "a new order takes the last turn, keeps it when it's corrected, and loses it when it's reopened" {
   var db = sample_state()
-  db.schools.put("ash", School { ..school_named("ash", order_of(9, finished: 9)), turn: 7 })
-  confirmed = db.with_answer(school_named("oak", :waiting), order_of(500))
+  db.schools.put("ash", School { ..school_named("ash", confirmed_at(9, finished: 9)), turn: 7 })
+  confirmed = db.with_answer(school_named("oak", :waiting), confirmed_at(500))
   expect confirmed.turn == 8
   db.schools.put("oak", confirmed)
-  expect db.with_answer(confirmed, order_of(600)).turn == 8
+  expect db.with_answer(confirmed, confirmed_at(600)).turn == 8
   expect db.with_answer(confirmed, :waiting).turn == 0
 
   // Nobody is given a declined order's turn, since the decline may be undone.
   declined = db.with_answer(confirmed, :declined)
   db.schools.put("oak", declined)
-  expect db.with_answer(school_named("yew", :waiting), order_of(500)).turn == 9
+  expect db.with_answer(school_named("yew", :waiting), confirmed_at(500)).turn == 9
   expect (declined.turn, db.with_answer(declined, :waiting).turn) == (8, 0)
 
   // An earlier release saved Elm's order.
-  expect db.with_answer(school_named("elm", order_of(500)), order_of(600)).turn == 0
+  expect db.with_answer(school_named("elm", confirmed_at(500)), confirmed_at(600)).turn == 0
 }
 
 fn remove(edit db: State, id: Str) {
@@ -134,7 +134,9 @@ fn remove(edit db: State, id: Str) {
 
 test "only a production manager can record finished pages, or remove a school" {
   expect_only_manager_can("record finished pages", db => {
-    set_answer(edit db, "oak", order_of(500, finished: 1), [:confirmed(500), :progressed(1, 500)])
+    set_answer(edit db, "oak", confirmed_at(500, finished: 1), [
+      :confirmed(500), :progressed(1, 500),
+    ])
   })
 
   expect_only_manager_can("remove a school", db => remove(edit db, "oak"))
@@ -170,20 +172,21 @@ fn broken_by_answer(id: Str, answer: Answer, events: [Event]) -> Text? {
 }
 
 test "an answer isn't recorded by an entry of the wrong kind, or with the wrong count" {
-  expect broken_by_answer("oak", order_of(620), [each(:confirmed(400), :declined)]) == unrecorded
+  expect broken_by_answer("oak", confirmed_at(620), [each(:confirmed(400), :declined)])
+    == unrecorded
   expect broken_by_answer("elm", :declined, [:reopened]) == unrecorded
   expect broken_by_answer("elm", :waiting, [:declined]) == unrecorded
 
   recount: Event = each(:recounted(700, 500), :recounted(400, 700), :confirmed(700))
-  expect broken_by_answer("elm", order_of(700), [recount]) == unrecorded
+  expect broken_by_answer("elm", confirmed_at(700), [recount]) == unrecorded
   progress: Event = each(:progressed(8, 500), :progressed(9, 400))
-  expect broken_by_answer("elm", order_of(500, finished: 9), [progress]) == unrecorded
+  expect broken_by_answer("elm", confirmed_at(500, finished: 9), [progress]) == unrecorded
 }
 
 test "a change to both of an order's counts needs an entry for each" {
   both: List<Event> = [:recounted(500, 700), :progressed(9, 700)]
-  expect broken_by_answer("elm", order_of(700, finished: 9), both) is none
-  expect broken_by_answer("elm", order_of(700, finished: 9), [both[each(0, 1)]]) == unrecorded
+  expect broken_by_answer("elm", confirmed_at(700, finished: 9), both) is none
+  expect broken_by_answer("elm", confirmed_at(700, finished: 9), [both[each(0, 1)]]) == unrecorded
 }
 
 test "an answer isn't recorded by another school's entry, or by an older one" {
@@ -196,8 +199,11 @@ test "an answer isn't recorded by another school's entry, or by an older one" {
 
   var reopened = sample_state()
   set_answer(edit reopened, "elm", :waiting, [:reopened])
-  expect broken_rule_after(reopened, :manager, db => set_answer(edit db, "elm", order_of(500), []))
-    == unrecorded
+  expect broken_rule_after(
+    reopened,
+    :manager,
+    db => set_answer(edit db, "elm", confirmed_at(500), []),
+  ) == unrecorded
 }
 
 test "a history can't gain an entry for something that didn't happen" {
@@ -217,11 +223,11 @@ test "a history can't gain an entry for something that didn't happen" {
     :progressed(1, 500),
     :progressed(0, 600),
     :undone(:declined, :waiting),
-    :undone(order_of(500), :waiting),
+    :undone(confirmed_at(500), :waiting),
   )
   id = each("oak", "elm")
   expect broken_rule(:manager, db => add_entry(edit db, id, event)) == untrue
-  expect broken_by_answer("oak", order_of(620), [:confirmed(620), :confirmed(400)]) == untrue
+  expect broken_by_answer("oak", confirmed_at(620), [:confirmed(620), :confirmed(400)]) == untrue
 }
 
 // Ann declines Elm's order, with this entry.
@@ -232,11 +238,11 @@ fn decline_elm(edit db: State, at: Moment, replaced: Replaced?) {
 
 test "an entry can't be wrong about its time, or about what it replaced" {
   (untrue, now) = ("a history says only what happened", Moment.epoch())
-  order = Replaced { answer: order_of(500), call_back: none }
+  order = Replaced { answer: confirmed_at(500), call_back: none }
   expect broken_rule(:manager, db => decline_elm(edit db, now, order)) is none
   expect broken_rule(:manager, db => decline_elm(edit db, now + 1h, order)) == untrue
   wrong = each(
-    Replaced { ..order, answer: order_of(501) },
+    Replaced { ..order, answer: confirmed_at(501) },
     Replaced { ..order, call_back: date("2027-03-02") },
   )
   expect broken_rule(:manager, db => decline_elm(edit db, now, wrong)) == untrue
@@ -258,7 +264,7 @@ fn declined_state(author: Str, age: Duration, replaced: Replaced?) -> State {
   db
 }
 
-fn broken_by_undo(before: State, restored: Answer = order_of(500)) -> Text? {
+fn broken_by_undo(before: State, restored: Answer = confirmed_at(500)) -> Text? {
   broken_rule_after(before, :manager, db => set_answer(edit db, "elm", restored, [
     :undone(:declined, restored),
   ]))
@@ -266,7 +272,7 @@ fn broken_by_undo(before: State, restored: Answer = order_of(500)) -> Text? {
 
 test "not even a production manager can undo someone else's answer, or an old one" {
   rule = "nobody undoes someone else's answer, or one that's over 15 minutes old"
-  order = Replaced { answer: order_of(500), call_back: none }
+  order = Replaced { answer: confirmed_at(500), call_back: none }
   expect broken_by_undo(declined_state("ann", each(0s, 15m), order)) is none
   expect broken_by_undo(declined_state("ann", 15m + 1ms, order)) == rule
   expect broken_by_undo(declined_state("bo", 0s, order)) == rule
@@ -274,9 +280,10 @@ test "not even a production manager can undo someone else's answer, or an old on
 
 test "an undo can't put back anything but what the newest entry replaced" {
   rule = "an undo puts back what the newest entry replaced"
-  order = Replaced { answer: order_of(500), call_back: none }
+  order = Replaced { answer: confirmed_at(500), call_back: none }
   var declined = declined_state("ann", 0s, order)
-  expect broken_by_undo(declined, each(order_of(501), order_of(500, finished: 1), :waiting)) == rule
+  expect broken_by_undo(declined, each(confirmed_at(501), confirmed_at(500, finished: 1), :waiting))
+    == rule
   called = Replaced { answer: :waiting, call_back: date("2027-03-02") }
   expect broken_by_undo(declined_state("ann", 0s, called), :waiting) == rule
 

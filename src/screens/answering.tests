@@ -1,15 +1,14 @@
 import calls { Edit }
 import test_tabs { BrowserTab, css }
 import server/scenarios { becomes_true, wait }
-import ../answers { as_seen_by, confirm_pages, reopen_school }
+import ../answers { confirm_pages, decline_school, reopen_school }
 import ../main { play }
 import ../school { Order }
 import ../schools { details_of, listed }
 import ./office { open_office }
+import ./tabs { history_in, press_behind_a_colleague }
 
 with scenarios, test_tabs
-
-fn newest_entry(tab: BrowserTab) -> Text { tab.texts(css(".history strong"))[0] }
 
 test "a coordinator logs a call, and is warned if they'd call back too late" {
   play(() => {
@@ -23,7 +22,7 @@ test "a coordinator logs a call, and is warned if they'd call back too late" {
     tab.type("Call back on", "2027-03-04")
     expect tab.count(css(".alert")) == 0
     tab.click("Save call")
-    expect newest_entry(tab) == "Still deciding. Call back on Mar 4, 2027"
+    expect history_in(tab)[0] == "Still deciding. Call back on Mar 4, 2027"
     expect tab.is_visible("The board meets on Wednesday.")
 
     tab.click("Log call")
@@ -39,7 +38,7 @@ test "once a coordinator has confirmed a count, only the manager is offered a wa
     expect anns.value("Confirmed page count") == "1000"
     anns.type("Confirmed page count", "940")
     anns.click("Confirm order")
-    expect newest_entry(anns) == "Confirmed 940 pages"
+    expect history_in(anns)[0] == "Confirmed 940 pages"
     expect anns.count(css("main > header button")) == 0
 
     managers = office.manager.open_tab("/schools/{office.elm}")
@@ -61,7 +60,7 @@ test "a school that declined can be reopened by a coordinator, and a confirmed o
     anns = office.ann.open_tab("/schools/{office.elm}")
     anns.click("Decline")
     anns.click("Mark as declined")
-    expect newest_entry(anns) == "Declined"
+    expect history_in(anns)[0] == "Declined"
     anns.click("Reopen")
     expect anns.is_visible("This change would leave too little time for Ash.")
     anns.click("Reopen it")
@@ -80,10 +79,12 @@ test "someone who confirms just after a colleague is told, and the first count s
     office = open_office()
     tab = office.ann.open_tab("/schools/{office.elm}")
     tab.click("Confirm")
-    tab.set_network(:late_request(2s))
-    tab.click("Confirm order")
-    confirm_pages(office.manager, office.elm, 800)
-    wait(5s)
+    press_behind_a_colleague(
+      tab,
+      () => tab.click("Confirm order"),
+      () => { confirm_pages(office.manager, office.elm, 800) },
+    )
+
     expect tab.is_visible("This school has already confirmed 800 pages.")
     expect listed(office.ann, office.elm).answer == :confirmed(Order { pages: 800 })
   })
@@ -95,7 +96,7 @@ test "someone who records a refusal just after a colleague is told, and keeps wh
     tab = office.ann.open_tab("/")
     tab.click("Decline Elm")
     tab.type("Their reason", "The pupil has moved to Pine.")
-    office.manager.send(Server.answers.decline(as_seen_by(office.manager, office.elm), ""))
+    decline_school(office.manager, office.elm)
     wait(5s)
     tab.click("Mark as declined")
     expect tab.has_text(css(".form-dialog"), "Please check it and try again.")

@@ -6,27 +6,19 @@ import ../answers { as_seen_by, change_order, confirm_pages }
 import ../main { play }
 import ../school { Order }
 import ../schools { add_school, change_details, details_of, listed }
-import ./january { January, start_january }
+import ./january { January, add_ash, start_january }
+import ./tabs {
+  expect_no_warning, expect_warning, fill_in_school, press_behind_a_colleague, too_many_for,
+  warning_in,
+}
 
 with scenarios, test_tabs
-
-fn January.history_size(self, id: Str) -> Int { @ann.send(Server.schools.profile(id)).history.size }
 
 fn January.edit_elm(self) -> BrowserTab {
   tab = @ann.open_tab("/schools/{@elm}")
   tab.click("Edit details")
   tab
 }
-
-fn warning_in(tab: BrowserTab) -> List<Text> { tab.texts(css("dialog .alert > p")) }
-
-// `days` has a sentence for each order that would be ready late, or later.
-fn expect_warning(tab: BrowserTab, names: Str, days: List<Text> = []) {
-  expect tab.count(css("dialog .alert")) == 1
-  expect warning_in(tab) == [Text("This change would leave too little time for {names}.")] + days
-}
-
-fn expect_no_warning(tab: BrowserTab) { expect tab.count(css("dialog .alert")) == 0 }
 
 test "a larger estimate is warned about from the first page that wouldn't fit, and can be canceled" {
   play(() => {
@@ -75,25 +67,19 @@ test "a new phone number gets no warning, even for a school that's late" {
   })
 }
 
-fn fill_in(tab: BrowserTab, name: Str, first_day: Str, pages: Str) {
-  tab.type("School name", name)
-  tab.type("First day of class", first_day)
-  tab.type("Likely page count", pages)
-}
-
 test "a new school is warned about if it would make another late, or be missed itself" {
   play(() => {
     ann = start_january().ann
     tab = ann.open_tab("/schools")
     tab.click("Add a school")
-    fill_in(tab, "Ash", "2027-02-01", "300")
+    fill_in_school(tab, "Ash", "2027-02-01", "300")
     expect_no_warning(tab)
     tab.type("Likely page count", "301")
     expect_warning(tab, "Oak")
     tab.click("Cancel")
 
     tab.click("Add a school")
-    fill_in(tab, "Fir", "2027-01-11", "100")
+    fill_in_school(tab, "Fir", "2027-01-11", "100")
     expect_warning(tab, "Fir")
     tab.click("Go ahead anyway")
     expect tab.texts(css("tbody tr > :nth-child(1)")) == ["Elm", "Fir", "Oak"]
@@ -113,22 +99,13 @@ test "an earlier first day is warned about, for the school that loses its place"
   })
 }
 
-// Ash takes the last 300 pages of room, just before the save arrives.
-fn press_behind_a_colleague(tab: BrowserTab, button: Str) {
-  tab.set_network(:late_request(2s))
-  tab.click(button)
-  _ = add_school(signed_in("manager"), "Ash", "2027-02-01", 300)
-  wait(5s)
-  tab.set_network(:ok)
-}
-
 test "an estimate that has become too large isn't saved until the new warning has been shown" {
   play(() => {
     january = start_january()
     tab = january.edit_elm()
     tab.type("Likely page count", "800")
     expect_no_warning(tab)
-    press_behind_a_colleague(tab, "Save")
+    press_behind_a_colleague(tab, () => tab.click("Save"), add_ash)
     expect listed(january.ann, january.elm).details.likely_pages == 500
     expect january.history_size(january.elm) == 1
     expect tab.value("Likely page count") == "800"
@@ -138,13 +115,13 @@ test "an estimate that has become too large isn't saved until the new warning ha
   })
 }
 
-test "nor is a new school that no longer fits" {
+test "a new school that no longer fits isn't saved until the new warning has been shown" {
   play(() => {
     january = start_january()
     tab = january.ann.open_tab("/schools")
     tab.click("Add a school")
-    fill_in(tab, "Yew", "2027-02-01", "300")
-    press_behind_a_colleague(tab, "Add school")
+    fill_in_school(tab, "Yew", "2027-02-01", "300")
+    press_behind_a_colleague(tab, () => tab.click("Add school"), add_ash)
     expect january.pages_behind(january.oak) == 0 and tab.value("School name") == "Yew"
     expect_warning(tab, "Oak")
     tab.click("Go ahead anyway")
@@ -185,7 +162,7 @@ test "the manager is warned about fewer finished pages, even if that's only true
     expect_warning(tab, "Oak", days: ["Oak would be ready on Mon, Jan 25, 1 day late."])
     tab.type("Finished so far", "100")
     expect_no_warning(tab)
-    press_behind_a_colleague(tab, "Save order")
+    press_behind_a_colleague(tab, () => tab.click("Save order"), add_ash)
     expect january.pages_behind(january.oak) == 0 and tab.value("Finished so far") == "100"
     expect_warning(tab, "Oak")
     tab.click("Go ahead anyway")
@@ -234,7 +211,7 @@ test "a reopening that now hurts another school shows the new warning, and then 
     tab = january.decline_elm(1400)
     tab.click("Reopen")
     expect_warning(tab, "Oak")
-    press_behind_a_colleague(tab, "Reopen it")
+    press_behind_a_colleague(tab, () => tab.click("Reopen it"), add_ash)
     expect listed(january.ann, january.elm).answer == :declined
     expect_warning(tab, "Ash and Oak")
     tab.click("Reopen it")
@@ -262,8 +239,6 @@ fn January.confirming(self, name: Str) -> BrowserTab {
   tab.click("Confirm {name}")
   tab
 }
-
-fn too_many_for(names: Str) -> Text { "That many pages would leave too little time for {names}." }
 
 test "confirming the likely count is warned about, if the school's own books would be late" {
   play(() => {
@@ -318,10 +293,14 @@ test "a cautious day gets no warning, until a colleague's confirmation makes it 
       "If they confirm 800 pages now, the books would be ready on Fri, Jan 29. If all the other waiting schools confirm, the books would be ready on Tue, Feb 2, 2 days late.",
     ]
 
-    tab.set_network(:late_request(2s))
-    tab.click("Confirm order")
-    colleague.send(Server.answers.confirm(as_seen_by(colleague, fir), [], 200, ""))
-    wait(5s)
+    press_behind_a_colleague(
+      tab,
+      () => tab.click("Confirm order"),
+      () => {
+        colleague.send(Server.answers.confirm(as_seen_by(colleague, fir), [], 200, ""))
+      },
+    )
+
     expect listed(colleague, january.elm).answer == :waiting
     expect tab.value("Confirmed page count") == "800"
     expect warning_in(tab)

@@ -7,6 +7,7 @@ import ../main { play }
 import ../people { coordinator }
 import ../schools { listed }
 import ./january { January, start_january }
+import ./tabs { press_behind_a_colleague }
 
 with scenarios, test_tabs
 
@@ -79,11 +80,13 @@ test "whenever two calls overlap, a call-back goes only if the caller was shown 
     expect tab.value("Call back on") == shown
     if bobs is some(typed) { tab.type("Call back on", typed) }
     if when is :before_he_saves { log_call(january.ann, anns) }
-    if when is :during_his_save { tab.set_network(:late_request(3s)) } else { wait(5s) }
-    tab.click("Save call")
-    if when is :during_his_save { log_call(january.ann, anns) }
-    wait(5s)
-    tab.set_network(:ok)
+    if when is :during_his_save {
+      press_behind_a_colleague(tab, () => tab.click("Save call"), () => log_call(january.ann, anns))
+    } else {
+      wait(5s)
+      tab.click("Save call")
+      wait(5s)
+    }
 
     is_changed = bobs is some(typed) and not (typed == "" and shown == "")
     if is_changed and anns != "" and anns != shown {

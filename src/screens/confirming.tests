@@ -9,6 +9,7 @@ import ../production { set_up_shop }
 import ../school { Details, Order }
 import ../schools { add_school, change_details, listed }
 import ../shop { Settings }
+import ./tabs { press_behind_a_colleague }
 
 with scenarios, test_tabs
 
@@ -71,10 +72,12 @@ test "a count that makes a school late isn't saved before its warning has been s
     tab = ann.open_tab("/")
     tab.click("Confirm Oak")
     tab.type("Confirmed page count", "1800")
-    tab.set_network(:late_request(2s))
-    tab.click("Confirm order")
-    _ = add_school(ann, "Elm")
-    wait(5s)
+    press_behind_a_colleague(
+      tab,
+      () => tab.click("Confirm order"),
+      () => { _ = add_school(ann, "Elm") },
+    )
+
     expect listed(ann, oak).answer == :waiting
     expect tab.is_visible("That many pages would leave too little time for Elm.")
     tab.click("Go ahead anyway")
@@ -105,10 +108,7 @@ test "whatever happens before the save arrives, late pages are saved only once t
     tab.type("Confirmed page count", "2000")
     warning = "That many pages would leave too little time for Oak."
     expect not tab.is_visible(warning)
-    tab.set_network(:late_request(2s))
-    tab.click("Confirm order")
-    meanwhile.happen(oak)
-    wait(5s)
+    press_behind_a_colleague(tab, () => tab.click("Confirm order"), () => meanwhile.happen(oak))
 
     is_late = meanwhile is not :nothing | :lower_estimate
     if is_late {

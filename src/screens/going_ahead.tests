@@ -8,11 +8,10 @@ import ../main { play }
 import ../people { coordinator }
 import ../school { Order }
 import ../schools { add_school, change_details, details_of, listed }
-import ./january { January, start_january }
+import ./january { January, add_ash, start_january }
+import ./tabs { fill_in_school, press_behind_a_colleague, warning_in }
 
 with scenarios, test_tabs
-
-fn warning_in(tab: BrowserTab) -> List<Text> { tab.texts(css("dialog .alert > p")) }
 
 // Whether all of the warning is in the part of the dialog that it's scrolled to.
 fn is_warning_in_view(tab: BrowserTab) -> Bool {
@@ -30,7 +29,7 @@ fn January.mistype_elms_count(self, pause: Duration) -> BrowserTab {
   }
 
   expect listed(@ann, @elm).answer == :waiting
-  expect @ann.send(Server.schools.profile(@elm)).history.size == 1
+  expect @history_size(@elm) == 1
   expect tab.value("Confirmed page count") == "5000" and tab.is_focused("Confirmed page count")
   expect warning_in(tab) == [
     "That many pages would leave too little time for Elm and Oak.",
@@ -74,7 +73,7 @@ test "on a short screen, Save brings a colleague's warning into view and saves n
     tab.click("Edit details")
     tab.type("Likely page count", "800")
     tab.type("Books they're considering", "Algebra 1")
-    _ = add_school(coordinator("bob"), "Ash", "2027-02-01", 300)
+    add_ash()
     wait(5s)
     tab.click("Save")
     expect listed(january.ann, january.elm).details.likely_pages == 500
@@ -111,9 +110,7 @@ fn Change.begin(self, january: January) -> BrowserTab {
   match self {
     :adding => {
       tab.click("Add a school")
-      tab.type("School name", "Yew")
-      tab.type("First day of class", "2027-02-01")
-      tab.type("Likely page count", "300")
+      fill_in_school(tab, "Yew", "2027-02-01", "300")
     }
     :editing => {
       tab.click("Edit details")
@@ -166,13 +163,12 @@ test "in every dialog, only going ahead makes a school late, and the warning is 
 
     // Ash takes the room either before the first press, or while that's on its way.
     if each(false, true) {
-      tab.set_network(:late_request(2s))
-      press.send(tab, change)
+      press_behind_a_colleague(tab, () => press.send(tab, change), add_ash)
+    } else {
+      add_ash()
+      wait(5s)
     }
 
-    _ = add_school(january.ann, "Ash", "2027-02-01", 300)
-    wait(5s)
-    tab.set_network(:ok)
     for _ in 0..3 {
       press.send(tab, change)
       wait(1s)
@@ -217,11 +213,7 @@ test "a choice to go ahead doesn't cover a school that's named after it, or a la
   play(() => {
     january = start_january()
     tab = january.mistype_elms_count(1s)
-    tab.set_network(:late_request(2s))
-    tab.press_in("Go ahead anyway", "enter")
-    _ = add_school(january.ann, "Ash", "2027-02-01", 300)
-    wait(5s)
-    tab.set_network(:ok)
+    press_behind_a_colleague(tab, () => tab.press_in("Go ahead anyway", "enter"), add_ash)
     tab.press("enter")
     wait(1s)
     tab.press_in("Confirmed page count", "enter")

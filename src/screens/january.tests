@@ -1,6 +1,7 @@
 // An office on Friday, January 8, 2027, at 100 pages a day. There are 11 working days until Oak's
 // class starts on January 25, and 16 until Elm's on February 1.
 import server/scenarios { TestClient, move_clock }
+import ../account { signed_in }
 import ../answers { confirm_pages }
 import ../calendar { date }
 import ../people { coordinator }
@@ -20,3 +21,12 @@ pub fn start_january() -> January {
 }
 
 pub fn January.pages_behind(self, id: Str) -> Int? { listed(@ann, id).timing.work?.pages_behind }
+
+pub fn January.history_size(self, id: Str) -> Int {
+  @ann.send(Server.schools.profile(id)).history.size
+}
+
+// A colleague adds Ash, which takes the last 300 pages of room.
+pub fn add_ash() {
+  _ = add_school(signed_in("manager"), "Ash", "2027-02-01", 300)
+}

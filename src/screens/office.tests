@@ -12,7 +12,7 @@
 // fall before today.
 import server/scenarios { TestClient }
 import ../account { signed_in }
-import ../answers { as_seen_by, change_order, confirm_pages }
+import ../answers { change_order, confirm_pages, decline_school }
 import ../people { invited }
 import ../school { Details, Order }
 import ../schools { add_details, add_school, details_of }
@@ -44,6 +44,6 @@ pub fn open_office() -> Office {
   yew = add_school(ann, "Yew", "2027-03-29", 900)
   confirm_pages(ann, oak, 700)
   change_order(manager, oak, Order { pages: 700, finished: 150 })
-  ann.send(Server.answers.decline(as_seen_by(ann, yew), ""))
+  decline_school(ann, yew)
   Office { manager, ann, ash, elm, oak, pine, yew }
 }

@@ -2,10 +2,9 @@ import test_tabs { BrowserTab, css }
 import server/scenarios
 import ../main { play }
 import ./office { open_office }
+import ./tabs { authors_in, history_in }
 
 with scenarios, test_tabs
-
-fn history(tab: BrowserTab) -> List<Text> { tab.texts(css(".history strong")) }
 
 test "a school's screen works backward from its first day to its last safe one" {
   play(() => {
@@ -36,10 +35,9 @@ test "a missed, a confirmed and a declined school each say where they stand" {
     expect tab.is_visible("The work that's left has to start by Fri, Mar 19.")
     expect tab.has_text(css("main hgroup"), "700 pages confirmed, 150 finished")
     expect tab.is_visible("550 pages at 100 a working day")
-    expect history(tab)
+    expect history_in(tab)
       == ["150 of 700 pages finished", "Confirmed 700 pages", "Added, with about 400 pages"]
-    expect tab.texts(css(".history small")).map(it => Text(it.cut_text(" · ").0))
-      == ["Production manager", "ann", "ann"]
+    expect authors_in(tab) == ["Production manager", "ann", "ann"]
 
     tab.visit("/schools/{office.yew}")
     expect tab.is_visible("Declined, so it takes none of the shop's time.")
@@ -56,7 +54,7 @@ test "new details move the last safe day, and go in the history" {
     tab.type("First day of class", "2027-05-10")
     tab.click("Save")
     expect tab.is_visible("Has to answer by Fri, Apr 30 (in 60 days).")
-    expect history(tab)[..2] == [
+    expect history_in(tab)[..2] == [
       "Estimate changed from 200 to 450 pages",
       "First day moved from May 3, 2027 to May 10, 2027",
     ]

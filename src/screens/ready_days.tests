@@ -2,13 +2,14 @@
 import test_tabs { css }
 import server/scenarios { kill, move_clock, start, wait }
 import ../account { signed_in }
-import ../answers { as_seen_by, change_order, confirm_pages, reopen_school }
+import ../answers { as_seen_by, change_order, confirm_pages, decline_school, reopen_school }
 import ../main { play }
 import ../production { set_up_shop }
 import ../school { Details, Order }
 import ../schools { add_school, change_details, details_of }
 import ../shop { Settings }
 import ./january { January, start_january }
+import ./tabs { ready }
 
 with scenarios, test_tabs
 
@@ -19,8 +20,6 @@ fn January.days_of(self, id: Str) -> Text {
   tab.close()
   said
 }
-
-fn ready(day: Str) -> Text { "The books will be ready on {day}." }
 
 fn offer(pages: Str, day: Str) -> Text {
   "If they confirm {pages} pages now, the books would be ready on {day}."
@@ -105,7 +104,7 @@ test "a missed school is offered a day, and gives the others a cautious one unti
     expect january.days_of(january.elm)
       == offer("500", "Tue, Jan 26") + cautious("Mon, Feb 1, 1 day late")
 
-    january.ann.send(Server.answers.decline(as_seen_by(january.ann, fir), ""))
+    decline_school(january.ann, fir)
     expect january.days_of(fir) == "" and january.days_of(january.oak) == ready("Tue, Jan 19")
     expect january.days_of(january.elm) == offer("500", "Tue, Jan 26")
   })

@@ -3,6 +3,7 @@ import server/scenarios { wait }
 import ../main { play }
 import ../people { coordinator }
 import ./office { open_office }
+import ./tabs { fill_in_school }
 
 with scenarios, test_tabs
 
@@ -30,21 +31,15 @@ test "a search is still there after a visit to a school" {
   })
 }
 
-fn fill_in_school(tab: BrowserTab, first_day: Str, pages: Str) {
-  tab.type("School name", "Oak")
-  tab.type("First day of class", first_day)
-  tab.type("Likely page count", pages)
-}
-
 test "a mistake in a new school is explained, and what was typed stays" {
   play(() => {
     tab = coordinator("ann").open_tab("/schools")
     expect tab.is_visible("No schools have been added yet.")
     tab.click("Add a school")
-    fill_in_school(tab, "2027-03-29", "0")
+    fill_in_school(tab, "Oak", "2027-03-29", "0")
     tab.click("Add school")
     expect tab.is_visible("Enter from 1 to 100,000 pages.")
-    fill_in_school(tab, "2026-03-29", "500")
+    fill_in_school(tab, "Oak", "2026-03-29", "500")
     tab.click("Add school")
     expect tab.is_visible("That day has already passed.") and tab.value("School name") == "Oak"
   })
@@ -54,7 +49,7 @@ test "a school is added once, whatever the network does" {
   play(() => {
     tab = coordinator("ann").open_tab("/schools")
     tab.click("Add a school")
-    fill_in_school(tab, "2027-03-29", "500")
+    fill_in_school(tab, "Oak", "2027-03-29", "500")
     tab.type("Followed up by", "ann (you)")
     tab.set_network(each(:ok, :lost_request(1), :lost_reply(1)))
     tab.click("Add school")

@@ -3,7 +3,7 @@ import test_tabs { BrowserTab, css }
 import server/scenarios { TestClient, becomes_true, kill, start, wait }
 import ../account { signed_in }
 import ../answers {
-  Call, change_order, confirm_pages, decline_school, expect_no_undo, newest_entry,
+  Call, change_order, confirm_pages, decline_school, expect_no_undo, newest_entry_id,
 }
 import ../calendar { date }
 import ../main { play }
@@ -11,20 +11,11 @@ import ../people { coordinator }
 import ../school { Details, Order }
 import ../schools { add_school, change_details, details_of, listed }
 import ./january { start_january }
+import ./tabs { authors_in, history_in, ready, warning_in }
 
 with scenarios, test_tabs
 
 fn screen_of(who: TestClient, id: Str) -> BrowserTab { who.open_tab("/schools/{id}") }
-
-fn history(tab: BrowserTab) -> List<Text> { tab.texts(css(".history strong")) }
-
-fn authors(tab: BrowserTab) -> List<Text> {
-  tab.texts(css(".history small")).map(it => Text(it.cut_text(" · ").0))
-}
-
-fn warning_in(tab: BrowserTab) -> List<Text> { tab.texts(css("dialog .alert > p")) }
-
-fn ready(day: Str) -> Text { "The books will be ready on {day}." }
 
 const too_late = "It's too late to undo that. An answer can only be undone for 15 minutes."
 
@@ -41,13 +32,13 @@ test "one press undoes a decline, and the day to call back is there again" {
     tab.click("Undo")
     expect tab.is_visible("Has to answer by Fri, Jan 22 (in 14 days).")
     expect tab.texts(css(".facts dd"))[0] == "Tue, Jan 12"
-    expect history(tab) == [
+    expect history_in(tab) == [
       "Undid the decline",
       "Declined",
       "No answer. Call back on Jan 12, 2027",
       "Added, with about 500 pages",
     ]
-    expect authors(tab)[0] == "ann" and tab.texts(css(".history .note")) == ["Wrong row"]
+    expect authors_in(tab)[0] == "ann" and tab.texts(css(".history .note")) == ["Wrong row"]
     expect not tab.is_visible("Undo")
 
     tab.visit("/")
@@ -66,8 +57,8 @@ test "the manager undoes a confirmation, and the school is waiting with its esti
     expect tab.has_text(css("main hgroup"), "About 500 pages")
     expect tab.is_visible("Has to answer by Fri, Jan 22 (in 14 days).")
     expect tab.is_visible("If they confirm 500 pages now, the books would be ready on Tue, Jan 26.")
-    expect history(tab)[..2] == ["Undid the confirmation of 600 pages", "Confirmed 600 pages"]
-    expect authors(tab)[0] == "Production manager"
+    expect history_in(tab)[..2] == ["Undid the confirmation of 600 pages", "Confirmed 600 pages"]
+    expect authors_in(tab)[0] == "Production manager"
   })
 }
 
@@ -87,7 +78,7 @@ test "a declined order gets back its count, its finished pages and its turn, aft
     tab.click("Undo")
     expect tab.has_text(css("main hgroup"), "300 pages confirmed, 100 finished")
     expect tab.is_visible(ready("Thu, Jan 21"))
-    expect history(tab)[0]
+    expect history_in(tab)[0]
       == "Undid the decline, and put back the order of 300 pages, with 100 finished"
     tab.visit("/schools/{january.elm}")
     expect tab.is_visible(ready("Thu, Jan 28"))
@@ -101,7 +92,7 @@ test "only the person who answered is offered Undo, and only for 15 minutes" {
     decline_school(january.ann, elm)
     for other in others {
       expect not screen_of(other, elm).is_visible("Undo")
-      expect_no_undo(other, elm, newest_entry(other, elm), "Only the person who recorded")
+      expect_no_undo(other, elm, newest_entry_id(other, elm), "Only the person who recorded")
     }
 
     wait(14m)
@@ -115,7 +106,7 @@ test "only the person who answered is offered Undo, and only for 15 minutes" {
     left_open.click("Undo")
     wait(2s)
     expect left_open.is_visible(too_late) and not left_open.is_visible("Undo")
-    expect listed(january.ann, elm).answer is :declined and history(left_open).size == 2
+    expect listed(january.ann, elm).answer is :declined and history_in(left_open).size == 2
     expect not screen_of(january.ann, elm).is_visible("Undo")
   })
 }
@@ -124,7 +115,7 @@ test "a coordinator who confirms isn't offered Undo, and is told who can change 
   play(() => {
     january = start_january()
     tab = screen_of(january.ann, january.oak)
-    expect history(tab)[0] == "Confirmed 800 pages" and not tab.is_visible("Undo")
+    expect history_in(tab)[0] == "Confirmed 800 pages" and not tab.is_visible("Undo")
     expect tab.has_text(css("main > header"), "Only the production manager can change this order.")
   })
 }
@@ -142,7 +133,7 @@ test "a new phone number outlasts an undo, and a new estimate rules one out" {
     expect listed(bob, elm).answer is :waiting and tab.is_visible("555-0100")
 
     decline_school(january.ann, elm)
-    entry_id = newest_entry(bob, elm)
+    entry_id = newest_entry_id(bob, elm)
     expect becomes_true(5s, () => tab.is_visible("Undo"))
     change_details(bob, elm, Details { ..details, likely_pages: 600 })
     expect becomes_true(5s, () => not tab.is_visible("Undo"))
@@ -160,7 +151,7 @@ test "an undo that leaves an order too little time is warned about, and can be c
     tab.click("Undo")
     expect warning_in(tab) == ["This change would leave too little time for Oak."]
     tab.click("Cancel")
-    expect listed(january.ann, january.elm).answer is :declined and history(tab).size == 2
+    expect listed(january.ann, january.elm).answer is :declined and history_in(tab).size == 2
 
     tab.click("Undo")
     tab.click("Undo it")
@@ -191,7 +182,7 @@ test "an undo that makes an order late gives its new ready day" {
     tab.click("More")
     tab.click("Reopen")
     tab.click("Go ahead anyway")
-    expect history(tab)[0] == "Put back on the call list"
+    expect history_in(tab)[0] == "Put back on the call list"
   })
 }
 
@@ -224,7 +215,7 @@ test "an undo whose reply is lost is saved once, and isn't said to be refused" {
     tab.set_network(:lost_reply(1))
     tab.click("Undo")
     wait(1m)
-    expect history(tab) == ["Undid the decline", "Declined", "Added, with about 500 pages"]
+    expect history_in(tab) == ["Undid the decline", "Declined", "Added, with about 500 pages"]
     expect not tab.screen().contains("can't be undone")
   })
 }
