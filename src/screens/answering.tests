@@ -1,10 +1,9 @@
-import calls { Edit }
-import test_tabs { BrowserTab, css }
+import test_tabs { css }
 import server/scenarios { becomes_true, wait }
-import ../answers { confirm_pages, decline_school, reopen_school }
+import ../answers { confirm_pages, decline_school }
 import ../main { play }
 import ../school { Order }
-import ../schools { details_of, listed }
+import ../schools { listed }
 import ./office { open_office }
 import ./tabs { history_in, press_behind_a_colleague }
 
@@ -116,26 +115,5 @@ test "the manager removes a school, and someone who has it open is told" {
     managers.click("Remove it")
     expect managers.address() == "/schools" and not managers.is_visible("Yew")
     expect becomes_true(5s, () => anns.has_text(css("h1"), "It may have been removed."))
-  })
-}
-
-// With 350 pages for Yew, Elm's work fills Tuesday and its last safe day is today. Ash is behind
-// already, so each extra page is one more of Ash's that doesn't fit.
-test "a coordinator is told whom a larger order would make late" {
-  play(() => {
-    office = open_office()
-    reopen_school(office.ann, office.yew)
-    change = Edit.of(details_of("Yew", pages: 900), details_of("Yew", pages: 1))
-    _ = office.ann.send(Server.schools.update(office.yew, [], change))
-    tab = office.ann.open_tab("/schools/{office.yew}")
-    tab.click("Confirm")
-    tab.type("Confirmed page count", "1")
-    expect tab.count(css(".form-dialog .alert")) == 0
-    tab.type("Confirmed page count", "350")
-    expect tab.is_visible("That many pages would leave too little time for Ash.")
-    tab.type("Confirmed page count", "351")
-    expect tab.is_visible("That many pages would leave too little time for Elm and Ash.")
-    tab.type("Confirmed page count", "1451")
-    expect tab.is_visible("That many pages would leave too little time for Yew, Elm, and Ash.")
   })
 }

@@ -1,24 +1,23 @@
-// Each scene starts as january.tests says.
+// Whether a change gets a warning, and what that says. A test of which press saves the change goes
+// in going_ahead.tests. Most scenes start as january.tests says.
+import calls { Edit }
 import test_tabs { BrowserTab, css }
-import server/scenarios { wait }
+import server/scenarios
 import ../account { signed_in }
-import ../answers { as_seen_by, change_order, confirm_pages }
+import ../answers { as_seen_by, change_order, confirm_pages, decline_school, reopen_school }
+import ../calendar { date }
 import ../main { play }
+import ../people { coordinator }
 import ../school { Order }
 import ../schools { add_school, change_details, details_of, listed }
 import ./january { January, add_ash, start_january }
+import ./office { open_office }
 import ./tabs {
-  expect_no_warning, expect_warning, fill_in_school, press_behind_a_colleague, too_many_for,
-  warning_in,
+  expect_no_warning, expect_warning, fill_in_school, history_in, press_behind_a_colleague, ready,
+  screen_of, too_many_for, warning_in,
 }
 
 with scenarios, test_tabs
-
-fn January.edit_elm(self) -> BrowserTab {
-  tab = @ann.open_tab("/schools/{@elm}")
-  tab.click("Edit details")
-  tab
-}
 
 test "a larger estimate is warned about from the first page that wouldn't fit, and can be canceled" {
   play(() => {
@@ -99,36 +98,6 @@ test "an earlier first day is warned about, for the school that loses its place"
   })
 }
 
-test "an estimate that has become too large isn't saved until the new warning has been shown" {
-  play(() => {
-    january = start_january()
-    tab = january.edit_elm()
-    tab.type("Likely page count", "800")
-    expect_no_warning(tab)
-    press_behind_a_colleague(tab, () => tab.click("Save"), add_ash)
-    expect listed(january.ann, january.elm).details.likely_pages == 500
-    expect january.history_size(january.elm) == 1
-    expect tab.value("Likely page count") == "800"
-    expect_warning(tab, "Oak")
-    tab.click("Go ahead anyway")
-    expect january.pages_behind(january.oak) == 300
-  })
-}
-
-test "a new school that no longer fits isn't saved until the new warning has been shown" {
-  play(() => {
-    january = start_january()
-    tab = january.ann.open_tab("/schools")
-    tab.click("Add a school")
-    fill_in_school(tab, "Yew", "2027-02-01", "300")
-    press_behind_a_colleague(tab, () => tab.click("Add school"), add_ash)
-    expect january.pages_behind(january.oak) == 0 and tab.value("School name") == "Yew"
-    expect_warning(tab, "Oak")
-    tab.click("Go ahead anyway")
-    expect january.pages_behind(january.oak) == 300
-  })
-}
-
 fn January.update_oaks_order(self) -> BrowserTab {
   tab = signed_in("manager").open_tab(each("/production", "/schools/{@oak}"))
   tab.click(if tab.address() == "/production" { "Update Oak" } else { "Update order" })
@@ -170,55 +139,6 @@ test "the manager is warned about fewer finished pages, even if that's only true
   })
 }
 
-// Returns Elm's screen, once it has declined.
-fn January.decline_elm(self, likely_pages: Int) -> BrowserTab {
-  change_details(@ann, @elm, details_of("Elm", "2027-02-01", likely_pages))
-  tab = @ann.open_tab("/schools/{@elm}")
-  tab.click("Decline")
-  expect_no_warning(tab)
-  tab.click("Mark as declined")
-  tab
-}
-
-test "a reopening that hurts nobody takes one press" {
-  play(() => {
-    january = start_january()
-    tab = january.decline_elm(800)
-    tab.click("Reopen")
-    expect listed(january.ann, january.elm).answer == :waiting and not tab.is_visible("Reopen it")
-  })
-}
-
-test "a school stays declined until someone has seen whom reopening it hurts, and gone ahead" {
-  play(() => {
-    january = start_january()
-    tab = january.decline_elm(1400)
-    tab.click("Reopen")
-    expect_warning(tab, "Oak")
-    tab.click("Cancel")
-    expect listed(january.ann, january.elm).answer == :declined
-    expect january.history_size(january.elm) == 3
-
-    tab.click("Reopen")
-    tab.click("Reopen it")
-    expect january.pages_behind(january.oak) == 600 and not tab.is_visible("Reopen it")
-  })
-}
-
-test "a reopening that now hurts another school shows the new warning, and then goes ahead" {
-  play(() => {
-    january = start_january()
-    tab = january.decline_elm(1400)
-    tab.click("Reopen")
-    expect_warning(tab, "Oak")
-    press_behind_a_colleague(tab, () => tab.click("Reopen it"), add_ash)
-    expect listed(january.ann, january.elm).answer == :declined
-    expect_warning(tab, "Ash and Oak")
-    tab.click("Reopen it")
-    expect january.pages_behind(january.oak) == 800
-  })
-}
-
 test "reopening a confirmed order is warned about, if its estimate is larger than its count" {
   play(() => {
     january = start_january()
@@ -231,6 +151,51 @@ test "reopening a confirmed order is warned about, if its estimate is larger tha
     expect_warning(tab, "Oak")
     tab.click("Go ahead anyway")
     expect january.pages_behind(january.oak) == 600
+  })
+}
+
+test "an undo that leaves an order too little time is warned about, and can be canceled" {
+  play(() => {
+    january = start_january()
+    decline_school(january.ann, january.elm)
+    fir = add_school(january.ann, "Fir", "2027-02-01", 700)
+    expect listed(january.ann, fir).timing.last_safe_day == date("2027-01-20")
+    tab = screen_of(january.ann, january.elm)
+    tab.click("Undo")
+    expect warning_in(tab) == ["This change would leave too little time for Oak."]
+    tab.click("Cancel")
+    expect listed(january.ann, january.elm).answer is :declined and history_in(tab).size == 2
+
+    tab.click("Undo")
+    tab.click("Undo it")
+    expect tab.is_visible("Has to answer by Fri, Jan 22 (in 14 days).")
+    expect tab.count(css("dialog")) == 0
+    expect listed(january.ann, fir).timing.last_safe_day == date("2027-01-13")
+    expect january.pages_behind(january.oak) == 400
+  })
+}
+
+test "an undo that makes an order late gives its new ready day" {
+  play(() => {
+    (january, manager) = (start_january(), signed_in("manager"))
+    decline_school(manager, january.oak)
+    confirm_pages(january.ann, january.elm, 1000)
+    expect listed(manager, january.elm).delivery?.ready == some(:on_time(date("2027-01-21")))
+    tab = screen_of(manager, january.oak)
+    tab.click("Undo")
+    expect warning_in(tab) == [
+      "This change would leave too little time for Elm and Oak.",
+      "Elm would be ready on Tue, Feb 2, 2 days late.",
+    ]
+    tab.click("Undo it")
+    expect tab.is_visible(ready("Tue, Jan 19"))
+    expect manager.send(Server.schools.overview()).forecast.late_count == 1
+
+    // Their own undo isn't taken for a colleague's change, which would stop the next press.
+    tab.click("More")
+    tab.click("Reopen")
+    tab.click("Go ahead anyway")
+    expect history_in(tab)[0] == "Put back on the call list"
   })
 }
 
@@ -327,5 +292,52 @@ test "an order keeps its turn when its first day moves, and a warning gives a ca
     ])
     tab.click("Go ahead anyway")
     expect tab.has_text(css(".delivery"), "The books will be ready on Mon, Jan 25.")
+  })
+}
+
+// With 350 pages for Yew, Elm's work fills Tuesday and its last safe day is today. Ash is behind
+// already, so each extra page is one more of Ash's that doesn't fit.
+test "a coordinator is told whom a larger order would make late" {
+  play(() => {
+    office = open_office()
+    reopen_school(office.ann, office.yew)
+    change = Edit.of(details_of("Yew", pages: 900), details_of("Yew", pages: 1))
+    _ = office.ann.send(Server.schools.update(office.yew, [], change))
+    tab = office.ann.open_tab("/schools/{office.yew}")
+    tab.click("Confirm")
+    tab.type("Confirmed page count", "1")
+    expect tab.count(css(".form-dialog .alert")) == 0
+    tab.type("Confirmed page count", "350")
+    expect tab.is_visible("That many pages would leave too little time for Ash.")
+    tab.type("Confirmed page count", "351")
+    expect tab.is_visible("That many pages would leave too little time for Elm and Ash.")
+    tab.type("Confirmed page count", "1451")
+    expect tab.is_visible("That many pages would leave too little time for Yew, Elm, and Ash.")
+  })
+}
+
+test "a count gets its warning in any digits that the form accepts" {
+  play(() => {
+    ann = coordinator("ann")
+    _ = add_school(ann, "Oak")
+    tab = ann.open_tab("/")
+    tab.click("Confirm Oak")
+    for typed in ["5,000", "5000\u{a0}", "５０００", "٥٠٠٠"] {
+      tab.type("Confirmed page count", typed)
+      expect tab.is_visible("That many pages would leave too little time for Oak.")
+    }
+  })
+}
+
+test "a warning that names a school twice gives each first day" {
+  play(() => {
+    ann = coordinator("ann")
+    (_, later) = (add_school(ann, "Oak", "2027-03-15"), add_school(ann, "Oak", "2027-03-29"))
+    tab = ann.open_tab("/schools/{later}")
+    tab.click("Confirm")
+    tab.type("Confirmed page count", "2001")
+    expect tab.is_visible(
+      "That many pages would leave too little time for Oak (Mar 29, 2027) and Oak (Mar 15, 2027)."
+    )
   })
 }

@@ -1,5 +1,5 @@
-// A change that needs a warning is saved only by someone who chooses to go ahead. Each scene starts
-// as january.tests says.
+// Which press saves a change that may need a warning, even if a colleague gets in first. A test of
+// what the warning says goes in being_warned.tests. Most scenes start as january.tests says.
 import test_tabs { BrowserTab, css }
 import server/scenarios { wait }
 import ../account { signed_in }
@@ -8,8 +8,11 @@ import ../main { play }
 import ../people { coordinator }
 import ../school { Order }
 import ../schools { add_school, change_details, details_of, listed }
+import ./confirming { Meanwhile }
 import ./january { January, add_ash, start_january }
-import ./tabs { fill_in_school, press_behind_a_colleague, warning_in }
+import ./tabs {
+  expect_no_warning, expect_warning, fill_in_school, press_behind_a_colleague, warning_in,
+}
 
 with scenarios, test_tabs
 
@@ -241,5 +244,127 @@ test "a warning that's taller than the screen is shown from its start" {
     wait(1s)
     (frame, warning) = (tab.bounding_box(css("dialog")), tab.bounding_box(css("dialog .alert")))
     expect warning.height > frame.height and frame.y <= warning.y < frame.y + 20.0
+  })
+}
+
+test "an estimate that has become too large isn't saved until the new warning has been shown" {
+  play(() => {
+    january = start_january()
+    tab = january.edit_elm()
+    tab.type("Likely page count", "800")
+    expect_no_warning(tab)
+    press_behind_a_colleague(tab, () => tab.click("Save"), add_ash)
+    expect listed(january.ann, january.elm).details.likely_pages == 500
+    expect january.history_size(january.elm) == 1
+    expect tab.value("Likely page count") == "800"
+    expect_warning(tab, "Oak")
+    tab.click("Go ahead anyway")
+    expect january.pages_behind(january.oak) == 300
+  })
+}
+
+test "a new school that no longer fits isn't saved until the new warning has been shown" {
+  play(() => {
+    january = start_january()
+    tab = january.ann.open_tab("/schools")
+    tab.click("Add a school")
+    fill_in_school(tab, "Yew", "2027-02-01", "300")
+    press_behind_a_colleague(tab, () => tab.click("Add school"), add_ash)
+    expect january.pages_behind(january.oak) == 0 and tab.value("School name") == "Yew"
+    expect_warning(tab, "Oak")
+    tab.click("Go ahead anyway")
+    expect january.pages_behind(january.oak) == 300
+  })
+}
+
+test "a count that makes a school late isn't saved before its warning has been shown" {
+  play(() => {
+    ann = coordinator("ann")
+    oak = add_school(ann, "Oak")
+    tab = ann.open_tab("/")
+    tab.click("Confirm Oak")
+    tab.type("Confirmed page count", "1800")
+    press_behind_a_colleague(
+      tab,
+      () => tab.click("Confirm order"),
+      () => { _ = add_school(ann, "Elm") },
+    )
+
+    expect listed(ann, oak).answer == :waiting
+    expect tab.is_visible("That many pages would leave too little time for Elm.")
+    tab.click("Go ahead anyway")
+    expect listed(ann, oak).answer == :confirmed(Order { pages: 1800 })
+  })
+}
+
+// 2,000 pages just fill the days until Oak's class starts.
+test "whatever happens before the save arrives, late pages are saved only once they're shown" {
+  play(() => {
+    (ann, meanwhile) = (coordinator("ann"), each(Meanwhile.all))
+    oak = add_school(ann, "Oak")
+    tab = ann.open_tab("/")
+    tab.click("Confirm Oak")
+    tab.type("Confirmed page count", "2000")
+    warning = "That many pages would leave too little time for Oak."
+    expect not tab.is_visible(warning)
+    press_behind_a_colleague(tab, () => tab.click("Confirm order"), () => meanwhile.happen(oak))
+
+    is_late = meanwhile is not :nothing | :lower_estimate
+    if is_late {
+      expect listed(ann, oak).answer == :waiting and tab.is_visible(warning)
+      tab.click("Go ahead anyway")
+    }
+
+    expect listed(ann, oak).answer == :confirmed(Order { pages: 2000 })
+    expect (listed(ann, oak).timing.standing is :behind) == is_late
+  })
+}
+
+// Returns Elm's screen, once it has declined.
+fn January.decline_elm(self, likely_pages: Int) -> BrowserTab {
+  change_details(@ann, @elm, details_of("Elm", "2027-02-01", likely_pages))
+  tab = @ann.open_tab("/schools/{@elm}")
+  tab.click("Decline")
+  expect_no_warning(tab)
+  tab.click("Mark as declined")
+  tab
+}
+
+test "a reopening that hurts nobody takes one press" {
+  play(() => {
+    january = start_january()
+    tab = january.decline_elm(800)
+    tab.click("Reopen")
+    expect listed(january.ann, january.elm).answer == :waiting and not tab.is_visible("Reopen it")
+  })
+}
+
+test "a school stays declined until someone has seen whom reopening it hurts, and gone ahead" {
+  play(() => {
+    january = start_january()
+    tab = january.decline_elm(1400)
+    tab.click("Reopen")
+    expect_warning(tab, "Oak")
+    tab.click("Cancel")
+    expect listed(january.ann, january.elm).answer == :declined
+    expect january.history_size(january.elm) == 3
+
+    tab.click("Reopen")
+    tab.click("Reopen it")
+    expect january.pages_behind(january.oak) == 600 and not tab.is_visible("Reopen it")
+  })
+}
+
+test "a reopening that now hurts another school shows the new warning, and then goes ahead" {
+  play(() => {
+    january = start_january()
+    tab = january.decline_elm(1400)
+    tab.click("Reopen")
+    expect_warning(tab, "Oak")
+    press_behind_a_colleague(tab, () => tab.click("Reopen it"), add_ash)
+    expect listed(january.ann, january.elm).answer == :declined
+    expect_warning(tab, "Ash and Oak")
+    tab.click("Reopen it")
+    expect january.pages_behind(january.oak) == 800
   })
 }

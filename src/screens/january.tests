@@ -1,5 +1,6 @@
 // An office on Friday, January 8, 2027, at 100 pages a day. There are 11 working days until Oak's
 // class starts on January 25, and 16 until Elm's on February 1.
+import test_tabs { BrowserTab }
 import server/scenarios { TestClient, move_clock }
 import ../account { signed_in }
 import ../answers { confirm_pages }
@@ -29,4 +30,10 @@ pub fn January.history_size(self, id: Str) -> Int {
 // A colleague adds Ash, which takes the last 300 pages of room.
 pub fn add_ash() {
   _ = add_school(signed_in("manager"), "Ash", "2027-02-01", 300)
+}
+
+pub fn January.edit_elm(self) -> BrowserTab {
+  tab = @ann.open_tab("/schools/{@elm}")
+  tab.click("Edit details")
+  tab
 }

@@ -2,7 +2,9 @@
 // that call the server are with its tests, as in ../schools.tests and ../answers.tests.
 import calls
 import test_tabs { BrowserTab, css }
-import server/scenarios { wait }
+import server/scenarios { TestClient, wait }
+
+pub fn screen_of(who: TestClient, id: Str) -> BrowserTab { who.open_tab("/schools/{id}") }
 
 // Here and below, the newest entry comes first.
 pub fn history_in(tab: BrowserTab) -> List<Text> { tab.texts(css(".history strong")) }

@@ -1,6 +1,6 @@
 // Each scene starts as january.tests says.
-import test_tabs { BrowserTab, css }
-import server/scenarios { TestClient, becomes_true, kill, start, wait }
+import test_tabs { css }
+import server/scenarios { becomes_true, kill, start, wait }
 import ../account { signed_in }
 import ../answers {
   Call, change_order, confirm_pages, decline_school, expect_no_undo, newest_entry_id,
@@ -11,11 +11,9 @@ import ../people { coordinator }
 import ../school { Details, Order }
 import ../schools { add_school, change_details, details_of, listed }
 import ./january { start_january }
-import ./tabs { authors_in, history_in, ready, warning_in }
+import ./tabs { authors_in, history_in, ready, screen_of }
 
 with scenarios, test_tabs
-
-fn screen_of(who: TestClient, id: Str) -> BrowserTab { who.open_tab("/schools/{id}") }
 
 const too_late = "It's too late to undo that. An answer can only be undone for 15 minutes."
 
@@ -138,51 +136,6 @@ test "a new phone number outlasts an undo, and a new estimate rules one out" {
     change_details(bob, elm, Details { ..details, likely_pages: 600 })
     expect becomes_true(5s, () => not tab.is_visible("Undo"))
     expect_no_undo(january.ann, elm, entry_id, "has a newer entry")
-  })
-}
-
-test "an undo that leaves an order too little time is warned about, and can be canceled" {
-  play(() => {
-    january = start_january()
-    decline_school(january.ann, january.elm)
-    fir = add_school(january.ann, "Fir", "2027-02-01", 700)
-    expect listed(january.ann, fir).timing.last_safe_day == date("2027-01-20")
-    tab = screen_of(january.ann, january.elm)
-    tab.click("Undo")
-    expect warning_in(tab) == ["This change would leave too little time for Oak."]
-    tab.click("Cancel")
-    expect listed(january.ann, january.elm).answer is :declined and history_in(tab).size == 2
-
-    tab.click("Undo")
-    tab.click("Undo it")
-    expect tab.is_visible("Has to answer by Fri, Jan 22 (in 14 days).")
-    expect tab.count(css("dialog")) == 0
-    expect listed(january.ann, fir).timing.last_safe_day == date("2027-01-13")
-    expect january.pages_behind(january.oak) == 400
-  })
-}
-
-test "an undo that makes an order late gives its new ready day" {
-  play(() => {
-    (january, manager) = (start_january(), signed_in("manager"))
-    decline_school(manager, january.oak)
-    confirm_pages(january.ann, january.elm, 1000)
-    expect listed(manager, january.elm).delivery?.ready == some(:on_time(date("2027-01-21")))
-    tab = screen_of(manager, january.oak)
-    tab.click("Undo")
-    expect warning_in(tab) == [
-      "This change would leave too little time for Elm and Oak.",
-      "Elm would be ready on Tue, Feb 2, 2 days late.",
-    ]
-    tab.click("Undo it")
-    expect tab.is_visible(ready("Tue, Jan 19"))
-    expect manager.send(Server.schools.overview()).forecast.late_count == 1
-
-    // Their own undo isn't taken for a colleague's change, which would stop the next press.
-    tab.click("More")
-    tab.click("Reopen")
-    tab.click("Go ahead anyway")
-    expect history_in(tab)[0] == "Put back on the call list"
   })
 }
 
