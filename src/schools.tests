@@ -1,4 +1,4 @@
-// Every scene starts on Monday, March 1, 2027, at 100 pages a day.
+// A scene starts on Monday, March 1, 2027, at 100 pages a day, unless it's in January.
 import tasks
 import server/scenarios { TestClient, kill, start, wait }
 import ./calendar { date }
@@ -6,6 +6,7 @@ import ./main { play }
 import ./people { coordinator }
 import ./account { signed_in }
 import ./forecast { Harm }
+import ./screens/january { start_january }
 import ./warning { named }
 
 with scenarios
@@ -139,6 +140,22 @@ test "a first day can't be set in the past, but a school whose day has gone can 
       and e.message == "That day has already passed."
     _ = ann.send(Server.schools.update(id, [], Edit.of(was, Details { ..was, phone: "555-0100" })))
     expect listed(ann, id).details.phone == "555-0100"
+  })
+}
+
+test "an edit that's wrong in several ways is refused for the first, and saves nothing" {
+  play(() => {
+    (january, manager) = (start_january(), signed_in("manager"))
+    (oak, backdated) = (january.oak, details_of("Oak", "2027-01-07", 900))
+    expect change_details(january.ann, oak, backdated) fails e
+      and e.message
+        == "Only the production manager can change a school's name or first day once it has confirmed."
+    expect change_details(manager, oak, backdated) fails e
+      and e.message == "That day has already passed."
+    expect change_details(manager, oak, details_of("Oak", "2027-01-26", 900)) fails e
+      and e.message.contains("its estimate is no longer used")
+    expect listed(manager, oak).details == details_of("Oak", "2027-01-25", 800)
+    expect january.history_size(oak) == 2
   })
 }
 

@@ -1,10 +1,12 @@
 import test_tabs { BrowserTab, css }
 import server/scenarios { becomes_true, move_clock, wait }
+import ../account { signed_in }
 import ../answers { Call, confirm_pages, decline_school }
 import ../calendar { date }
 import ../main { play }
 import ../outlook { Listed }
-import ../people { coordinator }
+import ../people { coordinator, invited }
+import ../school { Details }
 import ../schools { add_school, change_details, details_of }
 import ./january { start_january }
 import ./office { open_office }
@@ -160,6 +162,25 @@ test "a list that's left open overnight shows the day as missed, and the school 
     expect tab.has_text(css(".form-dialog"), "the books would be ready on Fri, Mar 5.")
     tab.click("Confirm order")
     expect tab.is_visible("Every school has answered")
+  })
+}
+
+test "someone who has left is offered only for their own school, which is on nobody else's list" {
+  play(() => {
+    (january, (_, bob_id)) = (start_january(), invited("bob"))
+    bobs = Details { ..details_of("Elm", "2027-02-01"), coordinator_id: bob_id }
+    change_details(january.ann, january.elm, bobs)
+    _ = signed_in("manager").send(Server.people.set_disabled(bob_id, true))
+    tab = january.edit_elm()
+    expect tab.texts(css("dialog option")) == ["Anyone", "ann (you)", "bob", "Production manager"]
+    tab.click("Cancel")
+
+    tab.visit("/")
+    tab.click("Add a school")
+    expect tab.texts(css("dialog option")) == ["Anyone", "ann (you)", "Production manager"]
+    tab.click("Cancel")
+    tab.click("Only my schools")
+    expect tab.is_visible("None of your schools is waiting")
   })
 }
 

@@ -7,7 +7,7 @@ import ../main { play }
 import ../people { coordinator }
 import ../schools { listed }
 import ./january { January, start_january }
-import ./tabs { press_behind_a_colleague }
+import ./tabs { history_in, press_behind_a_colleague, screen_of }
 
 with scenarios, test_tabs
 
@@ -46,6 +46,27 @@ test "a colleague's call-back is shown, and stands until someone clears it" {
 
     log_call(bob, "")
     expect january.call_back() is none and january.call_count() == 4
+  })
+}
+
+test "a day that has passed is refused, and after Cancel the promised day still stands" {
+  play(() => {
+    january = start_january()
+    log_call(january.ann, "2027-01-25")
+    tab = screen_of(coordinator("bob"), january.elm)
+    tab.click("Log call")
+    expect tab.is_visible("They've been promised a call on Mon, Jan 25.")
+    expect tab.is_visible("That's after their last safe day, Fri, Jan 22.")
+    tab.click("No answer")
+    tab.type("Call back on", "2027-01-07")
+    tab.click("Save call")
+    expect tab.is_visible("That day has already passed.")
+    tab.click("Cancel")
+
+    tab.click("Log call")
+    tab.click("Left a message")
+    tab.click("Save call")
+    expect history_in(tab)[0] == "Left a message. Call back on Jan 25, 2027"
   })
 }
 

@@ -6,7 +6,7 @@ import ../answers { change_order, confirm_pages, decline_school }
 import ../main { play }
 import ../production { close_shop, set_up_shop }
 import ../school { Order }
-import ../schools { add_school }
+import ../schools { add_school, change_details, details_of }
 import ../shop { Settings }
 import ./january { start_january }
 
@@ -27,6 +27,18 @@ fn notice(pages_behind: Int, advice: Str = "") -> List<Text> {
 
 fn advice(needed: Int, pace: Int) -> Text {
   " Meeting the other schools' due days would take {needed} pages a day, and the shop does {pace}."
+}
+
+test "the call list, Schedule and Production give the same notice" {
+  play(() => {
+    january = start_january()
+    change_details(january.ann, january.elm, details_of("Elm", "2027-02-01", 1400))
+    for address in ["/", "/schedule", "/production"] {
+      expect january.ann.open_tab(address).texts(css(".alert.danger")) == [
+        "600 pages won't fit in the time that's left. Meeting every due day that's still ahead would take 138 pages a day, and the shop does 100.",
+      ]
+    }
+  })
 }
 
 test "the pace that's named allows for the overdue pages that go first" {

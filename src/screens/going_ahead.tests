@@ -3,7 +3,7 @@
 import test_tabs { BrowserTab, css }
 import server/scenarios { wait }
 import ../account { signed_in }
-import ../answers { confirm_pages }
+import ../answers { confirm_pages, decline_school, reopen_school }
 import ../main { play }
 import ../people { coordinator }
 import ../school { Order }
@@ -11,10 +11,13 @@ import ../schools { add_school, change_details, details_of, listed }
 import ./confirming { Meanwhile }
 import ./january { January, add_ash, start_january }
 import ./tabs {
-  expect_no_warning, expect_warning, fill_in_school, press_behind_a_colleague, warning_in,
+  expect_no_warning, expect_warning, fill_in_school, press_behind_a_colleague, screen_of,
+  warning_in,
 }
 
 with scenarios, test_tabs
+
+const stopped = "That wasn't saved, because it would make a school late."
 
 // Whether all of the warning is in the part of the dialog that it's scrolled to.
 fn is_warning_in_view(tab: BrowserTab) -> Bool {
@@ -49,6 +52,24 @@ test "Enter doesn't confirm a mistyped count at any speed, and confirms the righ
     tab.press("backspace")
     tab.press("enter")
     expect listed(january.ann, january.elm).answer == :confirmed(Order { pages: 500 })
+  })
+}
+
+test "Escape forgets a count that was stopped, and its warning" {
+  play(() => {
+    january = start_january()
+    tab = january.ann.open_tab("/")
+    tab.click("Confirm Elm")
+    tab.type("Confirmed page count", "5000")
+    tab.press("enter")
+    expect tab.is_visible(stopped)
+    tab.press("escape")
+    expect tab.count(css("dialog")) == 0
+
+    tab.click("Confirm Elm")
+    expect tab.value("Confirmed page count") == "500" and not tab.is_visible(stopped)
+    expect_no_warning(tab)
+    expect january.history_size(january.elm) == 1
   })
 }
 
@@ -364,7 +385,47 @@ test "a reopening that now hurts another school shows the new warning, and then 
     press_behind_a_colleague(tab, () => tab.click("Reopen it"), add_ash)
     expect listed(january.ann, january.elm).answer == :declined
     expect_warning(tab, "Ash and Oak")
+    expect tab.is_visible(stopped)
     tab.click("Reopen it")
     expect january.pages_behind(january.oak) == 800
+  })
+}
+
+test "an undo that now hurts another school shows the new warning, and then goes ahead" {
+  play(() => {
+    (january, bob) = (start_january(), coordinator("bob"))
+    decline_school(january.ann, january.elm)
+    _ = add_school(bob, "Fir", "2027-02-01", 700)
+    tab = screen_of(january.ann, january.elm)
+    tab.click("Undo")
+    expect_warning(tab, "Oak")
+    press_behind_a_colleague(
+      tab,
+      () => tab.click("Undo it"),
+      () => { _ = add_school(bob, "Ash", "2027-02-01", 400) },
+    )
+
+    expect listed(bob, january.elm).answer == :declined
+    expect_warning(tab, "Ash and Oak")
+    expect tab.is_visible(
+      "That wasn't saved, because there's a new warning. Press again to go ahead."
+    )
+    tab.click("Undo it")
+    expect listed(bob, january.elm).answer == :waiting and january.pages_behind(january.oak) == 800
+  })
+}
+
+test "a dialog that opened to reopen a declined school says so if it has since confirmed" {
+  play(() => {
+    january = start_january()
+    tab = january.decline_elm(1400)
+    tab.click("Reopen")
+    cleared = "Its confirmed count and finished pages will be cleared"
+    expect not tab.has_text(css("dialog"), cleared)
+    reopen_school(january.ann, january.elm)
+    confirm_pages(january.ann, january.elm, 500)
+    wait(5s)
+    expect tab.has_text(css("dialog"), cleared) and not tab.is_visible("Go ahead anyway")
+    expect_warning(tab, "Oak")
   })
 }

@@ -1,12 +1,12 @@
 // The work plan on the Production screen. Each scene starts as january.tests says.
 import test_tabs { BrowserTab, css }
 import time
-import server/scenarios { move_clock }
+import server/scenarios { move_clock, wait }
 import ../account { signed_in }
-import ../answers { change_order, confirm_pages }
+import ../answers { change_order, confirm_pages, reopen_school }
 import ../calendar { date }
 import ../main { play }
-import ../people { coordinator }
+import ../people { coordinator, invited }
 import ../production { close_shop, set_up_shop }
 import ../school { Order }
 import ../schools { add_school, details_of, listed }
@@ -102,6 +102,19 @@ test "an order that's late is shown as late, though it isn't behind" {
     expect tab.texts(css("tbody .badge")) == ["Confirmed", "Late", "Behind", "Late"]
     tab.visit("/schedule")
     expect tab.texts(css(".timeline .badge")) == ["Behind", "Late", "Confirmed", "Late"]
+  })
+}
+
+test "an order that a colleague reopens can't be updated from the dialog that was open" {
+  play(() => {
+    (january, (colleague, _)) = (start_january(), invited("cy", :manager))
+    tab = signed_in("manager").open_tab("/production")
+    tab.click("Update Oak")
+    reopen_school(colleague, january.oak)
+    wait(5s)
+    expect tab.is_visible("This order is no longer confirmed.")
+    expect tab.texts(css("dialog button")) == ["Close"]
+    expect listed(colleague, january.oak).timing.last_safe_day == date("2027-01-12")
   })
 }
 

@@ -48,9 +48,13 @@ fn save_names_and_serve() -> u8 {
   main.main()
 }
 
-test "schools whose saved names would now be refused are listed, edited and confirmed" {
+fn play_on_saved_names(scene: fn()) {
   settings: [Str] = ["ADMIN_EMAIL=manager@example.com", "ADMIN_PASSWORD=a-password"]
-  scenarios.run(save_names_and_serve, settings: settings, () => {
+  scenarios.run(save_names_and_serve, settings: settings, scene)
+}
+
+test "schools whose saved names would now be refused are listed, edited and confirmed" {
+  play_on_saved_names(() => {
     manager = signed_in("manager")
     tab = manager.open_tab("/")
     expect tab.count(css("main h3")) == 3
@@ -76,5 +80,15 @@ test "schools whose saved names would now be refused are listed, edited and conf
       tab.click("Add school")
       expect tab.has_text(css(".field-error"), reason)
     }
+  })
+}
+
+test "a saved twin can only be renamed to a name that's free" {
+  play_on_saved_names(() => {
+    manager = signed_in("manager")
+    expect change_details(manager, "1", details_of("ps118", "2027-09-01", 100)) fails e
+      and e.message == "That school is already listed for the same first day."
+    change_details(manager, "1", details_of("PS 119", "2027-09-01", 100))
+    expect listed(manager, "1").details.name == "PS 119"
   })
 }
