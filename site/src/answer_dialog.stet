@@ -10,7 +10,7 @@ import ../../src/school { Note, Order, Pages }
 import ../../src/warning
 import ./call_form { CallForm }
 import ./form_parts { Field, FormDialog, FormFooter, NoteField }
-import ./late_warning { WarnedFooter, accepted, pointing_to_warning }
+import ./late_warning { WarnedFooter, save_warned }
 import ./ready_days { Offer }
 import ./wording
 
@@ -53,18 +53,17 @@ view ConfirmForm(school: Listed, today: Date, on.close) {
   live offer = Server.answers.offer(school.id, @pages)
   live warning =
     Server.warning.for_answer(school.id, @pages.map(count => :confirmed(Order { pages: count })))
-  live made_late = @warning else []
 
   fn save(seen: Seen<Status>, pages: Pages, note: Note, goes_ahead: Bool) {
-    await Server.answers.confirm(seen, accepted(@made_late, goes_ahead), pages, note)
+    await save_warned(@warning, goes_ahead, warned_of => {
+      await Server.answers.confirm(seen, warned_of, pages, note)
+    })
+
     toasts.show("{school.details.name} has confirmed.", kind: :success)
     on.close()
   }
 
-  <form
-    key={school.id}
-    on.submit={await save(@decision.seen, form) catch e { fail pointing_to_warning(e) }}
-  >
+  <form key={school.id} on.submit={await save(@decision.seen, form)}>
     if school.answer is :confirmed(order) {
       <p class="alert warning" role="status">
         "This school is now confirmed at {wording.pages(order.pages)}."
@@ -89,7 +88,7 @@ view ConfirmForm(school: Listed, today: Date, on.close) {
     <NoteField label="Notes"/>
     <WarnedFooter
       submit="Confirm order"
-      made_late={@made_late}
+      warning={@warning}
       today={today}
       cause="That many pages"
       on.cancel={on.close()}
@@ -119,18 +118,16 @@ view DeclineForm(school: Listed, on.close) {
 view OrderForm(id: Text, order: Order, today: Date, on.close) {
   var draft = Draft.of(order)
   live warning = Server.warning.for_answer(id, @draft.value().map(typed => :confirmed(typed)))
-  live made_late = @warning else []
 
   fn save(change: Edit<Order>, note: Note, goes_ahead: Bool) {
-    await Server.answers.update_order(id, accepted(@made_late, goes_ahead), change, note)
+    await save_warned(@warning, goes_ahead, warned_of => {
+      await Server.answers.update_order(id, warned_of, change, note)
+    })
+
     on.close()
   }
 
-  <form
-    edits={edit @draft}
-    key={id}
-    on.submit={await save(form) catch e { fail pointing_to_warning(e) }}
-  >
+  <form edits={edit @draft} key={id} on.submit={await save(form)}>
     <div class="field-pair">
       <Field
         label="Finished so far"
@@ -145,6 +142,6 @@ view OrderForm(id: Text, order: Order, today: Date, on.close) {
       "Finished pages leave the schedule, which can give other schools longer to answer."
     </p>
     <NoteField label="Notes"/>
-    <WarnedFooter submit="Save order" made_late={@made_late} today={today} on.cancel={on.close()}/>
+    <WarnedFooter submit="Save order" warning={@warning} today={today} on.cancel={on.close()}/>
   </form>
 }

@@ -7,10 +7,10 @@ import ../../src/schools
 import ./answer_dialog { AnswerDialog, News }
 import ./call_row { CallRow, is_call_back_due }
 import ./layout { Shell }
+import ./pace_notices { PaceNotices }
 import ./ready_days { is_late }
 import ./school_forms { AddSchoolButton }
 import ./school_rows { SchoolRows }
-import ./warnings { Warnings }
 
 table Group | title: Str {
   missed    | "Missed their last safe day"
@@ -42,7 +42,7 @@ view CallListScreen(edit mine: Bool = false) at "/" in Shell {
     <label><input type="checkbox" role="switch" checked={edit @mine}/>"Only my schools"</label>
     <AddSchoolButton today={@overview.today}/>
   </header>
-  <Warnings overview={@overview}/>
+  <PaceNotices overview={@overview}/>
   if @to_call.is_empty() {
     <NobodyToCall has_schools={not @overview.schools.is_empty()} only_mine={@mine}/>
   } else {

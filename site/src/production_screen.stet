@@ -8,7 +8,7 @@ import ./layout { Shell }
 import ./next_days { NextDays }
 import ./order_list { OrderList }
 import ./pace_form { PaceFacts, PaceForm }
-import ./warnings { Warnings }
+import ./pace_notices { PaceNotices }
 
 view ProductionScreen() at "/production" in Shell {
   live overview = await Server.schools.overview()
@@ -26,7 +26,7 @@ view ProductionScreen() at "/production" in Shell {
       </p>
     </hgroup>
   </header>
-  <Warnings overview={@overview}/>
+  <PaceNotices overview={@overview}/>
   <div class="columns">
     <OrderList overview={@overview} order_ids={@ahead.order_ids} may_change={@is_manager}/>
     if not @ahead.order_ids.is_empty() { <NextDays days={@ahead.days} today={@overview.today}/> }

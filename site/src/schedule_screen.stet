@@ -5,8 +5,8 @@ import ../../src/schedule
 import ../../src/schools
 import ./layout { Shell }
 import ./month_grid { MonthGrid }
+import ./pace_notices { PaceNotices }
 import ./timeline { Timeline }
-import ./warnings { Warnings }
 import ./wording
 
 table Arrangement | title: Str {
@@ -30,7 +30,7 @@ view ScheduleScreen(
       </p>
     </hgroup>
   </header>
-  <Warnings overview={@overview}/>
+  <PaceNotices overview={@overview}/>
   <div class="stack">
     <tabs.Tabs
       id="arrangement"

@@ -11,8 +11,10 @@ import ../../src/outlook { Listed }
 import ../../src/schools
 import ../../src/warning
 import ./answer_dialog { AnswerDialog, News, status_of }
-import ./form_parts { FormDialog, FormFooter }
-import ./late_warning { LateWarning, WarnedFooter, accepted, named, pointing_to_warning }
+import ./form_parts { FormDialog }
+import ./late_warning {
+  WarnedFooter, WarningDialog, needs_warning, pointing_to_warning, save_warned,
+}
 
 // `newest_id` is that of the newest entry in the school's history.
 pub view SchoolActions(
@@ -24,27 +26,28 @@ pub view SchoolActions(
 ) {
   live decision = calls.deciding_on(status_of(school))
   var news: News? = none
-  var is_reopening = false
+  var is_reopening_order = false
+
+  // What one press has tried, and found to need a warning. An undo has its answer's entry id.
+  var is_reopening_declined = false
   var undoing: Text? = none
 
-  // One press reopens a school that declined, unless that needs a warning.
-  action reopen_declined() {
+  fn reopen(warned_of: List<Listing>) { await Server.answers.reopen(@decision.seen, warned_of) }
+
+  action try_reopening() {
     skip if running
 
-    await Server.answers.reopen(@decision.seen, []) catch e {
-      if e.code != "new_warning" { fail e }
-      @is_reopening = true
-    }
+    if await needs_warning(warned_of => await reopen(warned_of)) { @is_reopening_declined = true }
   }
 
-  // An undo takes one press too, unless it needs a warning.
-  action undo(entry_id: Text) {
+  fn undo(entry_id: Text, warned_of: List<Listing>) {
+    await Server.answers.undo(school.id, entry_id, warned_of)
+  }
+
+  action try_undoing(entry_id: Text) {
     skip if running
 
-    await Server.answers.undo(school.id, entry_id, []) catch e {
-      if e.code != "new_warning" { fail e }
-      @undoing = entry_id
-    }
+    if await needs_warning(warned_of => await undo(entry_id, warned_of)) { @undoing = entry_id }
   }
 
   action remove() {
@@ -78,16 +81,16 @@ pub view SchoolActions(
           <Icon name={icons.lock}/>" Only the production manager can change this order."
         </small>
       }
-      :declined => <button on.click={reopen_declined()}>
+      :declined => <button on.click={try_reopening()}>
         <Icon name={icons.rotate_ccw}/>"Reopen"
       </button>
     }
-    <UndoButton key={newest_id} is_allowed={can_undo} on.undo={undo(newest_id)}/>
+    <UndoButton key={newest_id} is_allowed={can_undo} on.undo={try_undoing(newest_id)}/>
     if is_manager {
       <Menu class="ghost icon" aria-label="More">
         view label() { <Icon name={icons.ellipsis}/> }
         if school.answer is :confirmed(_) {
-          <MenuItem on.click={@is_reopening = true}>"Reopen"</MenuItem>
+          <MenuItem on.click={@is_reopening_order = true}>"Reopen"</MenuItem>
           <MenuItem on.click={@news = :refusal}>"Decline"</MenuItem>
         }
         <MenuItem on.click={remove()}>"Remove school"</MenuItem>
@@ -97,17 +100,30 @@ pub view SchoolActions(
   if @news is some(news) {
     <AnswerDialog news={news} school={school} today={today} on.close={@news = none}/>
   }
-  if @is_reopening {
-    <ReopenDialog
-      key={school.id}
+  if @is_reopening_order {
+    <ReopenOrderDialog
       school={school}
       today={today}
-      on.reopen={await Server.answers.reopen(@decision.seen, value)}
-      on.close={@is_reopening = false}
+      on.reopen={await reopen(value)}
+      on.close={@is_reopening_order = false}
+    />
+  }
+  if @is_reopening_declined {
+    <ReopenDeclinedDialog
+      school={school}
+      today={today}
+      on.reopen={await reopen(value)}
+      on.close={@is_reopening_declined = false}
     />
   }
   if @undoing is some(entry_id) {
-    <UndoDialog school={school} entry_id={entry_id} today={today} on.close={@undoing = none}/>
+    <UndoDialog
+      school={school}
+      entry_id={entry_id}
+      today={today}
+      on.undo={await undo(entry_id, value)}
+      on.close={@undoing = none}
+    />
   }
 }
 
@@ -128,54 +144,59 @@ view UndoButton(is_allowed: Bool, on.undo) {
   }
 }
 
-view ReopenDialog(school: Listed, today: Date, on.reopen: List<Listing>, on.close) {
+// This always opens, to say what will be cleared, so it's a warned form.
+view ReopenOrderDialog(school: Listed, today: Date, on.reopen: List<Listing>, on.close) {
   live warning = Server.warning.for_answer(school.id, :waiting)
-  live made_late = @warning else []
 
-  // If the school declined, this opened only to give the warning, so its usual button goes ahead.
-  var is_only_a_warning = school.answer is :declined
-
-  fn reopen(goes_ahead: Bool) {
-    await on.reopen(accepted(@made_late, goes_ahead))
+  fn save(goes_ahead: Bool) {
+    await save_warned(@warning, goes_ahead, warned_of => await on.reopen(warned_of))
     on.close()
   }
 
   <FormDialog title="Reopen {school.details.name}?" on.close={on.close()}>
     // allow(unchecked-edit): its only field is the button that was pressed.
-    <form on.submit={await reopen(form) catch e { fail pointing_to_warning(e) }}>
-      if school.answer is :confirmed(_) {
-        <p>
-          "Its confirmed count and finished pages will be cleared, and it will go back on the call list."
-        </p>
-      }
-      if @is_only_a_warning {
-        <LateWarning made_late={@made_late} today={today}/>
-        <FormFooter submit="Reopen it" name="goes_ahead" value="true" on.cancel={on.close()}/>
-      } else {
-        <WarnedFooter
-          submit="Reopen it"
-          made_late={@made_late}
-          today={today}
-          on.cancel={on.close()}
-        />
-      }
+    <form on.submit={await save(form)}>
+      <WhatReopeningClears school={school}/>
+      <WarnedFooter submit="Reopen it" warning={@warning} today={today} on.cancel={on.close()}/>
     </form>
   </FormDialog>
 }
 
-view UndoDialog(school: Listed, entry_id: Text, today: Date, on.close) {
-  live warning = Server.warning.for_undo(school.id, entry_id)
-  live made_late = @warning else []
+// If a new warning stops this, it says what the other dialog for reopening would.
+view ReopenDeclinedDialog(school: Listed, today: Date, on.reopen: List<Listing>, on.close) {
+  live warning = Server.warning.for_answer(school.id, :waiting)
 
-  <FormDialog title="Undo this answer?" subtitle={school.details.name} on.close={on.close()}>
-    <form
-      on.submit={
-        await Server.answers.undo(school.id, entry_id, named(@made_late))
-        on.close()
-      }
-    >
-      <LateWarning made_late={@made_late} today={today}/>
-      <FormFooter submit="Undo it" on.cancel={on.close()}/>
-    </form>
-  </FormDialog>
+  <WarningDialog
+    title="Reopen {school.details.name}?"
+    submit="Reopen it"
+    warning={@warning}
+    today={today}
+    on.go_ahead={await on.reopen(value) catch e { fail pointing_to_warning(e) }}
+    on.close={on.close()}
+  >
+    <WhatReopeningClears school={school}/>
+  </WarningDialog>
+}
+
+// A colleague may change the school's answer while either dialog is open.
+view WhatReopeningClears(school: Listed) {
+  if school.answer is :confirmed(_) {
+    <p>
+      "Its confirmed count and finished pages will be cleared, and it will go back on the call list."
+    </p>
+  }
+}
+
+view UndoDialog(school: Listed, entry_id: Text, today: Date, on.undo: List<Listing>, on.close) {
+  live warning = Server.warning.for_undo(school.id, entry_id)
+
+  <WarningDialog
+    title="Undo this answer?"
+    subtitle={school.details.name}
+    submit="Undo it"
+    warning={@warning}
+    today={today}
+    on.go_ahead={await on.undo(value)}
+    on.close={on.close()}
+  />
 }

@@ -10,7 +10,7 @@ import ../../src/school { Details }
 import ../../src/schools
 import ../../src/warning
 import ./form_parts { Field, FormDialog }
-import ./late_warning { WarnedFooter, accepted, pointing_to_warning }
+import ./late_warning { WarnedFooter, save_warned }
 
 pub view AddSchoolButton(today: Date) {
   var is_open = false
@@ -31,10 +31,11 @@ view NewSchoolDialog(today: Date, on.close) {
     @draft.first_day.value(),
     @draft.likely_pages.value(),
   )
-  live made_late = @warning else []
 
   fn add(details: Details, goes_ahead: Bool) {
-    _ = await Server.schools.add(accepted(@made_late, goes_ahead), details)
+    await save_warned(@warning, goes_ahead, warned_of => {
+      _ = await Server.schools.add(warned_of, details)
+    })
   }
 
   <FormDialog title="New school" on.close={on.close()}>
@@ -42,19 +43,14 @@ view NewSchoolDialog(today: Date, on.close) {
       edits={edit @draft}
       key={1}
       on.submit={
-        await add(form) catch e { fail pointing_to_warning(e) }
+        await add(form)
         toasts.show("The school has been added.", kind: :success)
         form.reset()
         on.close()
       }
     >
       <SchoolFields details={edit @draft}/>
-      <WarnedFooter
-        submit="Add school"
-        made_late={@made_late}
-        today={today}
-        on.cancel={on.close()}
-      />
+      <WarnedFooter submit="Add school" warning={@warning} today={today} on.cancel={on.close()}/>
     </form>
   </FormDialog>
 }
@@ -78,10 +74,11 @@ view EditSchoolDialog(school: Listed, today: Date, on.close) {
     @draft.first_day.value(),
     @draft.likely_pages.value(),
   )
-  live made_late = @warning else []
 
   fn save(change: Edit<Details>, goes_ahead: Bool) {
-    await Server.schools.update(school.id, accepted(@made_late, goes_ahead), change)
+    await save_warned(@warning, goes_ahead, warned_of => {
+      await Server.schools.update(school.id, warned_of, change)
+    })
   }
 
   <FormDialog title="Edit school" on.close={on.close()}>
@@ -89,12 +86,12 @@ view EditSchoolDialog(school: Listed, today: Date, on.close) {
       edits={edit @draft}
       key={school.id}
       on.submit={
-        await save(form) catch e { fail pointing_to_warning(e) }
+        await save(form)
         on.close()
       }
     >
       <SchoolFields details={edit @draft}/>
-      <WarnedFooter submit="Save" made_late={@made_late} today={today} on.cancel={on.close()}/>
+      <WarnedFooter submit="Save" warning={@warning} today={today} on.cancel={on.close()}/>
     </form>
   </FormDialog>
 }

@@ -1,8 +1,8 @@
-// What everyone should know before they trust the days that a screen shows.
+// Says if the pace is only assumed, or is too slow, so that nobody trusts a screen's days too much.
 import ../../src/schools { Overview }
 import ./wording
 
-pub view Warnings(overview: Overview) {
+pub view PaceNotices(overview: Overview) {
   (forecast, pace) = (overview.forecast, overview.pages_per_day)
   beyond_help = forecast.beyond_help_count
 
