@@ -75,7 +75,7 @@ Answering by the last safe day doesn't promise books on time. The schedule leave
 - Every confirmation and decline saves what it replaced. An undo puts back that answer and day to call back, with an order's turn, and changes no details and no other school.
 - If nothing else has changed, including the date, an answer and its undo leave every school as it was, with the same last safe day, ready day and cautious day.
 
-**The warning** (src/forecast_promises.stet, src/warning.stet, src/schools.stet and src/answers.stet):
+**The warning** (src/harm_promises.stet, src/warning.stet, src/schools.stet and src/answers.stet):
 - It names the schools that would newly miss their day, or have more pages that don't fit. With no warning, no school gains such a page, and work that all fitted still fits.
 - With no warning, no order becomes late, or late by more days. That it names no order needlessly is only tested.
 - A new school, a new estimate or first day, a confirmation, a reopening, an undo or a changed order is saved only if it comes with a warning that names every school that it hurts at that moment. The server checks that on each such save, and the check is proved to refuse nothing else.

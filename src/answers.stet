@@ -5,7 +5,7 @@ import calls { Edit, Seen }
 import time { Date }
 import server/backend { Now, Tx, User }
 import ./access
-import ./forecast { Listing }
+import ./harm { Listing }
 import ./history { Outcome, Replaced }
 import ./meaning
 import ./outlook { Outlook }

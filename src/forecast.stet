@@ -1,18 +1,17 @@
-// Whether the work fits, what pace it would take, and whom a change makes late.
+// Whether the work fits, and what pace it would take.
 part forecast_pace
-part forecast_promises
 
 import time { Date }
 import ./calendar
 import ./meaning
 import ./outlook { Outlook }
 import ./plan {
-  Booking, Plan, confirming_keeps_the_order, confirming_the_likely_count_moves_nobody, due_day,
-  numbers_count_working_days, pages_due_by, work_that_could_fit_does, working_days,
+  Booking, Plan, due_day, numbers_count_working_days, pages_due_by, work_that_could_fit_does,
+  working_days,
 }
-import ./school { Pages, School }
+import ./school { School }
 import ./timing
-import ./work_plan { Delivery }
+import ./work_plan
 
 // `beyond_help_count` is how many schools have pages but no working day left. `pace_needed` is the
 // fewest pages a day that would have all the others on time, or none if the shop's pace does.
@@ -27,7 +26,7 @@ pub data Forecast {
 
 pub fn of(shown: Outlook) -> Forecast {
   claim result.missed_count
-    == shown.plan.bookings.count(it => is_missed(shown.plan, it, shown.today))
+    == shown.plan.bookings.count(it => timing.is_missed(shown.plan, it, shown.today))
   claim result.pages_behind
     == shown.plan.bookings.sum(it => shown.plan.pages_before(it, shown.today.day_number()))
   claim result.late_count == shown.work.late_count()
@@ -47,7 +46,7 @@ pub fn of(shown: Outlook) -> Forecast {
     == every it in plan.bookings { not is_beyond_help(plan, today, it) }
   proof the_work_fits_just_if_no_advice_is_needed(plan, today)
   Forecast {
-    missed_count: plan.bookings.count(it => is_missed(plan, it, today)),
+    missed_count: plan.bookings.count(it => timing.is_missed(plan, it, today)),
     pages_behind: pages_behind(plan, today),
     beyond_help_count,
     pace_needed: pace_needed(plan, today),
@@ -93,55 +92,4 @@ fn days_left(plan: Plan, today: Date, booking: Booking) -> Int {
   due = due_day(plan.settings, booking.school)
   proof numbers_count_working_days(plan.calendar, today.day_number(), due)
   max(0, plan.calendar.number_of(due + 1) - plan.calendar.number_of(today.day_number()))
-}
-
-// A school in one term, as a warning names it. One that's being added has no id yet.
-pub data Listing { name: Text, first_day: Date }
-
-// `delivery` has an order's new days, if the change makes it late or later.
-pub data Harm { listing: Listing, delivery: Delivery? }
-
-// The schools that newly miss their day after a change, fall further behind, or would be ready late
-// or later. A change can move a school in the queue, so they're matched by id.
-pub fn made_late(before: Outlook, after: Outlook) -> List<Harm> {
-  claim result == those_hurt(before, after)
-
-  (earlier, later, today) = (before.plan, after.plan, after.today)
-  earlier_by_id = Map.of(earlier.bookings, it => (it.id, it))
-  var hurt = List<Harm>()
-  for i, now in later.bookings {
-    invariant hurt == hurt_among(i, before, after)
-
-    var was_missed = false, was_behind = 0, is_put_back = false
-    if earlier_by_id.get(now.id) is some(was) {
-      was_missed = is_missed(earlier, was, today)
-      was_behind = earlier.pages_before(was, today.day_number())
-      is_put_back = after.work.has_delayed(now, before.work, was)
-    } else {
-      is_put_back = after.work.days_late(now) > 0
-    }
-
-    misses_its_day = is_missed(later, now, today) and not was_missed
-    falls_behind = later.pages_before(now, today.day_number()) > was_behind
-    prove (misses_its_day or falls_behind) == is_hurt(earlier, later, now, today)
-    prove is_put_back == is_delayed(before, after, now)
-    prove (misses_its_day or falls_behind or is_put_back) == is_named(before, after, now)
-    if misses_its_day or falls_behind or is_put_back {
-      harm = Harm {
-        listing: Listing { name: now.school.details.name, first_day: now.school.details.first_day },
-        delivery: if is_put_back { after.work.delivery(now) } else { none },
-      }
-
-      prove harm == harm_to(before, after, now)
-      hurt.push(harm)
-    }
-  }
-
-  hurt
-}
-
-fn is_missed(plan: Plan, booking: Booking, today: Date) -> Bool {
-  claim result == timing.has_missed(plan, booking, today)
-
-  timing.of(plan, booking, today).standing is :missed
 }

@@ -7,7 +7,7 @@ import server/scenarios { TestClient, kill, start }
 import ./account { signed_in }
 import ./answers { as_seen_by, decline_school, expect_no_undo, newest_entry_id }
 import ./calendar { Weekday, date }
-import ./forecast { Harm, Listing }
+import ./harm { Harm, Listing }
 import ./history { Event }
 import ./main { play }
 import ./plan { Drawn, Small, place_pages, works_on }

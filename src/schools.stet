@@ -5,7 +5,8 @@ import server/backend { Now, Tx, User }
 import ./access
 import ./account
 import ./answers { Status }
-import ./forecast { Forecast, Listing }
+import ./forecast { Forecast }
+import ./harm { Listing }
 import ./history { Event }
 import ./outlook { Listed, Outlook }
 import ./plan { Booking, Plan }

@@ -5,7 +5,7 @@ import ./calendar { date }
 import ./main { play }
 import ./people { coordinator }
 import ./account { signed_in }
-import ./forecast { Harm }
+import ./harm { Harm }
 import ./screens/january { start_january }
 import ./warning { named }
 

@@ -65,6 +65,12 @@ pub fn of(plan: Plan, booking: Booking, today: Date) -> Timing {
   }
 }
 
+pub fn is_missed(plan: Plan, booking: Booking, today: Date) -> Bool {
+  claim result == has_missed(plan, booking, today)
+
+  of(plan, booking, today).standing is :missed
+}
+
 fn urgency(last_safe_day: Date, today: Date) -> Standing {
   if last_safe_day < today { return :missed }
   if time.days_between(today, last_safe_day) <= days_of_warning { :due_soon } else { :waiting }

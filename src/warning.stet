@@ -3,7 +3,7 @@
 import calls
 import server/backend { Now, User }
 import ./access
-import ./forecast { Harm, Listing }
+import ./harm { Harm, Listing }
 import ./outlook { Outlook }
 import ./school { Answer, Details, Order, Pages, PlainDate, School, SchoolName }
 import ./state { State }
@@ -11,7 +11,7 @@ import ./state { State }
 // Saved ids are hex digits, so this sorts after them all, as a new school's will.
 const unsaved_id = "unsaved"
 
-// Whom these details would make late. `id` is none for a school that's being added. Here and below,
+// Whom these details would hurt. `id` is none for a school that's being added. Here and below,
 // a field that isn't filled in yet is none, and there's then no warning.
 export query for_details(
   user: User,
@@ -43,7 +43,7 @@ export query for_details(
   })
 }
 
-// Whom a confirmation, a reopening or a changed order would make late.
+// Whom a confirmation, a reopening or a changed order would hurt.
 export query for_answer(user: User, db: State, now: Now, id: Text, answer: Answer?) -> List<Harm> {
   claim succeeds
     and if (db.schools.row(id), answer) is (some(was), some(given)) {
@@ -54,7 +54,7 @@ export query for_answer(user: User, db: State, now: Now, id: Text, answer: Answe
   for_saving(db, user, now, id, db.with_answer(saved, given))
 }
 
-// Whom an undo would make late. If it isn't allowed there's no warning, and the undo says why.
+// Whom an undo would hurt. If it isn't allowed there's no warning, and the undo says why.
 export query for_undo(user: User, db: State, now: Now, id: Text, entry_id: Text) -> List<Harm> {
   claim succeeds
     and if access.may_undo(db, user, now, id, entry_id) {
@@ -68,7 +68,7 @@ export query for_undo(user: User, db: State, now: Now, id: Text, entry_id: Text)
 fn for_saving(db: State, user: User, now: Moment, id: Str, changed: School) -> List<Harm> {
   claim is_for_saving(result, db, now, id, changed)
 
-  made_late(db, with_school(copy db, id, changed), user, now)
+  for_change(db, with_school(copy db, id, changed), user, now)
 }
 
 fn with_school(take db: State, id: Str, changed: School) -> State {
@@ -93,16 +93,16 @@ pub fn save_school(
 
   before = copy db
   db.schools.put(id, changed)
-  if not made_late(before, db, user, now).all(it => warned_of.has(it.listing)) {
+  if not for_change(before, db, user, now).all(it => warned_of.has(it.listing)) {
     fail calls.invalid("That wasn't saved, because there's a new warning. Press again to go ahead.")
       .with_code("new_warning")
   }
 }
 
-fn made_late(before: State, after: State, user: User, now: Moment) -> List<Harm> {
+fn for_change(before: State, after: State, user: User, now: Moment) -> List<Harm> {
   claim is_the_warning(result, before, after, now)
 
-  forecast.made_late(outlook.current(before, user, now), outlook.current(after, user, now))
+  harm.between(outlook.current(before, user, now), outlook.current(after, user, now))
 }
 
 // Whether a warning named every school that a change hurt, at the moment that it was saved.
@@ -117,7 +117,7 @@ spec fn is_the_warning(named: [Harm], before: State, after: State, now: Moment) 
     any later: Outlook {
       earlier.is_current(before, now)
         and later.is_current(after, now)
-        and named == forecast.those_hurt(earlier, later)
+        and named == harm.those_hurt(earlier, later)
     }
   }
 }
@@ -136,7 +136,7 @@ pub spec fn is_after_saving(after: State, before: State, id: Str, changed: Schoo
     and outlook.saved_closures(after) == outlook.saved_closures(before)
 }
 
-// This carries forecast's lemma about two plans over to what `for_answer` sends.
+// This carries harm.stet's lemma about two plans over to what `for_answer` sends.
 pub proof fn the_likely_count_gets_no_warning(
   before: State,
   after: State,
@@ -158,7 +158,7 @@ pub proof fn the_likely_count_gets_no_warning(
   require earlier.is_current(before, now) and later.is_current(after, now)
   require earlier.plan.could_fit_from(earlier.today.day_number())
 
-  claim forecast.those_hurt(earlier, later).is_empty()
+  claim harm.those_hurt(earlier, later).is_empty()
 
   outlook.the_plan_follows_a_saved_confirmation(before, after, earlier, later, now, id, pages, turn)
   permutation_all(
@@ -166,5 +166,5 @@ pub proof fn the_likely_count_gets_no_warning(
     before.schools.entries(),
     row => before.schools.row(row.0) == row.1,
   )
-  forecast.the_likely_count_gets_no_warning(earlier, later, id, pages, turn)
+  harm.the_likely_count_gets_no_warning(earlier, later, id, pages, turn)
 }

@@ -102,7 +102,7 @@ pub fn WorkPlan.days_late(self, booking: Booking) -> Int {
 }
 
 // Whether a change has made an order late, or late by more days. `was` is its booking before that.
-pub fn WorkPlan.has_delayed(self, now: Booking, earlier: WorkPlan, was: Booking) -> Bool {
+pub fn WorkPlan.is_delayed(self, now: Booking, earlier: WorkPlan, was: Booking) -> Bool {
   claim never panics
   claim terminates
 

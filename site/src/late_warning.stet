@@ -9,7 +9,7 @@
 import calls { CallError }
 import locale
 import time { Date }
-import ../../src/forecast { Harm, Listing }
+import ../../src/harm { Harm, Listing }
 import ./form_parts { FormDialog, FormFooter }
 import ./ready_days { ReadyDays }
 

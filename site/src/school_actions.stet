@@ -6,7 +6,7 @@ import time { Date }
 import widgets/dialog
 import widgets/menus { Menu, MenuItem }
 import ../../src/answers
-import ../../src/forecast { Listing }
+import ../../src/harm { Listing }
 import ../../src/outlook { Listed }
 import ../../src/schools
 import ../../src/warning

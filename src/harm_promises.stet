@@ -1,5 +1,5 @@
 // What people rely on the warning for. None of this runs.
-part of forecast
+part of harm
 
 // The schools that are hurt by a change, with the latest work first.
 pub spec fn those_hurt(before: Outlook, after: Outlook) -> List<Harm> {
@@ -10,12 +10,12 @@ pub spec fn those_hurt(before: Outlook, after: Outlook) -> List<Harm> {
 spec fn hurt_among(count: Int, before: Outlook, after: Outlook) -> List<Harm> {
   require 0 <= count <= after.plan.bookings.size
   claim result.is_empty()
-    == every i in 0..count { not is_named(before, after, after.plan.bookings[i]) }
+    == every i in 0..count { not is_hurt(before, after, after.plan.bookings[i]) }
   decreases count
 
   if count == 0 { return [] }
   (last, others) = (after.plan.bookings[count - 1], hurt_among(count - 1, before, after))
-  if is_named(before, after, last) { others + [harm_to(before, after, last)] } else { others }
+  if is_hurt(before, after, last) { others + [harm_to(before, after, last)] } else { others }
 }
 
 spec fn harm_to(before: Outlook, after: Outlook, now: Booking) -> Harm {
@@ -27,8 +27,9 @@ spec fn harm_to(before: Outlook, after: Outlook, now: Booking) -> Harm {
   }
 }
 
-spec fn is_named(before: Outlook, after: Outlook, now: Booking) -> Bool {
-  is_hurt(before.plan, after.plan, now, after.today) or is_delayed(before, after, now)
+spec fn is_hurt(before: Outlook, after: Outlook, now: Booking) -> Bool {
+  misses_or_falls_behind(before.plan, after.plan, now, after.today)
+    or is_delayed(before, after, now)
 }
 
 // Whether an order is late after a change, and by more than it was.
@@ -36,12 +37,12 @@ spec fn is_delayed(before: Outlook, after: Outlook, now: Booking) -> Bool {
   opaque
 
   after.work.days_late(now) > 0 and every was in before.plan.bookings {
-    if was.id == now.id { after.work.has_delayed(now, before.work, was) }
+    if was.id == now.id { after.work.is_delayed(now, before.work, was) }
   }
 }
 
 // Whether a school in the later plan newly misses its day, or has more pages that don't fit.
-spec fn is_hurt(earlier: Plan, later: Plan, now: Booking, today: Date) -> Bool {
+spec fn misses_or_falls_behind(earlier: Plan, later: Plan, now: Booking, today: Date) -> Bool {
   (day, is_missed_now) = (today.day_number(), timing.has_missed(later, now, today))
   if every was in earlier.bookings { was.id != now.id } {
     return is_missed_now or later.has_work_before(now, day)
@@ -139,9 +140,14 @@ proof fn the_likely_count_hurts_none_among(
   confirming_keeps_the_order(before.plan, after.plan, id, pages, turn)
   confirming_the_likely_count_moves_nobody(before.plan, after.plan, id, pages, turn, count - 1)
   only_key(before.plan.bookings, it => it.id, count - 1)
-  prove not is_hurt(before.plan, after.plan, after.plan.bookings[count - 1], after.today)
+  prove not misses_or_falls_behind(
+    before.plan,
+    after.plan,
+    after.plan.bookings[count - 1],
+    after.today,
+  )
   work_plan.no_order_is_late_while_all_pages_fit(after, count - 1)
-  prove not is_named(before, after, after.plan.bookings[count - 1])
+  prove not is_hurt(before, after, after.plan.bookings[count - 1])
 }
 
 // Whether or not the work fits, it makes nobody miss their day or fall further behind.
@@ -156,7 +162,7 @@ pub proof fn the_likely_count_puts_nobody_behind(
 ) {
   require earlier.expects(id, pages) and later.follows_confirming(earlier, id, pages, turn)
   require 0 <= i < later.bookings.size
-  claim not is_hurt(earlier, later, later.bookings[i], today)
+  claim not misses_or_falls_behind(earlier, later, later.bookings[i], today)
 
   confirming_keeps_the_order(earlier, later, id, pages, turn)
   confirming_the_likely_count_moves_nobody(earlier, later, id, pages, turn, i)
