@@ -13,3 +13,6 @@ limits site
   may connect to self
 
 ui site/
+
+// What both the page and the server use. Anyone can read it.
+shared share/

@@ -4,6 +4,7 @@ part answers_undoing
 import calls { Edit, Seen }
 import time { Date }
 import server/backend { Now, Tx, User }
+import /share/call_back { Choice, clash_code }
 import ./access
 import ./harm { Listing }
 import ./history { Outcome, Replaced }
@@ -17,13 +18,21 @@ import ./work_plan { Delivery }
 // What someone saw of a school when they decided something about it.
 pub data Status { key id: Text, answer: Answer }
 
-// `replaces` is the day to call back that the caller saw, and then changed or cleared. A call that
-// has neither day leaves alone any that's after today.
+// The two days are how a `Choice` is sent. `call_back` is the day that the caller entered, and
+// `replaces` is the promised one that they were shown when they changed or cleared it.
 pub data Call {
   outcome: Outcome,
   note: Note = "",
   call_back: PlainDate? = none,
   replaces: PlainDate? = none,
+}
+
+fn Call.choice(self) -> Choice {
+  match (@call_back, @replaces) {
+    (none, none) => :leave
+    (none, some(_)) => :clear
+    (some(day), _) => :change(day)
+  }
 }
 
 export mutation log_call(user: User, edit db: State, edit tx: Tx, id: Text, call: Call) {
@@ -46,17 +55,30 @@ export mutation log_call(user: User, edit db: State, edit tx: Tx, id: Text, call
 }
 
 fn Call.next_call_back(self, saved: School, today: Date) -> PlainDate? {
-  if @call_back is some(day) and day < today {
-    fail calls.invalid("That day has already passed.", field: "call_back")
-  }
+  promised = if saved.call_back is some(day) and day > today { day } else { none }
+  match @choice() {
+    :leave => promised
+    :clear => {
+      @check_no_clash(promised)
+      none
+    }
+    :change(day) => {
+      if day < today {
+        fail calls.invalid("That day has already passed.", field: "call_back")
+      }
 
-  promised = saved.call_back else return @call_back
-  if promised <= today or @replaces == promised or @call_back == promised { return @call_back }
-  if @call_back is none and @replaces is none { return promised }
+      if promised != day { @check_no_clash(promised) }
+      @call_back
+    }
+  }
+}
+
+fn Call.check_no_clash(self, promised: PlainDate?) {
+  if promised is none or promised == @replaces { return }
   fail calls.invalid(
     "That wasn't saved, because another day has just been promised. Press again to replace it.",
     field: "call_back",
-  ).with_code("new_call_back")
+  ).with_code(clash_code)
 }
 
 // The days that a school would get by confirming this count now. There are none if the count isn't

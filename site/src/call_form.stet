@@ -1,6 +1,7 @@
 // Logging a call that didn't end in an answer.
 import time { Date }
 import widgets/toasts
+import /share/call_back { Choice, clash_code }
 import ../../src/answers { Call }
 import ../../src/history { Outcome }
 import ../../src/outlook { Listed }
@@ -9,8 +10,46 @@ import ./form_parts { Field, FormFooter, NoteField }
 import ./school_parts { PhoneLink }
 import ./wording
 
-// A change to the day to call back. `from` is the promised day that the caller was shown.
-data Change { from: PlainDate?, to: Date? }
+// What the caller has done with the day to call back. Until they touch its field, that follows
+// `promised`, and they're leaving it.
+helper call_back_field(promised: PlainDate?) {
+  var choice = Choice.leave
+
+  // The promised day that the caller knows of, and so may replace.
+  var shown: PlainDate? = none
+
+  pub live day: Date? = match @choice {
+    :leave => promised
+    :clear => none
+    :change(entered) => entered
+  }
+
+  pub fn enter(text: Str) {
+    @choice = if Date.parse(text) is some(entered) { :change(entered) } else { :clear }
+    @shown = promised
+  }
+
+  // `entered` is the field's day, once the form has checked it.
+  pub fn added_to(call: Call, entered: PlainDate?) -> Call {
+    match @choice {
+      :leave => call
+      :clear => Call { ..call, replaces: @shown }
+      :change(_) => Call { ..call, call_back: entered, replaces: @shown }
+    }
+  }
+
+  // After a clash the caller is shown their colleague's day, so their next press replaces it. This
+  // takes a task because a handler would still see the school as it was before the press.
+  var has_clashed = false
+  pub fn note_clash() { @has_clashed = true }
+
+  task settle_clash {
+    run while @has_clashed
+
+    await next_draw()
+    (@shown, @has_clashed) = (promised, false)
+  }
+}
 
 pub view CallForm(school: Listed, today: Date, on.close) {
   live promised = if school.call_back is some(day) and day > today {
@@ -19,25 +58,12 @@ pub view CallForm(school: Listed, today: Date, on.close) {
     none
   }
 
-  // Until the caller changes the field, it follows `promised`, and no day is sent.
-  var change: Change? = none
-  live chosen: Date? = if @change is some(made) { made.to } else { @promised }
-
-  // Once the caller has been told of a colleague's day, their next press replaces it. This is a
-  // task because a handler would still see the school as it was before the press.
-  var has_clashed = false
-  task show_clash {
-    run while @has_clashed
-
-    await next_draw()
-    (@change, @has_clashed) = (Change { from: @promised, to: @chosen }, false)
-  }
+  live field = call_back_field(@promised)
 
   fn save(outcome: Outcome, note: Note, call_back: PlainDate?) {
-    var call = Call { outcome, note }
-    if @change is some(made) { (call.call_back, call.replaces) = (call_back, made.from) }
+    call = @field.added_to(Call { outcome, note }, call_back)
     await Server.answers.log_call(school.id, call) catch e {
-      @has_clashed = e.code == "new_call_back"
+      if e.code == clash_code { @field.note_clash() }
       fail e
     }
 
@@ -65,14 +91,14 @@ pub view CallForm(school: Listed, today: Date, on.close) {
       name="call_back"
       type="date"
       value={@promised.map(day => "{day}") else ""}
-      on.input={@change = Change { from: @promised, to: Date.parse(value) }}
+      on.input={@field.enter(value)}
     />
     <div role="status">
       if @promised is some(day) {
         <p class="muted">"They've been promised a call on {wording.day(day, today)}."</p>
       }
     </div>
-    if @chosen is some(day)
+    if @field.day is some(day)
         and school.timing.last_safe_day is some(safe_day)
         and today <= safe_day < day {
       <p class="alert warning" role="status">
