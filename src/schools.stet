@@ -163,29 +163,35 @@ export mutation update(
 
   saved = access.school(db, user, id)
   (was, details) = (saved.details, change.over(saved.details))
-  if details.name != was.name or details.first_day != was.first_day {
-    if saved.answer is :confirmed(_) { access.permit(user, :move_order) }
-    if details.name != was.name { check_name(details.name) }
-    check_not_listed(db, id, details)
+  has_new_name = details.name != was.name
+  has_new_day = details.first_day != was.first_day
+  has_new_estimate = details.likely_pages != was.likely_pages
+  has_new_listing = has_new_name or has_new_day
+
+  // Only what has changed is checked, so a school whose first day has passed can still be edited.
+  if has_new_listing and saved.answer is :confirmed(_) { access.permit(user, :move_order) }
+  if has_new_name { check_name(details.name) }
+  if has_new_listing { check_not_listed(db, id, details) }
+  if details.coordinator_id != was.coordinator_id { check_coordinator(db, details.coordinator_id) }
+  if has_new_day {
+    check_first_day(details.first_day, outlook.today(db, user, tx.now))
   }
 
-  if details.coordinator_id != was.coordinator_id { check_coordinator(db, details.coordinator_id) }
+  if has_new_estimate { check_not_confirmed(saved) }
 
-  if details.first_day != was.first_day {
-    check_first_day(details.first_day, outlook.today(db, user, tx.now))
+  // The other details don't affect the schedule, so there's no need to work it out for them.
+  if has_new_day or has_new_estimate {
+    warning.save_school(edit db, user, tx.now, warned_of, id, School { ..saved, details })
+  } else {
+    db.schools.put(id, School { ..saved, details })
+  }
+
+  if has_new_day {
     db.record(edit tx, id, :first_day_changed(was.first_day, details.first_day))
   }
 
-  if details.likely_pages != was.likely_pages {
-    check_not_confirmed(saved)
+  if has_new_estimate {
     db.record(edit tx, id, :estimate_changed(was.likely_pages, details.likely_pages))
-  }
-
-  // The other details don't affect the schedule, so there's no need to work it out for them.
-  if details.first_day == was.first_day and details.likely_pages == was.likely_pages {
-    db.schools.put(id, School { ..saved, details })
-  } else {
-    warning.save_school(edit db, user, tx.now, warned_of, id, School { ..saved, details })
   }
 
   details
