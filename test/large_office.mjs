@@ -5,12 +5,15 @@ import assert from "node:assert/strict";
 import { spawn } from "node:child_process";
 import { setTimeout as sleep } from "node:timers/promises";
 
-const schoolCount = 2000, pagesEach = 30, callsEach = 3;
+const schoolCount = 2000, pagesEach = 30, callsEach = 3, mostPages = 100_000;
 const orderCount = Number(process.env.ORDER_COUNT ?? 200);  // slow/every_school_confirms.sh sets this.
 const { PROGRAM, URL: site } = process.env;
 const login = { email: "manager@example.com", password: "a-long-password" };
 const year = new Date().getUTCFullYear() + 4;
 let cookie = "";
+
+// At this pace all the work fits, and `mostPages` alone don't, whichever day of the year it is.
+const slowPace = 80;
 
 async function call(name, parameters = {}) {
   const reply = await fetch(`${site}/_calls/${name}`, {
@@ -23,6 +26,19 @@ async function call(name, parameters = {}) {
   cookie ||= reply.headers.getSetCookie().map(line => line.split(";")[0]).join("; ");
   return body && JSON.parse(body);
 }
+
+const slowest = new Map();
+
+async function timed(label, work) {
+  const started = performance.now();
+  const result = await work();
+  const took = Math.round(performance.now() - started);
+  assert.ok(took < 10_000, `${label} took ${took} ms.`);
+  slowest.set(label, Math.max(took, slowest.get(label) ?? 0));
+  return result;
+}
+
+const timedCall = (name, parameters) => timed(name, () => call(name, parameters));
 
 async function waitUntilServing() {
   for (let tries = 0; tries < 300; tries++) {
@@ -41,26 +57,39 @@ async function addSchool(number) {
   }
 }
 
+async function setPace(pages_per_day) {
+  const was = await call("production/settings");
+  await call("production/save_settings", { change: { was, now: { ...was, pages_per_day } } });
+}
+
+async function saveWarned(name, warning, parameters, namedCount = schoolCount) {
+  assert.equal(warning.length, namedCount);
+  const warned_of = warning.map(harm => harm.listing);
+  return timed(`${name} with ${namedCount} schools in its warning`, () => call(name, { ...parameters, warned_of }));
+}
+
+async function undoWarned(id, namedCount) {
+  const { history: [{ id: entry_id }], can_undo } = await timedCall("schools/profile", { id });
+  assert.ok(can_undo);
+  await saveWarned("answers/undo", await timedCall("warning/for_undo", { id, entry_id }), { id, entry_id }, namedCount);
+}
+
 async function checkSchedule() {
-  const started = performance.now();
-  const { schools } = await call("schools/overview");
-  const august = await call("schedule/month", { chosen: `${year}-08` });
-  const took = Math.round(performance.now() - started);
-  console.log(`Scheduling ${schoolCount} schools took ${took} ms.`);
+  const [{ schools }, august] = await timed(`Scheduling ${schoolCount} schools`, async () => [
+    await call("schools/overview"),
+    await call("schedule/month", { chosen: `${year}-08` }),
+  ]);
 
   assert.equal(schools.length, schoolCount);
   assert.ok(schools.every(({ timing }) => timing.last_safe_day < timing.work.start));
   assert.ok(schools.every(({ call_back }) => call_back === `${year}-01-04`));
   assert.ok(august.days.every(day => day.load === (day.is_open ? 100 : 0)));
-  assert.ok(took < 10_000);
 }
 
-// The longest warning has to fit in the request that saves each kind of change. At 80 pages a day
-// all the work fits, and 100,000 pages alone don't, whichever day of the year it is.
-async function makeLargestChanges() {
-  const { id, details } = (await call("schools/overview")).schools.at(-1), pages = 100_000;
-  const pace = await call("production/settings");
-  await call("production/save_settings", { change: { was: pace, now: { ...pace, pages_per_day: 80 } } });
+// The longest warning has to fit in the request that saves each kind of change. This leaves every
+// school waiting, with the details that it had.
+async function checkLongestWarnings() {
+  const { id, details } = (await call("schools/overview")).schools.at(-1), pages = mostPages;
   const larger = { ...details, likely_pages: pages };
   const seen = answer => ({ id, answer });
   const forDetails = (id, { name, first_day, likely_pages }) =>
@@ -81,67 +110,50 @@ async function makeLargestChanges() {
   const latestId = await saveWarned("schools/add", await forDetails(null, latest), { details: latest });
   await call("schools/remove", { seen: { id: latestId, answer: "waiting" } });
   await saveWarned("answers/update_order", await forAnswer({ confirmed: begun }), { id, change: { was: done, now: begun }, note: "" });
+  await call("answers/reopen", { seen: seen({ confirmed: begun }), warned_of: [] });
 }
 
-// At 80 pages a day every school fits, so they confirm with no warning, the last added first. Then
-// the first order grows to 100,000 pages, which makes every one late.
-async function checkWorkPlan() {
-  const { schools } = await call("schools/overview"), { id: largest, answer } = schools.at(-1);
-  await call("answers/reopen", { seen: { id: largest, answer }, warned_of: [] });
-  await timed("answers/offer", { id: largest, pages: 100_000 });
-  const confirming = schools.slice(0, orderCount).map(({ id }) => id);
-  for (const id of confirming) {
+// Every school fits, so they confirm with no warning, the last added first. Returns their ids.
+async function confirmOrders() {
+  const ids = (await call("schools/overview")).schools.map(({ id }) => id);
+  await timedCall("answers/offer", { id: ids.at(-1), pages: mostPages });
+  const orderIds = ids.slice(0, orderCount);
+  for (const id of orderIds) {
     await call("answers/confirm", { seen: { id, answer: "waiting" }, warned_of: [], pages: pagesEach, note: "" });
   }
+  return orderIds;
+}
 
-  const { order_ids, days } = await timed("schedule/work_ahead");
-  assert.deepEqual(order_ids, confirming);
-  assert.ok(days.every(({ shares }) => shares.reduce((sum, { pages }) => sum + pages, 0) === 80));
-  assert.equal((await timed("schools/overview")).forecast.late_count, 0);
+async function checkWorkPlan(orderIds) {
+  const { order_ids, days } = await timedCall("schedule/work_ahead");
+  assert.deepEqual(order_ids, orderIds);
+  assert.ok(days.every(({ shares }) => shares.reduce((sum, { pages }) => sum + pages, 0) === slowPace));
+  assert.equal((await timedCall("schools/overview")).forecast.late_count, 0);
+}
 
-  const id = order_ids[0], [was, now] = [{ pages: pagesEach, finished: 0 }, { pages: 100_000, finished: 0 }];
-  const warning = await timed("warning/for_answer", { id, answer: { confirmed: now } });
+// Gives the first order the most pages that it can have. Returns its id and its answer.
+async function makeEveryOrderLate([id]) {
+  const [was, now] = [{ pages: pagesEach, finished: 0 }, { pages: mostPages, finished: 0 }];
+  const status = { id, answer: { confirmed: now } };
+  const warning = await timedCall("warning/for_answer", status);
   assert.ok(warning.every(({ delivery }) => delivery.ready.late));
   await saveWarned("answers/update_order", warning, { id, change: { was, now }, note: "" }, orderCount);
-  assert.equal((await timed("schools/overview")).forecast.late_count, orderCount);
-  await call("answers/decline", { seen: { id, answer: { confirmed: now } }, note: "" });
-  await undoWarned(id, orderCount);
-  assert.deepEqual((await call("schedule/work_ahead")).order_ids, confirming);
-  await checkAdvisedPace();
-  for (const [name, took] of slowest) console.log(`${name} took up to ${took} ms.`);
+  assert.equal((await timedCall("schools/overview")).forecast.late_count, orderCount);
+  return status;
+}
+
+async function checkUndoKeepsTurn(largestOrder, orderIds) {
+  await call("answers/decline", { seen: largestOrder, note: "" });
+  await undoWarned(largestOrder.id, orderCount);
+  assert.deepEqual((await call("schedule/work_ahead")).order_ids, orderIds);
 }
 
 async function checkAdvisedPace() {
   const settings = await call("production/settings"), { pace_needed } = (await call("schools/overview")).forecast;
-  const tryPace = pages_per_day => timed("production/preview", { proposed: { ...settings, pages_per_day } });
+  const tryPace = pages_per_day => timedCall("production/preview", { proposed: { ...settings, pages_per_day } });
   const [enough, tooSlow] = [await tryPace(pace_needed), await tryPace(pace_needed - 1)];
   assert.deepEqual([enough.pages_behind, enough.late_count, enough.pace_needed ?? null], [0, 0, null]);
   assert.ok(tooSlow.pages_behind > 0 && tooSlow.pace_needed === pace_needed);
-}
-
-async function undoWarned(id, namedCount) {
-  const { history: [{ id: entry_id }], can_undo } = await timed("schools/profile", { id });
-  assert.ok(can_undo);
-  await saveWarned("answers/undo", await timed("warning/for_undo", { id, entry_id }), { id, entry_id }, namedCount);
-}
-
-const slowest = new Map();
-
-async function timed(name, parameters) {
-  const started = performance.now();
-  const result = await call(name, parameters);
-  const took = Math.round(performance.now() - started);
-  assert.ok(took < 10_000);
-  slowest.set(name, Math.max(took, slowest.get(name) ?? 0));
-  return result;
-}
-
-async function saveWarned(name, warning, parameters, namedCount = schoolCount) {
-  assert.equal(warning.length, namedCount);
-  const started = performance.now();
-  const result = await call(name, { ...parameters, warned_of: warning.map(harm => harm.listing) });
-  console.log(`${name} took ${Math.round(performance.now() - started)} ms with ${namedCount} schools in its warning.`);
-  return result;
 }
 
 const server = spawn(PROGRAM, {
@@ -157,8 +169,17 @@ try {
     await Promise.all(Array.from({ length: 10 }, (_, i) => addSchool(first + i)));
   }
   await checkSchedule();
-  await makeLargestChanges();
-  await checkWorkPlan();
+
+  await setPace(slowPace);
+  await checkLongestWarnings();
+
+  const orderIds = await confirmOrders();
+  await checkWorkPlan(orderIds);
+  const largestOrder = await makeEveryOrderLate(orderIds);
+  await checkUndoKeepsTurn(largestOrder, orderIds);
+  await checkAdvisedPace();
+
+  for (const [label, took] of slowest) console.log(`${label} took up to ${took} ms.`);
 } finally {
   server.kill();
 }
